@@ -1,0 +1,24 @@
+// The dictionaries that the broker knows, by version.
+import ./dictionary { Dictionary, Version }
+
+pub type Catalog { dictionaries: Map<Version, Dictionary> = Map() }
+  // A dictionary is only ever found under its own version.
+  claim every version, found in @dictionaries { found.version == version }
+
+// Two different dictionaries have this version.
+pub data Conflict { version: Version }
+
+pub fn Catalog.new() -> Catalog { Catalog {} }
+
+pub fn Catalog.get(self, version: Version) -> read Dictionary? { @dictionaries.get(version) }
+
+pub fn Catalog.versions(self) -> List<Version> { @dictionaries.keys().sorted() }
+
+// Adding the same dictionary again does nothing.
+pub fn Catalog.add(edit self, added: Dictionary) fails Conflict {
+  if @dictionaries.get(added.version) is some(known) {
+    if known != added { fail Conflict { version: added.version } }
+  } else {
+    @dictionaries[added.version] = added
+  }
+}

@@ -1,0 +1,33 @@
+// rover-channels --listen HOST:PORT --dictionaries FOLDER
+//
+// A broker that unpacks a rover's telemetry, and sends each subscriber the measurements that it has
+// asked for. README.md describes the protocol and the dictionaries.
+
+import cli
+import net
+import tasks
+import server/listener
+import ./broker { Shared }
+import ./folder
+import ./talk
+
+data Options is cli.Cli {
+  listen: net.Address,     // where rovers and subscribers connect
+  dictionaries: cli.File,  // the folder that holds the .dict files
+}
+
+// The exit code is 2 for a bad option or dictionary, and 1 for any other failure.
+fn main() {
+  Options { listen: address, dictionaries } = cli.read<Options>("rover-channels")
+  with Shared = broker.new(folder.load(dictionaries.path())) {
+    has_listened = listener.serve(
+      address.host,
+      address.port,
+      talk.options,
+      port => Console.line("listening on {address.line_with_port(port)}"),
+      connection => talk.handle_connection(edit connection),
+      talk.send_goodbye,
+    )
+    if not has_listened { tasks.quit(1) }
+  }
+}
