@@ -47,6 +47,13 @@ test "a mistake in a dictionary stops the server from starting" {
   expect_no_start([("dicts/a.dict", "version 1\n\nwhat")], "a.dict, line 3")
 }
 
+test "two different dictionaries of one version stop the server from starting" {
+  expect_no_start(
+    [("dicts/a.dict", "version 1\nfield a u8"), ("dicts/b.dict", "version 1\nfield a s8")],
+    "in b.dict: another file has version 1",
+  )
+}
+
 test "a folder with no dictionaries stops the server from starting" {
   expect_no_start([("dicts/a.txt", "version 1")], "no .dict files")
 }

@@ -1,0 +1,63 @@
+// Returns a record's values as text, for a dictionary with these lines after its version.
+fn unpacked(lines: Str, packed: [u8]) -> Text {
+  parsed = parse("version 1\n{lines}")
+  parsed.layout.unpack(packed)
+    .map(each => "{parsed.fields[each.field].name}={each.value}")
+    .join(" ")
+}
+
+// Returns what's wrong with a dictionary that has these lines after its version.
+fn mistake_in(lines: Str) -> Text {
+  _ = parse("version 1\n{lines}") catch e { return "{e.line_number}: {e.reason.unquoted()}" }
+  "nothing"
+}
+
+// ## Versions
+
+test "comments and blank lines may come before the version" {
+  expect parse("# The test rover\r\n\r\n  version 65535  # the last one\r\n").version == 65535
+}
+
+test "a dictionary needs one version that fits in a record's header" {
+  text = each("", "field a u1", "version", "version -1", "version 65536", "version 1 2")
+  expect parse(text) fails Mistake { line_number: 1, .. }
+  expect mistake_in("version 2") == "2: unknown kind of line"
+}
+
+// ## Fields
+
+const flat = """
+  field mode u3
+  field tilt s9
+  spare 2
+  field lamp u1
+  """
+
+test "fields follow each other with no gaps but the spare bits" {
+  expect unpacked(flat, [0b101_11111, 0b1110_00_1_0]) == "mode=5 tilt=-2 lamp=1"
+  expect unpacked(flat, [0b101_11111, 0b1110_11_1_1]) == "mode=5 tilt=-2 lamp=1"
+}
+
+test "a record has to be exactly as long as its fields need" {
+  expect unpacked(flat, [0]) fails layout.Misfit.too_short
+  expect unpacked(flat, [0, 0, 0]) fails layout.Misfit.too_long
+  expect unpacked("field a u8", [7]) == "a=7"
+  expect unpacked("field a u8", [7, 0]) fails layout.Misfit.too_long
+  expect unpacked("field a u8\nspare 1", [7]) fails layout.Misfit.too_short
+  expect unpacked("", []) == ""
+}
+
+test mistake_in {
+  "field a u64\nfield b s1" => "nothing"
+  "field a"                 => "2: expected: field NAME TYPE"
+  "field a u0"              => "2: a type is u1 to u64, or s1 to s64"
+  "field a s65"             => "2: a type is u1 to u64, or s1 to s64"
+  "field a 8"               => "2: a type is u1 to u64, or s1 to s64"
+  "field a u1\nfield a u2"  => "3: there's already a field named a"
+  "spare 0"                 => "2: expected a number from 1 to 65536"
+  "spare 1 2"               => "2: expected: spare BITS"
+}
+
+test "a name can't be mistaken for any other part of a line" {
+  expect mistake_in("field {each("a.b", "a=1", "a[0]", "7", "é")} u1").contains("a name is")
+}
