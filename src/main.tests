@@ -1,5 +1,5 @@
 // These tests run the real main on a simulated network, disk and clock.
-import server/scenarios { checkpoint, send_sigterm, start, write_bytes }
+import server/scenarios { checkpoint, close, send_sigterm, wait, write_bytes }
 
 with scenarios
 
@@ -7,10 +7,14 @@ const flags: List<Text> = ["--listen", "127.0.0.1:8090", "--dictionaries", "dict
 
 const version_1 = """
   version 1
+  field mode u4
+  field tilt s12
   """
 
 const version_2 = """
   version 2
+  field tilt s8
+  field lamp u8
   """
 
 fn with_server(scenario: fn()) {
@@ -28,6 +32,19 @@ fn send(connection: Str, bytes: [u8]) -> Text {
 }
 
 fn receive(connection: Str) -> Text { send(connection, "") }
+
+// A record as it's sent, after its size.
+fn framed(version: u16, packed: [u8]) -> List<u8> {
+  concat([u16(2 + packed.size).be_bytes(), version.be_bytes(), packed])
+}
+
+// Starts the server, and connects a rover to it.
+fn with_rover(scenario: fn()) {
+  with_server(() => {
+    expect send("rover", "PUBLISH\n") == "OK\n"
+    scenario()
+  })
+}
 
 // ## Starting and stopping
 
@@ -74,5 +91,41 @@ test "a shutdown doesn't wait for an idle client" {
     expect since.exit_codes() == [0]
     expect checkpoint().at - since.at < 1000
     expect receive("ann") == "BYE shutting-down\n"
+  })
+}
+
+// ## Records
+
+test "each record is accepted or rejected by itself" {
+  with_rover(() => {
+    expect send("rover", framed(1, [0, 0])) == "OK 1\n"
+    expect send("rover", framed(3, [0, 0])) == "ERR unknown-version\n"
+    expect send("rover", framed(256, [0, 0])) == "ERR unknown-version\n"
+    expect send("rover", framed(1, [0])) == "ERR too-short\n"
+    expect send("rover", framed(1, [0, 0, 0])) == "ERR too-long\n"
+    expect send("rover", [0, 0, 0, 1, 9]) == "ERR no-version\nERR no-version\n"
+    expect send("rover", framed(1, List.filled(8190, u8(0)))) == "ERR too-long\n"
+    expect send("rover", framed(1, List.filled(8191, u8(0)))) == "ERR too-large\n"
+    expect send("rover", framed(2, [0, 0])) == "OK 2\n"
+    expect send("ann", "STATUS\n") == "OK accepted=2 rejected=8\n"
+  })
+}
+
+test "a record may arrive in pieces, and one that's cut off doesn't count" {
+  with_rover(() => {
+    frame = framed(1, [0, 0])
+    for byte in frame[..5] { expect send("rover", [byte]) == "" }
+    expect send("rover", frame[5..] + frame[..5]) == "OK 1\n"
+    close("rover")
+    expect send("ann", "STATUS\n") == "OK accepted=1 rejected=0\n"
+  })
+}
+
+test "a rover may be quiet between records, but not partway through one" {
+  with_rover(() => {
+    wait(10m)
+    expect send("rover", framed(1, [0, 0]) + [0]) == "OK 1\n"
+    wait(61s)
+    expect receive("rover") == "BYE timed-out\n"
   })
 }
