@@ -1,6 +1,6 @@
 // A dictionary describes the records of one version. README.md gives the format of its file.
 import ./layout { FieldId, Layout, Step }
-import ./raw { Encoding, Width }
+import ./raw { Encoding, Raw, Width }
 
 // In bytes, counting the two that name the record's version.
 pub const max_record_size = 8192
@@ -38,8 +38,19 @@ type Parser {
   version: Version? = none,
   fields: List<Field> = [],
   names: Set<Text> = Set(),
-  steps: List<Step> = [],
+  block: Block = Block { kind: :record, line_number: 1 },  // The one that new lines go in.
+  outer_blocks: List<Block> = [],                          // Those around it, outermost first.
 }
+
+// A block that hasn't reached its `end` yet. Only the lines inside it may depend on its fields.
+type Block {
+  kind: BlockKind,
+  line_number: Int,
+  steps: List<Step> = [],
+  fields: Map<Text, FieldId> = Map(),
+}
+
+type BlockKind = record | when(mode: FieldId, values: List<Raw>)
 
 fn Parser.mistake(self, take reason: LogLine) -> Mistake {
   Mistake { line_number: @line_number, reason }
@@ -55,16 +66,23 @@ fn Parser.add_line(edit self, words: [Str]) fails Mistake {
   match words {
     ["field", name, encoding] => @add_field(name, encoding)
     ["field", ..] => fail @mistake("expected: field NAME TYPE")
-    ["spare", bit_count] => @steps.push(:skip(@parse_count(bit_count)))
+    ["spare", bit_count] => @block.steps.push(:skip(@parse_count(bit_count)))
     ["spare", ..] => fail @mistake("expected: spare BITS")
+    ["when", mode, _, ..] => @open_when(mode, words[2..])
+    ["when", ..] => fail @mistake("expected: when FIELD VALUE...")
+    ["end"] => @close_block()
     else => fail @mistake("unknown kind of line")
   }
 }
 
 fn Parser.finish(take self) -> Dictionary fails Mistake {
+  if @block.kind is not :record {
+    fail Mistake { line_number: @block.line_number, reason: "this block has no end" }
+  }
+
   Dictionary {
     version: @version else fail @mistake(no_version),
-    layout: Layout { steps: @steps, field_count: @fields.size },
+    layout: Layout { steps: @block.steps, field_count: @fields.size },
     fields: @fields,
   }
 }
@@ -78,7 +96,8 @@ fn Parser.add_field(edit self, name: Str, type_word: Str) fails Mistake {
 
   id: FieldId = @fields.size
   @fields.push(Field { name, encoding })
-  @steps.push(:read(id, encoding))
+  @block.fields[name] = id
+  @block.steps.push(:read(id, encoding))
 }
 
 fn parse_encoding(word: Str) -> Encoding? {
@@ -86,7 +105,50 @@ fn parse_encoding(word: Str) -> Encoding? {
   Encoding { width: try Width.of(try digits.parse_digits(10)), is_signed: word.starts_with("s") }
 }
 
-// ## Names and counts
+// Finds a field that's sure to have been read whenever the current line is reached.
+fn Parser.earlier_field(self, name: Str) -> FieldId fails Mistake {
+  if @block.fields.get(name) is some(id) { return id }
+  for outer in reverse @outer_blocks {
+    if outer.fields.get(name) is some(id) { return id }
+  }
+
+  fail @mistake("no field named {name} comes earlier in this block, or in one around it")
+}
+
+// ## Blocks
+
+// Unpacking recurses once for each level.
+const max_block_depth = 32
+
+fn Parser.open_when(edit self, name: Str, value_words: [Str]) fails Mistake {
+  mode = @earlier_field(name)
+  values = value_words.map(word => @parse_raw(word))
+  if values.first_where(value => not @fields[mode].encoding.can_hold(value)) is some(value) {
+    fail @mistake("the field {name} can't hold {value}")
+  }
+
+  @open_block(:when(mode, values))
+}
+
+fn Parser.open_block(edit self, take kind: BlockKind) fails Mistake {
+  if @outer_blocks.size >= max_block_depth {
+    fail @mistake("blocks may be nested at most {max_block_depth} deep")
+  }
+
+  inner = Block { kind, line_number: @line_number }
+  @outer_blocks.push(replace(edit @block, inner))
+}
+
+fn Parser.close_block(edit self) fails Mistake {
+  outer = @outer_blocks.pop() else fail @mistake("there's no block to end")
+  Block { kind, steps, .. } = replace(edit @block, outer)
+  @block.steps.push(match kind {
+    :when(mode, values) => :when(mode, values, steps)
+    :record => panic("the record's own block has none around it")
+  })
+}
+
+// ## Names and numbers
 
 fn Parser.check_name(self, word: Str) fails Mistake {
   if not is_name(word) {
@@ -106,4 +168,10 @@ const max_count = 8 * max_record_size
 fn Parser.parse_count(self, word: Str) -> Size fails Mistake {
   if word.parse_digits(10) is some(count) and 1 <= count <= max_count { return count }
   fail @mistake("expected a number from 1 to {max_count}")
+}
+
+fn Parser.parse_raw(self, word: Str) -> Raw fails Mistake {
+  problem = @mistake("expected a whole number of at most 64 bits, and not {word}")
+  number = i128.parse(word) catch _ { fail problem }
+  Raw.of(number) else fail problem
 }

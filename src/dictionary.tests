@@ -61,3 +61,55 @@ test mistake_in {
 test "a name can't be mistaken for any other part of a line" {
   expect mistake_in("field {each("a.b", "a=1", "a[0]", "7", "é")} u1").contains("a name is")
 }
+
+// ## Modes
+
+const modes = """
+  field mode u2
+  when mode 1 2
+    field is_reversing u1
+    when is_reversing 1
+      field rear_range u8
+    end
+  end
+  when mode 2
+    field drill_depth s8
+  end
+  field battery u4
+  """
+
+test "an absent field isn't read, and takes up no bits" {
+  expect unpacked(modes, [0b00_1001_11]) == "mode=0 battery=9"
+  expect unpacked(modes, [0b11_1001_11]) == "mode=3 battery=9"
+  expect unpacked(modes, [0b01_0_1001_1]) == "mode=1 is_reversing=0 battery=9"
+  expect unpacked(modes, [0b01_1_00000, 0b111_1001_0])
+    == "mode=1 is_reversing=1 rear_range=7 battery=9"
+  expect unpacked(modes, [0b10_0_11111, 0b101_1001_0])
+    == "mode=2 is_reversing=0 drill_depth=-3 battery=9"
+}
+
+test "the mode decides how long a record has to be" {
+  expect unpacked(modes, [0b10_0_00000]) fails layout.Misfit.too_short
+  expect unpacked(modes, [0b00_0_00000, 0]) fails layout.Misfit.too_long
+}
+
+test "a signed field can be a mode" {
+  lines = "field gear s4\nwhen gear -1\nfield beep u4\nend"
+  expect unpacked(lines, [0xf3]) == "gear=-1 beep=3"
+  expect unpacked(lines, [0x13]) == "gear=1"
+}
+
+test "nothing may depend on a field that could be absent, or hasn't been read yet" {
+  expect mistake_in("{modes}\nwhen is_reversing 1\nend").starts_with("13: no field named")
+  expect mistake_in("when a 1\nend\nfield a u1").starts_with("2: no field named")
+}
+
+test "mistakes in blocks" {
+  expect mistake_in("field a u2\nwhen a 3 4\nend") == "3: the field a can't hold 4"
+  expect mistake_in("field a u2\nwhen a\nend") == "3: expected: when FIELD VALUE..."
+  expect mistake_in("field a u2\nwhen a on\nend").starts_with("3: expected a whole number")
+  expect mistake_in("field a u2\nwhen a 1\nspare 1") == "3: this block has no end"
+  expect mistake_in("end") == "2: there's no block to end"
+  expect mistake_in("field a u1\n{"when a 1\n".repeat(32)}{"end\n".repeat(32)}") == "nothing"
+  expect mistake_in("field a u1\n{"when a 1\n".repeat(33)}").contains("at most 32 deep")
+}
