@@ -1,5 +1,5 @@
 // A dictionary describes the records of one version. README.md gives the format of its file.
-import ./layout { FieldId, Layout, Step }
+import ./layout { Count, FieldId, Layout, Step }
 import ./raw { Encoding, Raw, Width }
 
 // In bytes, counting the two that name the record's version.
@@ -7,7 +7,20 @@ pub const max_record_size = 8192
 
 pub type Version = u16
 
+// A field in a group is named after it, as in wheel.current.
 pub data Field { name: Text, encoding: Encoding }
+
+// Adds the name of one of the field's readings, as in wheel[2].current.
+pub fn Field.add_label(self, edit line: Text, indexes: [Int]) {
+  var rest = @name[..]
+  for index in indexes {
+    (group, inner) = rest.cut('.')
+    line.add("{group}[{index}].")
+    rest = inner else panic("a reading has one index for each group")
+  }
+
+  line.add(rest)
+}
 
 pub type Dictionary {
   pub readonly version: Version,
@@ -46,11 +59,12 @@ type Parser {
 type Block {
   kind: BlockKind,
   line_number: Int,
+  prefix: Text = "",  // What its fields' full names begin with.
   steps: List<Step> = [],
   fields: Map<Text, FieldId> = Map(),
 }
 
-type BlockKind = record | when(mode: FieldId, values: List<Raw>)
+type BlockKind = record | when(mode: FieldId, values: List<Raw>) | group(Count)
 
 fn Parser.mistake(self, take reason: LogLine) -> Mistake {
   Mistake { line_number: @line_number, reason }
@@ -70,6 +84,8 @@ fn Parser.add_line(edit self, words: [Str]) fails Mistake {
     ["spare", ..] => fail @mistake("expected: spare BITS")
     ["when", mode, _, ..] => @open_when(mode, words[2..])
     ["when", ..] => fail @mistake("expected: when FIELD VALUE...")
+    ["group", name, count] => @open_group(name, count)
+    ["group", ..] => fail @mistake("expected: group NAME COUNT")
     ["end"] => @close_block()
     else => fail @mistake("unknown kind of line")
   }
@@ -92,10 +108,11 @@ fn Parser.finish(take self) -> Dictionary fails Mistake {
 fn Parser.add_field(edit self, name: Str, type_word: Str) fails Mistake {
   @check_name(name)
   encoding = parse_encoding(type_word) else fail @mistake("a type is u1 to u64, or s1 to s64")
-  if not @names.add(name) { fail @mistake("there's already a field named {name}") }
+  full_name = "{@block.prefix}{name}"
+  if not @names.add(full_name) { fail @mistake("there's already a field named {full_name}") }
 
   id: FieldId = @fields.size
-  @fields.push(Field { name, encoding })
+  @fields.push(Field { name: full_name, encoding })
   @block.fields[name] = id
   @block.steps.push(:read(id, encoding))
 }
@@ -127,15 +144,28 @@ fn Parser.open_when(edit self, name: Str, value_words: [Str]) fails Mistake {
     fail @mistake("the field {name} can't hold {value}")
   }
 
-  @open_block(:when(mode, values))
+  @open_block(:when(mode, values), @block.prefix)
 }
 
-fn Parser.open_block(edit self, take kind: BlockKind) fails Mistake {
+fn Parser.open_group(edit self, name: Str, count_word: Str) fails Mistake {
+  @check_name(name)
+  count: Count = if is_name(count_word) {
+    field = @earlier_field(count_word)
+    if @fields[field].encoding.is_signed { fail @mistake("a count has to be unsigned") }
+    :value_of(field)
+  } else {
+    :fixed(@parse_count(count_word))
+  }
+
+  @open_block(:group(count), "{@block.prefix}{name}.")
+}
+
+fn Parser.open_block(edit self, take kind: BlockKind, take prefix: Text) fails Mistake {
   if @outer_blocks.size >= max_block_depth {
     fail @mistake("blocks may be nested at most {max_block_depth} deep")
   }
 
-  inner = Block { kind, line_number: @line_number }
+  inner = Block { kind, line_number: @line_number, prefix }
   @outer_blocks.push(replace(edit @block, inner))
 }
 
@@ -144,6 +174,7 @@ fn Parser.close_block(edit self) fails Mistake {
   Block { kind, steps, .. } = replace(edit @block, outer)
   @block.steps.push(match kind {
     :when(mode, values) => :when(mode, values, steps)
+    :group(count) => :repeat(count, steps)
     :record => panic("the record's own block has none around it")
   })
 }

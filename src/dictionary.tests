@@ -1,9 +1,13 @@
 // Returns a record's values as text, for a dictionary with these lines after its version.
 fn unpacked(lines: Str, packed: [u8]) -> Text {
   parsed = parse("version 1\n{lines}")
-  parsed.layout.unpack(packed)
-    .map(each => "{parsed.fields[each.field].name}={each.value}")
-    .join(" ")
+  var text = ""
+  for reading in parsed.layout.unpack(packed) {
+    parsed.fields[reading.field].add_label(edit text, reading.indexes)
+    text.add("={reading.value} ")
+  }
+
+  text.trim_end()
 }
 
 // Returns what's wrong with a dictionary that has these lines after its version.
@@ -112,4 +116,55 @@ test "mistakes in blocks" {
   expect mistake_in("end") == "2: there's no block to end"
   expect mistake_in("field a u1\n{"when a 1\n".repeat(32)}{"end\n".repeat(32)}") == "nothing"
   expect mistake_in("field a u1\n{"when a 1\n".repeat(33)}").contains("at most 32 deep")
+}
+
+// ## Groups
+
+test "a group repeats a fixed number of times" {
+  expect unpacked("group wheel 3\nfield slip s5\nend", [0b11111_000, 0b01_10000_0])
+    == "wheel[0].slip=-1 wheel[1].slip=1 wheel[2].slip=-16"
+}
+
+const nested = """
+  field arms u2
+  group arm arms
+    field joints u2
+    group joint joints
+      field is_moving u1
+      when is_moving 1
+        field speed s3
+      end
+    end
+  end
+  field last u2
+  """
+
+test "each pass of a group has its own counts and modes" {
+  expect unpacked(nested, [0b00_11_0000]) == "arms=0 last=3"
+  expect unpacked(nested, [0b10_00_10_1_1, 0b10_0_01_000])
+    == "arms=2 arm[0].joints=0 arm[1].joints=2 arm[1].joint[0].is_moving=1 "
+      + "arm[1].joint[0].speed=-2 arm[1].joint[1].is_moving=0 last=1"
+}
+
+test "a name means the nearest field that has it" {
+  lines = "field on u1\ngroup g 1\nfield on u1\nwhen on 1\nfield a u1\nend\nend"
+  expect unpacked(lines, [0b1_0_000000]) == "on=1 g[0].on=0"
+  expect unpacked(lines, [0b0_1_100000]) == "on=0 g[0].on=1 g[0].a=1"
+}
+
+test "a huge count is answered at once" {
+  lines = "field on u8\nfield n u64\ngroup g n\nwhen on 1\nfield a u1\nend\nend"
+  count = List.filled(8, u8(255))
+  expect unpacked(lines, [0] + count) == "on=0 n=18446744073709551615"
+  expect unpacked(lines, [1] + count + [0]) fails layout.Misfit.too_short
+}
+
+test "mistakes in groups" {
+  expect mistake_in("group g") == "2: expected: group NAME COUNT"
+  expect mistake_in("group g -1\nend") == "2: expected a number from 1 to 65536"
+  expect mistake_in("group g.h 1\nend").contains("a name is")
+  expect mistake_in("field n s4\ngroup g n\nend") == "3: a count has to be unsigned"
+  expect mistake_in("group g 2\nfield n u4\nend\ngroup h n\nend").starts_with("5: no field named")
+  expect mistake_in("group g 2\nfield a u4\nend\n".repeat(2))
+    == "6: there's already a field named g.a"
 }

@@ -10,11 +10,14 @@ pub type Step =
   | read(field: FieldId, encoding: Encoding)
   | skip(bit_count: Size)
   | when(mode: FieldId, values: List<Raw>, body: List<Step>)
+  | repeat(count: Count, body: List<Step>)
+
+pub type Count = fixed(Size) | value_of(FieldId)
 
 pub data Layout { steps: List<Step>, field_count: Size }
 
-// One value from a record.
-pub data Reading { field: FieldId, value: Raw }
+// One value from a record. It has an index for each group that its field is in, outermost first.
+pub data Reading { field: FieldId, indexes: List<Int>, value: Raw }
 
 // The record's size isn't the one that its layout calls for.
 pub type Misfit = too_short | too_long
@@ -22,7 +25,7 @@ pub type Misfit = too_short | too_long
 // Returns the readings in the order of their bits. The unused bits of the last byte are ignored.
 pub fn Layout.unpack(self, packed: [u8]) -> List<Reading> fails Misfit {
   var cursor = Cursor { latest: List.filled(@field_count, Raw(0)) }
-  cursor.follow(@steps, packed)
+  cursor.follow(@steps, packed, [])
   if 8 * packed.size - cursor.at >= 8 { fail :too_long }
   cursor.readings
 }
@@ -33,7 +36,7 @@ type Cursor {
   readings: List<Reading> = [],
 }
 
-fn Cursor.follow(edit self, steps: [Step], packed: [u8]) fails Misfit {
+fn Cursor.follow(edit self, steps: [Step], packed: [u8], indexes: [Int]) fails Misfit {
   for step in steps {
     match step {
       :read(field, encoding) => {
@@ -41,11 +44,29 @@ fn Cursor.follow(edit self, steps: [Step], packed: [u8]) fails Misfit {
         @advance(encoding.width, packed)
         value = encoding.read(packed, start)
         @latest[field] = value
-        @readings.push(Reading { field, value })
+        @readings.push(Reading { field, indexes: copy indexes, value })
       }
       :skip(bit_count) => @advance(bit_count, packed)
-      :when(mode, values, body) => if values.has(@latest[mode]) { @follow(body, packed) }
+      :when(mode, values, body) => if values.has(@latest[mode]) { @follow(body, packed, indexes) }
+      :repeat(count, body) => @repeat(count, body, packed, indexes)
     }
+  }
+}
+
+fn Cursor.repeat(edit self, count: Count, body: [Step], packed: [u8], outer: [Int]) fails Misfit {
+  times = match count {
+    :fixed(n) => i128(n)
+    :value_of(field) => @latest[field]
+  }
+
+  var index = 0
+  while index < times {
+    start = @at
+    @follow(body, packed, outer + [index])
+
+    // If this pass took no bits, nor would the rest, and a record may ask for 2^64 of them.
+    if @at == start { break }
+    index += 1
   }
 }
 
