@@ -1,4 +1,5 @@
 // A dictionary describes the records of one version. README.md gives the format of its file.
+import ./calibration { Amount, Millionths, Point, Table }
 import ./layout { Count, FieldId, Layout, Step }
 import ./raw { Encoding, Raw, Width }
 
@@ -8,7 +9,7 @@ pub const max_record_size = 8192
 pub type Version = u16
 
 // A field in a group is named after it, as in wheel.current.
-pub data Field { name: Text, encoding: Encoding }
+pub data Field { name: Text, encoding: Encoding, calibration: Frozen<Table>? }
 
 // Adds the name of one of the field's readings, as in wheel[2].current.
 pub fn Field.add_label(self, edit line: Text, indexes: [Int]) {
@@ -49,6 +50,7 @@ const no_version: LogLine = "a dictionary begins with: version NUMBER, from 0 to
 type Parser {
   line_number: Int = 1,
   version: Version? = none,
+  tables: Map<Text, Frozen<Table>> = Map(),
   fields: List<Field> = [],
   names: Set<Text> = Set(),
   block: Block = Block { kind: :record, line_number: 1 },  // The one that new lines go in.
@@ -78,8 +80,11 @@ fn Parser.add_line(edit self, words: [Str]) fails Mistake {
   }
 
   match words {
-    ["field", name, encoding] => @add_field(name, encoding)
-    ["field", ..] => fail @mistake("expected: field NAME TYPE")
+    ["field", name, encoding] => @add_field(name, encoding, none)
+    ["field", name, encoding, table_name] => @add_field(name, encoding, table_name)
+    ["field", ..] => fail @mistake("expected: field NAME TYPE [TABLE]")
+    ["table", name, unit, _, _, ..] => @add_table(name, unit, words[3..])
+    ["table", ..] => fail @mistake("expected: table NAME UNIT RAW:AMOUNT RAW:AMOUNT...")
     ["spare", bit_count] => @block.steps.push(:skip(@parse_count(bit_count)))
     ["spare", ..] => fail @mistake("expected: spare BITS")
     ["when", mode, _, ..] => @open_when(mode, words[2..])
@@ -105,14 +110,15 @@ fn Parser.finish(take self) -> Dictionary fails Mistake {
 
 // ## Fields
 
-fn Parser.add_field(edit self, name: Str, type_word: Str) fails Mistake {
+fn Parser.add_field(edit self, name: Str, type_word: Str, table_name: Str?) fails Mistake {
   @check_name(name)
   encoding = parse_encoding(type_word) else fail @mistake("a type is u1 to u64, or s1 to s64")
   full_name = "{@block.prefix}{name}"
   if not @names.add(full_name) { fail @mistake("there's already a field named {full_name}") }
 
+  table = if table_name is some(word) { some(@earlier_table(word)) } else { none }
   id: FieldId = @fields.size
-  @fields.push(Field { name: full_name, encoding })
+  @fields.push(Field { name: full_name, encoding, calibration: table })
   @block.fields[name] = id
   @block.steps.push(:read(id, encoding))
 }
@@ -130,6 +136,39 @@ fn Parser.earlier_field(self, name: Str) -> FieldId fails Mistake {
   }
 
   fail @mistake("no field named {name} comes earlier in this block, or in one around it")
+}
+
+// ## Calibration tables
+
+fn Parser.add_table(edit self, name: Str, unit: Str, point_words: [Str]) fails Mistake {
+  @check_name(name)
+  if @tables.has(name) { fail @mistake("there's already a table named {name}") }
+
+  // A colon suggests that the unit was left out, and the first point has taken its place.
+  if unit.char_list().any(c => c == ':' or c.is_space() or c.is_unsafe_to_print()) {
+    fail @mistake("a unit is one printable word, with no colon")
+  }
+
+  points = point_words.map(word => @parse_point(word))
+  if any i in 1..points.size { points[i - 1].raw >= points[i].raw } {
+    fail @mistake("a table's raw values have to rise")
+  }
+
+  @tables[name] = Frozen.of(Table { unit, points })
+}
+
+fn Parser.parse_point(self, word: Str) -> Point fails Mistake {
+  (raw_word, rest) = word.cut(':')
+  amount_word = rest else fail @mistake("expected RAW:AMOUNT, and not {word}")
+  amount = parse_amount(amount_word)
+    else fail @mistake("an amount is within 1e12 of zero, with at most six decimal places")
+  Point { raw: @parse_raw(raw_word), amount }
+}
+
+fn parse_amount(word: Str) -> Amount? { Amount.of(try Millionths.read(word)) }
+
+fn Parser.earlier_table(self, name: Str) -> Frozen<Table> fails Mistake {
+  @tables.get(name) else fail @mistake("no table named {name} comes earlier")
 }
 
 // ## Blocks

@@ -53,7 +53,7 @@ test "a record has to be exactly as long as its fields need" {
 
 test mistake_in {
   "field a u64\nfield b s1" => "nothing"
-  "field a"                 => "2: expected: field NAME TYPE"
+  "field a"                 => "2: expected: field NAME TYPE [TABLE]"
   "field a u0"              => "2: a type is u1 to u64, or s1 to s64"
   "field a s65"             => "2: a type is u1 to u64, or s1 to s64"
   "field a 8"               => "2: a type is u1 to u64, or s1 to s64"
@@ -167,4 +167,26 @@ test "mistakes in groups" {
   expect mistake_in("group g 2\nfield n u4\nend\ngroup h n\nend").starts_with("5: no field named")
   expect mistake_in("group g 2\nfield a u4\nend\n".repeat(2))
     == "6: there's already a field named g.a"
+}
+
+// ## Calibration tables
+
+test "a field has the table that it names" {
+  parsed = parse("version 1\ntable heat °C -8:-40 0:0 7:1.25e2\nfield a s4 heat\nfield b s4")
+  heat = parsed.fields[0].calibration else panic("a has a table")
+  expect heat.unit == "°C"
+  expect heat.convert(-1) == :amount(-5)
+  expect heat.convert(7) == :amount(125)
+  expect parsed.fields[1].calibration is none
+}
+
+test "mistakes in tables" {
+  expect mistake_in("table t V 0:0").starts_with("2: expected: table")
+  expect mistake_in("table t 0:0 1:1 2:2") == "2: a unit is one printable word, with no colon"
+  expect mistake_in("table t V 0:0 {each("0", "-1")}:1") == "2: a table's raw values have to rise"
+  expect mistake_in("table t V 0:0 1") == "2: expected RAW:AMOUNT, and not 1"
+  expect mistake_in("table t V 0:0 1:{each("0.0000001", "2e12", "")}").contains("an amount is")
+  expect mistake_in("table t V 0:0 18446744073709551616:1").contains("at most 64 bits")
+  expect mistake_in("table t V 0:0 1:1\n".repeat(2)) == "3: there's already a table named t"
+  expect mistake_in("field a u8 t") == "2: no table named t comes earlier"
 }
