@@ -1,20 +1,93 @@
 // The state that all connections share. A change runs on a draft, so if it fails or panics, the
 // state stays as it was and the other connections carry on.
-import shared_state { SharedState }
+import shared_state { SharedState, Table, Tx, Visitor }
+import tasks
 import ./catalog { Catalog }
-import ./layout { Reading }
+import ./command { Command }
+import ./dictionary { Version }
+import ./outbox { Outbox, Output }
+import ./plan { Plan, Share, SubscriberId }
+import ./planner { Planner }
 import ./record { Rejection }
 
 pub shared port Shared = SharedState<Broker>
 
 pub type Broker {
-  pub readonly catalog: Frozen<Catalog>,
-  pub readonly accepted_count: Int = 0,
-  pub readonly rejected_count: Int = 0,
+  planner: Frozen<Planner>,  // Frozen, so that the change for each record doesn't copy it.
+  outboxes: Table<SubscriberId, Outbox> = Table(),
+  joined_count: Int = 0,
+  accepted_count: Int = 0,
+  rejected_count: Int = 0,
+}
+
+fn Broker.visit_tables(edit self, edit visitor: Visitor) {
+  @outboxes.visit_with_rows(edit visitor, Outbox.visit_tables)
 }
 
 pub fn new(take dictionaries: Catalog) -> SharedState<Broker> {
-  shared_state.new(Broker { catalog: Frozen.of(dictionaries) })
+  shared_state.new(Broker { planner: Frozen.of(Planner(dictionaries)) }, Broker.visit_tables)
+}
+
+// ## Subscribers
+
+const output_added = tasks.Notify.new()
+
+// What a subscriber's task waits on for a record's values.
+pub fn output_signal(id: SubscriberId) -> tasks.Notify { output_added.derive(Int(id)) }
+
+pub fn Broker.join(edit self) -> SubscriberId {
+  @joined_count += 1
+  id = SubscriberId(@joined_count)
+  @outboxes.put(id, Outbox())
+  id
+}
+
+pub fn Broker.leave(edit self, id: SubscriberId) {
+  @outboxes.remove(id)
+  if @is_subscribed(id) { @planner.edit_value(edited => edited.forget(id)) }
+}
+
+pub fn Broker.is_subscribed(self, id: SubscriberId) -> Bool { @planner.interests.has(id) }
+
+pub fn Broker.has_output(self, id: SubscriberId) -> Bool { @outboxes.at(id).has_output() }
+
+pub fn Broker.take_output(edit self, id: SubscriberId) -> Output {
+  @outboxes.at_to_edit(id).take_output()
+}
+
+// ## Commands
+
+// Carries out a command, and puts its reply in the client's outbox.
+pub fn Broker.run(edit self, id: SubscriberId, given: Command) {
+  reply = match given {
+    :subscribe(form, names) => @edit_interests(edited => edited.subscribe(id, form, names))
+    :unsubscribe(form, names) => @edit_interests(edited => edited.unsubscribe(id, form, names))
+    :versions => ok(@planner.catalog.versions().map(version => "{version}"))
+    :status => ok(["accepted={@accepted_count}", "rejected={@rejected_count}"])
+    :publish => return @outboxes.at_to_edit(id).end(:publishing)
+    :bad_arguments => "ERR bad-arguments"
+
+    // The client may be speaking some other protocol, so its later lines mustn't run as commands.
+    :unknown => return @outboxes.at_to_edit(id).end(:bad_command)
+  }
+
+  @outboxes.at_to_edit(id).add("{reply}\n")
+}
+
+fn ok(words: [Text]) -> Text { "OK{words.map(word => " {word}").join("")}" }
+
+fn Broker.edit_interests(
+  edit self,
+  make_edit: nonblocking fn(edit Planner) fails planner.Refusal,
+) -> Text {
+  @planner.edit_value(make_edit) catch refusal {
+    return match refusal {
+      :unknown_name(name) => "ERR unknown-name {name}"
+      :no_table(name) => "ERR no-table {name}"
+    }
+  }
+
+  "OK"
 }
 
 // ## Records
@@ -22,23 +95,37 @@ pub fn new(take dictionaries: Catalog) -> SharedState<Broker> {
 // Accepted records are numbered from 1.
 pub type Verdict = accepted(number: Int) | rejected(Rejection)
 
-pub fn Broker.publish(edit self, bytes: [u8]) -> Verdict {
-  _ = @decode(bytes) catch reason {
+pub fn Broker.publish(edit self, edit tx: Tx, bytes: [u8]) -> Verdict {
+  (version, shares) = @decode(bytes) catch reason {
     @rejected_count += 1
     return :rejected(reason)
   }
 
   @accepted_count += 1
+  for share in shares {
+    @outboxes.at_to_edit(share.subscriber).add("DATA {@accepted_count} v{version}{share.values}\n")
+    tx.wake_all(output_signal(share.subscriber))
+  }
+
   :accepted(@accepted_count)
 }
 
-fn Broker.decode(self, bytes: [u8]) -> List<Reading> fails Rejection {
+fn Broker.decode(edit self, bytes: [u8]) -> (Version, List<Share>) fails Rejection {
   opened = record.open(bytes)
-  named = @catalog.get(opened.version) else fail :unknown_version
-  named.layout.unpack(opened.packed) catch misfit {
+  current = @plan_for(opened.version) else fail :unknown_version
+  readings = current.layout.unpack(opened.packed) catch misfit {
     match misfit {
       :too_short => fail :too_short
       :too_long => fail :too_long
     }
   }
+
+  named = @planner.catalog.get(opened.version) else panic("only a known version has a plan")
+  (opened.version, current.shares(named.fields, readings))
+}
+
+fn Broker.plan_for(edit self, version: Version) -> Frozen<Plan>? {
+  if @planner.catalog.get(version) is none { return none }
+  if not @planner.plans.has(version) { @planner.edit_value(edited => edited.build_plan(version)) }
+  @planner.plans[version]
 }

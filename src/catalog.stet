@@ -1,5 +1,5 @@
 // The dictionaries that the broker knows, by version.
-import ./dictionary { Dictionary, Version }
+import ./dictionary { Dictionary, Field, Version }
 
 pub type Catalog { dictionaries: Map<Version, Dictionary> = Map() }
   // A dictionary is only ever found under its own version.
@@ -13,6 +13,11 @@ pub fn Catalog.new() -> Catalog { Catalog {} }
 pub fn Catalog.get(self, version: Version) -> read Dictionary? { @dictionaries.get(version) }
 
 pub fn Catalog.versions(self) -> List<Version> { @dictionaries.keys().sorted() }
+
+// Whether any version has a field of this name that passes the test.
+pub fn Catalog.has_field(self, name: Str, is_suitable: fn(Field) -> Bool) -> Bool {
+  @dictionaries.any((_, each) => each.field_named(name) is some(field) and is_suitable(field))
+}
 
 // Adding the same dictionary again does nothing.
 pub fn Catalog.add(edit self, added: Dictionary) fails Conflict {

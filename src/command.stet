@@ -1,12 +1,35 @@
 // Parses a client's line. README.md lists the commands.
+import ./plan { Form }
 
-pub type Command = publish | versions | status
+pub type Command =
+  | subscribe(form: Form, names: List<Text>)
+  | unsubscribe(form: Form, names: List<Text>)
+  | versions
+  | status
+  | publish
+  | bad_arguments
+  | unknown
 
-pub fn parse(line: [u8]) -> Command? {
-  match (try line.utf8()).words().list() {
-    ["PUBLISH"] => :publish
+pub fn parse(line: [u8]) -> Command {
+  words = (line.utf8() else return :unknown).words().list()
+  if parse_words(words) is some(parsed) { return parsed }
+  if words is ["SUB" | "UNSUB" | "VERSIONS" | "STATUS" | "PUBLISH", ..] { return :bad_arguments }
+  :unknown
+}
+
+fn parse_words(words: [Str]) -> Command? {
+  match words {
+    ["SUB", form, _, ..] => :subscribe(try parse_form(form), words[2..].map(word => copy word))
+    ["UNSUB", form, _, ..] => :unsubscribe(try parse_form(form), words[2..].map(word => copy word))
     ["VERSIONS"] => :versions
     ["STATUS"] => :status
+    ["PUBLISH"] => :publish
     else => none
   }
+}
+
+table parse_form(word: Str) -> Form? {
+  "raw" => :raw
+  "cal" => :calibrated
+  else  => none
 }

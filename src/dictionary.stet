@@ -27,7 +27,10 @@ pub type Dictionary {
   pub readonly version: Version,
   pub readonly fields: List<Field>,
   pub readonly layout: Layout,
+  ids: Map<Text, FieldId>,
 }
+
+pub fn Dictionary.field_named(self, name: Str) -> read Field? { @fields[try @ids.get(name)] }
 
 // What's wrong with a dictionary's file, and where.
 pub data Mistake { line_number: Int, reason: LogLine }
@@ -52,7 +55,7 @@ type Parser {
   version: Version? = none,
   tables: Map<Text, Frozen<Table>> = Map(),
   fields: List<Field> = [],
-  names: Set<Text> = Set(),
+  ids: Map<Text, FieldId> = Map(),
   block: Block = Block { kind: :record, line_number: 1 },  // The one that new lines go in.
   outer_blocks: List<Block> = [],                          // Those around it, outermost first.
 }
@@ -105,6 +108,7 @@ fn Parser.finish(take self) -> Dictionary fails Mistake {
     version: @version else fail @mistake(no_version),
     layout: Layout { steps: @block.steps, field_count: @fields.size },
     fields: @fields,
+    ids: @ids,
   }
 }
 
@@ -114,10 +118,11 @@ fn Parser.add_field(edit self, name: Str, type_word: Str, table_name: Str?) fail
   @check_name(name)
   encoding = parse_encoding(type_word) else fail @mistake("a type is u1 to u64, or s1 to s64")
   full_name = "{@block.prefix}{name}"
-  if not @names.add(full_name) { fail @mistake("there's already a field named {full_name}") }
+  if @ids.has(full_name) { fail @mistake("there's already a field named {full_name}") }
 
   table = if table_name is some(word) { some(@earlier_table(word)) } else { none }
   id: FieldId = @fields.size
+  @ids[full_name] = id
   @fields.push(Field { name: full_name, encoding, calibration: table })
   @block.fields[name] = id
   @block.steps.push(:read(id, encoding))

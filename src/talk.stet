@@ -5,41 +5,61 @@ import tasks
 import server/listener
 import ./broker { Shared }
 import ./command
+import ./outbox { Ending }
+import ./plan { SubscriberId }
 
 const max_line_size = 8192
+const idle_timeout = 10m
 
-pub const options: listener.Options = listener.Options { read_timeout: 60s, shutdown_timeout: 4s }
+pub const options: listener.Options = listener.Options {
+  idle_timeout,
+  read_timeout: 60s,
+  shutdown_timeout: 4s,
+}
 
 pub fn handle_connection(edit connection: listener.Connection) {
+  if serve_commands(edit connection) is :publishing { receive_records(edit connection) }
+}
+
+// However a connection ends, even in a panic, this ends its subscriptions.
+unique type Member { id: SubscriberId } cleanup leave(id)
+
+fn leave(id: SubscriberId) { shared_state.change(Shared, (state, _) => state.leave(id)) }
+
+fn serve_commands(edit connection: listener.Connection) -> Ending {
+  member = Member { id: shared_state.change(Shared, (state, _) => state.join()) }
   loop {
+    output = shared_state.change(Shared, (state, _) => state.take_output(member.id))
+    connection.send(output.text)
+    if output.ending is some(ending) { return ending }
+
     connection.mark_idle()
-    line = connection.read_line(max_line_size)
+    line = connection.read_line_or(
+      max_line_size,
+      broker.output_signal(member.id),
+      () => shared_state.read(Shared, state => state.has_output(member.id)),
+    ) else continue
+    if line.trim().is_empty() { continue }
 
-    // The client may be speaking some other protocol, so its later lines mustn't run as commands.
-    parsed = command.parse(line) else return connection.send("BYE bad-command\n")
-    reply = match parsed {
-      :publish => return receive_records(edit connection)
-      :versions => shared_state.read(Shared, state => {
-        "OK {state.catalog.versions().map(version => "{version}").join(" ")}"
-      })
-      :status => shared_state.read(Shared, state => {
-        "OK accepted={state.accepted_count} rejected={state.rejected_count}"
-      })
-    }
+    given = command.parse(line)
+    is_subscribed = shared_state.change(Shared, (state, _) => {
+      state.run(member.id, given)
+      state.is_subscribed(member.id)
+    })
 
-    connection.send("{reply}\n")
+    // A subscriber may only listen. TCP keepalive drops a dead one.
+    connection.idle_timeout = if is_subscribed { forever } else { idle_timeout }
   }
 }
 
 // Each record follows its size, so one that's rejected doesn't affect the next.
 fn receive_records(edit connection: listener.Connection) {
-  connection.idle_timeout = forever  // A rover may be quiet. TCP keepalive drops a dead one.
-  connection.send("OK\n")
+  connection.idle_timeout = forever  // A rover may be quiet for hours.
   loop {
     connection.mark_idle()
     size = connection.read_exact(2).be16(0) else panic("two bytes were read")
     bytes = connection.read_exact(size)
-    match shared_state.change(Shared, (state, _) => state.publish(bytes)) {
+    match shared_state.change(Shared, (state, tx) => state.publish(edit tx, bytes)) {
       :accepted(number) => connection.send("OK {number}\n")
       :rejected(reason) => connection.send("ERR {reason.word}\n")
     }
