@@ -1,5 +1,6 @@
 // These tests run the real main on a simulated network, disk and clock.
-import server/scenarios { checkpoint, close, send_sigterm, wait, write_bytes }
+import tasks
+import server/scenarios { checkpoint, close, send_sigterm, wait, write_bytes, write_bytes_until }
 
 with scenarios
 
@@ -237,5 +238,59 @@ test "subscriptions end when their client leaves, or starts to publish" {
     expect send("bo", concat(["PUBLISH\n", framed(2, [3, 4])])) == "DATA 1 v2 lamp=2\nOK\nOK 2\n"
     publish(2, [5, 6])
     expect receive("ann") + receive("bo") == ""
+  })
+}
+
+// ## Several clients at once
+
+test "a subscriber that stops reading is dropped with no gap, and holds up nobody else" {
+  long_name = "x".repeat(1000)
+  wide = "version 1\nfield n u8\ngroup g 200\nfield {long_name} u1\nend"
+  scenarios.run(
+    main,
+    settings: flags.map(flag => flag[..]),
+    files: [("dicts/a.dict", wide)],
+    () => {
+      expect send("rover", "PUBLISH\n") == "OK\n"
+      expect send("slow", "SUB raw g.{long_name}\n") == "OK\n"
+      expect send("ann", "SUB raw n\n") == "OK\n"
+      for n in 1..=30 {
+        publish(1, List.filled(26, u8(n)))
+        expect receive("ann") == "DATA {n} v1 n={n}\n"
+      }
+
+      reply = write_bytes_until("slow", [], 30s, _ => false)
+      lines = reply.bytes().utf8_lossy().lines()
+      expect reply.is_closed() and lines.last() == "BYE too-slow"
+      expect lines.size == 23
+      for i, line in lines[..22] { expect line.starts_with("DATA {i + 1} v1 g[0].") }
+    },
+  )
+}
+
+test "while two rovers publish and others come and go, a subscriber gets every record in order" {
+  with_rover(() => {
+    expect send("lander", "PUBLISH\n") == "OK\n"
+    expect send("ann", "SUB raw lamp\n") == "OK\n"
+    requests = [
+      ("rover", framed(2, [10, 1]) + framed(2, [20, 2])),
+      ("lander", framed(2, [30, 3])),
+      ("bo", copy "SUB raw tilt\nUNSUB raw tilt\nSUB raw lamp\nGO\n".bytes),
+    ]
+    replies = simulate(only: [], () => tasks.map(requests, ((name, bytes)) => send(name, bytes)))
+
+    // Each rover's replies say which numbers its records were given.
+    numbers = (replies[0] + replies[1]).lines().map(line => line.trim_prefix("OK "))
+    expect numbers.sorted() == ["1", "2", "3"] and numbers[0] < numbers[1]
+    lamps = List.filled_by(3, i => "DATA {numbers[i]} v2 lamp={i + 1}")
+    expect receive("ann").lines() == lamps.sorted().map(line => line[..])
+
+    // Between two of its replies, the other subscriber only gets what it then wanted.
+    tilts = List.filled_by(3, i => "DATA {numbers[i]} v2 tilt={10 * (i + 1)}")
+    [before, with_tilt, between, with_lamp] =
+      replies[2].split_text("OK\n").list() else panic("three commands succeed")
+    expect before == "" and between == ""
+    expect with_tilt.lines().all(line => tilts.has(line))
+    expect with_lamp.trim_suffix("BYE bad-command\n").lines().all(line => lamps.has(line))
   })
 }

@@ -15,6 +15,8 @@ pub const options: listener.Options = listener.Options {
   idle_timeout,
   read_timeout: 60s,
   shutdown_timeout: 4s,
+  files_per_connection: 0,
+  memory_per_connection: 2 * outbox.max_backlog,  // One backlog being sent, and the next one.
 }
 
 pub fn handle_connection(edit connection: listener.Connection) {
