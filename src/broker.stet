@@ -63,6 +63,8 @@ pub fn Broker.run(edit self, id: SubscriberId, given: Command) {
     :subscribe(form, names) => @edit_interests(edited => edited.subscribe(id, form, names))
     :unsubscribe(form, names) => @edit_interests(edited => edited.unsubscribe(id, form, names))
     :versions => ok(@planner.catalog.versions().map(version => "{version}"))
+    :fields(version) => @list_fields(version)
+    :plan(version) => @list_planned_fields(version)
     :status => ok(["accepted={@accepted_count}", "rejected={@rejected_count}"])
     :publish => return @outboxes.at_to_edit(id).end(:publishing)
     :bad_arguments => "ERR bad-arguments"
@@ -75,6 +77,18 @@ pub fn Broker.run(edit self, id: SubscriberId, given: Command) {
 }
 
 fn ok(words: [Text]) -> Text { "OK{words.map(word => " {word}").join("")}" }
+
+const unknown_version = "ERR unknown-version"
+
+fn Broker.list_fields(self, version: Version) -> Text {
+  named = @planner.catalog.get(version) else return unknown_version
+  ok(named.fields.map(field => field.description()))
+}
+
+fn Broker.list_planned_fields(edit self, version: Version) -> Text {
+  current = @plan_for(version) else return unknown_version
+  ok(current.kept.keys().sorted().map(id => current.fields[id].name))
+}
 
 fn Broker.edit_interests(
   edit self,
@@ -120,8 +134,7 @@ fn Broker.decode(edit self, bytes: [u8]) -> (Version, List<Share>) fails Rejecti
     }
   }
 
-  named = @planner.catalog.get(opened.version) else panic("only a known version has a plan")
-  (opened.version, current.shares(named.fields, readings))
+  (opened.version, current.shares(readings))
 }
 
 fn Broker.plan_for(edit self, version: Version) -> Frozen<Plan>? {

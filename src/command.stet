@@ -1,10 +1,13 @@
 // Parses a client's line. README.md lists the commands.
+import ./dictionary { Version, parse_version }
 import ./plan { Form }
 
 pub type Command =
   | subscribe(form: Form, names: List<Text>)
   | unsubscribe(form: Form, names: List<Text>)
   | versions
+  | fields(Version)
+  | plan(Version)
   | status
   | publish
   | bad_arguments
@@ -13,8 +16,10 @@ pub type Command =
 pub fn parse(line: [u8]) -> Command {
   words = (line.utf8() else return :unknown).words().list()
   if parse_words(words) is some(parsed) { return parsed }
-  if words is ["SUB" | "UNSUB" | "VERSIONS" | "STATUS" | "PUBLISH", ..] { return :bad_arguments }
-  :unknown
+  match words {
+    ["SUB" | "UNSUB" | "VERSIONS" | "FIELDS" | "PLAN" | "STATUS" | "PUBLISH", ..] => :bad_arguments
+    else => :unknown
+  }
 }
 
 fn parse_words(words: [Str]) -> Command? {
@@ -22,6 +27,8 @@ fn parse_words(words: [Str]) -> Command? {
     ["SUB", form, _, ..] => :subscribe(try parse_form(form), words[2..].map(word => copy word))
     ["UNSUB", form, _, ..] => :unsubscribe(try parse_form(form), words[2..].map(word => copy word))
     ["VERSIONS"] => :versions
+    ["FIELDS", version] => :fields(try parse_version(version))
+    ["PLAN", version] => :plan(try parse_version(version))
     ["STATUS"] => :status
     ["PUBLISH"] => :publish
     else => none

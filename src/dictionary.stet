@@ -11,6 +11,13 @@ pub type Version = u16
 // A field in a group is named after it, as in wheel.current.
 pub data Field { name: Text, encoding: Encoding, calibration: Frozen<Table>? }
 
+// Returns the name, the type and any unit, as in wheel.current:s11:A.
+pub fn Field.description(self) -> Text {
+  sign = if @encoding.is_signed { "s" } else { "u" }
+  unit = if @calibration is some(table) { ":{table.unit}" } else { "" }
+  "{@name}:{sign}{@encoding.width}{unit}"
+}
+
 // Adds the name of one of the field's readings, as in wheel[2].current.
 pub fn Field.add_label(self, edit line: Text, indexes: [Int]) {
   var rest = @name[..]
@@ -25,7 +32,7 @@ pub fn Field.add_label(self, edit line: Text, indexes: [Int]) {
 
 pub type Dictionary {
   pub readonly version: Version,
-  pub readonly fields: List<Field>,
+  pub readonly fields: Frozen<List<Field>>,
   pub readonly layout: Layout,
   ids: Map<Text, FieldId>,
 }
@@ -107,7 +114,7 @@ fn Parser.finish(take self) -> Dictionary fails Mistake {
   Dictionary {
     version: @version else fail @mistake(no_version),
     layout: Layout { steps: @block.steps, field_count: @fields.size },
-    fields: @fields,
+    fields: Frozen.of(@fields),
     ids: @ids,
   }
 }

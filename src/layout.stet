@@ -22,6 +22,8 @@ pub data Reading { field: FieldId, indexes: List<Int>, value: Raw }
 // The record's size isn't the one that its layout calls for.
 pub type Misfit = too_short | too_long
 
+// ## Unpacking
+
 // Returns the readings in the order of their bits. The unused bits of the last byte are ignored.
 pub fn Layout.unpack(self, packed: [u8]) -> List<Reading> fails Misfit {
   var cursor = Cursor { latest: List.filled(@field_count, Raw(0)) }
@@ -73,4 +75,67 @@ fn Cursor.repeat(edit self, count: Count, body: [Step], packed: [u8], outer: [In
 fn Cursor.advance(edit self, bit_count: Size, packed: [u8]) fails Misfit {
   if bit_count > 8 * packed.size - @at { fail :too_short }
   @at += bit_count
+}
+
+// ## Narrowing
+
+// The modes and counts. They decide where the other fields are, and how long a record has to be.
+pub fn Layout.controls(self) -> List<FieldId> { controls_in(@steps) }
+
+fn controls_in(steps: [Step]) -> List<FieldId> {
+  var found = List<FieldId>()
+  for step in steps {
+    match step {
+      :read(_, _) | :skip(_) => {}
+      :when(mode, _, body) => found += [mode] + controls_in(body)
+      :repeat(:value_of(count), body) => found += [count] + controls_in(body)
+      :repeat(:fixed(_), body) => found += controls_in(body)
+    }
+  }
+
+  found
+}
+
+// Returns a layout for the same records that reads only the kept fields, and passes over each run
+// of the others in one step. The kept fields have to include the controls.
+pub fn Layout.narrowed(self, kept: Set<FieldId>) -> Layout {
+  Layout { steps: narrow_steps(@steps, kept), field_count: @field_count }
+}
+
+fn narrow_steps(steps: [Step], kept: Set<FieldId>) -> List<Step> {
+  var narrowed = List<Step>()
+  for step in steps { push_step(edit narrowed, narrow_step(step, kept)) }
+  narrowed
+}
+
+fn narrow_step(step: Step, kept: Set<FieldId>) -> Step {
+  match step {
+    :read(field, encoding) => if kept.has(field) { step } else { :skip(encoding.width) }
+    :skip(_) => step
+    :when(mode, values, body) => :when(mode, values, narrow_steps(body, kept))
+    :repeat(count, body) => repeat_step(count, narrow_steps(body, kept))
+  }
+}
+
+// A fixed number of skips becomes one skip.
+fn repeat_step(count: Count, take body: List<Step>) -> Step {
+  if count is :fixed(times)
+      and body is [:skip(each)]
+      and times.checked_mul(each) is some(product)
+      and Size.of(product) is some(total) {
+    return :skip(total)
+  }
+
+  :repeat(count, body)
+}
+
+// A skip that follows another is merged into it.
+fn push_step(edit steps: List<Step>, take step: Step) {
+  if steps.last() is some(:skip(before))
+      and step is :skip(more)
+      and Size.of(before + more) is some(total) {
+    steps[steps.size - 1] = :skip(total)
+  } else {
+    steps.push(step)
+  }
 }

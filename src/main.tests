@@ -294,3 +294,25 @@ test "while two rovers publish and others come and go, a subscriber gets every r
     expect with_lamp.trim_suffix("BYE bad-command\n").lines().all(line => lamps.has(line))
   })
 }
+
+// ## Plans
+
+test "a version's plan reads the modes, and whatever its current subscribers want" {
+  with_server(() => {
+    expect send("cy", "PLAN 1\nPLAN 2\nPLAN 3\n") == "OK mode\nOK\nERR unknown-version\n"
+    expect send("ann", "SUB raw wheel.slip tilt\n") == "OK\n"
+    expect send("bo", "SUB cal tilt\n") == "OK\n"
+    expect send("cy", "PLAN 1\nPLAN 2\n") == "OK mode tilt wheel.slip\nOK tilt\n"
+    close("ann")
+    wait(1s)
+    expect send("cy", "PLAN 1\n") == "OK mode tilt\n"
+    expect send("bo", "UNSUB cal tilt\nPLAN 1\n") == "OK\nOK mode\n"
+  })
+}
+
+test "a version's fields can be listed" {
+  with_server(() => {
+    expect send("ann", "FIELDS 1\n") == "OK mode:u4 tilt:s12:deg wheel.slip:s4\n"
+    expect send("ann", "FIELDS 3\nFIELDS 65537\n") == "ERR unknown-version\nERR bad-arguments\n"
+  })
+}

@@ -1,6 +1,6 @@
 // An extraction plan says what to read from the records of one version, and who gets each value.
 import ./dictionary { Dictionary, Field }
-import ./layout { Layout, Reading }
+import ./layout { FieldId, Layout, Reading }
 import ./raw { Raw }
 
 pub type SubscriberId = distinct Int
@@ -12,6 +12,8 @@ pub type Interests = Map<SubscriberId, Frozen<Set<Interest>>>
 
 pub type Plan {
   pub readonly layout: Layout,
+  pub readonly fields: Frozen<List<Field>>,
+  pub readonly kept: Set<FieldId>,  // The fields that the layout reads.
   subscribers: List<SubscriberId>,
   audiences: List<Audience>,  // One for each of the dictionary's fields.
 }
@@ -26,7 +28,18 @@ pub fn Plan.new(named: Dictionary, interests: Interests) -> Plan {
     calibrated: who_wants(wishes, Interest { name: field.name, form: :calibrated }),
   })
 
-  Plan { layout: named.layout, subscribers: interests.keys(), audiences }
+  var kept = Set.of(named.layout.controls())
+  for id, audience in audiences {
+    if not (audience.raw.is_empty() and audience.calibrated.is_empty()) { kept.add(id) }
+  }
+
+  Plan {
+    layout: named.layout.narrowed(kept),
+    fields: named.fields,
+    kept,
+    subscribers: interests.keys(),
+    audiences,
+  }
 }
 
 fn who_wants(wishes: [Frozen<Set<Interest>>], interest: Interest) -> List<Size> {
@@ -43,7 +56,7 @@ pub data Share { subscriber: SubscriberId, values: Text }
 
 // Divides up a record's readings, and leaves out the subscribers that want none of them. A value is
 // converted and written just once, however many subscribers want it.
-pub fn Plan.shares(self, fields: [Field], readings: [Reading]) -> List<Share> {
+pub fn Plan.shares(self, readings: [Reading]) -> List<Share> {
   var shares = @subscribers.map(subscriber => Share { subscriber, values: "" }), item = ""
   for reading in readings {
     audience = @audiences[reading.field]
@@ -52,7 +65,7 @@ pub fn Plan.shares(self, fields: [Field], readings: [Reading]) -> List<Share> {
       if positions.is_empty() { continue }
 
       item.clear()
-      add_item(edit item, fields[reading.field], reading, form)
+      add_item(edit item, @fields[reading.field], reading, form)
       for position in positions { shares[position].values.add(item) }
     }
   }
