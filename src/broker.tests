@@ -1,0 +1,177 @@
+// Compares the broker with a model rover. The model makes up dictionaries, chooses values, and
+// packs them a bit at a time. So it knows what each subscriber should get without unpacking
+// anything.
+import random { Rng }
+
+// ## Made-up dictionaries
+
+type Part =
+  | field(ModelField)
+  | spare(bit_count: Int)
+  | when(mode: Text, values: List<i128>, parts: List<Part>)
+  | group(name: Text, count: Text, parts: List<Part>)
+
+// Every field is calibrated to half its raw value, from -100 to 100.
+data ModelField { name: Text, full_name: Text, width: Int, is_signed: Bool }
+
+const halves = "table halves V -100:-50 0:0 100:50"
+
+// The versions use the same names, but for different bits.
+type Author { rng: Rng, full_names: List<Text> = [], text: Text = "" }
+
+// `small` has the two-bit fields that a mode or a count may refer to.
+fn Author.write_parts(edit self, prefix: Str, depth: Int, take small: List<Text>) -> List<Part> {
+  var parts = List<Part>(), controls = small
+  for _ in 0..1 + @rng.below(6) {
+    kind = @rng.below(if depth < 3 { 7 } else { 5 })
+    control = copy (@rng.choice(controls) else "")
+    if kind == 0 {
+      bit_count = 1 + @rng.below(20)
+      @text.add("spare {bit_count}\n")
+      parts.push(:spare(bit_count))
+    } else if kind == 5 and control != "" {
+      values = List.filled_by(2, _ => i128(@rng.below(4)))
+      @text.add("when {control} {values[0]} {values[1]}\n")
+      parts.push(:when(control, values, @write_parts(prefix, depth + 1, controls)))
+      @text.add("end\n")
+    } else if kind == 6 {
+      count = if control != "" and @rng.below(2) == 0 { control } else { "{1 + @rng.below(3)}" }
+      @text.add("group g{depth} {count}\n")
+      inner = @write_parts("{prefix}g{depth}.", depth + 1, controls)
+      parts.push(:group("g{depth}", count, inner))
+      @text.add("end\n")
+    } else {
+      field = @write_field(prefix, is_small: kind <= 2)
+      if kind <= 2 { controls.push(field.name) }
+      parts.push(:field(field))
+    }
+  }
+
+  parts
+}
+
+fn Author.write_field(edit self, prefix: Str, is_small: Bool) -> ModelField {
+  name = "f{@full_names.size}"
+  @full_names.push("{prefix}{name}")
+  width = if is_small {
+    2
+  } else {
+    1 + @rng.below(if @rng.below(2) == 0 { 9 } else { 64 })
+  }
+
+  is_signed = not is_small and @rng.below(2) == 0
+  @text.add("field {name} {if is_signed { "s" } else { "u" }}{width} halves\n")
+  ModelField { name, full_name: "{prefix}{name}", width, is_signed }
+}
+
+// ## Made-up records
+
+data Sent { full_name: Text, label: Text, value: i128 }
+
+type Rover {
+  rng: Rng,
+  bits: List<Int> = [],
+  values: Map<Text, i128> = Map(),
+  sent: List<Sent> = [],
+}
+
+fn Rover.pack(edit self, parts: [Part], label_prefix: Str) {
+  for part in parts {
+    match part {
+      :field(field) => {
+        var value = i128(0)
+        for i in 0..field.width {
+          bit = @rng.below(2)
+          @bits.push(bit)
+          value = 2 * value + if i == 0 and field.is_signed { -bit } else { bit }
+        }
+
+        @values[field.name] = value
+        @sent.push(Sent { full_name: field.full_name, label: "{label_prefix}{field.name}", value })
+      }
+      :spare(bit_count) => for _ in 0..bit_count { @bits.push(@rng.below(2)) }
+      :when(mode, values, inner) => if values.has(@values[mode]) { @pack(inner, label_prefix) }
+      :group(name, count, inner) => for i in 0..(count.to_int() else Int(@values[count])) {
+        @pack(inner, "{label_prefix}{name}[{i}].")
+      }
+    }
+  }
+}
+
+fn Rover.record(edit self, version: Int) -> List<u8> {
+  while @bits.size % 8 != 0 { @bits.push(@rng.below(2)) }
+  var bytes: List<u8> = [0, u8(version)]
+  for at in 0..@bits.size by 8 {
+    var byte = 0
+    for bit in @bits[at..at + 8] { byte = 2 * byte + bit }
+    bytes.push(u8(byte))
+  }
+
+  bytes
+}
+
+fn expected_values(sent: [Sent], wanted: Set<(Text, Text)>) -> Text {
+  var text = ""
+  for each in sent {
+    if wanted.has(("raw", each.full_name)) { text.add(" {each.label}={each.value}") }
+    if wanted.has(("cal", each.full_name)) { text.add(" {each.label}={half_of(each.value)}") }
+  }
+
+  text
+}
+
+fn half_of(value: i128) -> Text {
+  if value < -100 { return "below-table" }
+  if value > 100 { return "above-table" }
+  "{F64(Int(value)) / 2.0}:V"
+}
+
+// ## The comparison
+
+data Client { id: SubscriberId, wanted: Set<(Text, Text)> = Set() }
+
+test "each subscriber gets what the rover packed, however interests change" (seed: u32) {
+  var rng = random.new(seed), dictionaries = Catalog()
+  var layouts = List<List<Part>>(), names = List<Text>()
+  for version in 0..3 {
+    var author = Author { rng: random.new(u32(rng.below(1 << 32))) }
+    layouts.push(author.write_parts("", 0, []))
+    names.extend(author.full_names)
+    dictionaries.add(dictionary.parse("version {version}\n{halves}\n{author.text}"))
+  }
+
+  var state = Broker { planner: Frozen.of(Planner(dictionaries)) }, tx = Tx.for_test()
+  var clients = List.filled_by(3, _ => Client { id: state.join() }), accepted = 0
+  for _ in 0..40 {
+    edit changed = clients[rng.below(3)]
+    if rng.below(20) == 0 {
+      state.leave(changed.id)
+      changed = Client { id: state.join() }
+    } else if rng.choice(names) is some(name) {
+      verb = if rng.below(4) == 0 { "UNSUB" } else { "SUB" }
+      form = if rng.below(2) == 0 { "raw" } else { "cal" }
+      state.run(changed.id, command.parse("{verb} {form} {name}"))
+      expect state.take_output(changed.id).text == "OK\n"
+      if verb == "SUB" { changed.wanted.add((form, name)) }
+      if verb == "UNSUB" { changed.wanted.swap_remove((form, name)) }
+    }
+
+    version = rng.below(3)
+    var rover = Rover { rng: random.new(u32(rng.below(1 << 32))) }
+    rover.pack(layouts[version], "")
+    bytes = rover.record(version)
+    if bytes.size > 2 {
+      cut = bytes[..2 + rng.below(bytes.size - 2)]
+      expect state.publish(edit tx, cut) == :rejected(:too_short)
+    }
+
+    expect state.publish(edit tx, bytes + [0]) == :rejected(:too_long)
+    accepted += 1
+    expect state.publish(edit tx, bytes) == :accepted(accepted)
+    for client in clients {
+      values = expected_values(rover.sent, client.wanted)
+      line = if values == "" { "" } else { "DATA {accepted} v{version}{values}\n" }
+      expect state.take_output(client.id).text == line
+    }
+  }
+}
