@@ -28,6 +28,14 @@ pub fn new(take dictionaries: Catalog) -> SharedState<Broker> {
   shared_state.new(Broker { planner: Frozen.of(Planner(dictionaries)) }, Broker.visit_tables)
 }
 
+// ## Dictionaries
+
+pub fn Broker.dictionaries(self) -> Catalog { @planner.catalog.value }
+
+pub fn Broker.set_dictionaries(edit self, loaded: Catalog) {
+  @planner.edit_value(edited => edited.set_catalog(loaded))
+}
+
 // ## Subscribers
 
 const output_added = tasks.Notify.new()

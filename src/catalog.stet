@@ -21,6 +21,18 @@ pub fn Catalog.has_field(self, name: Str, is_suitable: fn(Field) -> Bool) -> Boo
 
 // Adding the same dictionary again does nothing.
 pub fn Catalog.add(edit self, added: Dictionary) fails Conflict {
+  // A version never changes its meaning, and no other version is affected.
+  claim every version: Version {
+    if (old self).get(version) is not none or version != added.version {
+      identical(@get(version), (old self).get(version))
+    }
+  }
+
+  // A new version is always accepted.
+  claim if (old self).get(added.version) is none {
+    succeeds and identical(@get(added.version), some(added))
+  }
+
   if @dictionaries.get(added.version) is some(known) {
     if known != added { fail Conflict { version: added.version } }
   } else {

@@ -4,8 +4,10 @@ import settings
 import ./catalog { Catalog }
 import ./dictionary
 
-pub fn load(folder: Path) -> Catalog {
-  var found = Catalog()
+// Returns the known dictionaries, along with the folder's new ones. A known one stays even if its
+// file has gone, since a rover may still be sending that version.
+pub fn load(folder: Path, take known: Catalog) -> Catalog {
+  var found = known
   for name in io.list_names(folder) {
     // Editors keep their lock files and backups under hidden names.
     if name.starts_with(".") or not name.ends_with(".dict") { continue }
@@ -15,7 +17,7 @@ pub fn load(folder: Path) -> Catalog {
     }
 
     found.add(parsed) catch e {
-      fail invalid("in {name}: another file has version {e.version}")
+      fail invalid("in {name}: version {e.version} already means something else")
     }
   }
 

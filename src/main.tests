@@ -1,6 +1,8 @@
 // These tests run the real main on a simulated network, disk and clock.
 import tasks
-import server/scenarios { checkpoint, close, send_sigterm, wait, write_bytes, write_bytes_until }
+import server/scenarios {
+  checkpoint, close, reload_config, remove_file, send_sigterm, wait, write_bytes, write_bytes_until,
+}
 
 with scenarios
 
@@ -74,7 +76,7 @@ test "a mistake in a dictionary stops the server from starting" {
 test "two different dictionaries of one version stop the server from starting" {
   expect_no_start(
     [("dicts/a.dict", "version 1\nfield a u8"), ("dicts/b.dict", "version 1\nfield a s8")],
-    "in b.dict: another file has version 1",
+    "in b.dict: version 1 already means something else",
   )
 }
 
@@ -314,5 +316,36 @@ test "a version's fields can be listed" {
   with_server(() => {
     expect send("ann", "FIELDS 1\n") == "OK mode:u4 tilt:s12:deg wheel.slip:s4\n"
     expect send("ann", "FIELDS 3\nFIELDS 65537\n") == "ERR unknown-version\nERR bad-arguments\n"
+  })
+}
+
+// ## Reloading
+
+test "SIGHUP adds a version, which current subscriptions apply to" {
+  with_rover(() => {
+    expect send("ann", "SUB raw lamp\n") == "OK\n"
+    expect send("rover", framed(3, [0x80])) == "ERR unknown-version\n"
+    remove_file("dicts/a.dict")
+    reload_config([
+      ("dicts/b.dict", "# Only a comment has changed.\n{version_1}"),
+      ("dicts/c.dict", "version 3\nfield lamp u1"),
+    ])
+    wait(1s)
+    publish(3, [0x80])
+    publish(2, [1, 2])
+    expect receive("ann") == "DATA 1 v3 lamp=1\nDATA 2 v2 lamp=2\n"
+  })
+}
+
+test "a reload that would change a version, or has a mistake, changes nothing" {
+  with_rover(() => {
+    expect send("ann", "SUB cal tilt\n") == "OK\n"
+    since = checkpoint()
+    bad = each(version_1.replace("1000:90", "1000:45"), "version 4\nfield")
+    reload_config([("dicts/0.dict", "version 3"), ("dicts/b.dict", bad)])
+    wait(1s)
+    expect since.was_logged("in b.dict")
+    publish(1, [0x03, 0xe8])
+    expect send("ann", "VERSIONS\n") == "DATA 1 v1 tilt=90:deg\nOK 1 2\n"
   })
 }

@@ -14,6 +14,11 @@ pub fn Planner.new(take dictionaries: Catalog) -> Planner {
   Planner { catalog: Frozen.of(dictionaries) }
 }
 
+pub fn Planner.set_catalog(edit self, take dictionaries: Catalog) {
+  @catalog = Frozen.of(dictionaries)
+  @plans.clear()
+}
+
 // Builds a version's plan, if the version is known.
 pub fn Planner.build_plan(edit self, version: Version) {
   named = @catalog.get(version) else return
