@@ -22,7 +22,8 @@ data Options is cli.Cli {
 // The exit code is 2 for a bad option or dictionary, and 1 for any other failure.
 fn main() {
   Options { listen: address, dictionaries } = cli.read<Options>("rover-channels")
-  with Shared = broker.new(folder.load(dictionaries.path(), Catalog())) {
+  path = dictionaries.path()
+  with Shared = broker.new(folder.load(path, Catalog())) {
     has_listened = listener.serve(
       address.host,
       address.port,
@@ -30,18 +31,18 @@ fn main() {
       port => Console.line("listening on {address.line_with_port(port)}"),
       connection => talk.handle_connection(edit connection),
       talk.send_goodbye,
-      background: () => reload_at_each_sighup(dictionaries),
+      background: () => reload_at_each_sighup(path),
     )
     if not has_listened { tasks.quit(1) }
   }
 }
 
 // Watching the folder could catch a file half written, and a loaded version can't be corrected.
-fn reload_at_each_sighup(dictionaries: cli.File) {
+fn reload_at_each_sighup(path: Path) {
   settings.on_reload(
-    [dictionaries.path()],
+    [path],
     forever,
-    _ => folder.load(dictionaries.path(), shared_state.read(Shared, state => state.dictionaries())),
+    _ => folder.load(path, shared_state.read(Shared, state => state.dictionaries())),
     loaded => shared_state.change(Shared, (state, _) => state.set_dictionaries(loaded)),
   )
 }
