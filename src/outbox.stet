@@ -23,7 +23,8 @@ pub fn Outbox.has_output(self) -> Bool { not @lines.is_empty() or @ending is not
 
 pub fn Outbox.add(edit self, take line: Text) {
   // A line is never dropped without ending the connection, and nothing follows a dropped one.
-  claim @lines.size() == old @lines.size() + Int(@ending is none)
+  claim if @ending is none { @backlog == old @backlog + line.size }
+  claim if @ending is not none { identical(@lines, old @lines) }
   claim if old @ending is not none { @ending == old @ending }
   claim (@ending is none) == (old @ending is none and old @backlog < max_backlog)
 
