@@ -1,0 +1,135 @@
+#!/usr/bin/env python3
+"""Runs the built broker on real sockets, with its largest records and many subscribers."""
+import os
+import pathlib
+import shutil
+import signal
+import socket
+import struct
+import subprocess
+import threading
+import time
+
+PORT = int(os.environ["PORT"])
+SAMPLES = pathlib.Path(__file__).resolve().parent.parent / "dictionaries"
+
+
+class Client:
+    """A connection whose first command has succeeded."""
+
+    def __init__(self, command):
+        self.socket = socket.create_connection(("127.0.0.1", PORT), timeout=30)
+        self.lines = self.socket.makefile("r", encoding="utf-8")
+        assert self.ask(command).startswith("OK")
+
+    def read(self):
+        return self.lines.readline().rstrip("\n")
+
+    def ask(self, command):
+        self.socket.sendall(f"{command}\n".encode())
+        return self.read()
+
+    def __del__(self):
+        self.lines.close()
+        self.socket.close()
+
+
+def framed(version, *fields):
+    """Packs (value, width) pairs into a record, after its size."""
+    bits = "".join(format(value % (1 << width), f"0{width}b") for value, width in fields)
+    bits += "0" * (-len(bits) % 8)
+    packed = int(bits, 2).to_bytes(len(bits) // 8, "big")
+    return struct.pack(">HH", 2 + len(packed), version) + packed
+
+
+def publish(frames):
+    rover = Client("PUBLISH")
+    sender = threading.Thread(target=rover.socket.sendall, args=(b"".join(frames),))
+    sender.start()
+    replies = [rover.read() for _ in frames]
+    sender.join()
+    return replies
+
+
+def values_of(line):
+    return line.split(" ", 2)[2]
+
+
+def the_sample_dictionary():
+    ann = Client("SUB cal battery wheel.current")
+    publish([framed(1, (1, 2), (1024, 12), (-250, 11), (1023, 11))])
+    assert values_of(ann.read()) == (
+        "v1 battery=12:V wheel[0].current=-1.25:A wheel[1].current=above-table"
+    )
+
+
+def the_largest_record_with_the_most_values():
+    ann, bo = Client("SUB raw g.bit"), Client("SUB raw g.bit")
+    count = 8188 * 8
+    replies = publish([framed(2, (count, 16), (-1, count)), framed(2, (0, 65533 * 8))])
+    assert replies[0].startswith("OK ") and replies[1] == "ERR too-large"
+    expected = "v2 " + " ".join(f"g[{i}].bit=-1" for i in range(count))
+    assert values_of(ann.read()) == expected and values_of(bo.read()) == expected
+
+
+def wide_record(n):
+    return framed(3, *((n + i, 13) for i in range(200)))
+
+
+def many_subscribers():
+    clients = [Client(f"SUB raw f{i}") for i in range(100)]
+    publish([wide_record(n) for n in range(2000)])
+    for i, client in enumerate(clients):
+        for n in range(2000):
+            assert values_of(client.read()) == f"v3 f{i}={n + i}"
+
+
+def a_subscriber_that_never_reads():
+    slow = Client("SUB raw " + " ".join(f"f{i}" for i in range(200)))
+    ann = Client("SUB raw f0")
+    replies = publish([wide_record(7)] * 20_000)
+    first = int(replies[0].split()[1])
+    for n in range(20_000):
+        assert ann.read() == f"DATA {first + n} v3 f0=7"
+
+    *lines, last = slow.lines.read().splitlines()
+    assert last == "BYE too-slow"
+    assert [int(line.split()[1]) for line in lines] == list(range(first, first + len(lines)))
+
+
+def a_reload():
+    pathlib.Path("dicts/4.dict").write_text("version 4\nfield late u8\n")
+    server.send_signal(signal.SIGHUP)
+    ann = Client("STATUS")
+    deadline = time.monotonic() + 20
+    while ann.ask("VERSIONS") != "OK 1 2 3 4":
+        assert time.monotonic() < deadline
+        time.sleep(0.05)
+
+
+shutil.copytree(SAMPLES, "dicts")
+pathlib.Path("dicts/2.dict").write_text("version 2\nfield n u16\ngroup g n\nfield bit s1\nend\n")
+pathlib.Path("dicts/3.dict").write_text(
+    "version 3\n" + "".join(f"field f{i} u13\n" for i in range(200))
+)
+server = subprocess.Popen(
+    [os.environ["PROGRAM"], "--listen", f"127.0.0.1:{PORT}", "--dictionaries", "dicts"],
+    stdout=subprocess.PIPE,
+)
+try:
+    assert server.stdout.readline().startswith(b"listening on")
+    for check in [
+        the_sample_dictionary,
+        the_largest_record_with_the_most_values,
+        many_subscribers,
+        a_subscriber_that_never_reads,
+        a_reload,
+    ]:
+        start = time.monotonic()
+        check()
+        print(f"{check.__name__}: {time.monotonic() - start:.2f} s")
+
+    server.terminate()
+    assert server.wait(10) == 0
+finally:
+    server.kill()
