@@ -1,4 +1,6 @@
 // A layout is the steps that lead from a record's first bit to its last.
+part layout_meaning, layout_lemmas
+
 import ./raw { Encoding, Raw }
 
 // A field's position in its dictionary's list of fields.
@@ -26,6 +28,12 @@ pub type Misfit = too_short | too_long
 
 // Returns the readings in the order of their bits. The unused bits of the last byte are ignored.
 pub fn Layout.unpack(self, packed: [u8]) -> List<Reading> fails Misfit {
+  spec whole = after_steps(@steps, packed, [], Progress {})
+
+  // A record is accepted exactly when its layout ends in its last byte.
+  claim succeeds == (8 * packed.size - 8 < whole.at <= 8 * packed.size)
+  claim if succeeds { as_values(result) == whole.values }
+
   var cursor = Cursor { latest: List.filled(@field_count, Raw(0)) }
   cursor.follow(@steps, packed, [])
   if 8 * packed.size - cursor.at >= 8 { fail :too_long }
@@ -38,8 +46,21 @@ type Cursor {
   readings: List<Reading> = [],
 }
 
+spec fn Cursor.progress(self) -> Progress { Progress { at: @at, values: as_values(@readings) } }
+
+spec fn Cursor.is_sound(self, packed: [u8]) -> Bool {
+  @at <= 8 * packed.size
+    and every field in 0..@latest.size { @latest[field] == latest(as_values(@readings), field) }
+}
+
 fn Cursor.follow(edit self, steps: [Step], packed: [u8], indexes: [Int]) fails Misfit {
-  for step in steps {
+  spec goal = after_steps(steps, packed, indexes, (old self).progress())
+  proved require @is_sound(packed)
+  claim if succeeds { @is_sound(packed) and @progress() == goal } else { goal.at > 8 * packed.size }
+
+  for i, step in steps {
+    invariant @is_sound(packed) and after_steps(steps[i..], packed, indexes, @progress()) == goal
+
     match step {
       :read(field, encoding) => {
         start = @at
@@ -56,6 +77,11 @@ fn Cursor.follow(edit self, steps: [Step], packed: [u8], indexes: [Int]) fails M
 }
 
 fn Cursor.repeat(edit self, count: Count, body: [Step], packed: [u8], outer: [Int]) fails Misfit {
+  spec entry = (old self).progress()
+  spec goal = after_passes(body, 0, pass_count(count, entry), packed, outer, entry)
+  proved require @is_sound(packed)
+  claim if succeeds { @is_sound(packed) and @progress() == goal } else { goal.at > 8 * packed.size }
+
   times = match count {
     :fixed(n) => i128(n)
     :value_of(field) => @latest[field]
@@ -63,11 +89,19 @@ fn Cursor.repeat(edit self, count: Count, body: [Step], packed: [u8], outer: [In
 
   var index = 0
   while index < times {
+    invariant @is_sound(packed)
+    invariant after_passes(body, index, times, packed, outer, @progress()) == goal
+
     start = @at
+    spec before = @progress()
     @follow(body, packed, outer + [index])
 
     // If this pass took no bits, nor would the rest, and a record may ask for 2^64 of them.
-    if @at == start { break }
+    if @at == start {
+      proof passes_are_empty(body, index, times, packed, outer, outer + [index], before)
+      break
+    }
+
     index += 1
   }
 }

@@ -11,17 +11,19 @@ pub type Raw = i128 where -0x8000_0000_0000_0000 <= it <= 0xffff_ffff_ffff_ffff
 // A signed field is in two's complement.
 pub data Encoding { width: Width, is_signed: Bool }
 
+// The first bit of a signed field counts as negative, and all other bits count as usual.
+pub spec fn Encoding.number_at(self, packed: [u8], at: Int) -> Int {
+  if @is_signed {
+    bits.number_at(packed, at + 1, @width - 1) - bits.bit_at(packed, at) * (1 << (@width - 1))
+  } else {
+    bits.number_at(packed, at, @width)
+  }
+}
+
 // Reads the field that begins `at` bits into the record.
 pub fn Encoding.read(self, packed: [u8], at: Size) -> Raw {
   proved require at + @width <= 8 * packed.size
-
-  // The first bit of a signed field counts as negative, and all other bits count as usual.
-  claim result
-    == if @is_signed {
-      bits.number_at(packed, at + 1, @width - 1) - bits.bit_at(packed, at) * (1 << (@width - 1))
-    } else {
-      bits.number_at(packed, at, @width)
-    }
+  claim result == @number_at(packed, at)
 
   proof number_splits(packed, at, 1, @width - 1)
   proof number_fits(packed, at + 1, @width - 1)
