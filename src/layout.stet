@@ -28,7 +28,7 @@ pub type Misfit = too_short | too_long
 
 // Returns the readings in the order of their bits. The unused bits of the last byte are ignored.
 pub fn Layout.unpack(self, packed: [u8]) -> List<Reading> fails Misfit {
-  spec whole = after_steps(@steps, packed, [], Progress {})
+  spec whole = after_steps(@steps, Place { packed }, Progress {})
 
   // A record is accepted exactly when its layout ends in its last byte.
   claim succeeds == (8 * packed.size - 8 < whole.at <= 8 * packed.size)
@@ -54,12 +54,13 @@ spec fn Cursor.is_sound(self, packed: [u8]) -> Bool {
 }
 
 fn Cursor.follow(edit self, steps: [Step], packed: [u8], indexes: [Int]) fails Misfit {
-  spec goal = after_steps(steps, packed, indexes, (old self).progress())
+  spec place = Place { packed, indexes }
+  spec goal = after_steps(steps, place, (old self).progress())
   proved require @is_sound(packed)
   claim if succeeds { @is_sound(packed) and @progress() == goal } else { goal.at > 8 * packed.size }
 
   for i, step in steps {
-    invariant @is_sound(packed) and after_steps(steps[i..], packed, indexes, @progress()) == goal
+    invariant @is_sound(packed) and after_steps(steps[i..], place, @progress()) == goal
 
     match step {
       :read(field, encoding) => {
@@ -77,8 +78,9 @@ fn Cursor.follow(edit self, steps: [Step], packed: [u8], indexes: [Int]) fails M
 }
 
 fn Cursor.repeat(edit self, count: Count, body: [Step], packed: [u8], outer: [Int]) fails Misfit {
+  spec place = Place { packed, indexes: outer }
   spec entry = (old self).progress()
-  spec goal = after_passes(body, 0, pass_count(count, entry), packed, outer, entry)
+  spec goal = after_passes(body, 0, pass_count(count, entry), place, entry)
   proved require @is_sound(packed)
   claim if succeeds { @is_sound(packed) and @progress() == goal } else { goal.at > 8 * packed.size }
 
@@ -90,7 +92,7 @@ fn Cursor.repeat(edit self, count: Count, body: [Step], packed: [u8], outer: [In
   var index = 0
   while index < times {
     invariant @is_sound(packed)
-    invariant after_passes(body, index, times, packed, outer, @progress()) == goal
+    invariant after_passes(body, index, times, place, @progress()) == goal
 
     start = @at
     spec before = @progress()
@@ -98,7 +100,7 @@ fn Cursor.repeat(edit self, count: Count, body: [Step], packed: [u8], outer: [In
 
     // If this pass took no bits, nor would the rest, and a record may ask for 2^64 of them.
     if @at == start {
-      proof passes_are_empty(body, index, times, packed, outer, outer + [index], before)
+      proof passes_are_empty(body, index, times, place, place.in_pass(index), before)
       break
     }
 
@@ -113,50 +115,105 @@ fn Cursor.advance(edit self, bit_count: Size, packed: [u8]) fails Misfit {
 
 // ## Narrowing
 
-// The modes and counts. They decide where the other fields are, and how long a record has to be.
-pub fn Layout.controls(self) -> List<FieldId> { controls_in(@steps) }
+// Adds the modes and the counts to the kept fields. They decide where the other fields are, and how
+// long a record has to be.
+pub fn Layout.with_controls(self, take wanted: Set<FieldId>) -> Set<FieldId> {
+  claim keeps_controls(@steps, result)
+  claim every field in wanted { result.has(field) }
 
-fn controls_in(steps: [Step]) -> List<FieldId> {
-  var found = List<FieldId>()
-  for step in steps {
+  var kept = wanted
+  add_controls(edit kept, @steps)
+  kept
+}
+
+fn add_controls(edit kept: Set<FieldId>, steps: [Step]) {
+  claim keeps_controls(steps, kept)
+  claim every field in old kept { kept.has(field) }
+
+  for i, step in steps {
+    invariant keeps_controls(steps[..i], kept) and every field in old kept { kept.has(field) }
+
+    spec before = kept
     match step {
       :read(_, _) | :skip(_) => {}
-      :when(mode, _, body) => found += [mode] + controls_in(body)
-      :repeat(:value_of(count), body) => found += [count] + controls_in(body)
-      :repeat(:fixed(_), body) => found += controls_in(body)
+      :when(mode, _, body) => {
+        kept.add(mode)
+        add_controls(edit kept, body)
+      }
+      :repeat(count, body) => {
+        if count is :value_of(field) { kept.add(field) }
+        add_controls(edit kept, body)
+      }
     }
-  }
 
-  found
+    proof controls_stay_kept(steps[..i], before, kept)
+  }
 }
 
 // Returns a layout for the same records that reads only the kept fields, and passes over each run
-// of the others in one step. The kept fields have to include the controls.
+// of the others in one step.
 pub fn Layout.narrowed(self, kept: Set<FieldId>) -> Layout {
+  proved require keeps_controls(@steps, kept)
+  claim stands_for(result.steps, @steps, kept)
+
   Layout { steps: narrow_steps(@steps, kept), field_count: @field_count }
 }
 
 fn narrow_steps(steps: [Step], kept: Set<FieldId>) -> List<Step> {
+  proved require keeps_controls(steps, kept)
+  claim stands_for(result, steps, kept)
+
   var narrowed = List<Step>()
-  for step in steps { push_step(edit narrowed, narrow_step(step, kept)) }
+  for i, step in steps {
+    invariant stands_for(narrowed, steps[..i], kept)
+
+    next = narrow_step(step, kept)
+    spec (front, last) = (narrowed, next)
+    push_step(edit narrowed, next)
+    proof stands_for_one_more(narrowed, front, last, steps[..i], step, kept)
+    prove steps[..i + 1] == steps[..i] + [step]
+  }
+
   narrowed
 }
 
 fn narrow_step(step: Step, kept: Set<FieldId>) -> Step {
+  proved require keeps_controls([step], kept)
+  claim step_stands_for(result, step, kept)
+
   match step {
     :read(field, encoding) => if kept.has(field) { step } else { :skip(encoding.width) }
     :skip(_) => step
-    :when(mode, values, body) => :when(mode, values, narrow_steps(body, kept))
-    :repeat(count, body) => repeat_step(count, narrow_steps(body, kept))
+    :when(mode, values, body) => {
+      inner = narrow_steps(body, kept)
+      proof when_stands_for(mode, values, inner, body, kept)
+      :when(mode, values, inner)
+    }
+    :repeat(count, body) => {
+      inner = narrow_steps(body, kept)
+      proof repeat_stands_for(count, inner, body, kept)
+      repeat_step(count, inner)
+    }
   }
 }
 
 // A fixed number of skips becomes one skip.
 fn repeat_step(count: Count, take body: List<Step>) -> Step {
+  claim every place: Place, start: Progress {
+    after_step(result, place, start) == after_step(:repeat(count, body), place, start)
+  }
+
   if count is :fixed(times)
       and body is [:skip(each)]
       and times.checked_mul(each) is some(product)
       and Size.of(product) is some(total) {
+    prove every place: Place, start: Progress {
+      after_passes(body, 0, times, place, start)
+        == Progress { at: start.at + total, values: start.values }
+    } by {
+      skips_add_up(body, each, 0, times, place, start)
+    }
+
     return :skip(total)
   }
 
@@ -165,11 +222,16 @@ fn repeat_step(count: Count, take body: List<Step>) -> Step {
 
 // A skip that follows another is merged into it.
 fn push_step(edit steps: List<Step>, take step: Step) {
+  claim does_then(steps, old steps, step)
+
   if steps.last() is some(:skip(before))
       and step is :skip(more)
       and Size.of(before + more) is some(total) {
+    proof skips_merge(steps, before, more, total)
     steps[steps.size - 1] = :skip(total)
+    prove steps == (old steps)[..steps.size - 1] + [:skip(total)]
   } else {
+    proof last_step_comes_last(steps, step)
     steps.push(step)
   }
 }

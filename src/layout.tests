@@ -14,7 +14,9 @@ fn rover_layout() -> Layout {
   }
 }
 
-test "the controls are the modes and the counts" { expect rover_layout().controls() == [0, 5] }
+test "the controls are the modes and the counts" {
+  expect rover_layout().with_controls(Set.of([2])) == Set.of([0, 2, 5])
+}
 
 test "a run of unwanted fields and fixed groups becomes one skip" {
   expect rover_layout().narrowed(Set.of([0, 5])).steps == [

@@ -28,11 +28,12 @@ pub fn Plan.new(named: Dictionary, interests: Interests) -> Plan {
     calibrated: who_wants(wishes, Interest { name: field.name, form: :calibrated }),
   })
 
-  var kept = Set.of(named.layout.controls())
+  var wanted = Set<FieldId>()
   for id, audience in audiences {
-    if not (audience.raw.is_empty() and audience.calibrated.is_empty()) { kept.add(id) }
+    if not (audience.raw.is_empty() and audience.calibrated.is_empty()) { wanted.add(id) }
   }
 
+  kept = named.layout.with_controls(wanted)
   Plan {
     layout: named.layout.narrowed(kept),
     fields: named.fields,
