@@ -5,8 +5,9 @@ import tasks
 import ./catalog { Catalog }
 import ./command { Command }
 import ./dictionary { Version }
+import ./layout { Reading, as_values, only_kept }
 import ./outbox { Outbox, Output }
-import ./plan { Plan, Share, SubscriberId }
+import ./plan { Plan, SubscriberId }
 import ./planner { Planner }
 import ./record { Rejection }
 
@@ -118,31 +119,64 @@ fn Broker.edit_interests(
 pub type Verdict = accepted(number: Int) | rejected(Rejection)
 
 pub fn Broker.publish(edit self, edit tx: Tx, bytes: [u8]) -> Verdict {
-  (version, shares) = @decode(bytes) catch reason {
+  // Only the version that a record names decides whether it's accepted. Interests play no part.
+  claim (result is :accepted(_)) == is_acceptable(old @planner.catalog, bytes)
+
+  // Nobody is sent any part of a rejected record.
+  claim if result is :rejected(_) { identical(@outboxes, old @outboxes) }
+
+  Decoded { by_plan, readings } = @decode(bytes) catch reason {
     @rejected_count += 1
     return :rejected(reason)
   }
 
   @accepted_count += 1
-  for share in shares {
-    @outboxes.at_to_edit(share.subscriber).add("DATA {@accepted_count} v{version}{share.values}\n")
+  heading = "DATA {@accepted_count} v{by_plan.version}"
+  for share in by_plan.shares(readings) {
+    @outboxes.at_to_edit(share.subscriber).add("{heading}{share.values}\n")
     tx.wake_all(output_signal(share.subscriber))
   }
 
   :accepted(@accepted_count)
 }
 
-fn Broker.decode(edit self, bytes: [u8]) -> (Version, List<Share>) fails Rejection {
+spec fn is_acceptable(dictionaries: Catalog, bytes: [u8]) -> Bool {
+  2 <= bytes.size <= 8192
+    and dictionaries.get(u16(256 * bytes[0] + bytes[1])) is some(named)
+    and named.layout.fits(bytes[2..])
+}
+
+data Decoded { by_plan: Frozen<Plan>, readings: List<Reading> }
+
+fn Broker.decode(edit self, bytes: [u8]) -> Decoded fails Rejection {
+  claim succeeds == is_acceptable(old @planner.catalog, bytes)
+  claim identical(@outboxes, old @outboxes)
+
+  // The readings are those that the named version's whole layout gives for the plan's fields, and
+  // the plan is for the current interests.
+  claim if succeeds {
+    (old @planner.catalog).get(u16(256 * bytes[0] + bytes[1])) is some(named)
+      and result.by_plan.is_for(named, old @planner.interests)
+      and as_values(result.readings)
+        == only_kept(named.layout.meaning(bytes[2..]).values, result.by_plan.kept)
+  }
+
   opened = record.open(bytes)
-  current = @plan_for(opened.version) else fail :unknown_version
-  readings = current.layout.unpack(opened.packed) catch misfit {
+  by_plan = @plan_for(opened.version) else fail :unknown_version
+  proof {
+    if @planner.catalog.get(opened.version) is some(named) {
+      layout.narrowing_keeps_meaning(by_plan.layout, named.layout, by_plan.kept, opened.packed)
+    }
+  }
+
+  readings = by_plan.layout.unpack(opened.packed) catch misfit {
     match misfit {
       :too_short => fail :too_short
       :too_long => fail :too_long
     }
   }
 
-  (opened.version, current.shares(readings))
+  Decoded { by_plan, readings }
 }
 
 fn Broker.plan_for(edit self, version: Version) -> Frozen<Plan>? {

@@ -28,11 +28,8 @@ pub type Misfit = too_short | too_long
 
 // Returns the readings in the order of their bits. The unused bits of the last byte are ignored.
 pub fn Layout.unpack(self, packed: [u8]) -> List<Reading> fails Misfit {
-  spec whole = after_steps(@steps, Place { packed }, Progress {})
-
-  // A record is accepted exactly when its layout ends in its last byte.
-  claim succeeds == (8 * packed.size - 8 < whole.at <= 8 * packed.size)
-  claim if succeeds { as_values(result) == whole.values }
+  claim succeeds == @fits(packed)
+  claim if succeeds { as_values(result) == @meaning(packed).values }
 
   var cursor = Cursor { latest: List.filled(@field_count, Raw(0)) }
   cursor.follow(@steps, packed, [])

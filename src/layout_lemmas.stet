@@ -95,6 +95,20 @@ proof fn skips_add_up(
 
 // ## Narrowing
 
+pub proof fn narrowing_keeps_meaning(
+  narrow: Layout,
+  full: Layout,
+  kept: Set<FieldId>,
+  packed: [u8],
+) {
+  require stands_for(narrow.steps, full.steps, kept)
+  claim narrow.fits(packed) == full.fits(packed)
+  claim narrow.meaning(packed).values == only_kept(full.meaning(packed).values, kept)
+
+  prove Progress {}.only(kept) == Progress {}
+  prove narrow.meaning(packed) == full.meaning(packed).only(kept)
+}
+
 proof fn controls_stay_kept(steps: [Step], fewer: Set<FieldId>, more: Set<FieldId>) {
   require keeps_controls(steps, fewer), every field in fewer { more.has(field) }
   claim keeps_controls(steps, more)

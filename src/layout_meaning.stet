@@ -17,7 +17,17 @@ pub spec fn as_values(readings: [Reading]) -> [Value] {
   readings.map(each => Value { field: each.field, indexes: each.indexes, number: each.value })
 }
 
-pub spec fn after_steps(steps: [Step], place: Place, start: Progress) -> Progress {
+// What a layout finds in a whole record.
+pub spec fn Layout.meaning(self, packed: [u8]) -> Progress {
+  after_steps(@steps, Place { packed }, Progress {})
+}
+
+// Whether the layout ends in the record's last byte.
+pub spec fn Layout.fits(self, packed: [u8]) -> Bool {
+  8 * packed.size - 8 < @meaning(packed).at <= 8 * packed.size
+}
+
+spec fn after_steps(steps: [Step], place: Place, start: Progress) -> Progress {
   claim result.at > start.at or result == start
 
   if steps.is_empty() { return start }

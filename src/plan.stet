@@ -1,6 +1,6 @@
 // An extraction plan says what to read from the records of one version, and who gets each value.
-import ./dictionary { Dictionary, Field }
-import ./layout { FieldId, Layout, Reading }
+import ./dictionary { Dictionary, Field, Version }
+import ./layout { FieldId, Layout, Reading, stands_for }
 import ./raw { Raw }
 
 pub type SubscriberId = distinct Int
@@ -11,6 +11,7 @@ pub data Interest { name: Text, form: Form }
 pub type Interests = Map<SubscriberId, Frozen<Set<Interest>>>
 
 pub type Plan {
+  pub readonly version: Version,
   pub readonly layout: Layout,
   pub readonly fields: Frozen<List<Field>>,
   pub readonly kept: Set<FieldId>,  // The fields that the layout reads.
@@ -21,20 +22,49 @@ pub type Plan {
 // Who wants a field in each form, as positions in the plan's subscribers.
 data Audience { raw: List<Size>, calibrated: List<Size> }
 
+fn Audience.is_empty(self) -> Bool { @raw.is_empty() and @calibrated.is_empty() }
+
+// Whether the plan reads what the dictionary's own layout would for every field that's wanted, and
+// lists as each field's audience exactly those who want it.
+pub spec fn Plan.is_for(self, named: Dictionary, interests: Interests) -> Bool {
+  @version == named.version
+    and identical(@fields, named.fields)
+    and stands_for(@layout.steps, named.layout.steps, @kept)
+    and @subscribers == interests.keys()
+    and @audiences.size == @fields.size
+    and every id in 0..@fields.size {
+      lists_who_wants(@audiences[id].raw, interests, @fields[id].name, :raw)
+        and lists_who_wants(@audiences[id].calibrated, interests, @fields[id].name, :calibrated)
+        and (@audiences[id].is_empty() or @kept.has(id))
+    }
+}
+
+spec fn lists_who_wants(positions: [Size], interests: Interests, name: Text, form: Form) -> Bool {
+  every position: Size {
+    positions.count_of(position) == Int(
+      position < interests.size and interests.values()[position].has(Interest { name, form })
+    )
+  }
+}
+
 pub fn Plan.new(named: Dictionary, interests: Interests) -> Plan {
-  wishes = interests.values()
+  claim result.is_for(named, interests)
+
   audiences = named.fields.map(field => Audience {
-    raw: who_wants(wishes, Interest { name: field.name, form: :raw }),
-    calibrated: who_wants(wishes, Interest { name: field.name, form: :calibrated }),
+    raw: who_wants(interests, field.name, :raw),
+    calibrated: who_wants(interests, field.name, :calibrated),
   })
 
   var wanted = Set<FieldId>()
   for id, audience in audiences {
-    if not (audience.raw.is_empty() and audience.calibrated.is_empty()) { wanted.add(id) }
+    invariant every done in 0..id { audiences[done].is_empty() or wanted.has(done) }
+
+    if not audience.is_empty() { wanted.add(id) }
   }
 
   kept = named.layout.with_controls(wanted)
   Plan {
+    version: named.version,
     layout: named.layout.narrowed(kept),
     fields: named.fields,
     kept,
@@ -43,10 +73,17 @@ pub fn Plan.new(named: Dictionary, interests: Interests) -> Plan {
   }
 }
 
-fn who_wants(wishes: [Frozen<Set<Interest>>], interest: Interest) -> List<Size> {
+fn who_wants(interests: Interests, name: Text, form: Form) -> List<Size> {
+  claim lists_who_wants(result, interests, name, form)
+
+  interest = Interest { name, form }
   var positions = List<Size>()
-  for position, wanted in wishes {
-    if wanted.has(interest) { positions.push(position) }
+  for position in 0..interests.size {
+    invariant every other: Size {
+      positions.count_of(other) == Int(other < position and interests.values()[other].has(interest))
+    }
+
+    if interests.value_at(position).has(interest) { positions.push(position) }
   }
 
   positions

@@ -9,18 +9,25 @@ pub type Planner {
   pub readonly interests: Interests = Map(),
   pub readonly plans: Map<Version, Frozen<Plan>> = Map(),
 }
+  // No plan is ever out of date, or filed under the wrong version.
+  claim every version, built in @plans {
+    @catalog.get(version) is some(named) and built.is_for(named, @interests)
+  }
 
 pub fn Planner.new(take dictionaries: Catalog) -> Planner {
   Planner { catalog: Frozen.of(dictionaries) }
 }
 
 pub fn Planner.set_catalog(edit self, take dictionaries: Catalog) {
-  @catalog = Frozen.of(dictionaries)
   @plans.clear()
+  @catalog = Frozen.of(dictionaries)
 }
 
 // Builds a version's plan, if the version is known.
 pub fn Planner.build_plan(edit self, version: Version) {
+  claim identical(@catalog, old @catalog) and identical(@interests, old @interests)
+  claim @plans.has(version) == (@catalog.get(version) is not none)
+
   named = @catalog.get(version) else return
   @plans[version] = Frozen.of(Plan(named, @interests))
 }
