@@ -88,7 +88,6 @@ fn Cursor.repeat(edit self, count: Count, body: [Step], packed: [u8], outer: [In
 
   var index = 0
   while index < times {
-    invariant @is_sound(packed)
     invariant after_passes(body, index, times, place, @progress()) == goal
 
     start = @at
@@ -128,8 +127,6 @@ fn add_controls(edit kept: Set<FieldId>, steps: [Step]) {
   claim every field in old kept { kept.has(field) }
 
   for i, step in steps {
-    invariant keeps_controls(steps[..i], kept) and every field in old kept { kept.has(field) }
-
     spec before = kept
     match step {
       :read(_, _) | :skip(_) => {}
@@ -162,13 +159,13 @@ fn narrow_steps(steps: [Step], kept: Set<FieldId>) -> List<Step> {
 
   var narrowed = List<Step>()
   for i, step in steps {
+    // What's been built so far can take the place of the steps that have been visited.
     invariant stands_for(narrowed, steps[..i], kept)
 
     next = narrow_step(step, kept)
     spec (front, last) = (narrowed, next)
     push_step(edit narrowed, next)
     proof stands_for_one_more(narrowed, front, last, steps[..i], step, kept)
-    prove steps[..i + 1] == steps[..i] + [step]
   }
 
   narrowed
@@ -226,7 +223,6 @@ fn push_step(edit steps: List<Step>, take step: Step) {
       and Size.of(before + more) is some(total) {
     proof skips_merge(steps, before, more, total)
     steps[steps.size - 1] = :skip(total)
-    prove steps == (old steps)[..steps.size - 1] + [:skip(total)]
   } else {
     proof last_step_comes_last(steps, step)
     steps.push(step)

@@ -47,22 +47,6 @@ proof fn passes_are_empty(
 
 proof fn last_step_comes_last(steps: [Step], last: Step) {
   claim does_then(steps + [last], steps, last)
-
-  prove every place: Place, start: Progress {
-    after_steps(steps + [last], place, start)
-      == after_step(last, place, after_steps(steps, place, start))
-  } by {
-    steps_split(steps, last, place, start)
-  }
-}
-
-proof fn steps_split(steps: [Step], last: Step, place: Place, start: Progress) {
-  claim after_steps(steps + [last], place, start)
-    == after_step(last, place, after_steps(steps, place, start))
-
-  if steps.is_empty() { return }
-  prove (steps + [last])[1..] == steps[1..] + [last]
-  steps_split(steps[1..], last, place, after_step(steps[0], place, start))
 }
 
 proof fn skips_merge(steps: [Step], before: Size, more: Size, total: Size) {
@@ -89,7 +73,6 @@ proof fn skips_add_up(
 
   if first == end { return }
   next = Progress { at: start.at + each, values: start.values }
-  prove after_steps(body, place.in_pass(first), start) == next
   skips_add_up(body, each, first + 1, end, place, next)
 }
 
@@ -104,9 +87,6 @@ pub proof fn narrowing_keeps_meaning(
   require stands_for(narrow.steps, full.steps, kept)
   claim narrow.fits(packed) == full.fits(packed)
   claim narrow.meaning(packed).values == only_kept(full.meaning(packed).values, kept)
-
-  prove Progress {}.only(kept) == Progress {}
-  prove narrow.meaning(packed) == full.meaning(packed).only(kept)
 }
 
 proof fn controls_stay_kept(steps: [Step], fewer: Set<FieldId>, more: Set<FieldId>) {
@@ -192,6 +172,5 @@ proof fn passes_stand_for(
 
   if first >= end { return }
   next = after_steps(full, place.in_pass(first), start)
-  prove after_steps(narrow, place.in_pass(first), start.only(kept)) == next.only(kept)
   passes_stand_for(narrow, full, kept, first + 1, end, place, next)
 }

@@ -41,7 +41,6 @@ fn read_unsigned(packed: [u8], at: Size, width: Width) -> u64 {
 
   if width <= 32 { return read_short(packed, at, width) }
   proof number_splits(packed, at, width - 32, 32)
-  proof number_fits(packed, at, width)
   read_short(packed, at, width - 32) * 0x1_0000_0000 + read_short(packed, at + width - 32, 32)
 }
 
