@@ -15,3 +15,19 @@ SPEC.md is a short brief, so these were decided without the owner.
 4. What other people subscribe to never changes my values, or whether a record is accepted.
 5. I get just the measurements that I asked for, from every record, in order. If I can't keep up I'm disconnected, and never left with a silent gap.
 6. A calibrated value is on its table's line, and is never a guess beyond the table's ends.
+
+## Other rules
+- A line's values are in the order of their bits, with a field's raw value before its calibrated one.
+- A calibrated amount is rounded to six places, with a tie going to the even one. A table's amounts are within 1e12 of zero.
+- The padding bits in a record's last byte may be anything.
+- A name is a letter and then letters, digits and underscores, and its case matters. A full name is defined just once in a version, even across modes.
+- A mode or a count is named without its group, and the nearest field of that name is meant.
+- Blocks nest up to 32 deep. A fixed count, or a number of spare bits, is from 1 to 65,536.
+- `SUB` and `UNSUB` refuse a name that no loaded version has, and `cal` refuses one that none has a table for. Repeating either does no harm.
+- One repeat of a group, such as `wheel[1].current`, can't be subscribed to by itself.
+- Subscribers aren't told of a rejected record, except through `STATUS`.
+- `PUBLISH` ends that connection's subscriptions. A blank line is ignored, and any other line that isn't a command ends the connection.
+- A client with no subscriptions is dropped after 10 quiet minutes. Anyone is dropped after 60 s of silence partway through a line or a record, or 60 s without reading what's being sent.
+- Nothing is saved. A restart forgets subscriptions and numbers records from 1 again, and a shutdown may drop the last lines that were waiting for a subscriber.
+- The broker won't start, and exits with 2, if a dictionary has a mistake, two different ones have the same version, or there are none. Hidden files are ignored.
+- A reload only adds versions. If a file has a mistake or would change a loaded version, that's logged and none is added. Changing or removing a version takes a restart.

@@ -1,3 +1,102 @@
 # Rover Channels by Name
 
-A TCP broker that unpacks tightly packed rover telemetry, and gives each subscriber just the named measurements that it wants.
+A TCP broker that unpacks tightly packed rover telemetry, and gives each subscriber just the named measurements that it wants, raw or in useful units. Each record is decoded once, by a plan that reads only what the current subscribers need.
+
+## Trying it
+    stet build
+    tmp/main --listen 127.0.0.1:7000 --dictionaries dictionaries
+
+Then, in another bash, connect a subscriber and a rover:
+
+    exec 3<>/dev/tcp/127.0.0.1/7000 4<>/dev/tcp/127.0.0.1/7000
+    echo 'SUB cal battery wheel.current' >&3; head -1 <&3
+    printf 'PUBLISH\n\x00\x07\x00\x01\x50\x03\x83\x06\x40' >&4
+    head -1 <&3
+
+The subscriber gets `OK`, and then:
+
+    DATA 1 v1 battery=12:V wheel[0].current=-1.25:A wheel[1].current=0.5:A
+
+There's no sign-in, so listen only where you trust everyone who can connect.
+
+## Dictionaries
+Each `.dict` file in the folder describes one version of the records. To add a version while the broker runs, add its file and send SIGHUP. This is dictionaries/rover-1.dict:
+
+    version 1
+
+    table volts V 0:0 2048:24 4095:33.6
+    table amps A -1000:-5 1000:5
+
+    field mode u2              # 0 parked, 1 driving, 2 drilling
+    field battery u12 volts
+
+    when mode 1
+      group wheel 2
+        field current s11 amps
+      end
+    end
+
+    when mode 2
+      spare 3
+      field taps u3
+      group tap taps
+        field force s10
+      end
+    end
+
+| Line | Meaning |
+|-|-|
+| `version NUMBER` | Comes first. From 0 to 65535. |
+| `field NAME TYPE [TABLE]` | The next bits, highest first. `u1` to `u64` are unsigned, and `s1` to `s64` are two's complement. |
+| `spare BITS` | Bits that mean nothing. |
+| `when FIELD VALUE...` … `end` | Present only if the field has one of these values. Otherwise it takes up no bits. |
+| `group NAME COUNT` … `end` | Repeated COUNT times, which is a number or an unsigned field. Its fields are named `NAME.field`. |
+| `table NAME UNIT RAW:AMOUNT...` | Two or more points, in rising raw order, joined by straight lines. Amounts have up to six decimal places. |
+
+Blocks can be nested. A mode or a count has to come earlier in the same block or in one around it, and a table has to come before the fields that use it.
+
+## The protocol
+A command is one line, and its reply is one line that begins with `OK` or `ERR`.
+
+| Command | What it does |
+|-|-|
+| `SUB raw NAME...`, `SUB cal NAME...` | Asks for raw or calibrated values, in every version that has those names. A field in a group brings all its repeats. |
+| `UNSUB raw NAME...`, `UNSUB cal NAME...` | Stops them. |
+| `VERSIONS` | Lists the loaded versions. |
+| `FIELDS VERSION` | Lists a version's fields, with their types and units. |
+| `PLAN VERSION` | Lists the fields that are being extracted: the wanted ones, the modes and the counts. |
+| `STATUS` | Counts the accepted and the rejected records. |
+| `PUBLISH` | Makes this a rover's connection from now on. |
+
+The errors are `unknown-name NAME`, `no-table NAME`, `unknown-version` and `bad-arguments`. A command that fails changes nothing.
+
+**A subscriber** gets `DATA NUMBER vVERSION NAME=VALUE...` for each record that has something it wants. Accepted records are numbered from 1. A raw value is a whole number. A calibrated one is `AMOUNT:UNIT`, or else `below-table`, `above-table` or `no-table`. A change of interests applies to exactly the lines after its `OK`.
+
+**A rover** sends each record after its size in two bytes, highest first. A record is its version, in two bytes as well, and then its fields, padded to a whole byte. The rover has to read the replies, of which there's one for each record: `OK NUMBER`, or `ERR` and one of `no-version`, `unknown-version`, `too-short`, `too-long` and `too-large` (over 8,192 bytes).
+
+When the broker ends a connection, it first sends `BYE` and a reason if it can: `bad-command`, `too-long` (a line of over 8,192 bytes), `too-slow` (4 MiB behind), `timed-out`, `full` or `shutting-down`.
+
+## What's proved
+These are about dictionaries once they've been parsed, and values before they're written as text.
+- A raw value is exactly what its bits say, for every width, sign and position.
+- A record is accepted exactly when it's within the size limit, names a loaded version, and ends where that version's layout does. Subscriptions play no part. A rejected record adds nothing to anyone's output.
+- The values decoded from a record are just those that its version's full layout gives for the plan's fields. So none comes from a block that its mode leaves out, and skipping unwanted fields never changes a wanted one.
+- The plan in use is never out of date. It reads every field that a subscriber wants, and lists for each exactly those who want it.
+- A calibrated amount is exact at a table's points. Between two of them it's within half a millionth of their line, and outside the table there's none.
+- Adding a dictionary never changes a version that's already there.
+- A subscriber's queue never drops a line without being closed, and takes none after that.
+
+## What's only tested
+- Parsing dictionaries and commands, recording each `SUB` and `UNSUB`, and writing each subscriber's lines from the plan. A model rover packs records for made-up dictionaries, and every line is compared with what it packed.
+- The order of lines, slow subscribers, clients that act at once, time limits, reloading and shutdown, on a simulated network.
+- The largest record, and 100 subscribers, against the built program (test/run.py).
+
+## The code
+| In src/ | Has |
+|-|-|
+| raw, calibration | One value's bits, and its conversion |
+| layout | Unpacking a record, and narrowing a layout. layout_meaning defines what it has to do, and layout_lemmas helps to prove that |
+| dictionary, catalog, folder | Parsing and keeping the dictionaries |
+| plan, planner | The extraction plans, and keeping them current |
+| record, command, outbox, broker | What comes in, what goes out, and the shared state |
+| talk, main | Connections and starting up |
