@@ -190,3 +190,38 @@ test "mistakes in tables" {
   expect mistake_in("table t V 0:0 1:1\n".repeat(2)) == "3: there's already a table named t"
   expect mistake_in("field a u8 t") == "2: no table named t comes earlier"
 }
+
+// ## Any order of lines
+
+const sample_lines: List<Text> = [
+  "field a u2", "field b s3", "field n u64", "spare 5", "when a 0 1", "when b -1", "group g a",
+  "group h 2", "group h n", "end",
+]
+
+// A line that's refused is left out, so that every dictionary here gets as far as a record.
+test "whatever dictionary is accepted, a record is unpacked or rejected" (
+  picks: List<u8>,
+  packed: List<u8>,
+) {
+  var lines = "", depth = 0
+  for pick in picks {
+    line = sample_lines[Int(pick) % sample_lines.size]
+    opens = line.starts_with("when") or line.starts_with("group")
+    new_depth = if line == "end" { max(depth - 1, 0) } else { depth + Int(opens) }
+    if mistake_in("{lines}{line}\n{"end\n".repeat(new_depth)}") != "nothing" { continue }
+    lines.add("{line}\n")
+    depth = new_depth
+  }
+
+  // A record's own bits give its size, so it can't be accepted at two sizes.
+  var accepted_sizes = 0
+  for size in 0..=packed.size {
+    _ = unpacked("{lines}{"end\n".repeat(depth)}", packed[..size]) catch layout.Misfit(_) {
+      continue
+    }
+
+    accepted_sizes += 1
+  }
+
+  expect accepted_sizes <= 1
+}

@@ -92,6 +92,14 @@ test "a line that isn't a command closes the connection" {
   })
 }
 
+test "a line that isn't text, or is too long, closes the connection" {
+  with_server(() => {
+    expect send("ann", concat(["SUB raw ", [0xff], "\n"])) == "BYE bad-command\n"
+    expect send("bo", "{"STATUS".pad_end(8192)}\n") == "OK accepted=0 rejected=0\n"
+    expect send("bo", "{"STATUS".pad_end(8193)}\n") == "BYE too-long\n"
+  })
+}
+
 test "a shutdown doesn't wait for an idle client" {
   with_server(() => {
     expect send("ann", "VERSIONS\n") == "OK 1 2\n"
