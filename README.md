@@ -84,10 +84,11 @@ These are about dictionaries once they've been parsed, and values before they're
 - The plan in use is never out of date. It reads every field that a subscriber wants, and lists for each exactly those who want it.
 - A calibrated amount is exact at a table's points. Between two of them it's within half a millionth of their line, and outside the table there's none.
 - Adding a dictionary never changes a version that's already there.
-- A subscriber's queue never drops a line without being closed, and takes none after that.
+- A subscriber's queue closes when a line finds it full, and takes no line after that. That it delivers all the earlier ones is only tested.
 
 ## What's only tested
-- Parsing dictionaries and commands, recording each `SUB` and `UNSUB`, and writing each subscriber's lines from the plan. A model rover packs records for made-up dictionaries, and every line is compared with what it packed.
+- Parsing dictionaries, including that a mode or a count is always read before it's used.
+- Parsing commands, recording each `SUB` and `UNSUB`, and writing each subscriber's lines from the plan. A model rover packs records for made-up dictionaries, and every line is compared with what it packed.
 - The order of lines, slow subscribers, clients that act at once, time limits, reloading and shutdown, on a simulated network.
 - The largest record, and 100 subscribers, against the built program (test/run.py).
 

@@ -22,7 +22,7 @@ pub fn Outbox.visit_tables(edit self, edit visitor: Visitor) { @lines.visit(edit
 pub fn Outbox.has_output(self) -> Bool { not @lines.is_empty() or @ending is not none }
 
 pub fn Outbox.add(edit self, take line: Text) {
-  // A line is never dropped without ending the connection, and nothing follows a dropped one.
+  // A line that finds the outbox full ends it, and no line is added after that.
   claim if @ending is none { @backlog == old @backlog + line.size }
   claim if @ending is not none { identical(@lines, old @lines) }
   claim if old @ending is not none { @ending == old @ending }
