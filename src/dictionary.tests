@@ -152,6 +152,17 @@ test "a name means the nearest field that has it" {
   expect unpacked(lines, [0b0_1_100000]) == "on=0 g[0].on=1 g[0].a=1"
 }
 
+test "a name that several blocks around have means the innermost one's field" {
+  around = "field n u1\ngroup g 1\nfield n u1\ngroup h 1"
+  as_mode = "{around}\nwhen n 1\nfield a u1\nend\nend\nend"
+  expect unpacked(as_mode, [0b1_0_100000]) == "n=1 g[0].n=0"
+  expect unpacked(as_mode, [0b0_1_100000]) == "n=0 g[0].n=1 g[0].h[0].a=1"
+
+  as_count = "{around}\ngroup i n\nfield a u1\nend\nend\nend"
+  expect unpacked(as_count, [0b1_0_100000]) == "n=1 g[0].n=0"
+  expect unpacked(as_count, [0b0_1_100000]) == "n=0 g[0].n=1 g[0].h[0].i[0].a=1"
+}
+
 test "a huge count is answered at once" {
   lines = "field on u8\nfield n u64\ngroup g n\nwhen on 1\nfield a u1\nend\nend"
   count = List.filled(8, u8(255))
