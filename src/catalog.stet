@@ -33,6 +33,9 @@ pub fn Catalog.add(edit self, added: Dictionary) fails Conflict {
     succeeds and identical(@get(added.version), some(added))
   }
 
+  // A version that's already there is accepted just when the two agree in everything.
+  claim if (old self).get(added.version) is some(known) { succeeds == (known == added) }
+
   if @dictionaries.get(added.version) is some(known) {
     if known != added { fail Conflict { version: added.version } }
   } else {
