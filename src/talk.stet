@@ -66,7 +66,8 @@ fn receive_records(edit connection: listener.Connection) {
       :rejected(reason) => connection.send("ERR {reason.word}\n")
     }
 
-    // In a burst the reads never wait, and the other connections still need their turn.
+    // In a burst the reads never wait, and the other connections still need their turn. read_exact
+    // offers them one too, but parsing the connection's buffer in place wouldn't.
     _ = tasks.yield_now()
   }
 }

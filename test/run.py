@@ -97,12 +97,26 @@ def a_subscriber_that_never_reads():
     assert [int(line.split()[1]) for line in lines] == list(range(first, first + len(lines)))
 
 
+def two_bursts_take_turns():
+    # Each burst fits in one read, and takes many milliseconds. The broker is paused until both
+    # have arrived, so that the order of its work doesn't depend on this script's timing.
+    rovers = [Client("PUBLISH"), Client("PUBLISH")]
+    server.send_signal(signal.SIGSTOP)
+    os.waitpid(server.pid, os.WUNTRACED)
+    for rover in rovers:
+        rover.socket.sendall(framed(4, (0, 8 + 32)) * 200)
+
+    server.send_signal(signal.SIGCONT)
+    first, second = ([int(rover.read().split()[1]) for _ in range(200)] for rover in rovers)
+    assert first[0] < second[-1] and second[0] < first[-1]
+
+
 def a_reload():
-    pathlib.Path("dicts/4.dict").write_text("version 4\nfield late u8\n")
+    pathlib.Path("dicts/5.dict").write_text("version 5\nfield late u8\n")
     server.send_signal(signal.SIGHUP)
     ann = Client("STATUS")
     deadline = time.monotonic() + 20
-    while ann.ask("VERSIONS") != "OK 1 2 3 4":
+    while ann.ask("VERSIONS") != "OK 1 2 3 4 5":
         assert time.monotonic() < deadline
         time.sleep(0.05)
 
@@ -111,6 +125,9 @@ shutil.copytree(SAMPLES, "dicts")
 pathlib.Path("dicts/2.dict").write_text("version 2\nfield n u16\ngroup g n\nfield bit s1\nend\n")
 pathlib.Path("dicts/3.dict").write_text(
     "version 3\n" + "".join(f"field f{i} u13\n" for i in range(200))
+)
+pathlib.Path("dicts/4.dict").write_text(
+    "version 4\nfield m u8\ngroup g 32\nspare 1\n" + "when m 1\nspare 1\nend\n" * 2000 + "end\n"
 )
 server = subprocess.Popen(
     [os.environ["PROGRAM"], "--listen", f"127.0.0.1:{PORT}", "--dictionaries", "dicts"],
@@ -123,6 +140,7 @@ try:
         the_largest_record_with_the_most_values,
         many_subscribers,
         a_subscriber_that_never_reads,
+        two_bursts_take_turns,
         a_reload,
     ]:
         start = time.monotonic()
