@@ -1,6 +1,6 @@
 // The lines that a client has yet to be sent. Its replies go here as well as its measurements, so
 // that a reply marks the exact point at which a command took effect.
-import shared_state { Queue, Visitor }
+import shared_state { Table, Visitor }
 
 // A client that falls this many bytes behind is disconnected. Waiting for it would hold up the
 // rover, and skipping lines would leave a gap that looks like an absent field.
@@ -13,39 +13,103 @@ pub table Ending | line: Str {
   publishing     | "OK\n"
 }
 
-pub type Outbox { lines: Queue<Text> = Queue(), backlog: Int = 0, ending: Ending? = none }
+pub type Outbox {
+  // By position, from 0. The library's Queue would do, but only its Table has claims.
+  lines: Table<Int, Text> = Table(),
+  line_count: Size = 0,
+  pub readonly backlog: Int = 0,
+  pub readonly ending: Ending? = none,
+}
 
-pub fn Outbox.new() -> Outbox { Outbox {} }
+pub fn Outbox.new() -> Outbox {
+  claim result.is_drained() and result.ending is none
+
+  Outbox {}
+}
 
 pub fn Outbox.visit_tables(edit self, edit visitor: Visitor) { @lines.visit(edit visitor) }
 
-pub fn Outbox.has_output(self) -> Bool { not @lines.is_empty() or @ending is not none }
+// The text of all the lines that are waiting, oldest first.
+pub spec fn Outbox.queued(self) -> [u8] { joined(@lines, @line_count) }
+
+spec fn joined(lines: Table<Int, Text>, count: Int) -> [u8] {
+  if count <= 0 { return [] }
+  joined(lines, count - 1) + if lines.get(count - 1) is some(line) { line.bytes } else { [] }
+}
+
+pub spec fn Outbox.is_drained(self) -> Bool { @queued().is_empty() and @backlog == 0 }
+
+pub fn Outbox.has_output(self) -> Bool {
+  claim result or (@queued().is_empty() and @ending is none)
+
+  @line_count > 0 or @ending is not none
+}
+
+// Whether this is what an outbox should be once it has been given a line. The line goes behind all
+// the others, unless the outbox has ended. A line that finds it full ends it.
+pub spec fn Outbox.was_given(self, line: [u8], before: Outbox) -> Bool {
+  if before.ending is none and before.backlog < max_backlog {
+    @queued() == before.queued() + line
+      and @backlog == before.backlog + line.size
+      and @ending is none
+  } else {
+    @queued() == before.queued() and @ending == (before.ending else :too_slow)
+  }
+}
 
 pub fn Outbox.add(edit self, take line: Text) {
-  // A line that finds the outbox full ends it, and no line is added after that.
-  claim if @ending is none { @backlog == old @backlog + line.size }
-  claim if @ending is not none { identical(@lines, old @lines) }
-  claim if old @ending is not none { @ending == old @ending }
-  claim (@ending is none) == (old @ending is none and old @backlog < max_backlog)
+  claim @was_given(line.bytes, old self)
+
+  // There's never a silent gap. A line is only lost if the outbox has ended, and none follows it.
+  claim @queued() == (old self).queued() + line.bytes or @ending is not none
+  claim if old @ending is not none { identical(self, old self) }
 
   // The new line isn't counted, so that a client that keeps up can be sent one of any size.
   if @backlog >= max_backlog { @end(:too_slow) }
   if @ending is not none { return }
   @backlog += line.size
-  @lines.push_back(line)
+  @lines.put(@line_count, line)
+  proof same_lines_join_alike(@lines, old @lines, @line_count)
+  @line_count += 1
 }
 
 pub fn Outbox.end(edit self, ending: Ending) {
+  claim @queued() == (old self).queued() and @ending == (old @ending else ending)
+
   if @ending is none { @ending = ending }
 }
 
 // What to send, and whether that's the end.
 pub data Output { text: Text, ending: Ending? }
 
+// Whether this has every line that was waiting, and then the last line if the outbox has ended.
+pub spec fn Output.is_all_of(self, outbox: Outbox) -> Bool {
+  @ending == outbox.ending
+    and @text.bytes
+      == outbox.queued() + if @ending is some(ending) { ending.line.bytes } else { [] }
+}
+
 pub fn Outbox.take_output(edit self) -> Output {
+  claim result.is_all_of(old self)
+
+  // Nothing is sent twice, and an outbox that has ended stays that way.
+  claim @is_drained() and @ending == old @ending
+
   var text = ""
-  while @lines.pop_front() is some(line) { text.add(line) }
-  @backlog = 0
+  for position in 0..@line_count {
+    invariant text.bytes == joined(@lines, position)
+
+    text.add(@lines.at(position))
+  }
+
   if @ending is some(ending) { text.add(ending.line) }
+  self = Outbox { ending: @ending }
   Output { text, ending: @ending }
+}
+
+proof fn same_lines_join_alike(a: Table<Int, Text>, b: Table<Int, Text>, count: Size) {
+  require every position in 0..count { a.get(position) == b.get(position) }
+  claim joined(a, count) == joined(b, count)
+
+  if count > 0 { same_lines_join_alike(a, b, count - 1) }
 }
