@@ -14,6 +14,13 @@ pub fn Catalog.get(self, version: Version) -> read Dictionary? { @dictionaries.g
 
 pub fn Catalog.versions(self) -> List<Version> { @dictionaries.keys().sorted() }
 
+// Whether any version has a field of this name, with a table if that's asked for.
+pub spec fn Catalog.offers(self, name: Str, needs_table: Bool) -> Bool {
+  any _, each in @dictionaries {
+    each.field_named(name) is some(field) and (not needs_table or field.calibration is not none)
+  }
+}
+
 // Whether any version has a field of this name that passes the test.
 pub fn Catalog.has_field(self, name: Str, is_suitable: fn(Field) -> Bool) -> Bool {
   @dictionaries.any((_, each) => each.field_named(name) is some(field) and is_suitable(field))
