@@ -7,7 +7,7 @@ import ./command { Command }
 import ./dictionary { Version }
 import ./layout { Reading, as_values, only_kept }
 import ./outbox { Outbox, Output }
-import ./plan { Plan, SubscriberId }
+import ./plan { Form, Plan, SubscriberId }
 import ./planner { Planner }
 import ./record { Rejection }
 
@@ -20,13 +20,38 @@ pub type Broker {
   accepted_count: Int = 0,
   rejected_count: Int = 0,
 }
+  claim every method except [visit_tables] {
+    if (old self).is_sound() { @is_sound() }
+  }
+
+// Whether every subscriber has an outbox, and no id that's yet to be given out has one. This can't
+// be a claim of the type itself, since the library doesn't claim that a visit keeps a table's rows.
+spec fn Broker.is_sound(self) -> Bool {
+  every id: SubscriberId {
+    (@outboxes.has(id) or not @planner.interests.has(id))
+      and (Int(id) <= @joined_count or not @outboxes.has(id))
+  }
+}
+
+// Whether every client but this one has the outbox and the interests that it had before.
+spec fn Broker.spares_others(self, id: SubscriberId, before: Broker) -> Bool {
+  @planner.spares_others(id, before.planner.value) and every other: SubscriberId {
+    other == id or identical(@outboxes.get(other), before.outboxes.get(other))
+  }
+}
 
 fn Broker.visit_tables(edit self, edit visitor: Visitor) {
   @outboxes.visit_with_rows(edit visitor, Outbox.visit_tables)
 }
 
+fn Broker.new(take dictionaries: Catalog) -> Broker {
+  claim result.is_sound()
+
+  Broker { planner: Frozen.of(Planner(dictionaries)) }
+}
+
 pub fn new(take dictionaries: Catalog) -> SharedState<Broker> {
-  shared_state.new(Broker { planner: Frozen.of(Planner(dictionaries)) }, Broker.visit_tables)
+  shared_state.new(Broker(dictionaries), Broker.visit_tables)
 }
 
 // ## Dictionaries
@@ -34,6 +59,9 @@ pub fn new(take dictionaries: Catalog) -> SharedState<Broker> {
 pub fn Broker.dictionaries(self) -> Catalog { @planner.catalog.value }
 
 pub fn Broker.set_dictionaries(edit self, loaded: Catalog) {
+  claim identical(@planner.interests, old @planner.interests)
+    and identical(@outboxes, old @outboxes)
+
   @planner.edit_value(edited => edited.set_catalog(loaded))
 }
 
@@ -45,6 +73,14 @@ const output_added = tasks.Notify.new()
 pub fn output_signal(id: SubscriberId) -> tasks.Notify { output_added.derive(Int(id)) }
 
 pub fn Broker.join(edit self) -> SubscriberId {
+  // A new client never takes over the lines or the interests of another.
+  claim if (old self).is_sound() {
+    not (old @outboxes).has(result) and not @is_subscribed(result)
+  }
+
+  claim @outboxes.get(result) is some(added) and added.is_drained() and added.ending is none
+  claim @spares_others(result, old self)
+
   @joined_count += 1
   id = SubscriberId(@joined_count)
   @outboxes.put(id, Outbox())
@@ -52,6 +88,9 @@ pub fn Broker.join(edit self) -> SubscriberId {
 }
 
 pub fn Broker.leave(edit self, id: SubscriberId) {
+  claim not @outboxes.has(id) and not @planner.interests.has(id)
+  claim @spares_others(id, old self)
+
   @outboxes.remove(id)
   if @is_subscribed(id) { @planner.edit_value(edited => edited.forget(id)) }
 }
@@ -61,6 +100,13 @@ pub fn Broker.is_subscribed(self, id: SubscriberId) -> Bool { @planner.interests
 pub fn Broker.has_output(self, id: SubscriberId) -> Bool { @outboxes.at(id).has_output() }
 
 pub fn Broker.take_output(edit self, id: SubscriberId) -> Output {
+  claim (old @outboxes).get(id) is some(before)
+    and result.is_all_of(before)
+    and @outboxes.get(id) is some(after)
+    and after.is_drained()
+    and after.ending == before.ending
+  claim @spares_others(id, old self) and identical(@planner, old @planner)
+
   @outboxes.at_to_edit(id).take_output()
 }
 
@@ -68,9 +114,27 @@ pub fn Broker.take_output(edit self, id: SubscriberId) -> Output {
 
 // Carries out a command, and puts its reply in the client's outbox.
 pub fn Broker.run(edit self, id: SubscriberId, given: Command) {
+  claim @spares_others(id, old self) and identical(@planner.catalog, old @planner.catalog)
+
+  // Only a SUB or an UNSUB changes any interests.
+  claim match given {
+    :subscribe(form, names) => @has_tried_to_set(id, form, names, true, old self)
+    :unsubscribe(form, names) => @has_tried_to_set(id, form, names, false, old self)
+    else => identical(@planner.interests, old @planner.interests)
+  }
+
+  // No command loses a line that's waiting, or gets ahead of one.
+  claim (old @outboxes).get(id) is some(before)
+    and @outboxes.get(id) is some(after)
+    and before.queued().is_prefix_of(after.queued())
+
   reply = match given {
-    :subscribe(form, names) => @edit_interests(edited => edited.subscribe(id, form, names))
-    :unsubscribe(form, names) => @edit_interests(edited => edited.unsubscribe(id, form, names))
+    :subscribe(form, names) => {
+      edit_interests(edit @planner, edited => edited.subscribe(id, form, names))
+    }
+    :unsubscribe(form, names) => {
+      edit_interests(edit @planner, edited => edited.unsubscribe(id, form, names))
+    }
     :versions => ok(@planner.catalog.versions().map(version => "{version}"))
     :fields(version) => @list_fields(version)
     :plan(version) => @list_planned_fields(version)
@@ -83,6 +147,28 @@ pub fn Broker.run(edit self, id: SubscriberId, given: Command) {
   }
 
   @outboxes.at_to_edit(id).add("{reply}\n")
+}
+
+// If all the names are known, the interests have been set and the reply is OK. Otherwise nothing
+// has changed, and the reply is an error.
+spec fn Broker.has_tried_to_set(
+  self,
+  id: SubscriberId,
+  form: Form,
+  names: [Text],
+  is_wanted: Bool,
+  before: Broker,
+) -> Bool {
+  earlier = before.outboxes.get(id) else return false
+  later = @outboxes.get(id) else return false
+  if before.planner.knows_all(form, names) {
+    @planner.has_set(id, form, names, is_wanted, before.planner.value)
+      and later.was_given("OK\n", earlier)
+  } else {
+    identical(@planner.interests, before.planner.interests)
+      and (later.ending is not none
+        or (earlier.queued() + "ERR ".bytes).is_prefix_of(later.queued()))
+  }
 }
 
 fn ok(words: [Text]) -> Text { "OK{words.map(word => " {word}").join("")}" }
@@ -99,11 +185,11 @@ fn Broker.list_planned_fields(edit self, version: Version) -> Text {
   ok(current.kept.keys().sorted().map(id => current.fields[id].name))
 }
 
-fn Broker.edit_interests(
-  edit self,
+fn edit_interests(
+  edit current: Frozen<Planner>,
   make_edit: nonblocking fn(edit Planner) fails planner.Refusal,
 ) -> Text {
-  @planner.edit_value(make_edit) catch refusal {
+  current.edit_value(make_edit) catch refusal {
     return match refusal {
       :unknown_name(name) => "ERR unknown-name {name}"
       :no_table(name) => "ERR no-table {name}"

@@ -140,12 +140,13 @@ test "each subscriber gets what the rover packed, however interests change" (see
     dictionaries.add(dictionary.parse("version {version}\n{halves}\n{author.text}"))
   }
 
-  var state = Broker { planner: Frozen.of(Planner(dictionaries)) }, tx = Tx.for_test()
+  var state = Broker(dictionaries), tx = Tx.for_test()
   var clients = List.filled_by(3, _ => Client { id: state.join() }), accepted = 0
   for _ in 0..40 {
     edit changed = clients[rng.below(3)]
     if rng.below(20) == 0 {
       state.leave(changed.id)
+      expect not state.outboxes.has(changed.id) and not state.is_subscribed(changed.id)
       changed = Client { id: state.join() }
     } else if rng.choice(names) is some(name) {
       verb = if rng.below(4) == 0 { "UNSUB" } else { "SUB" }
@@ -174,4 +175,21 @@ test "each subscriber gets what the rover packed, however interests change" (see
       expect state.take_output(client.id).text == line
     }
   }
+}
+
+// ## Leaving
+
+test "a client that leaves takes its outbox and its interests with it" {
+  var dictionaries = Catalog()
+  dictionaries.add(dictionary.parse("version 1\nfield lamp u8"))
+  var state = Broker(dictionaries), tx = Tx.for_test()
+  (ann, bo) = (state.join(), state.join())
+  state.run(ann, command.parse(each("STATUS", "SUB raw lamp", "PUBLISH", "HELLO")))
+  state.run(bo, command.parse("SUB raw lamp"))
+  expect state.publish(edit tx, [0, 1, 7]) == :accepted(1)
+
+  state.leave(ann)
+  expect state.outboxes.keys() == [bo] and state.planner.interests.keys() == [bo]
+  expect state.publish(edit tx, [0, 1, 8]) == :accepted(2)
+  expect state.take_output(bo).text == "OK\nDATA 1 v1 lamp=7\nDATA 2 v1 lamp=8\n"
 }

@@ -75,7 +75,7 @@ spec fn is_named(interest: Interest, form: Form, names: [Text]) -> Bool {
 pub fn Planner.subscribe(edit self, id: SubscriberId, form: Form, names: [Text]) fails Refusal {
   claim succeeds == (old self).knows_all(form, names)
   claim if succeeds { @has_set(id, form, names, true, old self) } else { identical(self, old self) }
-  claim identical(@catalog, old @catalog)
+  claim @spares_others(id, old self) and identical(@catalog, old @catalog)
 
   @check_names(form, names)
   var wanted = @interests_of(id)
@@ -98,7 +98,7 @@ pub fn Planner.unsubscribe(edit self, id: SubscriberId, form: Form, names: [Text
     identical(self, old self)
   }
 
-  claim identical(@catalog, old @catalog)
+  claim @spares_others(id, old self) and identical(@catalog, old @catalog)
 
   @check_names(form, names)
   var wanted = @interests_of(id)
