@@ -218,7 +218,9 @@ pub fn Broker.publish(edit self, edit tx: Tx, bytes: [u8]) -> Verdict {
 
   @accepted_count += 1
   heading = "DATA {@accepted_count} v{by_plan.version}"
-  for share in by_plan.shares(readings) {
+  for share in by_plan.shares(readings, proof_only(@planner.interests)) {
+    if share.values.is_empty() { continue }
+
     @outboxes.at_to_edit(share.subscriber).add("{heading}{share.values}\n")
     tx.wake_all(output_signal(share.subscriber))
   }

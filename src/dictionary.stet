@@ -20,14 +20,26 @@ pub fn Field.description(self) -> Text {
 
 // Adds the name of one of the field's readings, as in wheel[2].current.
 pub fn Field.add_label(self, edit line: Text, indexes: [Int]) {
+  claim line.bytes == old line.bytes + label(@name.bytes, indexes)
+
   var rest = @name[..]
-  for index in indexes {
+  for i, index in indexes {
+    invariant line.bytes + label(rest.bytes, indexes[i..])
+      == old line.bytes + label(@name.bytes, indexes)
+
     (group, inner) = rest.cut('.')
     line.add("{group}[{index}].")
     rest = inner else panic("a reading has one index for each group")
   }
 
   line.add(rest)
+}
+
+// A field's name, with an index after the name of each group.
+pub spec fn label(name: [u8], indexes: [Int]) -> [u8] {
+  index = indexes.first() else return name
+  (group, inner) = name.cut('.')
+  group + ['['] + signed_decimal(index) + [']', '.'] + label(inner else [], indexes[1..])
 }
 
 pub type Dictionary {

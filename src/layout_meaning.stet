@@ -13,9 +13,11 @@ spec fn Place.in_pass(self, index: Int) -> Place {
   Place { packed: @packed, indexes: @indexes + [index] }
 }
 
-pub spec fn as_values(readings: [Reading]) -> [Value] {
-  readings.map(each => Value { field: each.field, indexes: each.indexes, number: each.value })
+pub spec fn Reading.as_value(self) -> Value {
+  Value { field: @field, indexes: @indexes, number: @value }
 }
+
+pub spec fn as_values(readings: [Reading]) -> [Value] { readings.map(each => each.as_value()) }
 
 // What a layout finds in a whole record.
 pub spec fn Layout.meaning(self, packed: [u8]) -> Progress {

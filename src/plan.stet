@@ -1,6 +1,8 @@
 // An extraction plan says what to read from the records of one version, and who gets each value.
-import ./dictionary { Dictionary, Field, Version }
-import ./layout { FieldId, Layout, Reading, stands_for }
+part plan_meaning
+
+import ./dictionary { Dictionary, Field, Version, label }
+import ./layout { FieldId, Layout, Reading, Value, as_values, stands_for }
 import ./raw { Raw }
 
 pub type SubscriberId = distinct Int
@@ -30,7 +32,11 @@ pub spec fn Plan.is_for(self, named: Dictionary, interests: Interests) -> Bool {
   @version == named.version
     and identical(@fields, named.fields)
     and stands_for(@layout.steps, named.layout.steps, @kept)
-    and @subscribers == interests.keys()
+    and @serves(interests)
+}
+
+pub spec fn Plan.serves(self, interests: Interests) -> Bool {
+  @subscribers == interests.keys()
     and @audiences.size == @fields.size
     and every id in 0..@fields.size {
       lists_who_wants(@audiences[id].raw, interests, @fields[id].name, :raw)
@@ -92,27 +98,71 @@ fn who_wants(interests: Interests, name: Text, form: Form) -> List<Size> {
 // One subscriber's part of a record. Each value in it has a space before it.
 pub data Share { subscriber: SubscriberId, values: Text }
 
-// Divides up a record's readings, and leaves out the subscribers that want none of them. A value is
-// converted and written just once, however many subscribers want it.
-pub fn Plan.shares(self, readings: [Reading]) -> List<Share> {
-  var shares = @subscribers.map(subscriber => Share { subscriber, values: "" }), item = ""
-  for reading in readings {
-    audience = @audiences[reading.field]
-    for form in Form.all {
-      positions = if form is :raw { audience.raw } else { audience.calibrated }
-      if positions.is_empty() { continue }
+// Divides up a record's readings, and gives a share to each subscriber, even if it wants none of
+// them. A value is converted and written just once, however many subscribers want it.
+pub fn Plan.shares(self, readings: [Reading], interests: ProofOnly<Interests>) -> List<Share> {
+  proved require @serves(interests)
 
-      item.clear()
-      add_item(edit item, @fields[reading.field], reading, form)
-      for position in positions { shares[position].values.add(item) }
-    }
+  // Each subscriber gets all the values that it wants, and no others.
+  claim result.size == interests.size and every position, share in result {
+    share.subscriber == interests.keys()[position]
+      and share.values.bytes
+        == wanted_text(as_values(readings), @fields, interests.values()[position])
   }
 
-  shares.retain(share => not share.values.is_empty())
+  var shares = @subscribers.map(subscriber => Share { subscriber, values: "" }), item = ""
+  for i, reading in readings {
+    invariant shares.size == interests.size and every position, share in shares {
+      share.subscriber == interests.keys()[position]
+        and share.values.bytes
+          == wanted_text(as_values(readings[..i]), @fields, interests.values()[position])
+    }
+
+    (audience, field) = (@audiences[reading.field], @fields[reading.field])
+    hand_out(edit shares, audience.raw, edit item, field, reading, :raw)
+    hand_out(edit shares, audience.calibrated, edit item, field, reading, :calibrated)
+  }
+
   shares
 }
 
-fn add_item(edit text: Text, field: Field, reading: Reading, form: Form) {
+// Adds a reading to the shares at these positions. `item` is only a buffer, which saves allocating.
+inline fn hand_out(
+  edit shares: List<Share>,
+  positions: [Size],
+  edit item: Text,
+  field: Field,
+  reading: Reading,
+  form: Form,
+) {
+  spec added = item_text(reading.as_value(), field, form)
+  proved require every position: Size { positions.count_of(position) <= 1 }
+  claim has_added(shares, old shares, positions, added)
+
+  if positions.is_empty() { return }
+  write_item(edit item, field, reading, form)
+  for i, position in positions {
+    invariant has_added(shares, old shares, positions[..i], added)
+
+    shares[position].values.add(item)
+  }
+}
+
+spec fn has_added(shares: [Share], before: [Share], positions: [Size], item: [u8]) -> Bool {
+  shares.size == before.size and every position: Size {
+    if position < shares.size {
+      shares[position].subscriber == before[position].subscriber
+        and shares[position].values.bytes
+          == before[position].values.bytes
+            + if positions.count_of(position) > 0 { item } else { [] }
+    }
+  }
+}
+
+fn write_item(edit text: Text, field: Field, reading: Reading, form: Form) {
+  claim text.bytes == item_text(reading.as_value(), field, form)
+
+  text.clear()
   text.push(' ')
   field.add_label(edit text, reading.indexes)
   match form {
@@ -122,6 +172,20 @@ fn add_item(edit text: Text, field: Field, reading: Reading, form: Form) {
 }
 
 fn calibrated_text(field: Field, value: Raw) -> Text {
+  // A number is shown just when the field's own table covers the value, and it's in that unit.
+  claim if field.calibration is some(own) {
+    if value < own.points[0].raw {
+      result == "below-table"
+    } else if value > own.points[own.points.size - 1].raw {
+      result == "above-table"
+    } else {
+      own.convert(value) is :amount(amount)
+        and result == "{amount.text().without_trailing_zeros()}:{own.unit}"
+    }
+  } else {
+    result == "no-table"
+  }
+
   // A subscriber may ask for this because the field has a table in some other version.
   table = field.calibration else return "no-table"
   match table.convert(value) {
