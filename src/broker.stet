@@ -4,10 +4,10 @@ import shared_state { SharedState, Table, Tx, Visitor }
 import tasks
 import ./catalog { Catalog }
 import ./command { Command }
-import ./dictionary { Version }
+import ./dictionary { Dictionary, Version }
 import ./layout { Reading, as_values, only_kept }
 import ./outbox { Outbox, Output }
-import ./plan { Form, Plan, SubscriberId }
+import ./plan { Form, Interest, Plan, Share, SubscriberId, wanted_text }
 import ./planner { Planner }
 import ./record { Rejection }
 
@@ -211,21 +211,97 @@ pub fn Broker.publish(edit self, edit tx: Tx, bytes: [u8]) -> Verdict {
   // Nobody is sent any part of a rejected record.
   claim if result is :rejected(_) { identical(@outboxes, old @outboxes) }
 
+  // Each client is given one line with just the values that it wants of an accepted record, or
+  // nothing if there are none. That depends on no plan, and on nobody else's interests.
+  claim if result is :accepted(number) {
+    (old @planner.catalog).get(u16(256 * bytes[0] + bytes[1])) is some(named)
+      and every id: SubscriberId {
+        values = values_for((old @planner.interests).get(id), named, bytes[2..])
+        was_told(
+          @outboxes.get(id),
+          heading_of(number, named.version),
+          values,
+          (old @outboxes).get(id),
+        )
+      }
+  }
+
+  // Accepted records are numbered one after another, and no record changes anyone's interests.
+  claim @accepted_count == old @accepted_count + Int(result is :accepted(_))
+  claim if result is :accepted(number) { number == @accepted_count }
+  claim identical(@planner.interests, old @planner.interests)
+    and identical(@planner.catalog, old @planner.catalog)
+
   Decoded { by_plan, readings } = @decode(bytes) catch reason {
     @rejected_count += 1
     return :rejected(reason)
   }
 
   @accepted_count += 1
-  heading = "DATA {@accepted_count} v{by_plan.version}"
-  for share in by_plan.shares(readings, proof_only(@planner.interests)) {
-    if share.values.is_empty() { continue }
-
-    @outboxes.at_to_edit(share.subscriber).add("{heading}{share.values}\n")
-    tx.wake_all(output_signal(share.subscriber))
+  shares = by_plan.shares(readings, proof_only(@planner.interests))
+  proof {
+    if @planner.catalog.get(u16(256 * bytes[0] + bytes[1])) is some(named) {
+      prove every position in 0..shares.size {
+        shares[position].values.bytes
+          == values_for(@planner.interests.values()[position], named, bytes[2..])
+      } by {
+        values = named.layout.meaning(bytes[2..]).values
+        plan.nothing_wanted_is_skipped(by_plan.value, named, @planner.interests, position, values)
+      }
+    }
   }
 
+  deliver(edit @outboxes, edit tx, "DATA {@accepted_count} v{by_plan.version}", shares)
   :accepted(@accepted_count)
+}
+
+fn deliver(edit outboxes: Table<SubscriberId, Outbox>, edit tx: Tx, heading: Str, shares: [Share]) {
+  proved require every j in 0..shares.size {
+    every i in 0..j { shares[i].subscriber != shares[j].subscriber }
+  }
+
+  claim has_delivered(outboxes, heading, shares, old outboxes)
+
+  for i, share in shares {
+    invariant has_delivered(outboxes, heading, shares[..i], old outboxes)
+
+    if share.values.is_empty() { continue }
+
+    outboxes.at_to_edit(share.subscriber).add("{heading}{share.values}\n")
+    tx.wake_all(output_signal(share.subscriber))
+  }
+}
+
+spec fn has_delivered(
+  outboxes: Table<SubscriberId, Outbox>,
+  heading: [u8],
+  shares: [Share],
+  before: Table<SubscriberId, Outbox>,
+) -> Bool {
+  (every share in shares {
+    was_told(outboxes.get(share.subscriber), heading, share.values, before.get(share.subscriber))
+  })
+    and every id: SubscriberId {
+      (any share in shares { share.subscriber == id })
+        or identical(outboxes.get(id), before.get(id))
+    }
+}
+
+// What a client with these interests wants of all the values that the dictionary finds in a record.
+spec fn values_for(interests: Frozen<Set<Interest>>?, named: Dictionary, packed: [u8]) -> [u8] {
+  wanted = interests else return []
+  wanted_text(named.layout.meaning(packed).values, named.fields, wanted)
+}
+
+spec fn heading_of(number: Int, version: Version) -> [u8] {
+  "DATA ".bytes + signed_decimal(number) + " v".bytes + signed_decimal(version)
+}
+
+spec fn was_told(outbox: Outbox?, heading: [u8], values: [u8], before: Outbox?) -> Bool {
+  if values.is_empty() { return identical(outbox, before) }
+  outbox is some(later)
+    and before is some(earlier)
+    and later.was_given(heading + values + ['\n'], earlier)
 }
 
 spec fn is_acceptable(dictionaries: Catalog, bytes: [u8]) -> Bool {

@@ -2,7 +2,7 @@
 part plan_meaning
 
 import ./dictionary { Dictionary, Field, Version, label }
-import ./layout { FieldId, Layout, Reading, Value, as_values, stands_for }
+import ./layout { FieldId, Layout, Reading, Value, as_values, only_kept, stands_for }
 import ./raw { Raw }
 
 pub type SubscriberId = distinct Int

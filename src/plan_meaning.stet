@@ -26,3 +26,20 @@ spec fn item_text(value: Value, field: Field, form: Form) -> [u8] {
     }
   }
 }
+
+// The fields that a plan passes over would have added nothing to any subscriber's text.
+pub proof fn nothing_wanted_is_skipped(
+  built: Plan,
+  named: Dictionary,
+  interests: Interests,
+  position: Size,
+  values: [Value],
+) {
+  require built.is_for(named, interests), position < interests.size
+  claim wanted_text(only_kept(values, built.kept), named.fields, interests.values()[position])
+    == wanted_text(values, named.fields, interests.values()[position])
+
+  last = values.last() else return
+  prove values == values[..values.size - 1] + [last]
+  nothing_wanted_is_skipped(built, named, interests, position, values[..values.size - 1])
+}
