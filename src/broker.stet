@@ -1,5 +1,7 @@
 // The state that all connections share. A change runs on a draft, so if it fails or panics, the
 // state stays as it was and the other connections carry on.
+part broker_meaning
+
 import shared_state { SharedState, Table, Tx, Visitor }
 import tasks
 import ./catalog { Catalog }
@@ -23,22 +25,6 @@ pub type Broker {
   claim every method except [visit_tables] {
     if (old self).is_sound() { @is_sound() }
   }
-
-// Whether every subscriber has an outbox, and no id that's yet to be given out has one. This can't
-// be a claim of the type itself, since the library doesn't claim that a visit keeps a table's rows.
-spec fn Broker.is_sound(self) -> Bool {
-  every id: SubscriberId {
-    (@outboxes.has(id) or not @planner.interests.has(id))
-      and (Int(id) <= @joined_count or not @outboxes.has(id))
-  }
-}
-
-// Whether every client but this one has the outbox and the interests that it had before.
-spec fn Broker.spares_others(self, id: SubscriberId, before: Broker) -> Bool {
-  @planner.spares_others(id, before.planner.value) and every other: SubscriberId {
-    other == id or identical(@outboxes.get(other), before.outboxes.get(other))
-  }
-}
 
 fn Broker.visit_tables(edit self, edit visitor: Visitor) {
   @outboxes.visit_with_rows(edit visitor, Outbox.visit_tables)
@@ -149,28 +135,6 @@ pub fn Broker.run(edit self, id: SubscriberId, given: Command) {
   @outboxes.at_to_edit(id).add("{reply}\n")
 }
 
-// If all the names are known, the interests have been set and the reply is OK. Otherwise nothing
-// has changed, and the reply is an error.
-spec fn Broker.has_tried_to_set(
-  self,
-  id: SubscriberId,
-  form: Form,
-  names: [Text],
-  is_wanted: Bool,
-  before: Broker,
-) -> Bool {
-  earlier = before.outboxes.get(id) else return false
-  later = @outboxes.get(id) else return false
-  if before.planner.knows_all(form, names) {
-    @planner.has_set(id, form, names, is_wanted, before.planner.value)
-      and later.was_given("OK\n", earlier)
-  } else {
-    identical(@planner.interests, before.planner.interests)
-      and (later.ending is not none
-        or (earlier.queued() + "ERR ".bytes).is_prefix_of(later.queued()))
-  }
-}
-
 fn ok(words: [Text]) -> Text { "OK{words.map(word => " {word}").join("")}" }
 
 const unknown_version = "ERR unknown-version"
@@ -270,44 +234,6 @@ fn deliver(edit outboxes: Table<SubscriberId, Outbox>, edit tx: Tx, heading: Str
     outboxes.at_to_edit(share.subscriber).add("{heading}{share.values}\n")
     tx.wake_all(output_signal(share.subscriber))
   }
-}
-
-spec fn has_delivered(
-  outboxes: Table<SubscriberId, Outbox>,
-  heading: [u8],
-  shares: [Share],
-  before: Table<SubscriberId, Outbox>,
-) -> Bool {
-  (every share in shares {
-    was_told(outboxes.get(share.subscriber), heading, share.values, before.get(share.subscriber))
-  })
-    and every id: SubscriberId {
-      (any share in shares { share.subscriber == id })
-        or identical(outboxes.get(id), before.get(id))
-    }
-}
-
-// What a client with these interests wants of all the values that the dictionary finds in a record.
-spec fn values_for(interests: Frozen<Set<Interest>>?, named: Dictionary, packed: [u8]) -> [u8] {
-  wanted = interests else return []
-  wanted_text(named.layout.meaning(packed).values, named.fields, wanted)
-}
-
-spec fn heading_of(number: Int, version: Version) -> [u8] {
-  "DATA ".bytes + signed_decimal(number) + " v".bytes + signed_decimal(version)
-}
-
-spec fn was_told(outbox: Outbox?, heading: [u8], values: [u8], before: Outbox?) -> Bool {
-  if values.is_empty() { return identical(outbox, before) }
-  outbox is some(later)
-    and before is some(earlier)
-    and later.was_given(heading + values + ['\n'], earlier)
-}
-
-spec fn is_acceptable(dictionaries: Catalog, bytes: [u8]) -> Bool {
-  2 <= bytes.size <= 8192
-    and dictionaries.get(u16(256 * bytes[0] + bytes[1])) is some(named)
-    and named.layout.fits(bytes[2..])
 }
 
 data Decoded { by_plan: Frozen<Plan>, readings: List<Reading> }

@@ -1,0 +1,83 @@
+// The terms that the claims in broker.stet use. None of this is built into the program.
+part of broker
+
+// ## Subscribers
+
+// Whether every subscriber has an outbox, and no id that's yet to be given out has one. This can't
+// be a claim of the type itself, since the library doesn't claim that a visit keeps a table's rows.
+spec fn Broker.is_sound(self) -> Bool {
+  every id: SubscriberId {
+    (@outboxes.has(id) or not @planner.interests.has(id))
+      and (Int(id) <= @joined_count or not @outboxes.has(id))
+  }
+}
+
+// Whether every client but this one has the outbox and the interests that it had before.
+spec fn Broker.spares_others(self, id: SubscriberId, before: Broker) -> Bool {
+  @planner.spares_others(id, before.planner.value) and every other: SubscriberId {
+    other == id or identical(@outboxes.get(other), before.outboxes.get(other))
+  }
+}
+
+// If all the names are known, the interests have been set and the reply is OK. Otherwise nothing
+// has changed, and the reply is an error.
+spec fn Broker.has_tried_to_set(
+  self,
+  id: SubscriberId,
+  form: Form,
+  names: [Text],
+  is_wanted: Bool,
+  before: Broker,
+) -> Bool {
+  earlier = before.outboxes.get(id) else return false
+  later = @outboxes.get(id) else return false
+  if before.planner.knows_all(form, names) {
+    @planner.has_set(id, form, names, is_wanted, before.planner.value)
+      and later.was_given("OK\n", earlier)
+  } else {
+    identical(@planner.interests, before.planner.interests)
+      and (later.ending is not none
+        or (earlier.queued() + "ERR ".bytes).is_prefix_of(later.queued()))
+  }
+}
+
+// ## Records
+
+spec fn is_acceptable(dictionaries: Catalog, bytes: [u8]) -> Bool {
+  2 <= bytes.size <= 8192
+    and dictionaries.get(u16(256 * bytes[0] + bytes[1])) is some(named)
+    and named.layout.fits(bytes[2..])
+}
+
+// What a client with these interests wants of all the values that the dictionary finds in a record.
+spec fn values_for(interests: Frozen<Set<Interest>>?, named: Dictionary, packed: [u8]) -> [u8] {
+  wanted = interests else return []
+  wanted_text(named.layout.meaning(packed).values, named.fields, wanted)
+}
+
+spec fn heading_of(number: Int, version: Version) -> [u8] {
+  "DATA ".bytes + signed_decimal(number) + " v".bytes + signed_decimal(version)
+}
+
+// Whether an outbox has been given the line for these values, or left alone if there are none.
+spec fn was_told(outbox: Outbox?, heading: [u8], values: [u8], before: Outbox?) -> Bool {
+  if values.is_empty() { return identical(outbox, before) }
+  outbox is some(later)
+    and before is some(earlier)
+    and later.was_given(heading + values + ['\n'], earlier)
+}
+
+spec fn has_delivered(
+  outboxes: Table<SubscriberId, Outbox>,
+  heading: [u8],
+  shares: [Share],
+  before: Table<SubscriberId, Outbox>,
+) -> Bool {
+  (every share in shares {
+    was_told(outboxes.get(share.subscriber), heading, share.values, before.get(share.subscriber))
+  })
+    and every id: SubscriberId {
+      (any share in shares { share.subscriber == id })
+        or identical(outboxes.get(id), before.get(id))
+    }
+}
