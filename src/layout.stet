@@ -1,5 +1,5 @@
 // A layout is the steps that lead from a record's first bit to its last.
-part layout_meaning, layout_lemmas
+part layout_meaning, layout_scope, layout_lemmas
 
 import ./raw { Encoding, Raw }
 
