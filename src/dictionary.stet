@@ -1,6 +1,8 @@
 // A dictionary describes the records of one version. README.md gives the format of its file.
+part dictionary_scope
+
 import ./calibration { Amount, Millionths, Point, Table }
-import ./layout { Count, FieldId, Layout, Step }
+import ./layout { Count, FieldId, Layout, Step, fields_of, is_scoped, step_is_scoped }
 import ./raw { Encoding, Raw, Width }
 
 // In bytes, counting the two that name the record's version.
@@ -48,6 +50,15 @@ pub type Dictionary {
   pub readonly layout: Layout,
   ids: Map<Text, FieldId>,
 }
+  claim is_scoped(@layout.steps, [])
+
+// Every mode and count that decides what a record holds was read from that record, in the current
+// pass of each group around it, and not from a block that has ended.
+pub proof fn no_mode_or_count_is_stale(named: Dictionary, packed: [u8]) {
+  claim named.layout.strict_meaning(packed) == some(named.layout.meaning(packed))
+
+  layout.scoped_layout_is_strict(named.layout, packed)
+}
 
 pub fn Dictionary.field_named(self, name: Str) -> read Field? { @fields[try @ids.get(name)] }
 
@@ -78,6 +89,8 @@ type Parser {
   block: Block = Block { kind: :record, line_number: 1 },  // The one that new lines go in.
   outer_blocks: List<Block> = [],                          // Those around it, outermost first.
 }
+  claim @block.is_sound(@outer_blocks)
+  claim every id in @scope() { id < @fields.size }
 
 // A block that hasn't reached its `end` yet. Only the lines inside it may depend on its fields.
 type Block {
@@ -86,6 +99,14 @@ type Block {
   prefix: Text = "",  // What its fields' full names begin with.
   steps: List<Step> = [],
   fields: Map<Text, FieldId> = Map(),
+}
+
+fn Block.add_step(edit self, take step: Step, around: ProofOnly<List<Block>>) {
+  proved require @is_sound(around), step_is_scoped(step, scope_of(around) + fields_of(@steps))
+  claim @is_sound(around) and @steps == old @steps + [step]
+
+  proof layout.scoped_with_one_more(@steps, step, scope_of(around))
+  @steps.push(step)
 }
 
 type BlockKind = record | when(mode: FieldId, values: List<Raw>) | group(Count)
@@ -107,7 +128,7 @@ fn Parser.add_line(edit self, words: [Str]) fails Mistake {
     ["field", ..] => fail @mistake("expected: field NAME TYPE [TABLE]")
     ["table", name, unit, _, _, ..] => @add_table(name, unit, words[3..])
     ["table", ..] => fail @mistake("expected: table NAME UNIT RAW:AMOUNT RAW:AMOUNT...")
-    ["spare", bit_count] => @block.steps.push(:skip(@parse_count(bit_count)))
+    ["spare", bit_count] => @add_spare(bit_count)
     ["spare", ..] => fail @mistake("expected: spare BITS")
     ["when", mode, _, ..] => @open_when(mode, words[2..])
     ["when", ..] => fail @mistake("expected: when FIELD VALUE...")
@@ -143,8 +164,13 @@ fn Parser.add_field(edit self, name: Str, type_word: Str, table_name: Str?) fail
   id: FieldId = @fields.size
   @ids[full_name] = id
   @fields.push(Field { name: full_name, encoding, calibration: table })
+  @block.add_step(:read(id, encoding), proof_only(@outer_blocks))
   @block.fields[name] = id
-  @block.steps.push(:read(id, encoding))
+}
+
+fn Parser.add_spare(edit self, count_word: Str) fails Mistake {
+  bit_count = @parse_count(count_word)
+  @block.add_step(:skip(bit_count), proof_only(@outer_blocks))
 }
 
 fn parse_encoding(word: Str) -> Encoding? {
@@ -154,8 +180,15 @@ fn parse_encoding(word: Str) -> Encoding? {
 
 // Finds a field that's sure to have been read whenever the current line is reached.
 fn Parser.earlier_field(self, name: Str) -> FieldId fails Mistake {
+  spec meant = nearest(name, @block, @outer_blocks)
+  claim if succeeds { meant == result and @scope().has(result) } else { meant is none }
+
+  proof nearest_is_in_scope(name, @block, @outer_blocks)
   if @block.fields.get(name) is some(id) { return id }
-  for outer in reverse @outer_blocks {
+  for i, outer in reverse @outer_blocks {
+    invariant meant
+      == if i == 0 { none } else { nearest(name, @outer_blocks[i - 1], @outer_blocks[..i - 1]) }
+
     if outer.fields.get(name) is some(id) { return id }
   }
 
@@ -224,6 +257,8 @@ fn Parser.open_group(edit self, name: Str, count_word: Str) fails Mistake {
 }
 
 fn Parser.open_block(edit self, take kind: BlockKind, take prefix: Text) fails Mistake {
+  proved require kind is not :record and kind.is_in(@scope())
+
   if @outer_blocks.size >= max_block_depth {
     fail @mistake("blocks may be nested at most {max_block_depth} deep")
   }
@@ -235,11 +270,13 @@ fn Parser.open_block(edit self, take kind: BlockKind, take prefix: Text) fails M
 fn Parser.close_block(edit self) fails Mistake {
   outer = @outer_blocks.pop() else fail @mistake("there's no block to end")
   Block { kind, steps, .. } = replace(edit @block, outer)
-  @block.steps.push(match kind {
+  step: Step = match kind {
     :when(mode, values) => :when(mode, values, steps)
     :group(count) => :repeat(count, steps)
     :record => panic("the record's own block has none around it")
-  })
+  }
+
+  @block.add_step(step, proof_only(@outer_blocks))
 }
 
 // ## Names and numbers

@@ -79,7 +79,7 @@ spec fn pass_count(count: Count, progress: Progress) -> Int {
   }
 }
 
-// A dictionary never depends on a field that hasn't been read, so the 0 isn't used.
+// No dictionary gets the 0, or an earlier pass's value. layout_scope.stet proves that.
 spec fn latest(values: [Value], field: Int) -> Int {
   last = values.last() else return 0
   if last.field == field { last.number } else { latest(values[..values.size - 1], field) }

@@ -28,6 +28,15 @@ spec fn field_of(step: Step) -> [FieldId] {
   if step is :read(field, _) { [field] } else { [] }
 }
 
+pub proof fn scoped_with_one_more(steps: [Step], last: Step, scope: [FieldId]) {
+  require is_scoped(steps, scope), step_is_scoped(last, scope + fields_of(steps))
+  claim is_scoped(steps + [last], scope)
+
+  if steps.is_empty() { return }
+  prove steps == [steps[0]] + steps[1..]
+  scoped_with_one_more(steps[1..], last, scope + field_of(steps[0]))
+}
+
 // ## A meaning with no stale values
 
 // The value of each field that's in scope. A bare Int in a map would have only 64 bits.
