@@ -17,7 +17,9 @@ pub fn Catalog.versions(self) -> List<Version> { @dictionaries.keys().sorted() }
 // Whether any version has a field of this name, with a table if that's asked for.
 pub spec fn Catalog.offers(self, name: Str, needs_table: Bool) -> Bool {
   any _, each in @dictionaries {
-    each.field_named(name) is some(field) and (not needs_table or field.calibration is not none)
+    any field in each.fields {
+      field.name == name and (not needs_table or field.calibration is not none)
+    }
   }
 }
 

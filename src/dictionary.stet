@@ -51,6 +51,13 @@ pub type Dictionary {
   ids: Map<Text, FieldId>,
 }
   claim is_scoped(@layout.steps, [])
+  claim is_index_of(@ids, @fields)
+
+// Whether each field is listed under its own name, and nothing else is. So no two share a name.
+spec fn is_index_of(ids: Map<Text, FieldId>, fields: [Field]) -> Bool {
+  (every id, field in fields { ids.get(field.name) == id })
+    and every name, id in ids { id < fields.size and fields[id].name == name }
+}
 
 // Every mode and count that decides what a record holds was read from that record, in the current
 // pass of each group around it, and not from a block that has ended.
@@ -60,7 +67,15 @@ pub proof fn no_mode_or_count_is_stale(named: Dictionary, packed: [u8]) {
   layout.scoped_layout_is_strict(named.layout, packed)
 }
 
-pub fn Dictionary.field_named(self, name: Str) -> read Field? { @fields[try @ids.get(name)] }
+pub fn Dictionary.field_named(self, name: Str) -> read Field? {
+  claim never panics
+  claim if result is some(found) { found.name == name and @fields.has(found) }
+  claim every field in @fields {
+    if field.name == name { result == field }
+  }
+
+  @fields[try @ids.get(name)]
+}
 
 // What's wrong with a dictionary's file, and where.
 pub data Mistake { line_number: Int, reason: LogLine }
@@ -91,6 +106,7 @@ type Parser {
 }
   claim @block.is_sound(@outer_blocks)
   claim every id in @scope() { id < @fields.size }
+  claim is_index_of(@ids, @fields)
 
 // A block that hasn't reached its `end` yet. Only the lines inside it may depend on its fields.
 type Block {
