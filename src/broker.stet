@@ -45,6 +45,7 @@ pub fn new(take dictionaries: Catalog) -> SharedState<Broker> {
 pub fn Broker.dictionaries(self) -> Catalog { @planner.catalog.value }
 
 pub fn Broker.set_dictionaries(edit self, loaded: Catalog) {
+  claim identical(@planner.catalog.value, loaded)
   claim identical(@planner.interests, old @planner.interests)
     and identical(@outboxes, old @outboxes)
 

@@ -14,6 +14,13 @@ pub fn Catalog.get(self, version: Version) -> read Dictionary? { @dictionaries.g
 
 pub fn Catalog.versions(self) -> List<Version> { @dictionaries.keys().sorted() }
 
+// Whether each of the earlier catalog's versions is here, and means just what it did.
+pub spec fn Catalog.keeps_all_of(self, earlier: Catalog) -> Bool {
+  every version: Version {
+    earlier.get(version) is none or identical(@get(version), earlier.get(version))
+  }
+}
+
 // Whether any version has a field of this name, with a table if that's asked for.
 pub spec fn Catalog.offers(self, name: Str, needs_table: Bool) -> Bool {
   any _, each in @dictionaries {

@@ -7,8 +7,12 @@ import ./dictionary
 // Returns the known dictionaries, along with the folder's new ones. A known one stays even if its
 // file has gone, since a rover may still be sending that version.
 pub fn load(folder: Path, take known: Catalog) -> Catalog {
+  claim if succeeds { result.keeps_all_of(old known) }
+
   var found = known
   for name in io.list_names(folder) {
+    invariant found.keeps_all_of(old known)
+
     // Editors keep their lock files and backups under hidden names.
     if name.starts_with(".") or not name.ends_with(".dict") { continue }
 
