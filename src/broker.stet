@@ -84,7 +84,13 @@ pub fn Broker.leave(edit self, id: SubscriberId) {
 
 pub fn Broker.is_subscribed(self, id: SubscriberId) -> Bool { @planner.interests.has(id) }
 
-pub fn Broker.has_output(self, id: SubscriberId) -> Bool { @outboxes.at(id).has_output() }
+pub fn Broker.has_output(self, id: SubscriberId) -> Bool {
+  // A client's task never sleeps while a line or a goodbye is waiting.
+  claim result
+    or (@outboxes.get(id) is some(own) and own.queued().is_empty() and own.ending is none)
+
+  @outboxes.at(id).has_output()
+}
 
 pub fn Broker.take_output(edit self, id: SubscriberId) -> Output {
   claim (old @outboxes).get(id) is some(before)

@@ -5,7 +5,7 @@ import tasks
 import server/listener
 import ./broker { Shared }
 import ./command
-import ./outbox { Ending }
+import ./outbox { Ending, Output }
 import ./plan { SubscriberId }
 
 const max_line_size = 8192
@@ -29,9 +29,22 @@ unique type Member { id: SubscriberId } cleanup leave(id)
 fn leave(id: SubscriberId) { shared_state.change(Shared, (state, _) => state.leave(id)) }
 
 fn serve_commands(edit connection: listener.Connection) -> Ending {
+  // All that's taken from the outbox is passed to the connection, once, before any more is taken.
+  claim before listener.Connection.send(_, sent) {
+    last take_output(_) returned taken and sent == taken.text.bytes
+  }
+
+  claim before take_output(_) {
+    listener.Connection.send.calls.size == take_output.calls.size
+  }
+
+  claim if succeeds {
+    listener.Connection.send.calls.size == take_output.calls.size
+  }
+
   member = Member { id: shared_state.change(Shared, (state, _) => state.join()) }
   loop {
-    output = shared_state.change(Shared, (state, _) => state.take_output(member.id))
+    output = take_output(member.id)
     connection.send(output.text)
     if output.ending is some(ending) { return ending }
 
@@ -52,6 +65,10 @@ fn serve_commands(edit connection: listener.Connection) -> Ending {
     // A subscriber may only listen. TCP keepalive drops a dead one.
     connection.idle_timeout = if is_subscribed { forever } else { idle_timeout }
   }
+}
+
+fn take_output(id: SubscriberId) -> Output {
+  shared_state.change(Shared, (state, _) => state.take_output(id))
 }
 
 // Each record follows its size, so one that's rejected doesn't affect the next.
