@@ -63,7 +63,26 @@ test mistake_in {
 }
 
 test "a name can't be mistaken for any other part of a line" {
-  expect mistake_in("field {each("a.b", "a=1", "a[0]", "7", "é")} u1").contains("a name is")
+  name = each("a.b", "a=1", "a[0]", "7", "é", "_a")
+  for line in ["field {name} u1", "group {name} 1\nend", "table {name} V 0:0 1:1"] {
+    expect mistake_in(line).contains("a name is")
+  }
+}
+
+test "a name's case matters" {
+  expect unpacked("field a_1 u4\nfield A_1 u4", [0x12]) == "a_1=1 A_1=2"
+}
+
+test "a record may have a thousand fields" {
+  lines = List.filled_by(1000, i => "field f{i} u8").join("\n")
+  expect unpacked(lines, List.filled_by(1000, i => u8(i % 251)))
+    == List.filled_by(1000, i => "f{i}={i % 251}").join(" ")
+}
+
+test "a count or a number of spare bits is at most 65,536" {
+  expect mistake_in("spare 65536\ngroup g 65536\nend") == "nothing"
+  expect mistake_in(each("spare 65537", "group g 65537\nend"))
+    == "2: expected a number from 1 to 65536"
 }
 
 // ## Modes
@@ -90,6 +109,17 @@ test "an absent field isn't read, and takes up no bits" {
     == "mode=1 is_reversing=1 rear_range=7 battery=9"
   expect unpacked(modes, [0b10_0_11111, 0b101_1001_0])
     == "mode=2 is_reversing=0 drill_depth=-3 battery=9"
+}
+
+test "a block is present in just the modes that it lists" (listed: List<u8>, first: u8) {
+  lines = "field m u8\nwhen m {first} {listed.map(mode => "{mode}").join(" ")}\nfield a u8\nend"
+  for mode in 0..256 {
+    if mode == first or listed.has(u8(mode)) {
+      expect unpacked(lines, [u8(mode), 7]) == "m={mode} a=7"
+    } else {
+      expect unpacked(lines, [u8(mode)]) == "m={mode}"
+    }
+  }
 }
 
 test "the mode decides how long a record has to be" {
@@ -191,6 +221,45 @@ test "a field has the table that it names" {
   expect parsed.fields[1].calibration is none
 }
 
+test "each field gets its own table, with every point as it was written" (
+  amounts: List<(i32, i32)>,
+) {
+  // The first and the last raw value are as far out as any can be.
+  var tables = List.filled_by(2, i => Table {
+    unit: "unit{i}",
+    points: [
+      Point { raw: -0x8000_0000_0000_0000, amount: -1_000_000_000_000 },
+      Point { raw: 0xffff_ffff_ffff_ffff, amount: 999_999_999_999.999999 },
+    ],
+  })
+
+  for i, (a, b) in amounts {
+    tables = [with_point(tables[0], i - 3, a), with_point(tables[1], 1000 * i, b)]
+  }
+
+  var text = "version 1\n"
+  for i, each_table in tables {
+    points = each_table.points.map(point => "{point.raw}:{point.amount.text()}")
+    text.add("table t{i} {each_table.unit} {points.join(" ")}\n")
+  }
+
+  fields = parse("{text}field a u8 t0\nfield b u8 t1\nfield c u8\nfield d u8 t0").fields
+  (first, second) = (Frozen.of(tables[0]), Frozen.of(tables[1]))
+  expect fields.map(field => field.calibration) == [some(first), some(second), none, some(first)]
+}
+
+// Adds a point just before the table's last.
+fn with_point(before: Table, raw_value: Int, millionths: Int) -> Table {
+  var points = copy before.points
+  points.insert(points.size - 1, Point { raw: raw_value, amount: Millionths.units(millionths) })
+  Table { unit: before.unit, points }
+}
+
+test "a unit can't break up a subscriber's line" {
+  unit = each("a:b", "a\u{a0}b", "a\u{2028}b", "a\u{1b}b")
+  expect mistake_in("table t {unit} 0:0 1:1") == "2: a unit is one printable word, with no colon"
+}
+
 test "mistakes in tables" {
   expect mistake_in("table t V 0:0").starts_with("2: expected: table")
   expect mistake_in("table t 0:0 1:1 2:2") == "2: a unit is one printable word, with no colon"
@@ -200,6 +269,7 @@ test "mistakes in tables" {
   expect mistake_in("table t V 0:0 18446744073709551616:1").contains("at most 64 bits")
   expect mistake_in("table t V 0:0 1:1\n".repeat(2)) == "3: there's already a table named t"
   expect mistake_in("field a u8 t") == "2: no table named t comes earlier"
+  expect mistake_in("table t V 0:0 1:1\nfield a u8 T") == "3: no table named T comes earlier"
 }
 
 // ## Any order of lines
