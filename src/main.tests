@@ -84,6 +84,19 @@ test "a folder with no dictionaries stops the server from starting" {
   expect_no_start([("dicts/a.txt", "version 1")], "no .dict files")
 }
 
+test "hidden files, and those with other endings, are ignored" {
+  scenarios.run(
+    main,
+    settings: flags.map(flag => flag[..]),
+    files: [("dicts/a.dict", version_2), ("dicts/.#a.dict", "?"), ("dicts/a.dict~", "?")],
+    () => { expect send("ann", "VERSIONS\n") == "OK 2\n" },
+  )
+}
+
+test "a blank line is ignored, and a line may end in CR LF" {
+  with_server(() => { expect send("ann", "\n \t\r\nVERSIONS\r\n") == "OK 1 2\n" })
+}
+
 test "a line that isn't a command closes the connection" {
   with_server(() => {
     reply = write_bytes("ann", "HELLO\nVERSIONS\n", 1s)
@@ -125,6 +138,16 @@ test "each record is accepted or rejected by itself" {
     expect send("rover", framed(1, List.filled(8191, u8(0)))) == "ERR too-large\n"
     expect send("rover", framed(2, [0, 0])) == "OK 2\n"
     expect send("ann", "STATUS\n") == "OK accepted=2 rejected=8\n"
+  })
+}
+
+test "every record of a burst is answered and delivered, in order" {
+  with_rover(() => {
+    expect send("ann", "SUB raw lamp\n") == "OK\n"
+    burst = List.filled_by(300, i => framed(2, [0, u8(i % 256)]) + framed(2, [0])).join([])
+    expect send("rover", burst) == List.filled_by(300, i => "OK {i + 1}\nERR too-short\n").join("")
+    lines = List.filled_by(300, i => "DATA {i + 1} v2 lamp={i % 256}\n").join("")
+    expect send("ann", "STATUS\n") == "{lines}OK accepted=300 rejected=300\n"
   })
 }
 
@@ -253,7 +276,8 @@ test "subscriptions end when their client leaves, or starts to publish" {
 
 // ## Several clients at once
 
-test "a subscriber that stops reading is dropped with no gap, and holds up nobody else" {
+// Connects a rover, and a subscriber named slow that gets 200 KB of each 26-byte record.
+fn with_long_lines(scenario: fn()) {
   long_name = "x".repeat(1000)
   wide = "version 1\nfield n u8\ngroup g 200\nfield {long_name} u1\nend"
   scenarios.run(
@@ -263,19 +287,25 @@ test "a subscriber that stops reading is dropped with no gap, and holds up nobod
     () => {
       expect send("rover", "PUBLISH\n") == "OK\n"
       expect send("slow", "SUB raw g.{long_name}\n") == "OK\n"
-      expect send("ann", "SUB raw n\n") == "OK\n"
-      for n in 1..=30 {
-        publish(1, List.filled(26, u8(n)))
-        expect receive("ann") == "DATA {n} v1 n={n}\n"
-      }
-
-      reply = write_bytes_until("slow", [], 30s, _ => false)
-      lines = reply.bytes().utf8_lossy().lines()
-      expect reply.is_closed() and lines.last() == "BYE too-slow"
-      expect lines.size == 23
-      for i, line in lines[..22] { expect line.starts_with("DATA {i + 1} v1 g[0].") }
+      scenario()
     },
   )
+}
+
+test "a subscriber that stops reading is dropped with no gap, and holds up nobody else" {
+  with_long_lines(() => {
+    expect send("ann", "SUB raw n\n") == "OK\n"
+    for n in 1..=30 {
+      publish(1, List.filled(26, u8(n)))
+      expect receive("ann") == "DATA {n} v1 n={n}\n"
+    }
+
+    reply = write_bytes_until("slow", [], 30s, _ => false)
+    lines = reply.bytes().utf8_lossy().lines()
+    expect reply.is_closed() and lines.last() == "BYE too-slow"
+    expect lines.size == 23
+    for i, line in lines[..22] { expect line.starts_with("DATA {i + 1} v1 g[0].") }
+  })
 }
 
 test "while two rovers publish and others come and go, a subscriber gets every record in order" {
@@ -302,6 +332,40 @@ test "while two rovers publish and others come and go, a subscriber gets every r
     expect before == "" and between == ""
     expect with_tilt.lines().all(line => tilts.has(line))
     expect with_lamp.trim_suffix("BYE bad-command\n").lines().all(line => lamps.has(line))
+  })
+}
+
+// ## Time limits
+
+test "a client with no subscriptions may be quiet for just 10 minutes" {
+  with_server(() => {
+    expect send("ann", "VERSIONS\n") == "OK 1 2\n"
+    wait(595s)
+    expect receive("ann") == ""
+    wait(10s)
+    expect receive("ann") == "BYE timed-out\n"
+  })
+}
+
+test "anyone may pause for just 60 s partway through a line or a record" {
+  with_rover(() => {
+    expect send("ann", "SUB raw lamp\nSUB raw") == "OK\n"
+    expect send("rover", framed(2, [1, 2])[..5]) == ""
+    wait(54s)
+    expect receive("ann") + receive("rover") == ""
+    wait(6s)
+    expect receive("ann") == "BYE timed-out\n" and receive("rover") == "BYE timed-out\n"
+  })
+}
+
+test "a subscriber may go just 60 s without reading, and its interests then end" {
+  with_long_lines(() => {
+    publish(1, List.filled(26, u8(0)))
+    wait(55s)
+    expect send("bo", "PLAN 1\n").starts_with("OK g.x")
+    wait(10s)
+    expect send("bo", "PLAN 1\n") == "OK\n"
+    expect write_bytes_until("slow", [], 30s, _ => false).is_closed()
   })
 }
 
