@@ -97,6 +97,20 @@ def a_subscriber_that_never_reads():
     assert [int(line.split()[1]) for line in lines] == list(range(first, first + len(lines)))
 
 
+def a_long_backlog_of_short_lines():
+    # This takes a few seconds. If each record copied the backlog, it would take many minutes.
+    slow = Client("SUB raw battery")
+    deadline = time.monotonic() + 40
+    for _ in range(1000):
+        publish([framed(1, (0, 2), (7, 12))] * 1000)
+        assert time.monotonic() < deadline
+
+    *lines, last = slow.lines.read().splitlines()
+    first = int(lines[0].split()[1])
+    assert last == "BYE too-slow"
+    assert lines == [f"DATA {first + n} v1 battery=7" for n in range(len(lines))]
+
+
 def two_bursts_take_turns():
     # Each burst fits in one read, and takes many milliseconds. The broker is paused until both
     # have arrived, so that the order of its work doesn't depend on this script's timing.
@@ -140,6 +154,7 @@ try:
         the_largest_record_with_the_most_values,
         many_subscribers,
         a_subscriber_that_never_reads,
+        a_long_backlog_of_short_lines,
         two_bursts_take_turns,
         a_reload,
     ]:
