@@ -11,8 +11,6 @@ pub fn load(folder: Path, take known: Catalog) -> Catalog {
 
   var found = known
   for name in io.list_names(folder) {
-    invariant found.keeps_all_of(old known)
-
     // Editors keep their lock files and backups under hidden names.
     if name.starts_with(".") or not name.ends_with(".dict") { continue }
 

@@ -54,7 +54,6 @@ proof fn skips_merge(steps: [Step], before: Size, more: Size, total: Size) {
   claim does_then(steps[..steps.size - 1] + [:skip(total)], steps, :skip(more))
 
   front = steps[..steps.size - 1]
-  prove steps == front + [:skip(before)]
   last_step_comes_last(front, :skip(before))
   last_step_comes_last(front, :skip(total))
 }

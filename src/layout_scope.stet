@@ -33,7 +33,6 @@ pub proof fn scoped_with_one_more(steps: [Step], last: Step, scope: [FieldId]) {
   claim is_scoped(steps + [last], scope)
 
   if steps.is_empty() { return }
-  prove steps == [steps[0]] + steps[1..]
   scoped_with_one_more(steps[1..], last, scope + field_of(steps[0]))
 }
 

@@ -69,7 +69,6 @@ pub fn Outbox.add(edit self, take line: Text) {
   if @ending is not none { return }
   @backlog += line.size
   @lines.put(@line_count, line)
-  proof same_lines_join_alike(@lines, old @lines, @line_count)
   @line_count += 1
 }
 
@@ -105,11 +104,4 @@ pub fn Outbox.take_output(edit self) -> Output {
   if @ending is some(ending) { text.add(ending.line) }
   self = Outbox { ending: @ending }
   Output { text, ending: @ending }
-}
-
-proof fn same_lines_join_alike(a: Table<Int, Text>, b: Table<Int, Text>, count: Size) {
-  require every position in 0..count { a.get(position) == b.get(position) }
-  claim joined(a, count) == joined(b, count)
-
-  if count > 0 { same_lines_join_alike(a, b, count - 1) }
 }

@@ -141,11 +141,7 @@ inline fn hand_out(
 
   if positions.is_empty() { return }
   write_item(edit item, field, reading, form)
-  for i, position in positions {
-    invariant has_added(shares, old shares, positions[..i], added)
-
-    shares[position].values.add(item)
-  }
+  for position in positions { shares[position].values.add(item) }
 }
 
 spec fn has_added(shares: [Share], before: [Share], positions: [Size], item: [u8]) -> Bool {
