@@ -27,7 +27,8 @@ SPEC.md is a short brief, so these were decided without the owner.
 - One repeat of a group, such as `wheel[1].current`, can't be subscribed to by itself.
 - Subscribers aren't told of a rejected record, except through `STATUS`.
 - `PUBLISH` ends that connection's subscriptions. A blank line is ignored, and any other line that isn't a command ends the connection.
+- A rover's burst of records doesn't keep the other connections waiting until it ends.
 - A client with no subscriptions is dropped after 10 quiet minutes. Anyone is dropped after 60 s of silence partway through a line or a record, or 60 s without reading what's being sent.
 - Nothing is saved. A restart forgets subscriptions and numbers records from 1 again, and a shutdown may drop the last lines that were waiting for a subscriber.
-- The broker won't start, and exits with 2, if a dictionary has a mistake, two different ones have the same version, or there are none. Hidden files are ignored.
+- The broker won't start, and exits with 2, if a dictionary has a mistake, two different ones have the same version, or there are none. Comments, spacing and the names of tables don't make two dictionaries different. Hidden files are ignored.
 - A reload only adds versions. If a file has a mistake or would change a loaded version, that's logged and none is added. Changing or removing a version takes a restart.

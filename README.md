@@ -77,27 +77,45 @@ The errors are `unknown-name NAME`, `no-table NAME`, `unknown-version` and `bad-
 When the broker ends a connection, it first sends `BYE` and a reason if it can: `bad-command`, `too-long` (a line of over 8,192 bytes), `too-slow` (4 MiB behind), `timed-out`, `full` or `shutting-down`.
 
 ## What's proved
-These are about dictionaries once they've been parsed, and values before they're written as text.
-- A raw value is exactly what its bits say, for every width, sign and position.
+The proofs begin with a parsed command, or a record's bytes and its dictionary's parsed layout. They end with the text in each client's outbox, and the call that sends it.
+
+**Records**
 - A record is accepted exactly when it's within the size limit, names a loaded version, and ends where that version's layout does. Subscriptions play no part. A rejected record adds nothing to anyone's output.
-- The values decoded from a record are just those that its version's full layout gives for the plan's fields. So none comes from a block that its mode leaves out, and skipping unwanted fields never changes a wanted one.
-- The plan in use is never out of date. It reads every field that a subscriber wants, and lists for each exactly those who want it.
-- A calibrated amount is exact at a table's points. Between two of them it's within half a millionth of their line, and outside the table there's none.
-- Adding a dictionary never changes a version that's already there.
-- A subscriber's queue closes when a line finds it full, and takes no line after that. That it delivers all the earlier ones is only tested.
+- For an accepted record, each client's outbox is given one `DATA` line with every value that the client wants, in order, and no others. If there are none, it's given nothing. The line depends only on the record, its number, its version and that client's own interests.
+- A raw value in that line is exactly what its bits say, for every width, sign and position.
+- No value comes from a block that its mode leaves out. In every dictionary that the parser accepts, a mode or a count has been read from the same record before it's used, in the current pass of each group around it.
+- A calibrated amount is exact at a table's points. Between two of them it's within half a millionth of their line, and outside the table the line says `below-table` or `above-table`. Dropping an amount's trailing zeros, and rounding a tie to even, are only tested.
+
+**Subscribers**
+- `SUB` and `UNSUB` succeed exactly when each name is in a loaded version, with a table for `cal`. They then change just the interests that they name, of just that client, and the `OK` goes behind every earlier line. One that fails changes no interests, and nor does any other command, a record or a reload.
+- Joining, leaving, a command and taking output never touch another client's outbox or interests. Leaving removes the client's own, and a new client starts with none.
+- An outbox gives out each line once, and in order. It only refuses a line once it has ended or the line finds it full, which ends it. It then takes no more, and gives out all the earlier lines and then its last one, such as `BYE too-slow`. So there's no silent gap in what it gives out.
+- A connection's task passes all that it takes from the outbox to `send`, once, before it takes more.
+
+**Dictionaries**
+- Of the fields that the parser has recorded for the open blocks, a mode or a count means the nearest one with its name. No two fields of a version have the same full name.
+- Adding a dictionary, or loading the folder again, never changes a version that's already there. A second dictionary of one version is accepted only if its fields, tables and layout are all the same.
+
+These claims are about calls that return. They take the library at its word, and assume that `shared_state` keeps the state as each change left it.
+
+## What's checked at run time
+- Indexes, arithmetic, and that a client has an outbox. Only reading a raw value, converting one and finding a field by name are proved never to panic. A panic in a change drops the whole change, and ends the connection that made it.
+- That a calibration table's raw values rise, as each table is built.
 
 ## What's only tested
-- Parsing dictionaries, including that a mode or a count is always read before it's used.
-- Parsing commands, recording each `SUB` and `UNSUB`, and writing each subscriber's lines from the plan. A model rover packs records for made-up dictionaries, and every line is compared with what it packed.
-- The order of lines, slow subscribers, clients that act at once, time limits, reloading and shutdown, on a simulated network.
-- The largest record, and 100 subscribers, against the built program (test/run.py).
+- That a parsed dictionary has the fields, widths, modes, counts and tables that its file gives. A model rover packs records for made-up dictionaries, and every line is compared with what it packed.
+- Parsing commands, the reason that an `ERR` gives, and the replies to `VERSIONS`, `FIELDS`, `PLAN` and `STATUS`. That a plan reads no more than it has to.
+- The code between a socket and the broker, on a simulated network: framing, a rover's replies, using the right client's id, waking a subscriber, and leaving when a connection ends. Slow subscribers, clients that act at once, time limits, reloading and shutdown are tested there too.
+- Against the built program (test/run.py): the largest record, 100 subscribers, that a long backlog doesn't slow the broker, and that a burst leaves other connections their turn.
+
+Nothing tests `BYE full`, or starting on a port that's taken.
 
 ## The code
 | In src/ | Has |
 |-|-|
 | raw, calibration | One value's bits, and its conversion |
-| layout | Unpacking a record, and narrowing a layout. layout_meaning defines what it has to do, and layout_lemmas helps to prove that |
-| dictionary, catalog, folder | Parsing and keeping the dictionaries |
-| plan, planner | The extraction plans, and keeping them current |
-| record, command, outbox, broker | What comes in, what goes out, and the shared state |
+| layout | Unpacking a record, and narrowing a layout. layout_meaning defines what it has to do, layout_scope rules out stale modes and counts, and layout_lemmas helps with the proofs |
+| dictionary, catalog, folder | Parsing and keeping the dictionaries. dictionary_scope says what the parser keeps true |
+| plan, planner | The extraction plans, and keeping them current. plan_meaning defines what a subscriber has to be told |
+| record, command, outbox, broker | What comes in, what goes out, and the shared state. broker_meaning has the terms for its claims |
 | talk, main | Connections and starting up |
