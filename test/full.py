@@ -1,0 +1,65 @@
+#!/usr/bin/env python3
+"""Runs the built broker with little memory, and with all the clients that it has room for."""
+import contextlib
+import os
+import pathlib
+import socket
+import struct
+import subprocess
+
+PORT = int(os.environ["PORT"])
+COMMAND = [os.environ["PROGRAM"], "--listen", f"127.0.0.1:{PORT}", "--dictionaries", "dicts"]
+MAX_BACKLOG = 4 << 20
+
+
+def connect(stack, command):
+    """Returns the connection, and the reply to its first command."""
+    client = stack.enter_context(socket.socket())
+    client.setsockopt(socket.SOL_SOCKET, socket.SO_RCVBUF, 32 << 10)
+    client.settimeout(30)
+    client.connect(("127.0.0.1", PORT))
+    stream = stack.enter_context(client.makefile("rwb"))
+    stream.write(f"{command}\n".encode())
+    stream.flush()
+    return stream, stream.readline()
+
+
+@contextlib.contextmanager
+def full_broker(value_count):
+    """Yields a rover, and subscribers in all the other places. A record has this many values."""
+    pathlib.Path("dicts/1.dict").write_text(
+        f"version 1\ngroup g {value_count}\nfield a u1\nend\n"
+    )
+    limited = {**os.environ, "STET_MEMORY": "256M"}
+    with contextlib.ExitStack() as stack:
+        server = stack.enter_context(subprocess.Popen(COMMAND, stdout=subprocess.PIPE, env=limited))
+        stack.callback(server.kill)
+        assert server.stdout.readline().startswith(b"listening on")
+
+        rover, reply = connect(stack, "PUBLISH")
+        assert reply == b"OK\n"
+        subscribers, replies = zip(*(connect(stack, "SUB raw g.a") for _ in range(16)))
+        assert replies == (b"OK\n",) * 15 + (b"BYE full\n",)
+        yield rover, subscribers[:15]
+
+
+def publish(rover, value_count, numbers):
+    """Sends a record of zeros for each number, and expects it to be accepted as that number."""
+    packed = bytes((value_count + 7) // 8)
+    frame = struct.pack(">HH", 2 + len(packed), 1) + packed
+    for start in range(0, len(numbers), 1000):
+        batch = numbers[start : start + 1000]
+        rover.write(frame * len(batch))
+        rover.flush()
+        for number in batch:
+            assert rover.readline() == b"OK %d\n" % number
+
+
+def subscribers_that_stop_reading_short_lines_leave_the_rover_alone():
+    with full_broker(1) as (rover, subscribers):
+        publish(rover, 1, range(1, 250_000))
+        assert subscribers[0].read().endswith(b" v1 g[0].a=0\nBYE too-slow\n")
+
+
+os.mkdir("dicts")
+subscribers_that_stop_reading_short_lines_leave_the_rover_alone()
