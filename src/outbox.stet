@@ -20,6 +20,9 @@ pub type Outbox {
   pub readonly backlog: Int = 0,
   pub readonly ending: Ending? = none,
 }
+  // A row costs memory besides its text. With few enough rows, a limit on the backlog is also a
+  // limit on the memory, however short the lines are.
+  claim @line_count <= 1 + @backlog / 1024
 
 pub fn Outbox.new() -> Outbox {
   claim result.is_drained() and result.ending is none

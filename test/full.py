@@ -61,5 +61,22 @@ def subscribers_that_stop_reading_short_lines_leave_the_rover_alone():
         assert subscribers[0].read().endswith(b" v1 g[0].a=0\nBYE too-slow\n")
 
 
+def every_place_has_room_for_its_largest_backlog(value_count):
+    values = "".join(f" g[{i}].a=0" for i in range(value_count)).encode()
+    count = (MAX_BACKLOG + (1 << 20)) // len(b"DATA 1 v1" + values) + 1  # Allows for the sockets.
+    nearly_full = count * 2 // 3
+    with full_broker(value_count) as (rover, subscribers):
+        # Each subscriber reads until its first backlog is being sent, and then a second builds up.
+        publish(rover, value_count, range(1, nearly_full))
+        begun = [subscriber.read(1 << 20) for subscriber in subscribers]
+        publish(rover, value_count, range(nearly_full, nearly_full + 2 * count))
+
+        *lines, last = (begun[0] + subscribers[0].read()).splitlines()
+        assert last == b"BYE too-slow"
+        assert lines == [b"DATA %d v1%s" % (n + 1, values) for n in range(len(lines))]
+
+
 os.mkdir("dicts")
 subscribers_that_stop_reading_short_lines_leave_the_rover_alone()
+for value_count in [1, 3, 10, 60, 100, 400, 5000, 65_520]:
+    every_place_has_room_for_its_largest_backlog(value_count)
