@@ -13,16 +13,22 @@ pub table Ending | line: Str {
   publishing     | "OK\n"
 }
 
+// Lines are gathered into chunks of at least this many bytes. Every change to an outbox copies the
+// lines that aren't in a chunk yet, so this is kept small.
+const chunk_size = 1024
+
 pub type Outbox {
   // By position, from 0. The library's Queue would do, but only its Table has claims.
-  lines: Table<Int, Text> = Table(),
-  line_count: Size = 0,
+  chunks: Table<Int, Text> = Table(),
+  chunk_count: Size = 0,
+  newest: Text = "",  // The lines after the last chunk.
   pub readonly backlog: Int = 0,
   pub readonly ending: Ending? = none,
 }
   // A row costs memory besides its text. With few enough rows, a limit on the backlog is also a
   // limit on the memory, however short the lines are.
-  claim @line_count <= 1 + @backlog / 1024
+  claim @chunk_count * chunk_size + @newest.size <= @backlog
+  claim @newest.size < chunk_size
 
 pub fn Outbox.new() -> Outbox {
   claim result.is_drained() and result.ending is none
@@ -30,14 +36,14 @@ pub fn Outbox.new() -> Outbox {
   Outbox {}
 }
 
-pub fn Outbox.visit_tables(edit self, edit visitor: Visitor) { @lines.visit(edit visitor) }
+pub fn Outbox.visit_tables(edit self, edit visitor: Visitor) { @chunks.visit(edit visitor) }
 
 // The text of all the lines that are waiting, oldest first.
-pub spec fn Outbox.queued(self) -> [u8] { joined(@lines, @line_count) }
+pub spec fn Outbox.queued(self) -> [u8] { joined(@chunks, @chunk_count) + @newest.bytes }
 
-spec fn joined(lines: Table<Int, Text>, count: Int) -> [u8] {
+spec fn joined(chunks: Table<Int, Text>, count: Int) -> [u8] {
   if count <= 0 { return [] }
-  joined(lines, count - 1) + if lines.get(count - 1) is some(line) { line.bytes } else { [] }
+  joined(chunks, count - 1) + if chunks.get(count - 1) is some(chunk) { chunk.bytes } else { [] }
 }
 
 pub spec fn Outbox.is_drained(self) -> Bool { @queued().is_empty() and @backlog == 0 }
@@ -45,7 +51,7 @@ pub spec fn Outbox.is_drained(self) -> Bool { @queued().is_empty() and @backlog 
 pub fn Outbox.has_output(self) -> Bool {
   claim result or (@queued().is_empty() and @ending is none)
 
-  @line_count > 0 or @ending is not none
+  @backlog > 0 or @ending is not none
 }
 
 // Whether this is what an outbox should be once it has been given a line. The line goes behind all
@@ -60,7 +66,7 @@ pub spec fn Outbox.was_given(self, line: [u8], before: Outbox) -> Bool {
   }
 }
 
-pub fn Outbox.add(edit self, take line: Text) {
+pub fn Outbox.add(edit self, line: Str) {
   claim @was_given(line.bytes, old self)
 
   // There's never a silent gap. A line is only lost if the outbox has ended, and none follows it.
@@ -71,8 +77,12 @@ pub fn Outbox.add(edit self, take line: Text) {
   if @backlog >= max_backlog { @end(:too_slow) }
   if @ending is not none { return }
   @backlog += line.size
-  @lines.put(@line_count, line)
-  @line_count += 1
+  @newest.add(line)
+  if @newest.size >= chunk_size {
+    @newest.shrink_to_fit()
+    @chunks.put(@chunk_count, replace(edit @newest, ""))
+    @chunk_count += 1
+  }
 }
 
 pub fn Outbox.end(edit self, ending: Ending) {
@@ -98,12 +108,13 @@ pub fn Outbox.take_output(edit self) -> Output {
   claim @is_drained() and @ending == old @ending
 
   var text = ""
-  for position in 0..@line_count {
-    invariant text.bytes == joined(@lines, position)
+  for position in 0..@chunk_count {
+    invariant text.bytes == joined(@chunks, position)
 
-    text.add(@lines.at(position))
+    text.add(@chunks.at(position))
   }
 
+  text.add(@newest)
   if @ending is some(ending) { text.add(ending.line) }
   self = Outbox { ending: @ending }
   Output { text, ending: @ending }

@@ -14,3 +14,18 @@ test "a client that keeps up can be sent any amount" {
     expect outbox.take_output() == Output { text: long, ending: none }
   }
 }
+
+type LineSize = Int where 0 <= it <= 2500
+
+test "lines of any sizes come out whole and in order" (sizes: List<LineSize>) {
+  var outbox = Outbox(), added = ""
+  for i, size in sizes {
+    line = "{i}{"x".repeat(size)}\n"
+    outbox.add(line)
+    added.add(line)
+    expect outbox.has_output() and outbox.backlog == added.size
+  }
+
+  expect outbox.take_output() == Output { text: added, ending: none }
+  expect not outbox.has_output()
+}
