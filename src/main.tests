@@ -84,6 +84,15 @@ test "a folder with no dictionaries stops the server from starting" {
   expect_no_start([("dicts/a.txt", "version 1")], "no .dict files")
 }
 
+test "a dictionary that isn't UTF-8 is a mistake like any other" {
+  latin_1 = concat(["version 1\ntable heat ", [0xb0], "C 0:0 1:1"])
+  expect_no_start([("dicts/a.dict", latin_1)], "a.dict, line 2")
+}
+
+test "a folder that isn't there stops the server from starting" {
+  expect_no_start([("other/a.dict", version_2)], "no such file or folder")
+}
+
 test "hidden files, and those with other endings, are ignored" {
   scenarios.run(
     main,
