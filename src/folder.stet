@@ -6,7 +6,7 @@ import ./dictionary
 
 // Returns the known dictionaries, along with the folder's new ones. A known one stays even if its
 // file has gone, since a rover may still be sending that version.
-pub fn load(folder: Path, take known: Catalog) -> Catalog {
+pub fn load(folder: Path, take known: Catalog) -> Catalog fails settings.Invalid {
   claim if succeeds { result.keeps_all_of(old known) }
 
   var found = known
