@@ -80,7 +80,8 @@ pub fn Dictionary.field_named(self, name: Str) -> read Field? {
 // What's wrong with a dictionary's file, and where.
 pub data Mistake { line_number: Int, reason: LogLine }
 
-pub fn parse(text: Str) -> Dictionary fails Mistake {
+pub fn parse(contents: [u8]) -> Dictionary fails Mistake {
+  text = contents.utf8() else fail not_utf8(contents)
   var parser = Parser {}
   for index, line in text.lines() {
     parser.line_number = index + 1
@@ -89,6 +90,11 @@ pub fn parse(text: Str) -> Dictionary fails Mistake {
   }
 
   parser.finish()
+}
+
+fn not_utf8(contents: [u8]) -> Mistake {
+  at = contents.find_invalid_utf8() else panic("the contents aren't UTF-8")
+  Mistake { line_number: 1 + contents[..at].count(c => c == '\n'), reason: "this isn't UTF-8 text" }
 }
 
 pub fn parse_version(word: Str) -> Version? { u16.of(try word.parse_digits(10)) }

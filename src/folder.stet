@@ -9,12 +9,14 @@ import ./dictionary
 pub fn load(folder: Path, take known: Catalog) -> Catalog fails settings.Invalid {
   claim if succeeds { result.keeps_all_of(old known) }
 
+  names = io.list_names(folder) catch e { fail invalid("{e}") }
   var found = known
-  for name in io.list_names(folder) {
+  for name in names {
     // Editors keep their lock files and backups under hidden names.
     if name.starts_with(".") or not name.ends_with(".dict") { continue }
 
-    parsed = dictionary.parse(io.read_text("{folder}/{name}")) catch dictionary.Mistake(e) {
+    contents = io.read("{folder}/{name}") catch e { fail invalid("{e}") }
+    parsed = dictionary.parse(contents) catch e {
       fail invalid("in {name}, line {e.line_number}: {e.reason}")
     }
 
