@@ -125,6 +125,12 @@ def two_bursts_take_turns():
     assert first[0] < second[-1] and second[0] < first[-1]
 
 
+def a_second_broker_on_the_same_port():
+    second = subprocess.run(server.args, capture_output=True, timeout=20)
+    assert second.returncode == 1 and second.stdout == b""
+    assert b"already in use" in second.stderr
+
+
 def a_reload():
     pathlib.Path("dicts/5.dict").write_text("version 5\nfield late u8\n")
     server.send_signal(signal.SIGHUP)
@@ -156,6 +162,7 @@ try:
         a_subscriber_that_never_reads,
         a_long_backlog_of_short_lines,
         two_bursts_take_turns,
+        a_second_broker_on_the_same_port,
         a_reload,
     ]:
         start = time.monotonic()
