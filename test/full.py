@@ -57,13 +57,15 @@ def publish(rover, value_count, numbers):
 
 def subscribers_that_stop_reading_short_lines_leave_the_rover_alone():
     with full_broker(1) as (rover, subscribers):
-        publish(rover, 1, range(1, 250_000))
+        # This is 12 MB of lines: more than a backlog being sent, a second one and the sockets hold.
+        publish(rover, 1, range(1, 500_000))
         assert subscribers[0].read().endswith(b" v1 g[0].a=0\nBYE too-slow\n")
 
 
 def every_place_has_room_for_its_largest_backlog(value_count):
     values = "".join(f" g[{i}].a=0" for i in range(value_count)).encode()
-    count = (MAX_BACKLOG + (1 << 20)) // len(b"DATA 1 v1" + values) + 1  # Allows for the sockets.
+    line_size = len(b"DATA 100000 v1%s\n" % values)
+    count = (MAX_BACKLOG + (1 << 20)) // line_size + 1  # The extra is for what the sockets hold.
     nearly_full = count * 2 // 3
     with full_broker(value_count) as (rover, subscribers):
         # Each subscriber reads until its first backlog is being sent, and then a second builds up.
