@@ -90,25 +90,26 @@ The proofs begin with a parsed command, or a record's bytes and its dictionary's
 - `SUB` and `UNSUB` succeed exactly when each name is in a loaded version, with a table for `cal`. They then change just the interests that they name, of just that client, and the `OK` goes behind every earlier line. One that fails changes no interests, and nor does any other command, a record or a reload.
 - Joining, leaving, a command and taking output never touch another client's outbox or interests. Leaving removes the client's own, and a new client starts with none.
 - An outbox gives out each line once, and in order. It only refuses a line once it has ended or the line finds it full, which ends it. It then takes no more, and gives out all the earlier lines and then its last one, such as `BYE too-slow`. So there's no silent gap in what it gives out.
+- An outbox takes at most one table row for each KiB that's waiting, however short its lines are. The memory that it uses is only tested.
 - A connection's task passes all that it takes from the outbox to `send`, once, before it takes more.
 
 **Dictionaries**
 - Of the fields that the parser has recorded for the open blocks, a mode or a count means the nearest one with its name. No two fields of a version have the same full name.
-- Adding a dictionary, or loading the folder again, never changes a version that's already there. A second dictionary of one version is accepted only if its fields, tables and layout are all the same.
+- Adding a dictionary, or loading the folder again, never changes a version that's already there. A second dictionary of one version is accepted only if its fields, tables and layout are all the same. That SIGHUP starts from the broker's own versions, and hands it the result, is only tested.
 
 These claims are about calls that return. They take the library at its word, and assume that `shared_state` keeps the state as each change left it.
 
 ## What's checked at run time
 - Indexes, arithmetic, and that a client has an outbox. Only reading a raw value, converting one and finding a field by name are proved never to panic. A panic in a change drops the whole change, and ends the connection that made it.
+- That there's memory for a change. If there isn't, it panics, so subscribers with very long lines can still get a rover disconnected (see NOTES.md).
 - That a calibration table's raw values rise, as each table is built.
 
 ## What's only tested
 - That a parsed dictionary has the fields, widths, modes, counts and tables that its file gives. A model rover packs records for made-up dictionaries, and every line is compared with what it packed.
 - Parsing commands, the reason that an `ERR` gives, and the replies to `VERSIONS`, `FIELDS`, `PLAN` and `STATUS`. That a plan reads no more than it has to.
 - The code between a socket and the broker, on a simulated network: framing, a rover's replies, using the right client's id, waking a subscriber, and leaving when a connection ends. Slow subscribers, clients that act at once, time limits, reloading and shutdown are tested there too.
-- Against the built program (test/run.py): the largest record, 100 subscribers, that a long backlog doesn't slow the broker, and that a burst leaves other connections their turn.
-
-Nothing tests `BYE full`, or starting on a port that's taken.
+- Against the built program (test/run.py): the largest record, 100 subscribers, that a long backlog doesn't slow the broker, that a burst leaves other connections their turn, and starting on a port that's taken.
+- Against the built program with little memory (test/full.py): `BYE full`, and that a rover carries on when every other client has stopped reading, for lines of up to 840 KB.
 
 ## The code
 | In src/ | Has |
