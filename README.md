@@ -90,7 +90,7 @@ The proofs begin with a parsed command, or a record's bytes and its dictionary's
 - `SUB` and `UNSUB` succeed exactly when each name is in a loaded version, with a table for `cal`. They then change just the interests that they name, of just that client, and the `OK` goes behind every earlier line. One that fails changes no interests, and nor does any other command, a record or a reload.
 - Joining, leaving, a command and taking output never touch another client's outbox or interests. Leaving removes the client's own, and a new client starts with none.
 - An outbox gives out each line once, and in order. It only refuses a line once it has ended or the line finds it full, which ends it. It then takes no more, and gives out all the earlier lines and then its last one, such as `BYE too-slow`. So there's no silent gap in what it gives out.
-- An outbox takes at most one table row for each KiB that's waiting, however short its lines are. The memory that it uses is only tested.
+- An outbox stores at most one chunk of text for each KiB that's waiting, however short its lines are. The memory that this takes is only tested.
 - A connection's task passes all that it takes from the outbox to `send`, once, before it takes more.
 
 **Dictionaries**

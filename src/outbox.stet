@@ -27,8 +27,8 @@ pub type Outbox {
 }
   // A row costs memory besides its text. With few enough rows, a limit on the backlog is also a
   // limit on the memory, however short the lines are.
-  claim @chunk_count * chunk_size + @newest.size <= @backlog
-  claim @newest.size < chunk_size
+  claim 1024 * @chunk_count + @newest.size <= @backlog
+  claim @newest.size < 1024
 
 pub fn Outbox.new() -> Outbox {
   claim result.is_drained() and result.ending is none
