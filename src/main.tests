@@ -344,6 +344,102 @@ test "while two rovers publish and others come and go, a subscriber gets every r
   })
 }
 
+// ## Shutting down
+
+const goodbye = "BYE shutting-down\n"
+
+// Each line has 10 KB, so a few of them fill a connection that isn't being read.
+const wide_name = "x".repeat(1250)
+const wide_record: List<u8> = framed(1, [0])
+
+fn wide_lines(count: Int) -> Text {
+  values = List.filled_by(8, i => " g[{i}].{wide_name}=0").join("")
+  List.filled_by(count, i => "DATA {i + 1} v1{values}\n").join("")
+}
+
+fn send_without_reading(connection: Str, bytes: [u8]) -> Text {
+  write_bytes_until(connection, bytes, 0s, _ => true).bytes().utf8_lossy()
+}
+
+fn receive_to_end(connection: Str, bytes: [u8] = []) -> Text {
+  reply = write_bytes_until(connection, bytes, 10s, _ => false)
+  expect reply.is_closed()
+  reply.bytes().utf8_lossy()
+}
+
+// What a subscriber sent last, and how long after SIGTERM it begins to read.
+data Habit { last_sent: LastSent, pause_in_tenths: Tenths }
+type LastSent = nothing | half_a_command | command
+type Tenths = Int where 0 <= it <= 55
+type RecordCount = Int where 0 <= it <= 20
+type PartSize = Int where 0 <= it < 5
+
+// The rover sends `earlier` records before SIGTERM, `racing` ones along with it, and then part of
+// one more.
+fn check_shutdown(habits: [Habit], earlier: RecordCount, racing: RecordCount, part: PartSize) {
+  scenarios.run(
+    main,
+    settings: flags.map(flag => flag[..]),
+    files: [("dicts/a.dict", "version 1\ngroup g 8\nfield {wide_name} u1\nend")],
+    () => {
+      for i in 0..habits.size { expect send("sub{i}", "SUB raw g.{wide_name}\n") == "OK\n" }
+      expect send("rover", "PUBLISH\n") == "OK\n"
+      for _ in 0..earlier { expect send("rover", wide_record).starts_with("OK ") }
+      begun = List.filled_by(habits.size, i => match habits[i].last_sent {
+        :nothing => ""
+        :half_a_command => send_without_reading("sub{i}", "VERS")
+        :command => send_without_reading("sub{i}", "VERSIONS\n")
+      })
+
+      wait(100ms)
+      since = checkpoint()
+      burst = List.filled(racing, wide_record).join([]) + wide_record[..part]
+      (replies, exited_at, rests) = simulate(
+        only: [],
+        () => tasks.all(
+          () => receive_to_end("rover", burst),
+          () => {
+            send_sigterm()
+            checkpoint().at - since.at
+          },
+          () => tasks.map_index(habits.size, i => {
+            _ = tasks.sleep(100ms * habits[i].pause_in_tenths)
+            receive_to_end("sub{i}")
+          }),
+        ),
+      )
+
+      // The rover knows just which of its records were accepted.
+      judged = replies.lines().size - 1
+      expect replies == List.filled_by(judged, i => "OK {earlier + i + 1}\n").join("") + goodbye
+
+      // The goodbye only ever follows all the lines, and whoever reads in time gets it.
+      everything = wide_lines(earlier + judged) + goodbye
+      for i, habit in habits {
+        received = begun[i] + rests[i]
+        expect everything.starts_with(received.replace("OK 1\n", ""))
+        if habit.pause_in_tenths < 40 {
+          expect received.ends_with(goodbye)
+          expect received.contains("OK 1\n") == (habit.last_sent is :command)
+        }
+      }
+
+      // The broker only waits for those who have yet to read.
+      longest_pause = habits.map(habit => 100 * habit.pause_in_tenths).max() else 0
+      expect since.exit_codes() == [0] and exited_at < min(longest_pause + 500, 5000)
+    },
+  )
+}
+
+test "whatever clients are doing at a shutdown, a goodbye follows every accepted record" (
+  habits: [Habit; 2],
+  earlier: RecordCount,
+  racing: RecordCount,
+  part: PartSize,
+) {
+  check_shutdown(habits, earlier, racing, part)
+}
+
 // ## Time limits
 
 test "a client with no subscriptions may be quiet for just 10 minutes" {
