@@ -9,7 +9,6 @@ SPEC.md is a short brief, so these were decided without the owner.
 - **Who may connect?** There's no sign-in, so anyone who can reach the port can subscribe or publish. Only the operator can add a dictionary.
 - **Should a line's length have a limit?** It has none, and that can break rule 4. If a full broker's subscribers all want lines of about 4 MB (65,000 values with 50-letter names), it runs out of memory and resets the rover's connection. Lines of 1.8 MB fit. It could instead refuse such a dictionary, or let fewer clients connect.
 - **Should a burst wait for the subscribers?** A rover never waits. So a burst can put a subscriber 4 MiB behind while it reads at full speed, as 40 records with 256 KB lines can, and it's then dropped. The alternative is to slow the rover to the pace of the slowest subscriber.
-- **Should a shutdown deliver every record that it has accepted?** It doesn't. Subscribers are told `BYE shutting-down` without the lines that were waiting, and a rover's burst still gets `OK` for up to 4 s after that. It could instead stop the rovers first, and then send what's left.
 
 ## Rules that must always hold
 1. A raw value is exactly what the record's bits say, whatever its sign, width or position.
@@ -18,6 +17,7 @@ SPEC.md is a short brief, so these were decided without the owner.
 4. What other people subscribe to never changes my values, or whether a record is accepted.
 5. I get just the measurements that I asked for, from every record, in order. If I can't keep up I'm disconnected, and never left with a silent gap.
 6. A calibrated value is on its table's line, and is never a guess beyond the table's ends.
+7. If I'm told `BYE shutting-down`, I've had my line for every record that was accepted while I was subscribed.
 
 ## Other rules
 - A line's values are in the order of their bits, with a field's raw value before its calibrated one.
@@ -34,6 +34,7 @@ SPEC.md is a short brief, so these were decided without the owner.
 - A client with no subscriptions is dropped after 10 quiet minutes. Anyone is dropped after 60 s of silence partway through a line or a record, or 60 s without reading what's being sent.
 - A subscriber that closes its sending side is disconnected. A connection that's reset may end partway through a line, so a line only counts once its newline has come.
 - There's room for one connection for each 16 MiB of memory (`STET_MEMORY`, or else the container's or the machine's). Rovers and subscribers share those places, and a quiet one keeps its place.
+- A shutdown answers the whole commands that a client has sent so far, as many as one read takes in, and doesn't wait for any others or for the rest of a record. A command that gets no reply wasn't carried out.
 - Nothing is saved. A restart forgets subscriptions and numbers records from 1 again.
 - The broker won't start, and exits with 2, if the folder or a dictionary can't be read, a dictionary has a mistake, two different ones have the same version, or there are none. A dictionary has to be UTF-8, and can't be a link to a file outside the folder. Comments, spacing and the names of tables don't make two dictionaries different. Hidden files are ignored.
 - A reload only adds versions. If a file has a mistake or would change a loaded version, that's logged and none is added. Changing or removing a version takes a restart.

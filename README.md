@@ -76,11 +76,15 @@ The errors are `unknown-name NAME`, `no-table NAME`, `unknown-version` and `bad-
 
 When the broker ends a connection, it first sends `BYE` and a reason if it can: `bad-command`, `too-long` (a line of over 8,192 bytes), `too-slow` (4 MiB behind), `timed-out`, `full` or `shutting-down`.
 
+**At SIGTERM** the broker accepts no more records, and exits with 0 within 5 seconds, or as soon as it has nothing left to send.
+- A rover gets the reply to each record that was judged, and then `BYE shutting-down`. Its later records get no reply and no number, so those are the ones to send again.
+- A subscriber gets its line for every accepted record, and then `BYE shutting-down`. It has 4 seconds to take them. If it's slower, it gets `BYE too-slow` or its connection just ends, and the others lose nothing.
+
 ## What's proved
 The proofs begin with a parsed command, or a record's bytes and its dictionary's parsed layout. They end with the text in each client's outbox, and the call that sends it.
 
 **Records**
-- A record is accepted exactly when it's within the size limit, names a loaded version, and ends where that version's layout does. Subscriptions play no part. A rejected record adds nothing to anyone's output.
+- Until the broker stops, a record is accepted exactly when it's within the size limit, names a loaded version, and ends where that version's layout does. Subscriptions play no part. A rejected record adds nothing to anyone's output.
 - For an accepted record, each client's outbox is given one `DATA` line with every value that the client wants, in order, and no others. If there are none, it's given nothing. The line depends only on the record, its number, its version and that client's own interests.
 - A raw value in that line is exactly what its bits say, for every width, sign and position.
 - No value comes from a block that its mode leaves out. In every dictionary that the parser accepts, a mode or a count has been read from the same record before it's used, in the current pass of each group around it.
@@ -92,6 +96,10 @@ The proofs begin with a parsed command, or a record's bytes and its dictionary's
 - An outbox gives out each line once, and in order. It only refuses a line once it has ended or the line finds it full, which ends it. It then takes no more, and gives out all the earlier lines and then its last one, such as `BYE too-slow`. So there's no silent gap in what it gives out.
 - An outbox stores at most one chunk of text for each KiB that's waiting, however short its lines are. The memory that this takes is only tested.
 - A connection's task passes all that it takes from the outbox to `send`, once, before it takes more.
+
+**Shutting down**
+- `BYE shutting-down` goes behind all the lines in a client's outbox. By the time it's in any outbox the broker has stopped, and from then on no record is judged, numbered or counted.
+- A subscriber's task never ends with the failure that has the listener say that goodbye in its place. That the listener says it at no other time to a client with lines waiting is only tested.
 
 **Dictionaries**
 - Of the fields that the parser has recorded for the open blocks, a mode or a count means the nearest one with its name. No two fields of a version have the same full name.
@@ -107,7 +115,8 @@ These claims are about calls that return. They take the library at its word, and
 ## What's only tested
 - That a parsed dictionary has the fields, widths, modes, counts and tables that its file gives. A model rover packs records for made-up dictionaries, and every line is compared with what it packed.
 - Parsing commands, the reason that an `ERR` gives, and the replies to `VERSIONS`, `FIELDS`, `PLAN` and `STATUS`. That a plan reads no more than it has to.
-- The code between a socket and the broker, on a simulated network: framing, a rover's replies, using the right client's id, waking a subscriber, and leaving when a connection ends. Slow subscribers, clients that act at once, time limits, reloading and shutdown are tested there too.
+- The code between a socket and the broker, on a simulated network: framing, a rover's replies, using the right client's id, waking a subscriber, and leaving when a connection ends. Slow subscribers, clients that act at once, time limits and reloading are tested there too.
+- That SIGTERM stops the broker, that the last lines and replies then arrive, and that it exits in time. Those are tested on the simulated network, with clients in drawn states, and against the built program (test/shutdown.py).
 - Against the built program (test/run.py): the largest record, 100 subscribers, that a long backlog doesn't slow the broker, that a burst leaves other connections their turn, and starting on a port that's taken.
 - Against the built program with little memory (test/full.py): `BYE full`, and that a rover carries on when every other client has stopped reading, for lines of up to 840 KB.
 
@@ -119,4 +128,4 @@ These claims are about calls that return. They take the library at its word, and
 | dictionary, catalog, folder | Parsing and keeping the dictionaries. dictionary_scope says what the parser keeps true |
 | plan, planner | The extraction plans, and keeping them current. plan_meaning defines what a subscriber has to be told |
 | record, command, outbox, broker | What comes in, what goes out, and the shared state. broker_meaning has the terms for its claims |
-| talk, main | Connections and starting up |
+| talk, main | Connections, starting up and shutting down |

@@ -21,9 +21,21 @@ pub type Broker {
   joined_count: Int = 0,
   accepted_count: Int = 0,
   rejected_count: Int = 0,
+  stopped_at: MonotonicTime? = none,  // When it stopped judging records.
 }
   claim every method except [visit_tables] {
     if (old self).is_sound() { @is_sound() }
+  }
+
+  // Once any client is to be told of a shutdown, no record is ever accepted again.
+  claim every method except [visit_tables] {
+    if (old self).is_stopped_if_said_so() { @is_stopped_if_said_so() }
+  }
+
+  claim every method {
+    if old @stopped_at is not none {
+      @stopped_at == old @stopped_at and @accepted_count == old @accepted_count
+    }
   }
 
 fn Broker.visit_tables(edit self, edit visitor: Visitor) {
@@ -31,7 +43,7 @@ fn Broker.visit_tables(edit self, edit visitor: Visitor) {
 }
 
 fn Broker.new(take dictionaries: Catalog) -> Broker {
-  claim result.is_sound()
+  claim result.is_sound() and result.is_stopped_if_said_so() and result.stopped_at is none
 
   Broker { planner: Frozen.of(Planner(dictionaries)) }
 }
@@ -103,6 +115,35 @@ pub fn Broker.take_output(edit self, id: SubscriberId) -> Output {
   @outboxes.at_to_edit(id).take_output()
 }
 
+// ## Shutting down
+
+// What a rover's task waits on for the broker to stop.
+pub const stop_signal = tasks.Notify.new()
+
+// Stops judging records, and wakes every client's task. Returns the time of the first call.
+pub fn Broker.stop(edit self, edit tx: Tx, now: MonotonicTime) -> MonotonicTime {
+  claim result == (old @stopped_at else now)
+  claim identical(self, Broker { ..old self, stopped_at: result })
+
+  if @stopped_at is some(earlier) { return earlier }
+  @stopped_at = now
+  tx.wake_all(stop_signal)
+  for id in @outboxes.keys() { tx.wake_all(output_signal(id)) }
+  now
+}
+
+// Puts the goodbye behind all of a client's lines, and sees to it that there are no more records.
+pub fn Broker.dismiss(edit self, edit tx: Tx, id: SubscriberId, now: MonotonicTime) {
+  claim (old @outboxes).get(id) is some(before)
+    and @outboxes.get(id) is some(after)
+    and after.queued() == before.queued()
+    and after.ending == (before.ending else :shutting_down)
+  claim @spares_others(id, old self)
+
+  _ = @stop(edit tx, now)
+  @outboxes.at_to_edit(id).end(:shutting_down)
+}
+
 // ## Commands
 
 // Carries out a command, and puts its reply in the client's outbox.
@@ -172,12 +213,17 @@ fn edit_interests(
 
 // ## Records
 
-// Accepted records are numbered from 1.
-pub type Verdict = accepted(number: Int) | rejected(Rejection)
+// Accepted records are numbered from 1. One that comes after the broker has stopped isn't judged.
+pub type Verdict = accepted(number: Int) | rejected(Rejection) | too_late
 
 pub fn Broker.publish(edit self, edit tx: Tx, bytes: [u8]) -> Verdict {
+  claim (result is :too_late) == (old @stopped_at is not none)
+  claim if result is :too_late { identical(self, old self) }
+
   // Only the version that a record names decides whether it's accepted. Interests play no part.
-  claim (result is :accepted(_)) == is_acceptable(old @planner.catalog, bytes)
+  claim if result is not :too_late {
+    (result is :accepted(_)) == is_acceptable(old @planner.catalog, bytes)
+  }
 
   // Nobody is sent any part of a rejected record.
   claim if result is :rejected(_) { identical(@outboxes, old @outboxes) }
@@ -203,6 +249,7 @@ pub fn Broker.publish(edit self, edit tx: Tx, bytes: [u8]) -> Verdict {
   claim identical(@planner.interests, old @planner.interests)
     and identical(@planner.catalog, old @planner.catalog)
 
+  if @stopped_at is not none { return :too_late }
   Decoded { by_plan, readings } = @decode(bytes) catch reason {
     @rejected_count += 1
     return :rejected(reason)

@@ -12,6 +12,13 @@ spec fn Broker.is_sound(self) -> Bool {
   }
 }
 
+// Whether the broker has stopped, or else no outbox ends with the news that it has.
+spec fn Broker.is_stopped_if_said_so(self) -> Bool {
+  every id: SubscriberId {
+    if @outboxes.get(id) is some(own) and own.ending == :shutting_down { @stopped_at is not none }
+  }
+}
+
 // Whether every client but this one has the outbox and the interests that it had before.
 spec fn Broker.spares_others(self, id: SubscriberId, before: Broker) -> Bool {
   @planner.spares_others(id, before.planner.value) and every other: SubscriberId {

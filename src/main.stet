@@ -31,7 +31,9 @@ fn main() {
       port => Console.line("listening on {address.line_with_port(port)}"),
       connection => talk.handle_connection(edit connection),
       talk.send_goodbye,
-      background: () => reload_at_each_sighup(path),
+      background: () => {
+        _ = tasks.all(() => reload_at_each_sighup(path), talk.stop_at_sigterm)
+      },
     )
     if not has_listened { tasks.quit(1) }
   }

@@ -440,6 +440,17 @@ test "whatever clients are doing at a shutdown, a goodbye follows every accepted
   check_shutdown(habits, earlier, racing, part)
 }
 
+test "at a shutdown, a subscriber that's behind has 4 s, even beside one that never reads" {
+  last_sent = each(LastSent.all)
+  habits = [Habit { last_sent, pause_in_tenths: 55 }, Habit { last_sent, pause_in_tenths: 39 }]
+  check_shutdown(habits, earlier: 20, racing: 2, part: 0)
+}
+
+test "a shutdown doesn't wait for the rest of a command or a record" {
+  habit = Habit { last_sent: :half_a_command, pause_in_tenths: 0 }
+  check_shutdown([habit], earlier: 0, racing: 0, part: each(1, 2, 4))
+}
+
 // ## Time limits
 
 test "a client with no subscriptions may be quiet for just 10 minutes" {

@@ -10,6 +10,7 @@ pub const max_backlog = 4 << 20
 pub table Ending | line: Str {
   too_slow       | "BYE too-slow\n"
   bad_command    | "BYE bad-command\n"
+  shutting_down  | "BYE shutting-down\n"
   publishing     | "OK\n"
 }
 

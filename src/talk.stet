@@ -11,10 +11,13 @@ import ./plan { SubscriberId }
 const max_line_size = 8192
 const idle_timeout = 10m
 
+// How long clients have to take their last lines. The broker has to exit within 5 s of SIGTERM.
+const time_to_finish = 4s
+
 pub const options: listener.Options = listener.Options {
   idle_timeout,
   read_timeout: 60s,
-  shutdown_timeout: 4s,
+  shutdown_timeout: time_to_finish + 600ms,  // The listener keeps the last 0.6 s for itself.
   files_per_connection: 0,
   memory_per_connection: 2 * outbox.max_backlog,  // One backlog being sent, and the next one.
 }
@@ -42,29 +45,48 @@ fn serve_commands(edit connection: listener.Connection) -> Ending {
     listener.Connection.send.calls.size == take_output.calls.size
   }
 
+  // send_goodbye would tell of the shutdown without the lines that are waiting.
+  claim never (fails :draining)
+
   member = Member { id: shared_state.change(Shared, (state, _) => state.join()) }
   loop {
     output = take_output(member.id)
-    connection.send(output.text)
+    send(edit connection, output.text)
     if output.ending is some(ending) { return ending }
 
     connection.mark_idle()
     line = connection.read_line_or(
       max_line_size,
       broker.output_signal(member.id),
-      () => shared_state.read(Shared, state => state.has_output(member.id)),
-    ) else continue
-    if line.trim().is_empty() { continue }
+      () => listener.is_stopping()
+        or shared_state.read(Shared, state => state.has_output(member.id)),
+    ) catch :draining {
+      none
+    }
 
-    given = command.parse(line)
-    is_subscribed = shared_state.change(Shared, (state, _) => {
-      state.run(member.id, given)
-      state.is_subscribed(member.id)
-    })
+    if line is some(given) { run_line(edit connection, member.id, given) }
 
-    // A subscriber may only listen. TCP keepalive drops a dead one.
-    connection.idle_timeout = if is_subscribed { forever } else { idle_timeout }
+    // A shutdown answers the commands that have been read in, and doesn't wait for more.
+    if listener.is_stopping() and (line is none or not connection.buffered().has('\n')) {
+      shared_state.change(
+        Shared,
+        (state, tx) => state.dismiss(edit tx, member.id, Clock.monotonic()),
+      )
+    }
   }
+}
+
+fn run_line(edit connection: listener.Connection, id: SubscriberId, line: [u8]) {
+  if line.trim().is_empty() { return }
+
+  given = command.parse(line)
+  is_subscribed = shared_state.change(Shared, (state, _) => {
+    state.run(id, given)
+    state.is_subscribed(id)
+  })
+
+  // A subscriber may only listen. TCP keepalive drops a dead one.
+  connection.idle_timeout = if is_subscribed { forever } else { idle_timeout }
 }
 
 fn take_output(id: SubscriberId) -> Output {
@@ -76,16 +98,60 @@ fn receive_records(edit connection: listener.Connection) {
   connection.idle_timeout = forever  // A rover may be quiet for hours.
   loop {
     connection.mark_idle()
-    size = connection.read_exact(2).be16(0) else panic("two bytes were read")
-    bytes = connection.read_exact(size)
+    bytes = (read_record(edit connection) catch :draining { none }) else break
     match shared_state.change(Shared, (state, tx) => state.publish(edit tx, bytes)) {
-      :accepted(number) => connection.send("OK {number}\n")
-      :rejected(reason) => connection.send("ERR {reason.word}\n")
+      :accepted(number) => send(edit connection, "OK {number}\n")
+      :rejected(reason) => send(edit connection, "ERR {reason.word}\n")
+      :too_late => break
     }
 
     // In a burst the reads never wait, and the other connections still need their turn. read_exact
     // offers them one too, but parsing the connection's buffer in place wouldn't.
     _ = tasks.yield_now()
+  }
+
+  send(edit connection, Ending.shutting_down.line)
+}
+
+// Returns none at a shutdown, which a plain read wouldn't notice partway through a record.
+fn read_record(edit connection: listener.Connection) -> List<u8>? {
+  while not listener.is_stopping() {
+    if connection.buffered().be16(0) is some(size) and connection.buffered_size() - 2 >= size {
+      connection.skip(2)
+      return connection.read_exact(size)
+    }
+
+    _ = connection.wait_for_more_input_or(broker.stop_signal, forever, listener.is_stopping)
+  }
+
+  none
+}
+
+// ## Shutting down
+
+pub fn stop_at_sigterm() {
+  if Signal.wait_for_term() is :stop { _ = stop() }
+}
+
+// Stops the broker, unless another task was first, and returns when that happened.
+fn stop() -> MonotonicTime {
+  shared_state.change(Shared, (state, tx) => state.stop(edit tx, Clock.monotonic()))
+}
+
+// A send that a shutdown cuts off ends the connection with no goodbye.
+fn send(edit connection: listener.Connection, text: Str) {
+  {
+    if not listener.is_stopping() { return connection.send(text) }
+
+    // The listener cancels each connection that was waiting for input, even one that has just been
+    // given a line. So from here on, a send goes by a time limit of its own.
+    tasks.uncanceled(stop() + time_to_finish - Clock.monotonic(), () => {
+      connection.send(text)
+      connection.flush()
+      connection.mark_idle()  // Or a canceled connection is reset, and loses what's on its way.
+    })
+  } catch :draining {
+    fail listener.EndReason.aborted
   }
 }
 
@@ -95,7 +161,7 @@ pub fn send_goodbye(socket: net.Conn, reason: listener.EndReason) {
     :full => "full"
     :idle => "timed-out"
     :too_long => "too-long"
-    :draining => "shutting-down"
+    :draining => "shutting-down"  // This client's turn never came, so it's owed nothing else.
     :stopped(_) | :closed | :aborted => return
   }
 
