@@ -10,6 +10,7 @@ import subprocess
 PORT = int(os.environ["PORT"])
 COMMAND = [os.environ["PROGRAM"], "--listen", f"127.0.0.1:{PORT}", "--dictionaries", "dicts"]
 MAX_BACKLOG = 4 << 20
+LAST_READING = "field last_reading u1\n"
 
 
 def connect(stack, command):
@@ -25,11 +26,9 @@ def connect(stack, command):
 
 
 @contextlib.contextmanager
-def full_broker(value_count):
-    """Yields a rover, and subscribers in all the other places. A record has this many values."""
-    pathlib.Path("dicts/1.dict").write_text(
-        f"version 1\ngroup g {value_count}\nfield a u1\nend\n"
-    )
+def broker_with_rover(dictionary):
+    """Yields a rover, and the stack that other clients are to be connected on."""
+    pathlib.Path("dicts/1.dict").write_text(f"version 1\n{dictionary}")
     limited = {**os.environ, "STET_MEMORY": "256M"}
     with contextlib.ExitStack() as stack:
         server = stack.enter_context(subprocess.Popen(COMMAND, stdout=subprocess.PIPE, env=limited))
@@ -38,7 +37,18 @@ def full_broker(value_count):
 
         rover, reply = connect(stack, "PUBLISH")
         assert reply == b"OK\n"
-        subscribers, replies = zip(*(connect(stack, "SUB raw g.a") for _ in range(16)))
+        yield rover, stack
+
+
+def group_of(value_count, name):
+    return f"group g {value_count}\nfield {name} u1\nend\n"
+
+
+@contextlib.contextmanager
+def full_broker(value_count, name="a", other_fields=""):
+    """Yields a rover, and subscribers in all the other places. They want this many values."""
+    with broker_with_rover(group_of(value_count, name) + other_fields) as (rover, stack):
+        subscribers, replies = zip(*(connect(stack, f"SUB raw g.{name}") for _ in range(16)))
         assert replies == (b"OK\n",) * 15 + (b"BYE full\n",)
         yield rover, subscribers[:15]
 
@@ -78,7 +88,39 @@ def every_place_has_room_for_its_largest_backlog(value_count):
         assert lines == [b"DATA %d v1%s" % (n + 1, values) for n in range(len(lines))]
 
 
+def a_line_may_have_just_one_mib():
+    with broker_with_rover(group_of(62_333, "aaaaa") + LAST_READING) as (rover, stack):
+        wide, _ = connect(stack, "SUB raw g.aaaaa last_reading")
+        narrow, _ = connect(stack, "SUB raw last_reading")
+        values = "".join(f" g[{i}].aaaaa=0" for i in range(62_333)).encode()
+        for number in range(1, 11):
+            publish(rover, 62_334, [number])
+            assert narrow.readline() == b"DATA %d v1 last_reading=0\n" % number
+            if number < 10:
+                line = wide.readline()
+                assert line == b"DATA %d v1%s last_reading=0\n" % (number, values)
+                assert len(line) == 1_048_576
+
+        assert wide.readline() == b"BYE data-too-long\n" and wide.read() == b""
+
+
+def subscribers_that_stop_reading_the_longest_lines_leave_the_rover_alone():
+    with full_broker(62_333, "aaaaa", LAST_READING) as (rover, _):
+        publish(rover, 62_334, range(1, 31))
+
+
+def lines_that_are_too_long_leave_the_rover_alone(name_size):
+    with full_broker(65_520, "n" * name_size) as (rover, subscribers):
+        publish(rover, 65_520, range(1, 9))
+        for subscriber in subscribers:
+            assert subscriber.read() == b"BYE data-too-long\n"
+
+
 os.mkdir("dicts")
+a_line_may_have_just_one_mib()
+subscribers_that_stop_reading_the_longest_lines_leave_the_rover_alone()
+lines_that_are_too_long_leave_the_rover_alone(50)
+lines_that_are_too_long_leave_the_rover_alone(4000)
 subscribers_that_stop_reading_short_lines_leave_the_rover_alone()
 for value_count in [1, 3, 10, 60, 100, 400, 5000, 65_520]:
     every_place_has_room_for_its_largest_backlog(value_count)
