@@ -243,6 +243,13 @@ pub fn Broker.publish(edit self, edit tx: Tx, bytes: [u8]) -> Verdict {
       }
   }
 
+  // Whatever a client asks for, a record adds at most 1 MiB to what's waiting for it.
+  claim every id: SubscriberId {
+    if (old @outboxes).get(id) is some(before) and @outboxes.get(id) is some(after) {
+      after.queued().size <= before.queued().size + 1_048_576
+    }
+  }
+
   // Accepted records are numbered one after another, and no record changes anyone's interests.
   claim @accepted_count == old @accepted_count + Int(result is :accepted(_))
   claim if result is :accepted(number) { number == @accepted_count }

@@ -110,6 +110,9 @@ pub fn Plan.shares(self, readings: [Reading], interests: ProofOnly<Interests>) -
         == wanted_text(as_values(readings), @fields, interests.values()[position])
   }
 
+  // Whatever a subscriber asks for, at most 1 MiB is ever held for it.
+  claim every share in result { share.values.size <= 1 << 20 }
+
   var shares = @subscribers.map(subscriber => Share { subscriber, values: "" }), item = ""
   for i, reading in readings {
     invariant shares.size == interests.size and every position, share in shares {
