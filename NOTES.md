@@ -7,15 +7,14 @@ SPEC.md is a short brief, so these were decided without the owner.
 - **What is the rover's bit order?** The highest bit of each byte comes first, and signed fields are two's complement. There are no little-endian or floating-point fields.
 - **What is a raw value outside its calibration table worth?** It's reported as below or above the table. Extending or clamping the table would show a number that nobody measured.
 - **Who may connect?** There's no sign-in, so anyone who can reach the port can subscribe or publish. Only the operator can add a dictionary.
-- **Should a line's length have a limit?** It has none, and that can break rule 4. If a full broker's subscribers all want lines of about 4 MB (65,000 values with 50-letter names), it runs out of memory and resets the rover's connection. Lines of 1.8 MB fit. It could instead refuse such a dictionary, or let fewer clients connect.
 - **Should a burst wait for the subscribers?** A rover never waits. So a burst can put a subscriber 4 MiB behind while it reads at full speed, as 40 records with 256 KB lines can, and it's then dropped. The alternative is to slow the rover to the pace of the slowest subscriber.
 
 ## Rules that must always hold
 1. A raw value is exactly what the record's bits say, whatever its sign, width or position.
 2. I'm never told about a field that's absent in the record's mode.
 3. A record is read with the dictionary version that it names, or nobody sees any part of it.
-4. What other people subscribe to never changes my values, or whether a record is accepted.
-5. I get just the measurements that I asked for, from every record, in order. If I can't keep up I'm disconnected, and never left with a silent gap.
+4. Whatever anyone subscribes to, the rover stays connected and gets the same replies, and I get the same lines.
+5. I get just the measurements that I asked for, from every record, in order. If I can't keep up, or my line would be over 1 MiB, I'm disconnected, and never left with a silent gap.
 6. A calibrated value is on its table's line, and is never a guess beyond the table's ends.
 7. If I'm told `BYE shutting-down`, I've had my line for every record that was accepted while I was subscribed.
 

@@ -72,9 +72,11 @@ The errors are `unknown-name NAME`, `no-table NAME`, `unknown-version` and `bad-
 
 **A subscriber** gets `DATA NUMBER vVERSION NAME=VALUE...` for each record that has something it wants. Accepted records are numbered from 1. A raw value is a whole number. A calibrated one is `AMOUNT:UNIT`, or else `below-table`, `above-table` or `no-table`. A change of interests applies to exactly the lines after its `OK`.
 
+A `DATA` line may have up to 1 MiB (1,048,576 bytes), counting its newline. A subscriber whose line would be longer gets all its earlier lines, no part of that one, and then `BYE data-too-long`. The record is still accepted, and everyone else gets their line.
+
 **A rover** sends each record after its size in two bytes, highest first. A record is its version, in two bytes as well, and then its fields, padded to a whole byte. The rover has to read the replies, of which there's one for each record: `OK NUMBER`, or `ERR` and one of `no-version`, `unknown-version`, `too-short`, `too-long` and `too-large` (over 8,192 bytes).
 
-When the broker ends a connection, it first sends `BYE` and a reason if it can: `bad-command`, `too-long` (a line of over 8,192 bytes), `too-slow` (4 MiB behind), `timed-out`, `full` or `shutting-down`.
+When the broker ends a connection, it first sends `BYE` and a reason if it can: `bad-command`, `too-long` (a line of over 8,192 bytes), `data-too-long`, `too-slow` (4 MiB behind), `timed-out`, `full` or `shutting-down`.
 
 **At SIGTERM** the broker accepts no more records, and exits with 0 within 5 seconds, or as soon as it has nothing left to send.
 - A rover gets the reply to each record that was judged, and then `BYE shutting-down`. Its later records get no reply and no number, so those are the ones to send again.
@@ -85,7 +87,8 @@ The proofs begin with a parsed command, or a record's bytes and its dictionary's
 
 **Records**
 - Until the broker stops, a record is accepted exactly when it's within the size limit, names a loaded version, and ends where that version's layout does. Subscriptions play no part. A rejected record adds nothing to anyone's output.
-- For an accepted record, each client's outbox is given one `DATA` line with every value that the client wants, in order, and no others. If there are none, it's given nothing. The line depends only on the record, its number, its version and that client's own interests.
+- For an accepted record, each client's outbox is given one `DATA` line with every value that the client wants, in order, and no others. If there are none, it's given nothing. If that line would be over 1 MiB, and only then, the outbox is given none of it, and ends with `BYE data-too-long` unless it had already ended. All this depends only on the record, its number, its version and that client's own interests.
+- The values that have been gathered for one subscriber from a record have at most 1 MiB, however many it wants.
 - A raw value in that line is exactly what its bits say, for every width, sign and position.
 - No value comes from a block that its mode leaves out. In every dictionary that the parser accepts, a mode or a count has been read from the same record before it's used, in the current pass of each group around it.
 - A calibrated amount is exact at a table's points. Between two of them it's within half a millionth of their line, and outside the table the line says `below-table` or `above-table`. Dropping an amount's trailing zeros, and rounding a tie to even, are only tested.
@@ -109,7 +112,7 @@ These claims are about calls that return. They take the library at its word, and
 
 ## What's checked at run time
 - Indexes, arithmetic, and that a client has an outbox. Only reading a raw value, converting one and finding a field by name are proved never to panic. A panic in a change drops the whole change, and ends the connection that made it.
-- That there's memory for a change. If there isn't, it panics, so subscribers with very long lines can still get a rover disconnected (see NOTES.md).
+- That there's memory for a change. If there isn't, it panics.
 - That a calibration table's raw values rise, as each table is built.
 
 ## What's only tested
@@ -118,7 +121,7 @@ These claims are about calls that return. They take the library at its word, and
 - The code between a socket and the broker, on a simulated network: framing, a rover's replies, using the right client's id, waking a subscriber, and leaving when a connection ends. Slow subscribers, clients that act at once, time limits and reloading are tested there too.
 - That SIGTERM stops the broker, that the last lines and replies then arrive, and that it exits in time. Those are tested on the simulated network, with clients in drawn states, and against the built program (test/shutdown.py).
 - Against the built program (test/run.py): the largest record, 100 subscribers, that a long backlog doesn't slow the broker, that a burst leaves other connections their turn, and starting on a port that's taken.
-- Against the built program with little memory (test/full.py): `BYE full`, and that a rover carries on when every other client has stopped reading, for lines of up to 840 KB.
+- Against the built program with little memory (test/full.py): `BYE full`, and that a rover carries on when every other client has stopped reading, for lines of up to 840 KB, or wants lines of up to 260 MB.
 
 ## The code
 | In src/ | Has |

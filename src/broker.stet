@@ -213,6 +213,9 @@ fn edit_interests(
 
 // ## Records
 
+// A record's line may have this many bytes, counting its newline.
+const max_data_size = 1 << 20
+
 // Accepted records are numbered from 1. One that comes after the broker has stopped isn't judged.
 pub type Verdict = accepted(number: Int) | rejected(Rejection) | too_late
 
@@ -229,7 +232,8 @@ pub fn Broker.publish(edit self, edit tx: Tx, bytes: [u8]) -> Verdict {
   claim if result is :rejected(_) { identical(@outboxes, old @outboxes) }
 
   // Each client is given one line with just the values that it wants of an accepted record, or
-  // nothing if there are none. That depends on no plan, and on nobody else's interests.
+  // nothing if there are none, or a goodbye if the line is too long. That depends on no plan, and
+  // on nobody else's interests.
   claim if result is :accepted(number) {
     (old @planner.catalog).get(u16(256 * bytes[0] + bytes[1])) is some(named)
       and every id: SubscriberId {
@@ -263,12 +267,16 @@ pub fn Broker.publish(edit self, edit tx: Tx, bytes: [u8]) -> Verdict {
   }
 
   @accepted_count += 1
-  shares = by_plan.shares(readings, proof_only(@planner.interests))
+  heading = "DATA {@accepted_count} v{by_plan.version}"
+  room = max_data_size - heading.size - 1
+  shares = by_plan.shares(readings, room, proof_only(@planner.interests))
   proof {
     if @planner.catalog.get(u16(256 * bytes[0] + bytes[1])) is some(named) {
       prove every position in 0..shares.size {
-        shares[position].values.bytes
-          == values_for(@planner.interests.values()[position], named, bytes[2..])
+        shares[position].holds(
+          values_for(@planner.interests.values()[position], named, bytes[2..]),
+          room,
+        )
       } by {
         values = named.layout.meaning(bytes[2..]).values
         plan.nothing_wanted_is_skipped(by_plan.value, named, @planner.interests, position, values)
@@ -276,7 +284,7 @@ pub fn Broker.publish(edit self, edit tx: Tx, bytes: [u8]) -> Verdict {
     }
   }
 
-  deliver(edit @outboxes, edit tx, "DATA {@accepted_count} v{by_plan.version}", shares)
+  deliver(edit @outboxes, edit tx, heading, shares)
   :accepted(@accepted_count)
 }
 
@@ -290,9 +298,13 @@ fn deliver(edit outboxes: Table<SubscriberId, Outbox>, edit tx: Tx, heading: Str
   for i, share in shares {
     invariant has_delivered(outboxes, heading, shares[..i], old outboxes)
 
-    if share.values.is_empty() { continue }
+    if share.values is some(values) {
+      if values.is_empty() { continue }
+      outboxes.at_to_edit(share.subscriber).add("{heading}{values}\n")
+    } else {
+      outboxes.at_to_edit(share.subscriber).end(:data_too_long)
+    }
 
-    outboxes.at_to_edit(share.subscriber).add("{heading}{share.values}\n")
     tx.wake_all(output_signal(share.subscriber))
   }
 }

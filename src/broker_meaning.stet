@@ -66,12 +66,28 @@ spec fn heading_of(number: Int, version: Version) -> [u8] {
   "DATA ".bytes + signed_decimal(number) + " v".bytes + signed_decimal(version)
 }
 
-// Whether an outbox has been given the line for these values, or left alone if there are none.
+// Whether an outbox has been given the line for these values, or ended if that's over 1 MiB.
 spec fn was_told(outbox: Outbox?, heading: [u8], values: [u8], before: Outbox?) -> Bool {
+  if heading.size + values.size + 1 > 1_048_576 {
+    was_refused_line(outbox, before)
+  } else {
+    was_given_line(outbox, heading, values, before)
+  }
+}
+
+// There's no line if there are no values.
+spec fn was_given_line(outbox: Outbox?, heading: [u8], values: [u8], before: Outbox?) -> Bool {
   if values.is_empty() { return identical(outbox, before) }
   outbox is some(later)
     and before is some(earlier)
     and later.was_given(heading + values + ['\n'], earlier)
+}
+
+spec fn was_refused_line(outbox: Outbox?, before: Outbox?) -> Bool {
+  outbox is some(later)
+    and before is some(earlier)
+    and later.queued() == earlier.queued()
+    and later.ending == (earlier.ending else :data_too_long)
 }
 
 spec fn has_delivered(
@@ -81,7 +97,12 @@ spec fn has_delivered(
   before: Table<SubscriberId, Outbox>,
 ) -> Bool {
   (every share in shares {
-    was_told(outboxes.get(share.subscriber), heading, share.values, before.get(share.subscriber))
+    (later, earlier) = (outboxes.get(share.subscriber), before.get(share.subscriber))
+    if share.values is some(values) {
+      was_given_line(later, heading, values.bytes, earlier)
+    } else {
+      was_refused_line(later, earlier)
+    }
   })
     and every id: SubscriberId {
       (any share in shares { share.subscriber == id })

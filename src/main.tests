@@ -317,6 +317,26 @@ test "a subscriber that stops reading is dropped with no gap, and holds up nobod
   })
 }
 
+test "a subscriber whose line would be too long is told so, and costs nobody else anything" {
+  long_name = "x".repeat(8000)
+  scenarios.run(
+    main,
+    settings: flags.map(flag => flag[..]),
+    files: [("dicts/a.dict", "version 1\nfield n u8\ngroup g n\nfield {long_name} u8\nend")],
+    () => {
+      expect send("rover", "PUBLISH\n") == "OK\n"
+      expect send("ann", "SUB raw g.{long_name}\n") == "OK\n"
+      expect send("bo", "SUB raw n\n") == "OK\n"
+      for i, n in [u8(1), 200, 1] {
+        expect send("rover", framed(1, List.filled(1 + Int(n), n))) == "OK {i + 1}\n"
+      }
+
+      expect receive_to_end("ann") == "DATA 1 v1 g[0].{long_name}=1\nBYE data-too-long\n"
+      expect send("bo", "PLAN 1\n") == "DATA 1 v1 n=1\nDATA 2 v1 n=200\nDATA 3 v1 n=1\nOK n\n"
+    },
+  )
+}
+
 test "while two rovers publish and others come and go, a subscriber gets every record in order" {
   with_rover(() => {
     expect send("lander", "PUBLISH\n") == "OK\n"

@@ -95,35 +95,59 @@ fn who_wants(interests: Interests, name: Text, form: Form) -> List<Size> {
   positions
 }
 
-// One subscriber's part of a record. Each value in it has a space before it.
-pub data Share { subscriber: SubscriberId, values: Text }
+// One subscriber's part of a record, or none if there's no room for it. Each value in it has a
+// space before it.
+pub data Share { subscriber: SubscriberId, values: Text? }
+
+// Whether the share has this text, or else has none because the text is too long.
+pub spec fn Share.holds(self, text: [u8], room: Int) -> Bool {
+  if @values is some(values) {
+    values.bytes == text and text.size <= room
+  } else {
+    text.size > room
+  }
+}
+
+fn Share.add(edit self, item: Str, room: Size) {
+  edit values = @values else return
+  if item.size <= room - values.size { values.add(item) } else { @values = none }
+}
 
 // Divides up a record's readings, and gives a share to each subscriber, even if it wants none of
-// them. A value is converted and written just once, however many subscribers want it.
-pub fn Plan.shares(self, readings: [Reading], interests: ProofOnly<Interests>) -> List<Share> {
-  proved require @serves(interests)
+// them. A value is converted and written just once, however many subscribers want it. A share is
+// given up as soon as it outgrows `room` bytes, and takes no more memory or time.
+pub fn Plan.shares(
+  self,
+  readings: [Reading],
+  room: Size,
+  interests: ProofOnly<Interests>,
+) -> List<Share> {
+  proved require @serves(interests), room <= 1 << 20
 
   // Each subscriber gets all the values that it wants, and no others.
   claim result.size == interests.size and every position, share in result {
     share.subscriber == interests.keys()[position]
-      and share.values.bytes
-        == wanted_text(as_values(readings), @fields, interests.values()[position])
+      and share.holds(wanted_text(as_values(readings), @fields, interests.values()[position]), room)
   }
 
   // Whatever a subscriber asks for, at most 1 MiB is ever held for it.
-  claim every share in result { share.values.size <= 1 << 20 }
+  claim every share in result {
+    if share.values is some(values) { values.size <= 1 << 20 }
+  }
 
   var shares = @subscribers.map(subscriber => Share { subscriber, values: "" }), item = ""
   for i, reading in readings {
     invariant shares.size == interests.size and every position, share in shares {
       share.subscriber == interests.keys()[position]
-        and share.values.bytes
-          == wanted_text(as_values(readings[..i]), @fields, interests.values()[position])
+        and share.holds(
+          wanted_text(as_values(readings[..i]), @fields, interests.values()[position]),
+          room,
+        )
     }
 
     (audience, field) = (@audiences[reading.field], @fields[reading.field])
-    hand_out(edit shares, audience.raw, edit item, field, reading, :raw)
-    hand_out(edit shares, audience.calibrated, edit item, field, reading, :calibrated)
+    hand_out(edit shares, audience.raw, edit item, field, reading, :raw, room)
+    hand_out(edit shares, audience.calibrated, edit item, field, reading, :calibrated, room)
   }
 
   shares
@@ -137,23 +161,32 @@ inline fn hand_out(
   field: Field,
   reading: Reading,
   form: Form,
+  room: Size,
 ) {
   spec added = item_text(reading.as_value(), field, form)
   proved require every position: Size { positions.count_of(position) <= 1 }
-  claim has_added(shares, old shares, positions, added)
+  claim has_added(shares, old shares, positions, added, room)
 
-  if positions.is_empty() { return }
+  if positions.all(position => shares[position].values is none) { return }
   write_item(edit item, field, reading, form)
-  for position in positions { shares[position].values.add(item) }
+  for position in positions { shares[position].add(item, room) }
 }
 
-spec fn has_added(shares: [Share], before: [Share], positions: [Size], item: [u8]) -> Bool {
+spec fn has_added(
+  shares: [Share],
+  before: [Share],
+  positions: [Size],
+  item: [u8],
+  room: Int,
+) -> Bool {
   shares.size == before.size and every position: Size {
     if position < shares.size {
       shares[position].subscriber == before[position].subscriber
-        and shares[position].values.bytes
-          == before[position].values.bytes
-            + if positions.count_of(position) > 0 { item } else { [] }
+        and if positions.count_of(position) > 0 and before[position].values is some(values) {
+          shares[position].holds(values.bytes + item, room)
+        } else {
+          shares[position].values == before[position].values
+        }
     }
   }
 }
