@@ -109,6 +109,22 @@ def subscribers_that_stop_reading_the_longest_lines_leave_the_rover_alone():
         publish(rover, 62_334, range(1, 31))
 
 
+def every_place_has_room_for_two_backlogs_of_long_lines(value_count):
+    values = "".join(f" g[{i}].aaaaa=0" for i in range(value_count)).encode()
+    line_size = len(b"DATA 10 v1%s\n" % values)
+    count = MAX_BACKLOG // line_size + 1  # The last of these lines takes a backlog past its limit.
+    with full_broker(value_count, "aaaaa") as (rover, subscribers):
+        # A whole backlog builds up behind the first line. Once it's being sent, so does a second.
+        publish(rover, value_count, [1])
+        publish(rover, value_count, range(2, count + 2))
+        begun = [subscriber.read(line_size + 1) for subscriber in subscribers]
+        publish(rover, value_count, range(count + 2, 2 * count + 4))
+
+        *lines, last = (begun[0] + subscribers[0].read()).splitlines()
+        assert last == b"BYE too-slow"
+        assert lines == [b"DATA %d v1%s" % (n + 1, values) for n in range(2 * count + 1)]
+
+
 def lines_that_are_too_long_leave_the_rover_alone(name_size):
     with full_broker(65_520, "n" * name_size) as (rover, subscribers):
         publish(rover, 65_520, range(1, 9))
@@ -119,6 +135,7 @@ def lines_that_are_too_long_leave_the_rover_alone(name_size):
 os.mkdir("dicts")
 a_line_may_have_just_one_mib()
 subscribers_that_stop_reading_the_longest_lines_leave_the_rover_alone()
+every_place_has_room_for_two_backlogs_of_long_lines(62_333)
 lines_that_are_too_long_leave_the_rover_alone(50)
 lines_that_are_too_long_leave_the_rover_alone(4000)
 subscribers_that_stop_reading_short_lines_leave_the_rover_alone()
