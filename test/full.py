@@ -26,10 +26,10 @@ def connect(stack, command):
 
 
 @contextlib.contextmanager
-def broker_with_rover(dictionary):
+def broker_with_rover(dictionary, places=16):
     """Yields a rover, and the stack that other clients are to be connected on."""
     pathlib.Path("dicts/1.dict").write_text(f"version 1\n{dictionary}")
-    limited = {**os.environ, "STET_MEMORY": "256M"}
+    limited = {**os.environ, "STET_MEMORY": f"{16 * places}M"}
     with contextlib.ExitStack() as stack:
         server = stack.enter_context(subprocess.Popen(COMMAND, stdout=subprocess.PIPE, env=limited))
         stack.callback(server.kill)
@@ -45,12 +45,12 @@ def group_of(value_count, name):
 
 
 @contextlib.contextmanager
-def full_broker(value_count, name="a", other_fields=""):
+def full_broker(value_count, name="a", other_fields="", places=16):
     """Yields a rover, and subscribers in all the other places. They want this many values."""
-    with broker_with_rover(group_of(value_count, name) + other_fields) as (rover, stack):
-        subscribers, replies = zip(*(connect(stack, f"SUB raw g.{name}") for _ in range(16)))
-        assert replies == (b"OK\n",) * 15 + (b"BYE full\n",)
-        yield rover, subscribers[:15]
+    with broker_with_rover(group_of(value_count, name) + other_fields, places) as (rover, stack):
+        subscribers, replies = zip(*(connect(stack, f"SUB raw g.{name}") for _ in range(places)))
+        assert replies == (b"OK\n",) * (places - 1) + (b"BYE full\n",)
+        yield rover, subscribers[:-1]
 
 
 def publish(rover, value_count, numbers):
@@ -109,11 +109,11 @@ def subscribers_that_stop_reading_the_longest_lines_leave_the_rover_alone():
         publish(rover, 62_334, range(1, 31))
 
 
-def every_place_has_room_for_two_backlogs_of_long_lines(value_count):
+def every_place_has_room_for_two_backlogs_of_long_lines(value_count, places):
     values = "".join(f" g[{i}].aaaaa=0" for i in range(value_count)).encode()
     line_size = len(b"DATA 10 v1%s\n" % values)
     count = MAX_BACKLOG // line_size + 1  # The last of these lines takes a backlog past its limit.
-    with full_broker(value_count, "aaaaa") as (rover, subscribers):
+    with full_broker(value_count, "aaaaa", places=places) as (rover, subscribers):
         # A whole backlog builds up behind the first line. Once it's being sent, so does a second.
         publish(rover, value_count, [1])
         publish(rover, value_count, range(2, count + 2))
@@ -135,9 +135,13 @@ def lines_that_are_too_long_leave_the_rover_alone(name_size):
 os.mkdir("dicts")
 a_line_may_have_just_one_mib()
 subscribers_that_stop_reading_the_longest_lines_leave_the_rover_alone()
-every_place_has_room_for_two_backlogs_of_long_lines(62_333)
 lines_that_are_too_long_leave_the_rover_alone(50)
 lines_that_are_too_long_leave_the_rover_alone(4000)
 subscribers_that_stop_reading_short_lines_leave_the_rover_alone()
 for value_count in [1, 3, 10, 60, 100, 400, 5000, 65_520]:
     every_place_has_room_for_its_largest_backlog(value_count)
+
+# The more places there are, the less each gains from the one that the rover hardly uses.
+for places in [2, 16, 64]:
+    for value_count in [40_000, 50_000, 62_333]:
+        every_place_has_room_for_two_backlogs_of_long_lines(value_count, places)
