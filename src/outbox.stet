@@ -20,8 +20,9 @@ pub table Ending | line: Str {
 const chunk_size = 1024
 
 pub type Outbox {
-  // By position, from 0. The library's Queue would do, but only its Table has claims.
-  chunks: Table<Int, Text> = Table(),
+  // By position, from 0. The library's Queue would do, but only its Table has claims. They're
+  // Frozen, or committing a record would take room for a second copy of everyone's line.
+  chunks: Table<Int, Frozen<Text>> = Table(),
   chunk_count: Size = 0,
   newest: Text = "",  // The lines after the last chunk.
   pub readonly backlog: Int = 0,
@@ -43,7 +44,7 @@ pub fn Outbox.visit_tables(edit self, edit visitor: Visitor) { @chunks.visit(edi
 // The text of all the lines that are waiting, oldest first.
 pub spec fn Outbox.queued(self) -> [u8] { joined(@chunks, @chunk_count) + @newest.bytes }
 
-spec fn joined(chunks: Table<Int, Text>, count: Int) -> [u8] {
+spec fn joined(chunks: Table<Int, Frozen<Text>>, count: Int) -> [u8] {
   if count <= 0 { return [] }
   joined(chunks, count - 1) + if chunks.get(count - 1) is some(chunk) { chunk.bytes } else { [] }
 }
@@ -82,7 +83,7 @@ pub fn Outbox.add(edit self, line: Str) {
   @newest.add(line)
   if @newest.size >= chunk_size {
     @newest.shrink_to_fit()
-    @chunks.put(@chunk_count, replace(edit @newest, ""))
+    @chunks.put(@chunk_count, Frozen.of(replace(edit @newest, "")))
     @chunk_count += 1
   }
 }
@@ -109,7 +110,10 @@ pub fn Outbox.take_output(edit self) -> Output {
   // Nothing is sent twice, and an outbox that has ended stays that way.
   claim @is_drained() and @ending == old @ending
 
+  // A slow client holds on to this text, which could take twice its size if it were left to grow.
+  last_line = @ending?.line else ""
   var text = ""
+  text.reserve(@backlog + last_line.size)
   for position in 0..@chunk_count {
     invariant text.bytes == joined(@chunks, position)
 
@@ -117,7 +121,7 @@ pub fn Outbox.take_output(edit self) -> Output {
   }
 
   text.add(@newest)
-  if @ending is some(ending) { text.add(ending.line) }
+  text.add(last_line)
   self = Outbox { ending: @ending }
   Output { text, ending: @ending }
 }
