@@ -1,13 +1,7 @@
 # Notes
 
 ## Open questions
-SPEC.md is a short brief, so these were decided without the owner.
-- **Where does the current mode come from?** From an earlier field of the same record. Nothing is remembered from one record to the next, so a lost record can't make later ones be misread.
-- **Does an absent field take up bits?** No, since the records are tightly packed. A dictionary can add spare bits to a mode that leaves a gap.
-- **What is the rover's bit order?** The highest bit of each byte comes first, and signed fields are two's complement. There are no little-endian or floating-point fields.
-- **What is a raw value outside its calibration table worth?** It's reported as below or above the table. Extending or clamping the table would show a number that nobody measured.
-- **Who may connect?** There's no sign-in, so anyone who can reach the port can subscribe or publish. Only the operator can add a dictionary.
-- **Should a burst wait for the subscribers?** A rover never waits. So a burst can put a subscriber 4 MiB behind while it reads at full speed, as 40 records with 256 KB lines can, and it's then dropped. The alternative is to slow the rover to the pace of the slowest subscriber.
+- **Should a place count for more than 16 MiB, or a dictionary be limited?** Rule 4 needs spare memory for reading one record, and two extreme dictionaries use it up when a full broker's subscribers have all stopped reading. One has 65,520 values inside 32 nested groups, which takes about 25 MB and resets the rover with `STET_MEMORY` of 128M or less. The other has a unit that's 30 MB long, at 256M. More memory cures both.
 
 ## Rules that must always hold
 1. A raw value is exactly what the record's bits say, whatever its sign, width or position.
@@ -19,6 +13,14 @@ SPEC.md is a short brief, so these were decided without the owner.
 7. If I'm told `BYE shutting-down`, I've had my line for every record that was accepted while I was subscribed.
 
 ## Other rules
+- The current mode comes from an earlier field of the same record. Nothing is remembered from one record to the next, so a lost record can't make later ones be misread.
+- An absent field takes up no bits. A dictionary can add spare bits to a mode that leaves a gap.
+- The highest bit of each byte comes first, and signed fields are two's complement. There are no little-endian or floating-point fields.
+- A raw value outside its calibration table is reported as below or above the table, which is never extended or clamped.
+- There's no sign-in, so anyone who can reach the port can subscribe or publish. Only the operator can add a dictionary.
+- A burst doesn't wait for subscribers, since a live rover must never be held up. A subscriber that falls 4 MiB behind is dropped, even if it's reading at full speed.
+- A `DATA` line may have up to 1 MiB, counting its newline. A longer one ends just that subscriber, with `BYE data-too-long`, and no dictionary or `SUB` is refused because of it.
+- Once a shutdown has begun, no more records are accepted. Clients have 4 s to take their last lines and replies, and the broker exits with 0 within 5 s.
 - A line's values are in the order of their bits, with a field's raw value before its calibrated one.
 - A calibrated amount is rounded to six places, with a tie going to the even one. A table's amounts are within 1e12 of zero.
 - The padding bits in a record's last byte may be anything.

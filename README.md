@@ -112,7 +112,7 @@ These claims are about calls that return. They take the library at its word, and
 
 ## What's checked at run time
 - Indexes, arithmetic, and that a client has an outbox. Only reading a raw value, converting one and finding a field by name are proved never to panic. A panic in a change drops the whole change, and ends the connection that made it.
-- That there's memory for a change. If there isn't, it panics.
+- That there's memory for a change. If there isn't, it panics, so an extreme dictionary in a small, full broker can still get a rover disconnected (see NOTES.md).
 - That a calibration table's raw values rise, as each table is built.
 
 ## What's only tested
