@@ -87,7 +87,7 @@ The proofs begin with a parsed command, or a record's bytes and its dictionary's
 
 **Records**
 - Until the broker stops, a record is accepted exactly when it's within the size limit, names a loaded version, and ends where that version's layout does. Subscriptions play no part. A rejected record adds nothing to anyone's output.
-- For an accepted record, each client's outbox is given one `DATA` line with every value that the client wants, in order, and no others. If there are none, it's given nothing. If that line would be over 1 MiB, and only then, the outbox is given none of it, and ends with `BYE data-too-long` unless it had already ended. All this depends only on the record, its number, its version and that client's own interests.
+- For an accepted record, each client's outbox is given one `DATA` line with every value that the client wants, in order, and no others. If there are none, it's given nothing. If that line would be over 1 MiB, the outbox is given none of it, and ends with `BYE data-too-long` unless it had already ended. All this depends only on the record, its number, its version and that client's own interests.
 - The values that have been gathered for one subscriber from a record have at most 1 MiB, however many it wants.
 - A raw value in that line is exactly what its bits say, for every width, sign and position.
 - No value comes from a block that its mode leaves out. In every dictionary that the parser accepts, a mode or a count has been read from the same record before it's used, in the current pass of each group around it.
@@ -102,7 +102,7 @@ The proofs begin with a parsed command, or a record's bytes and its dictionary's
 
 **Shutting down**
 - `BYE shutting-down` goes behind all the lines in a client's outbox. By the time it's in any outbox the broker has stopped, and from then on no record is judged, numbered or counted.
-- A subscriber's task never ends with the failure that has the listener say that goodbye in its place. That the listener says it at no other time to a client with lines waiting is only tested.
+- A connection's task never leaves that goodbye to the listener, which would say it without what's waiting. That the listener doesn't say it unasked is only tested.
 
 **Dictionaries**
 - Of the fields that the parser has recorded for the open blocks, a mode or a count means the nearest one with its name. No two fields of a version have the same full name.

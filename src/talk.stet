@@ -23,6 +23,9 @@ pub const options: listener.Options = listener.Options {
 }
 
 pub fn handle_connection(edit connection: listener.Connection) {
+  // send_goodbye would tell of the shutdown without the lines or the replies that are waiting.
+  claim never (fails :draining)
+
   if serve_commands(edit connection) is :publishing { receive_records(edit connection) }
 }
 
@@ -44,9 +47,6 @@ fn serve_commands(edit connection: listener.Connection) -> Ending {
   claim if succeeds {
     listener.Connection.send.calls.size == take_output.calls.size
   }
-
-  // send_goodbye would tell of the shutdown without the lines that are waiting.
-  claim never (fails :draining)
 
   member = Member { id: shared_state.change(Shared, (state, _) => state.join()) }
   loop {
