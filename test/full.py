@@ -6,6 +6,7 @@ import pathlib
 import socket
 import struct
 import subprocess
+import time
 
 PORT = int(os.environ["PORT"])
 COMMAND = [os.environ["PROGRAM"], "--listen", f"127.0.0.1:{PORT}", "--dictionaries", "dicts"]
@@ -109,20 +110,35 @@ def subscribers_that_stop_reading_the_longest_lines_leave_the_rover_alone():
         publish(rover, 62_334, range(1, 31))
 
 
-def every_place_has_room_for_two_backlogs_of_long_lines(value_count, places):
+def build_two_backlogs(rover, subscribers, value_count):
+    """Returns what the first subscriber has read, and all the lines that it's owed."""
     values = "".join(f" g[{i}].aaaaa=0" for i in range(value_count)).encode()
     line_size = len(b"DATA 10 v1%s\n" % values)
     count = MAX_BACKLOG // line_size + 1  # The last of these lines takes a backlog past its limit.
-    with full_broker(value_count, "aaaaa", places=places) as (rover, subscribers):
-        # A whole backlog builds up behind the first line. Once it's being sent, so does a second.
-        publish(rover, value_count, [1])
-        publish(rover, value_count, range(2, count + 2))
-        begun = [subscriber.read(line_size + 1) for subscriber in subscribers]
-        publish(rover, value_count, range(count + 2, 2 * count + 4))
 
-        *lines, last = (begun[0] + subscribers[0].read()).splitlines()
-        assert last == b"BYE too-slow"
-        assert lines == [b"DATA %d v1%s" % (n + 1, values) for n in range(2 * count + 1)]
+    # A whole backlog builds up behind the first line. Once it's being sent, so does a second.
+    publish(rover, value_count, [1])
+    publish(rover, value_count, range(2, count + 2))
+    begun = [subscriber.read(line_size + 1) for subscriber in subscribers]
+    publish(rover, value_count, range(count + 2, 2 * count + 4))
+    return begun[0], [b"DATA %d v1%s" % (n + 1, values) for n in range(2 * count + 1)]
+
+
+def every_place_has_room_for_two_backlogs_of_long_lines(value_count, places):
+    with full_broker(value_count, "aaaaa", places=places) as (rover, subscribers):
+        begun, owed = build_two_backlogs(rover, subscribers, value_count)
+        assert (begun + subscribers[0].read()).splitlines() == owed + [b"BYE too-slow"]
+
+
+def a_rover_may_pause_partway_through_a_record_while_memory_is_short():
+    with full_broker(62_333, "aaaaa", places=4) as (rover, subscribers):
+        build_two_backlogs(rover, subscribers, 62_333)
+        rover.write(b"\x00\x02\x00")
+        rover.flush()
+        time.sleep(3)
+        rover.write(b"\x09")
+        rover.flush()
+        assert rover.readline() == b"ERR unknown-version\n"
 
 
 def lines_that_are_too_long_leave_the_rover_alone(name_size):
@@ -145,3 +161,7 @@ for value_count in [1, 3, 10, 60, 100, 400, 5000, 65_520]:
 for places in [2, 16, 64]:
     for value_count in [40_000, 50_000, 62_333]:
         every_place_has_room_for_two_backlogs_of_long_lines(value_count, places)
+
+# The listener doesn't find memory short in every run.
+for _ in range(3):
+    a_rover_may_pause_partway_through_a_record_while_memory_is_short()
