@@ -121,7 +121,7 @@ These claims are about calls that return. They take the library at its word, and
 - The code between a socket and the broker, on a simulated network: framing, a rover's replies, using the right client's id, waking a subscriber, and leaving when a connection ends. Slow subscribers, clients that act at once, time limits and reloading are tested there too.
 - That SIGTERM stops the broker, that the last lines and replies then arrive, and that it exits in time. Those are tested on the simulated network, with clients in drawn states, and against the built program (test/shutdown.py).
 - Against the built program (test/run.py): the largest record, 100 subscribers, that a long backlog doesn't slow the broker, that a burst leaves other connections their turn, and starting on a port that's taken.
-- Against the built program with little memory (test/full.py): `BYE full`, and that a rover carries on when every other client has stopped reading, with two whole backlogs of lines of up to 1 MiB, or wants lines of up to 260 MB.
+- Against the built program with little memory (test/full.py): `BYE full`, and that a rover carries on when every other client has stopped reading, with two whole backlogs of lines of up to 1 MiB, or wants lines of up to 260 MB. That a rover may then pause partway through a record.
 
 ## The code
 | In src/ | Has |

@@ -10,13 +10,14 @@ import ./plan { SubscriberId }
 
 const max_line_size = 8192
 const idle_timeout = 10m
+const read_timeout = 60s
 
 // How long clients have to take their last lines. The broker has to exit within 5 s of SIGTERM.
 const time_to_finish = 4s
 
 pub const options: listener.Options = listener.Options {
   idle_timeout,
-  read_timeout: 60s,
+  read_timeout,
   shutdown_timeout: time_to_finish + 600ms,  // The listener keeps the last 0.6 s for itself.
   files_per_connection: 0,
   memory_per_connection: 2 * outbox.max_backlog,  // One backlog being sent, and the next one.
@@ -113,15 +114,26 @@ fn receive_records(edit connection: listener.Connection) {
   send(edit connection, Ending.shutting_down.line)
 }
 
-// Returns none at a shutdown, which a plain read wouldn't notice partway through a record.
+// Returns none at a shutdown.
 fn read_record(edit connection: listener.Connection) -> List<u8>? {
-  while not listener.is_stopping() {
-    if connection.buffered().be16(0) is some(size) and connection.buffered_size() - 2 >= size {
-      connection.skip(2)
-      return connection.read_exact(size)
-    }
+  if connection.buffered().be16(0) is some(size) and connection.buffered_size() - 2 >= size {
+    connection.skip(2)
+    return connection.read_exact(size)
+  }
 
-    _ = connection.wait_for_more_input_or(broker.stop_signal, forever, listener.is_stopping)
+  // No read is left to wait for the rest of a record. It wouldn't notice a shutdown, and the
+  // listener could end it when the subscribers' backlogs leave memory short.
+  var frame = List<u8>()
+  while not listener.is_stopping() {
+    missing = 2 + Int(frame.be16(0) else 0) - frame.size
+    if missing == 0 { return frame.split_off(2) }
+
+    timeout = if frame.is_empty() { forever } else { read_timeout }
+    match connection.wait_for_input_or(broker.stop_signal, timeout, listener.is_stopping) {
+      :input => frame.append(connection.read_some(missing))
+      :timed_out => fail listener.EndReason.idle
+      :condition_met => {}
+    }
   }
 
   none
