@@ -1,7 +1,7 @@
 # Notes
 
 ## Open questions
-- **Should a place count for more than 16 MiB, or a dictionary be limited?** Rule 4 needs spare memory for reading one record, and two extreme dictionaries use it up when a full broker's subscribers have all stopped reading. One has 65,520 values inside 32 nested groups, which takes about 25 MB and resets the rover with `STET_MEMORY` of 128M or less. The other has a unit that's 30 MB long, at 256M. More memory cures both.
+- **Should a place count for more than 16 MiB, or a dictionary be limited?** Rule 4 needs spare memory for reading one record, and two extreme dictionaries use it up when a full broker's subscribers have all stopped reading. One has 65,520 values inside 32 nested groups, which takes about 25 MB and resets the rover with `STET_MEMORY` of 128M or less, but not 256M. The other has a unit that's 30 MB long, and resets it at 256M.
 
 ## Rules that must always hold
 1. A raw value is exactly what the record's bits say, whatever its sign, width or position.

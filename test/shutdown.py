@@ -83,7 +83,7 @@ def two_rovers_are_stopped_in_the_middle_of_their_bursts():
         terminated = threading.Event()
 
         def send_without_end(rover):
-            # The wait is only reached on a busy machine, where it keeps the subscriber within 4 MiB.
+            # On a busy machine, this wait keeps the subscriber from falling 4 MiB behind.
             with contextlib.suppress(OSError):
                 rover.sendall(DRIVING * 20_000)
                 terminated.wait(30)
