@@ -51,9 +51,11 @@ Each `.dict` file in the folder describes one version of the records. To add a v
 | `spare BITS` | Bits that mean nothing. |
 | `when FIELD VALUE...` … `end` | Present only if the field has one of these values. Otherwise it takes up no bits. |
 | `group NAME COUNT` … `end` | Repeated COUNT times, which is a number or an unsigned field. Its fields are named `NAME.field`. |
-| `table NAME UNIT RAW:AMOUNT...` | Two or more points, in rising raw order, joined by straight lines. Amounts have up to six decimal places. |
+| `table NAME UNIT RAW:AMOUNT...` | Two or more points, in rising raw order, joined by straight lines. Amounts have up to six decimal places, and a unit has up to 64 bytes. |
 
 Blocks can be nested. A mode or a count has to come earlier in the same block or in one around it, and a table has to come before the fields that use it.
+
+The largest dictionaries, such as one with 65,520 values inside 32 nested groups, need a broker of at least 256 MiB (`STET_MEMORY=256M`).
 
 ## The protocol
 A command is one line, and its reply is one line that begins with `OK` or `ERR`.

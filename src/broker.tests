@@ -197,30 +197,30 @@ test "a client that leaves takes its outbox and its interests with it" {
 // ## The longest line
 
 test "a line may have 1 MiB, whichever of its values goes past that" {
-  // The unit sets the line's size. An excess of over 6 bytes is in the value that has it.
+  // The name sets the line's size. An excess of over 6 bytes is in the value that has it.
   excess = each(-1, 0, 1, 6, 7, 1 << 20)
-  unit = "u".repeat(1_048_576 + excess - "DATA 2 v2 heat=1: end=0\n".size)
+  heat = "h".repeat(1_048_576 + excess - "DATA 2 v2 =1:K end=0\n".size)
   var dictionaries = Catalog()
   dictionaries.add(dictionary.parse("version 1\nfield end u8"))
   dictionaries.add(
-    dictionary.parse("version 2\ntable t {unit} 0:0 1:1\nfield heat u8 t\nfield end u8")
+    dictionary.parse("version 2\ntable t K 0:0 1:1\nfield {heat} u4 t\nfield lamp u4\nfield end u8")
   )
 
   var state = Broker(dictionaries), tx = Tx.for_test()
   (ann, bo) = (state.join(), state.join())
-  for line in ["SUB cal heat", "SUB raw end"] { state.run(ann, command.parse(line)) }
-  state.run(bo, command.parse("SUB raw heat end"))
+  for line in ["SUB cal {heat}", "SUB raw end"] { state.run(ann, command.parse(line)) }
+  state.run(bo, command.parse("SUB raw lamp end"))
   expect state.publish(edit tx, [0, 1, 7]) == :accepted(1)
-  expect state.publish(edit tx, [0, 2, 1, 0]) == :accepted(2)
+  expect state.publish(edit tx, [0, 2, 0x11, 0]) == :accepted(2)
   expect state.publish(edit tx, [0, 1, 8]) == :accepted(3)
 
   rest = if excess <= 0 {
-    "DATA 2 v2 heat=1:{unit} end=0\nDATA 3 v1 end=8\n"
+    "DATA 2 v2 {heat}=1:K end=0\nDATA 3 v1 end=8\n"
   } else {
     "BYE data-too-long\n"
   }
 
   expect state.take_output(ann).text == "OK\nOK\nDATA 1 v1 end=7\n{rest}"
   expect state.take_output(bo).text
-    == "OK\nDATA 1 v1 end=7\nDATA 2 v2 heat=1 end=0\nDATA 3 v1 end=8\n"
+    == "OK\nDATA 1 v1 end=7\nDATA 2 v2 lamp=1 end=0\nDATA 3 v1 end=8\n"
 }

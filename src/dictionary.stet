@@ -223,10 +223,7 @@ fn Parser.add_table(edit self, name: Str, unit: Str, point_words: [Str]) fails M
   @check_name(name)
   if @tables.has(name) { fail @mistake("there's already a table named {name}") }
 
-  // A colon suggests that the unit was left out, and the first point has taken its place.
-  if unit.char_list().any(c => c == ':' or c.is_space() or c.is_unsafe_to_print()) {
-    fail @mistake("a unit is one printable word, with no colon")
-  }
+  if unit_mistake(unit) is some(reason) { fail @mistake(reason) }
 
   points = point_words.map(word => @parse_point(word))
   if any i in 1..points.size { points[i - 1].raw >= points[i].raw } {
@@ -234,6 +231,17 @@ fn Parser.add_table(edit self, name: Str, unit: Str, point_words: [Str]) fails M
   }
 
   @tables[name] = Frozen.of(Table { unit, points })
+}
+
+const max_unit_size = 64
+
+fn unit_mistake(unit: Str) -> LogLine? {
+  // A colon suggests that the unit was left out, and the first point has taken its place.
+  if unit.char_list().any(c => c == ':' or c.is_space() or c.is_unsafe_to_print()) {
+    return "a unit is one printable word, with no colon"
+  }
+
+  if unit.size > max_unit_size { "a unit has at most {max_unit_size} bytes" } else { none }
 }
 
 fn Parser.parse_point(self, word: Str) -> Point fails Mistake {

@@ -260,6 +260,12 @@ test "a unit can't break up a subscriber's line" {
   expect mistake_in("table t {unit} 0:0 1:1") == "2: a unit is one printable word, with no colon"
 }
 
+test "a unit has at most 64 bytes" {
+  unit = each("u".repeat(64), "°".repeat(32))
+  expect mistake_in("table t {unit} 0:0 1:1") == "nothing"
+  expect mistake_in("table t {unit}C 0:0 1:1") == "2: a unit has at most 64 bytes"
+}
+
 test "mistakes in tables" {
   expect mistake_in("table t V 0:0").starts_with("2: expected: table")
   expect mistake_in("table t 0:0 1:1 2:2") == "2: a unit is one printable word, with no colon"
