@@ -6,10 +6,13 @@ import ./raw { Raw }
 pub type Millionths = Decimal(6)
 pub type Amount = Millionths where -1_000_000_000_000 <= it <= 1_000_000_000_000
 
+// Frozen, so that the values that watches remember can share it.
+pub type Unit = Frozen<Text>
+
 pub data Point { raw: Raw, amount: Amount }
 
 // The amounts may rise or fall, but the raw values have to rise.
-pub data Table { unit: Text, points: List<Point> }
+pub data Table { unit: Unit, points: List<Point> }
   where points.size >= 2 and every j in 0..points.size {
     every i in 0..j { points[i].raw < points[j].raw }
   }

@@ -1,5 +1,5 @@
 fn table_of(points: [(Raw, Amount)]) -> Table {
-  Table { unit: "V", points: points.map(((raw, amount)) => Point { raw, amount }) }
+  Table { unit: Frozen.of("V"), points: points.map(((raw, amount)) => Point { raw, amount }) }
 }
 
 test "a table that rises and then falls" {

@@ -230,7 +230,7 @@ fn Parser.add_table(edit self, name: Str, unit: Str, point_words: [Str]) fails M
     fail @mistake("a table's raw values have to rise")
   }
 
-  @tables[name] = Frozen.of(Table { unit, points })
+  @tables[name] = Frozen.of(Table { unit: Frozen.of(copy unit), points })
 }
 
 const max_unit_size = 64

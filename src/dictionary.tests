@@ -215,7 +215,7 @@ test "mistakes in groups" {
 test "a field has the table that it names" {
   parsed = parse("version 1\ntable heat °C -8:-40 0:0 7:1.25e2\nfield a s4 heat\nfield b s4")
   heat = parsed.fields[0].calibration else panic("a has a table")
-  expect heat.unit == "°C"
+  expect heat.unit.value == "°C"
   expect heat.convert(-1) == :amount(-5)
   expect heat.convert(7) == :amount(125)
   expect parsed.fields[1].calibration is none
@@ -226,7 +226,7 @@ test "each field gets its own table, with every point as it was written" (
 ) {
   // The first and the last raw value are as far out as any can be.
   var tables = List.filled_by(2, i => Table {
-    unit: "unit{i}",
+    unit: Frozen.of("unit{i}"),
     points: [
       Point { raw: -0x8000_0000_0000_0000, amount: -1_000_000_000_000 },
       Point { raw: 0xffff_ffff_ffff_ffff, amount: 999_999_999_999.999999 },
