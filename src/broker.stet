@@ -9,9 +9,10 @@ import ./command { Command }
 import ./dictionary { Dictionary, Version }
 import ./layout { Reading, as_values, only_kept }
 import ./outbox { Outbox, Output }
-import ./plan { Form, Interest, Plan, Share, SubscriberId, wanted_text }
+import ./plan { Form, Interest, Plan, Share, SubscriberId, Wants, wanted_text }
 import ./planner { Planner }
 import ./record { Rejection }
+import ./watch { Rule, Target }
 
 pub shared port Shared = SharedState<Broker>
 
@@ -150,10 +151,12 @@ pub fn Broker.dismiss(edit self, edit tx: Tx, id: SubscriberId, now: MonotonicTi
 pub fn Broker.run(edit self, id: SubscriberId, given: Command) {
   claim @spares_others(id, old self) and identical(@planner.catalog, old @planner.catalog)
 
-  // Only a SUB or an UNSUB changes any interests.
+  // Only these four commands change any interests.
   claim match given {
     :subscribe(form, names) => @has_tried_to_set(id, form, names, true, old self)
     :unsubscribe(form, names) => @has_tried_to_set(id, form, names, false, old self)
+    :watch(target, rule) => @has_tried_to_watch(id, target, rule, old self)
+    :unwatch(target) => @has_tried_to_watch(id, target, none, old self)
     else => identical(@planner.interests, old @planner.interests)
   }
 
@@ -169,6 +172,8 @@ pub fn Broker.run(edit self, id: SubscriberId, given: Command) {
     :unsubscribe(form, names) => {
       edit_interests(edit @planner, edited => edited.unsubscribe(id, form, names))
     }
+    :watch(target, rule) => @set_watch(id, target, rule)
+    :unwatch(target) => @set_watch(id, target, none)
     :versions => ok(@planner.catalog.versions().map(version => "{version}"))
     :fields(version) => @list_fields(version)
     :plan(version) => @list_planned_fields(version)
@@ -183,6 +188,10 @@ pub fn Broker.run(edit self, id: SubscriberId, given: Command) {
   @outboxes.at_to_edit(id).add("{reply}\n")
 }
 
+fn Broker.set_watch(edit self, id: SubscriberId, target: Target, rule: Rule?) -> Text {
+  edit_interests(edit @planner, edited => edited.set_watch(id, target, rule))
+}
+
 fn ok(words: [Text]) -> Text { "OK{words.map(word => " {word}").join("")}" }
 
 const unknown_version = "ERR unknown-version"
@@ -194,7 +203,7 @@ fn Broker.list_fields(self, version: Version) -> Text {
 
 fn Broker.list_planned_fields(edit self, version: Version) -> Text {
   current = @plan_for(version) else return unknown_version
-  ok(current.kept.keys().sorted().map(id => current.fields[id].name))
+  ok(current.kept.keys().sorted().map(id => current.fields[id].name.value))
 }
 
 fn edit_interests(
@@ -205,6 +214,7 @@ fn edit_interests(
     return match refusal {
       :unknown_name(name) => "ERR unknown-name {name}"
       :no_table(name) => "ERR no-table {name}"
+      :wrong_unit(name) => "ERR wrong-unit {name}"
     }
   }
 

@@ -36,16 +36,39 @@ spec fn Broker.has_tried_to_set(
   is_wanted: Bool,
   before: Broker,
 ) -> Bool {
-  earlier = before.outboxes.get(id) else return false
-  later = @outboxes.get(id) else return false
   if before.planner.knows_all(form, names) {
-    @planner.has_set(id, form, names, is_wanted, before.planner.value)
-      and later.was_given("OK\n", earlier)
+    @planner.has_set(id, form, names, is_wanted, before.planner.value) and @has_said_ok(id, before)
   } else {
-    identical(@planner.interests, before.planner.interests)
-      and (later.ending is not none
-        or (earlier.queued() + "ERR ".bytes).is_prefix_of(later.queued()))
+    @has_refused(id, before)
   }
+}
+
+// The same, for a WATCH, or for an UNWATCH if there's no rule.
+spec fn Broker.has_tried_to_watch(
+  self,
+  id: SubscriberId,
+  target: Target,
+  rule: Rule?,
+  before: Broker,
+) -> Bool {
+  if before.planner.allows(target, rule) {
+    @planner.has_set_watch(id, target, rule, before.planner.value) and @has_said_ok(id, before)
+  } else {
+    @has_refused(id, before)
+  }
+}
+
+spec fn Broker.has_said_ok(self, id: SubscriberId, before: Broker) -> Bool {
+  before.outboxes.get(id) is some(earlier)
+    and @outboxes.get(id) is some(later)
+    and later.was_given("OK\n", earlier)
+}
+
+spec fn Broker.has_refused(self, id: SubscriberId, before: Broker) -> Bool {
+  identical(@planner.interests, before.planner.interests)
+    and before.outboxes.get(id) is some(earlier)
+    and @outboxes.get(id) is some(later)
+    and (later.ending is not none or (earlier.queued() + "ERR ".bytes).is_prefix_of(later.queued()))
 }
 
 // ## Records
@@ -57,9 +80,9 @@ spec fn is_acceptable(dictionaries: Catalog, bytes: [u8]) -> Bool {
 }
 
 // What a client with these interests wants of all the values that the dictionary finds in a record.
-spec fn values_for(interests: Frozen<Set<Interest>>?, named: Dictionary, packed: [u8]) -> [u8] {
+spec fn values_for(interests: Wants?, named: Dictionary, packed: [u8]) -> [u8] {
   wanted = interests else return []
-  wanted_text(named.layout.meaning(packed).values, named.fields, wanted)
+  wanted_text(named.layout.meaning(packed).values, named.fields, wanted.subscribed)
 }
 
 spec fn heading_of(number: Int, version: Version) -> [u8] {

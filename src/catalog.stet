@@ -1,4 +1,5 @@
 // The dictionaries that the broker knows, by version.
+import ./calibration { Unit }
 import ./dictionary { Dictionary, Field, Version }
 
 pub type Catalog { dictionaries: Map<Version, Dictionary> = Map() }
@@ -25,7 +26,7 @@ pub spec fn Catalog.keeps_all_of(self, earlier: Catalog) -> Bool {
 pub spec fn Catalog.offers(self, name: Str, needs_table: Bool) -> Bool {
   any _, each in @dictionaries {
     any field in each.fields {
-      field.name == name and (not needs_table or field.calibration is not none)
+      field.name.value == name and (not needs_table or field.calibration is not none)
     }
   }
 }
@@ -33,6 +34,26 @@ pub spec fn Catalog.offers(self, name: Str, needs_table: Bool) -> Bool {
 // Whether any version has a field of this name that passes the test.
 pub fn Catalog.has_field(self, name: Str, is_suitable: fn(Field) -> Bool) -> Bool {
   @dictionaries.any((_, each) => each.field_named(name) is some(field) and is_suitable(field))
+}
+
+// Whether any version has a field of this name in this unit.
+pub spec fn Catalog.offers_in(self, name: Str, unit: Unit) -> Bool {
+  any _, each in @dictionaries {
+    any field in each.fields {
+      field.name.value == name and field.calibration is some(table) and table.unit == unit
+    }
+  }
+}
+
+// Returns a field's own name, which costs nothing to keep.
+pub fn Catalog.shared_name(self, name: Str) -> Frozen<Text> {
+  claim result.value == name
+
+  for _, each in @dictionaries {
+    if each.field_named(name) is some(field) { return field.name }
+  }
+
+  panic("the name has been checked")
 }
 
 // Adding the same dictionary again does nothing.

@@ -1,10 +1,15 @@
 // Parses a client's line. README.md lists the commands.
-import ./dictionary { Version, parse_version }
+import ./calibration { Unit }
+import ./dictionary { Version, parse_amount, parse_version, parse_whole, unit_mistake }
 import ./plan { Form }
+import ./raw { Raw }
+import ./watch { Rule, Target }
 
 pub type Command =
   | subscribe(form: Form, names: List<Text>)
   | unsubscribe(form: Form, names: List<Text>)
+  | watch(Target, Rule)
+  | unwatch(Target)
   | versions
   | fields(Version)
   | plan(Version)
@@ -17,7 +22,8 @@ pub fn parse(line: [u8]) -> Command {
   words = (line.utf8() else return :unknown).words().list()
   if parse_words(words) is some(parsed) { return parsed }
   match words {
-    ["SUB" | "UNSUB" | "VERSIONS" | "FIELDS" | "PLAN" | "STATUS" | "PUBLISH", ..] => :bad_arguments
+    ["SUB" | "UNSUB" | "WATCH" | "UNWATCH", ..] => :bad_arguments
+    ["VERSIONS" | "FIELDS" | "PLAN" | "STATUS" | "PUBLISH", ..] => :bad_arguments
     else => :unknown
   }
 }
@@ -26,6 +32,11 @@ fn parse_words(words: [Str]) -> Command? {
   match words {
     ["SUB", form, _, ..] => :subscribe(try parse_form(form), words[2..].map(word => copy word))
     ["UNSUB", form, _, ..] => :unsubscribe(try parse_form(form), words[2..].map(word => copy word))
+    ["WATCH", form, name, ..] => {
+      target = try parse_target(form, name)
+      :watch(target, try parse_rule(target.form, words[3..]))
+    }
+    ["UNWATCH", form, name] => :unwatch(try parse_target(form, name))
     ["VERSIONS"] => :versions
     ["FIELDS", version] => :fields(try parse_version(version))
     ["PLAN", version] => :plan(try parse_version(version))
@@ -39,4 +50,32 @@ table parse_form(word: Str) -> Form? {
   "raw" => :raw
   "cal" => :calibrated
   else  => none
+}
+
+fn parse_target(form: Str, name: Str) -> Target? {
+  Target { name: Frozen.of(copy name), form: try parse_form(form) }
+}
+
+fn parse_rule(form: Form, words: [Str]) -> Rule? {
+  match words {
+    [] => :any_change
+    ["by", step_word] => {
+      (step, unit) = try parse_quantity(form, step_word)
+      if step > 0 { :by_step(step, unit) } else { none }
+    }
+    ["within", low_word, high_word] => {
+      (low, unit) = try parse_quantity(form, low_word)
+      (high, high_unit) = try parse_quantity(form, high_word)
+      if low <= high and unit == high_unit { :within_limits(low, high, unit) } else { none }
+    }
+    else => none
+  }
+}
+
+// Reads a whole number, or AMOUNT:UNIT as a number of millionths.
+fn parse_quantity(form: Form, word: Str) -> (Raw, Unit?)? {
+  if form is :raw { return (try parse_whole(word), none) }
+  (amount_word, rest) = word.cut(':')
+  (amount, unit) = (try parse_amount(amount_word), try rest)
+  if unit_mistake(unit) is none { (amount.units, Frozen.of(copy unit)) } else { none }
 }

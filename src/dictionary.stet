@@ -10,8 +10,9 @@ pub const max_record_size = 8192
 
 pub type Version = u16
 
-// A field in a group is named after it, as in wheel.current.
-pub data Field { name: Text, encoding: Encoding, calibration: Frozen<Table>? }
+// A field in a group is named after it, as in wheel.current. A name can be long, so watches share
+// it.
+pub data Field { name: Frozen<Text>, encoding: Encoding, calibration: Frozen<Table>? }
 
 // Returns the name, the type and any unit, as in wheel.current:s11:A.
 pub fn Field.description(self) -> Text {
@@ -56,7 +57,7 @@ pub type Dictionary {
 // Whether each field is listed under its own name, and nothing else is. So no two share a name.
 spec fn is_index_of(ids: Map<Text, FieldId>, fields: [Field]) -> Bool {
   (every id, field in fields { ids.get(field.name) == id })
-    and every name, id in ids { id < fields.size and fields[id].name == name }
+    and every name, id in ids { id < fields.size and fields[id].name.value == name }
 }
 
 // Every mode and count that decides what a record holds was read from that record, in the current
@@ -69,9 +70,9 @@ pub proof fn no_mode_or_count_is_stale(named: Dictionary, packed: [u8]) {
 
 pub fn Dictionary.field_named(self, name: Str) -> read Field? {
   claim never panics
-  claim if result is some(found) { found.name == name and @fields.has(found) }
+  claim if result is some(found) { found.name.value == name and @fields.has(found) }
   claim every field in @fields {
-    if field.name == name { result == field }
+    if field.name.value == name { result == field }
   }
 
   @fields[try @ids.get(name)]
@@ -185,7 +186,7 @@ fn Parser.add_field(edit self, name: Str, type_word: Str, table_name: Str?) fail
   table = if table_name is some(word) { some(@earlier_table(word)) } else { none }
   id: FieldId = @fields.size
   @ids[full_name] = id
-  @fields.push(Field { name: full_name, encoding, calibration: table })
+  @fields.push(Field { name: Frozen.of(full_name), encoding, calibration: table })
   @block.add_step(:read(id, encoding), proof_only(@outer_blocks))
   @block.fields[name] = id
 }
@@ -235,9 +236,10 @@ fn Parser.add_table(edit self, name: Str, unit: Str, point_words: [Str]) fails M
 
 const max_unit_size = 64
 
-fn unit_mistake(unit: Str) -> LogLine? {
+pub fn unit_mistake(unit: Str) -> LogLine? {
   // A colon suggests that the unit was left out, and the first point has taken its place.
-  if unit.char_list().any(c => c == ':' or c.is_space() or c.is_unsafe_to_print()) {
+  if unit.is_empty()
+      or unit.char_list().any(c => c == ':' or c.is_space() or c.is_unsafe_to_print()) {
     return "a unit is one printable word, with no colon"
   }
 
@@ -252,7 +254,7 @@ fn Parser.parse_point(self, word: Str) -> Point fails Mistake {
   Point { raw: @parse_raw(raw_word), amount }
 }
 
-fn parse_amount(word: Str) -> Amount? { Amount.of(try Millionths.read(word)) }
+pub fn parse_amount(word: Str) -> Amount? { Amount.of(try Millionths.read(word)) }
 
 fn Parser.earlier_table(self, name: Str) -> Frozen<Table> fails Mistake {
   @tables.get(name) else fail @mistake("no table named {name} comes earlier")
@@ -332,7 +334,9 @@ fn Parser.parse_count(self, word: Str) -> Size fails Mistake {
 }
 
 fn Parser.parse_raw(self, word: Str) -> Raw fails Mistake {
-  problem = @mistake("expected a whole number of at most 64 bits, and not {word}")
-  number = i128.parse(word) catch _ { fail problem }
-  Raw.of(number) else fail problem
+  parse_whole(word) else fail @mistake("expected a whole number of at most 64 bits, and not {word}")
+}
+
+pub fn parse_whole(word: Str) -> Raw? {
+  Raw.of(i128.parse(word) catch _ { return none })
 }

@@ -283,6 +283,48 @@ test "subscriptions end when their client leaves, or starts to publish" {
   })
 }
 
+// ## Watches
+
+test "a watch is refused for the first mistake that it has, and changes nothing" {
+  with_server(() => {
+    expect send("ann", "WATCH cal lump by 0:deg\n") == "ERR bad-arguments\n"
+    expect send("ann", "WATCH cal lump by 1:A\n") == "ERR unknown-name lump\n"
+    expect send("ann", "WATCH cal lamp by 1:A\n") == "ERR no-table lamp\n"
+    expect send("ann", "WATCH cal tilt within 1:A 2:A\n") == "ERR wrong-unit tilt\n"
+    expect send("ann", "UNWATCH raw lump\n") == "ERR unknown-name lump\n"
+    expect send("ann", "UNWATCH cal lamp\n") == "ERR no-table lamp\n"
+    expect send("ann", "PLAN 2\n") == "OK\n"
+  })
+}
+
+test "a plan reads what's watched, whatever is subscribed to, and the other way round" {
+  with_server(() => {
+    expect send("ann", "WATCH cal tilt by 1:deg\nSUB raw lamp\nPLAN 2\n")
+      == "OK\nOK\nOK tilt lamp\n"
+    expect send("ann", "UNSUB cal tilt\nUNWATCH raw lamp\nUNWATCH raw tilt\nPLAN 2\n")
+      == "OK\nOK\nOK\nOK tilt lamp\n"
+    expect send("ann", "UNWATCH cal tilt\nPLAN 2\n") == "OK\nOK lamp\n"
+  })
+}
+
+test "a client with a watch isn't dropped for being quiet" {
+  with_server(() => {
+    expect send("ann", "WATCH raw lamp\n") == "OK\n"
+    expect send("bo", "WATCH raw lamp\nUNWATCH raw lamp\n") == "OK\nOK\n"
+    wait(11m)
+    expect receive("ann") == "" and receive("bo") == "BYE timed-out\n"
+  })
+}
+
+test "watches end when their client leaves, or starts to publish" {
+  with_server(() => {
+    for name in ["ann", "bo"] { expect send(name, "WATCH raw lamp\n") == "OK\n" }
+    close("ann")
+    expect send("bo", concat(["PUBLISH\n", framed(2, [3, 4])])) == "OK\nOK 1\n"
+    expect send("cy", "PLAN 2\n") == "OK\n"
+  })
+}
+
 // ## Several clients at once
 
 // Connects a rover, and a subscriber named slow that gets 200 KB of each 26-byte record.

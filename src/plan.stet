@@ -4,13 +4,22 @@ part plan_meaning
 import ./dictionary { Dictionary, Field, Version, label }
 import ./layout { FieldId, Layout, Reading, Value, as_values, only_kept, stands_for }
 import ./raw { Raw }
+import ./watch { Target, Watches }
 
 pub type SubscriberId = distinct Int
 pub type Form = raw | calibrated
 
 // Interests go by name, since a field may be somewhere else in each version.
 pub data Interest { name: Text, form: Form }
-pub type Interests = Map<SubscriberId, Frozen<Set<Interest>>>
+pub data Wants { subscribed: Frozen<Set<Interest>>, watches: Frozen<Watches> }
+pub type Interests = Map<SubscriberId, Wants>
+
+pub fn Wants.is_empty(self) -> Bool { @subscribed.is_empty() and @watches.is_empty() }
+
+// Whether the field is watched in either form.
+fn Wants.is_watching(self, name: Frozen<Text>) -> Bool {
+  @watches.has(Target { name, form: :raw }) or @watches.has(Target { name, form: :calibrated })
+}
 
 pub type Plan {
   pub readonly version: Version,
@@ -21,10 +30,12 @@ pub type Plan {
   audiences: List<Audience>,  // One for each of the dictionary's fields.
 }
 
-// Who wants a field in each form, as positions in the plan's subscribers.
-data Audience { raw: List<Size>, calibrated: List<Size> }
+// Who wants a field in each form, and who watches it, as positions in the plan's subscribers.
+data Audience { raw: List<Size>, calibrated: List<Size>, watchers: List<Size> }
 
-fn Audience.is_empty(self) -> Bool { @raw.is_empty() and @calibrated.is_empty() }
+fn Audience.is_empty(self) -> Bool {
+  @raw.is_empty() and @calibrated.is_empty() and @watchers.is_empty()
+}
 
 // Whether the plan reads what the dictionary's own layout would for every field that's wanted, and
 // lists as each field's audience exactly those who want it.
@@ -41,6 +52,7 @@ pub spec fn Plan.serves(self, interests: Interests) -> Bool {
     and every id in 0..@fields.size {
       lists_who_wants(@audiences[id].raw, interests, @fields[id].name, :raw)
         and lists_who_wants(@audiences[id].calibrated, interests, @fields[id].name, :calibrated)
+        and lists_who_watches(@audiences[id].watchers, interests, @fields[id].name)
         and (@audiences[id].is_empty() or @kept.has(id))
     }
 }
@@ -48,8 +60,16 @@ pub spec fn Plan.serves(self, interests: Interests) -> Bool {
 spec fn lists_who_wants(positions: [Size], interests: Interests, name: Text, form: Form) -> Bool {
   every position: Size {
     positions.count_of(position) == Int(
-      position < interests.size and interests.values()[position].has(Interest { name, form })
+      position < interests.size
+        and interests.values()[position].subscribed.has(Interest { name, form })
     )
+  }
+}
+
+spec fn lists_who_watches(positions: [Size], interests: Interests, name: Frozen<Text>) -> Bool {
+  every position: Size {
+    positions.count_of(position)
+      == Int(position < interests.size and interests.values()[position].is_watching(name))
   }
 }
 
@@ -59,6 +79,7 @@ pub fn Plan.new(named: Dictionary, interests: Interests) -> Plan {
   audiences = named.fields.map(field => Audience {
     raw: who_wants(interests, field.name, :raw),
     calibrated: who_wants(interests, field.name, :calibrated),
+    watchers: who_watches(interests, field.name),
   })
 
   var wanted = Set<FieldId>()
@@ -86,10 +107,27 @@ fn who_wants(interests: Interests, name: Text, form: Form) -> List<Size> {
   var positions = List<Size>()
   for position in 0..interests.size {
     invariant every other: Size {
-      positions.count_of(other) == Int(other < position and interests.values()[other].has(interest))
+      positions.count_of(other)
+        == Int(other < position and interests.values()[other].subscribed.has(interest))
     }
 
-    if interests.value_at(position).has(interest) { positions.push(position) }
+    if interests.value_at(position).subscribed.has(interest) { positions.push(position) }
+  }
+
+  positions
+}
+
+fn who_watches(interests: Interests, name: Frozen<Text>) -> List<Size> {
+  claim lists_who_watches(result, interests, name)
+
+  var positions = List<Size>()
+  for position in 0..interests.size {
+    invariant every other: Size {
+      positions.count_of(other)
+        == Int(other < position and interests.values()[other].is_watching(name))
+    }
+
+    if interests.value_at(position).is_watching(name) { positions.push(position) }
   }
 
   positions
@@ -127,7 +165,10 @@ pub fn Plan.shares(
   // Each subscriber gets all the values that it wants, and no others.
   claim result.size == interests.size and every position, share in result {
     share.subscriber == interests.keys()[position]
-      and share.holds(wanted_text(as_values(readings), @fields, interests.values()[position]), room)
+      and share.holds(
+        wanted_text(as_values(readings), @fields, interests.values()[position].subscribed),
+        room,
+      )
   }
 
   // Whatever a subscriber asks for, at most 1 MiB is ever held for it.
@@ -140,7 +181,7 @@ pub fn Plan.shares(
     invariant shares.size == interests.size and every position, share in shares {
       share.subscriber == interests.keys()[position]
         and share.holds(
-          wanted_text(as_values(readings[..i]), @fields, interests.values()[position]),
+          wanted_text(as_values(readings[..i]), @fields, interests.values()[position].subscribed),
           room,
         )
     }

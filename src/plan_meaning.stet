@@ -36,8 +36,10 @@ pub proof fn nothing_wanted_is_skipped(
   values: [Value],
 ) {
   require built.is_for(named, interests), position < interests.size
-  claim wanted_text(only_kept(values, built.kept), named.fields, interests.values()[position])
-    == wanted_text(values, named.fields, interests.values()[position])
+
+  spec wanted = interests.values()[position].subscribed
+  claim wanted_text(only_kept(values, built.kept), named.fields, wanted)
+    == wanted_text(values, named.fields, wanted)
 
   last = values.last() else return
   prove values == values[..values.size - 1] + [last]

@@ -2,7 +2,8 @@
 // and each is built again when a record of its version next arrives.
 import ./catalog { Catalog }
 import ./dictionary { Version }
-import ./plan { Form, Interest, Interests, Plan, SubscriberId }
+import ./plan { Form, Interest, Interests, Plan, SubscriberId, Wants }
+import ./watch { Rule, Target }
 
 pub type Planner {
   pub readonly catalog: Frozen<Catalog>,
@@ -41,11 +42,12 @@ pub fn Planner.build_plan(edit self, version: Version) {
 
 // ## Interests
 
-// No version has the field, or none has a table for it. It's most likely a typing mistake.
-pub type Refusal = unknown_name(Text) | no_table(Text)
+// No version has the field, or none has a table for it, or none has it in a watch's unit. It's most
+// likely a typing mistake.
+pub type Refusal = unknown_name(Text) | no_table(Text) | wrong_unit(Text)
 
 pub spec fn Planner.wants(self, id: SubscriberId, interest: Interest) -> Bool {
-  @interests.get(id) is some(wanted) and wanted.has(interest)
+  @interests.get(id) is some(wanted) and wanted.subscribed.has(interest)
 }
 
 pub spec fn Planner.knows_all(self, form: Form, names: [Text]) -> Bool {
@@ -53,7 +55,7 @@ pub spec fn Planner.knows_all(self, form: Form, names: [Text]) -> Bool {
 }
 
 // Whether this client's interest in these names, in this form, is now as `is_wanted` says, and
-// every other interest of every client is as it was before.
+// every other interest and every watch of every client is as it was before.
 pub spec fn Planner.has_set(
   self,
   id: SubscriberId,
@@ -62,7 +64,7 @@ pub spec fn Planner.has_set(
   is_wanted: Bool,
   before: Planner,
 ) -> Bool {
-  every client: SubscriberId, interest: Interest {
+  @has_same_watches(before) and every client: SubscriberId, interest: Interest {
     is_set = client == id and is_named(interest, form, names)
     @wants(client, interest) == if is_set { is_wanted } else { before.wants(client, interest) }
   }
@@ -78,7 +80,7 @@ pub fn Planner.subscribe(edit self, id: SubscriberId, form: Form, names: [Text])
   claim @spares_others(id, old self) and identical(@catalog, old @catalog)
 
   @check_names(form, names)
-  var wanted = @interests_of(id)
+  var wanted = @wants_of(id).subscribed.value
   for i, name in names {
     invariant every interest: Interest {
       wanted.has(interest) == (@wants(id, interest) or is_named(interest, form, names[..i]))
@@ -87,7 +89,7 @@ pub fn Planner.subscribe(edit self, id: SubscriberId, form: Form, names: [Text])
     wanted.add(Interest { name, form })
   }
 
-  @set_interests(id, wanted)
+  @set_wants(id, Wants { ..@wants_of(id), subscribed: Frozen.of(wanted) })
 }
 
 pub fn Planner.unsubscribe(edit self, id: SubscriberId, form: Form, names: [Text]) fails Refusal {
@@ -101,7 +103,7 @@ pub fn Planner.unsubscribe(edit self, id: SubscriberId, form: Form, names: [Text
   claim @spares_others(id, old self) and identical(@catalog, old @catalog)
 
   @check_names(form, names)
-  var wanted = @interests_of(id)
+  var wanted = @wants_of(id).subscribed.value
   for i, name in names {
     invariant every interest: Interest {
       wanted.has(interest) == (@wants(id, interest) and not is_named(interest, form, names[..i]))
@@ -110,14 +112,86 @@ pub fn Planner.unsubscribe(edit self, id: SubscriberId, form: Form, names: [Text
     wanted.swap_remove(Interest { name, form })
   }
 
-  @set_interests(id, wanted)
+  @set_wants(id, Wants { ..@wants_of(id), subscribed: Frozen.of(wanted) })
 }
+
+// ## Watches
+
+pub spec fn Planner.rule_for(self, id: SubscriberId, target: Target) -> Rule? {
+  if @interests.get(id) is some(wanted) and wanted.watches.get(target) is some(rule) {
+    rule
+  } else {
+    none
+  }
+}
+
+spec fn Planner.has_same_watches(self, before: Planner) -> Bool {
+  every client: SubscriberId, target: Target {
+    @rule_for(client, target) == before.rule_for(client, target)
+  }
+}
+
+pub spec fn Planner.allows(self, target: Target, rule: Rule?) -> Bool {
+  @catalog.offers(target.name, needs_table: target.form is :calibrated)
+    and if rule is some(given) and given.unit() is some(unit) {
+      @catalog.offers_in(target.name, unit)
+    } else {
+      true
+    }
+}
+
+// Whether this client's watch of the target now has this rule, and every other watch and every
+// interest of every client is as it was before.
+pub spec fn Planner.has_set_watch(
+  self,
+  id: SubscriberId,
+  target: Target,
+  rule: Rule?,
+  before: Planner,
+) -> Bool {
+  (every client: SubscriberId, other: Target {
+    is_set = client == id and other == target
+    @rule_for(client, other) == if is_set { rule } else { before.rule_for(client, other) }
+  })
+    and every client: SubscriberId, interest: Interest {
+      @wants(client, interest) == before.wants(client, interest)
+    }
+}
+
+// Starts or replaces a watch, or ends it if there's no rule.
+pub fn Planner.set_watch(edit self, id: SubscriberId, target: Target, rule: Rule?) fails Refusal {
+  claim succeeds == (old self).allows(target, rule)
+  claim if succeeds {
+    @has_set_watch(id, target, rule, old self)
+  } else {
+    identical(self, old self)
+  }
+
+  claim @spares_others(id, old self) and identical(@catalog, old @catalog)
+
+  @check_names(target.form, [target.name.value])
+  if rule?.unit() is some(unit)
+      and not @catalog.has_field(target.name, field => field.calibration?.unit == unit) {
+    fail :wrong_unit(target.name.value)
+  }
+
+  var watches = @wants_of(id).watches.value
+  if rule is some(given) {
+    watches[Target { ..target, name: @catalog.shared_name(target.name) }] = given
+  } else {
+    watches.swap_remove(target)
+  }
+
+  @set_wants(id, Wants { ..@wants_of(id), watches: Frozen.of(watches) })
+}
+
+// ## Either kind
 
 pub fn Planner.forget(edit self, id: SubscriberId) {
   claim not @interests.has(id) and identical(@catalog, old @catalog)
   claim @spares_others(id, old self)
 
-  @set_interests(id, Set())
+  @set_wants(id, no_wants())
 }
 
 // Whether every client but this one has the interests that it had before.
@@ -139,16 +213,19 @@ fn Planner.check_names(self, form: Form, names: [Text]) fails Refusal {
   }
 }
 
-fn Planner.interests_of(self, id: SubscriberId) -> Set<Interest> {
-  if @interests.get(id) is some(wanted) { wanted.value } else { Set() }
+fn no_wants() -> Wants {
+  Wants { subscribed: Frozen.of(Set()), watches: Frozen.of(Map()) }
 }
 
-fn Planner.set_interests(edit self, id: SubscriberId, take wanted: Set<Interest>) {
-  claim every interest: Interest { @wants(id, interest) == wanted.has(interest) }
+fn Planner.wants_of(self, id: SubscriberId) -> Wants { @interests.get(id) else no_wants() }
+
+fn Planner.set_wants(edit self, id: SubscriberId, take wanted: Wants) {
+  claim every interest: Interest { @wants(id, interest) == wanted.subscribed.has(interest) }
+  claim every target: Target { @rule_for(id, target) == wanted.watches.get(target) }
   claim @interests.has(id) == not wanted.is_empty()
   claim @spares_others(id, old self) and identical(@catalog, old @catalog)
 
-  if wanted == @interests_of(id) { return }
+  if wanted == @wants_of(id) { return }
   @plans.clear()
-  if wanted.is_empty() { @interests.swap_remove(id) } else { @interests[id] = Frozen.of(wanted) }
+  if wanted.is_empty() { @interests.swap_remove(id) } else { @interests[id] = wanted }
 }

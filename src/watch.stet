@@ -4,6 +4,10 @@ import ./dictionary { Field }
 import ./plan { Form }
 import ./raw { Raw }
 
+// A connection has at most one watch for each name and form.
+pub data Target { name: Frozen<Text>, form: Form }
+pub type Watches = Map<Target, Rule>
+
 // A value as it's shown. A raw one has no unit, and an amount is a number of millionths.
 pub type Sample = number(Raw, unit: Unit?) | below_table | above_table | no_table
 
@@ -27,6 +31,13 @@ pub type Rule =
   | any_change
   | by_step(step: Raw, unit: Unit?)
   | within_limits(low: Raw, high: Raw, unit: Unit?)
+
+pub fn Rule.unit(self) -> Unit? {
+  match self {
+    :any_change => none
+    :by_step(_, unit) | :within_limits(_, _, unit) => unit
+  }
+}
 
 pub type State = low | ok | high | unknown
 
