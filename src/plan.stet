@@ -237,6 +237,12 @@ fn write_item(edit text: Text, field: Field, reading: Reading, form: Form) {
 
   text.clear()
   text.push(' ')
+  add_value(edit text, field, reading, form)
+}
+
+pub inline fn add_value(edit text: Text, field: Field, reading: Reading, form: Form) {
+  claim text.bytes == old text.bytes + value_text(reading.as_value(), field, form)
+
   field.add_label(edit text, reading.indexes)
   match form {
     :raw => text.add("={reading.value}")

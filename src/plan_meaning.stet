@@ -14,10 +14,14 @@ spec fn item_if_wanted(value: Value, fields: [Field], wanted: Set<Interest>, for
   if wanted.has(Interest { name: field.name, form }) { item_text(value, field, form) } else { [] }
 }
 
-// A space, and then something like wheel[2].current=-250.
 spec fn item_text(value: Value, field: Field, form: Form) -> [u8] {
+  [' '] + value_text(value, field, form)
+}
+
+// Something like wheel[2].current=-250.
+pub spec fn value_text(value: Value, field: Field, form: Form) -> [u8] {
   opaque
-  [' '] + label(field.name.bytes, value.indexes) + ['='] + match form {
+  label(field.name.bytes, value.indexes) + ['='] + match form {
     :raw => signed_decimal(value.number)
     :calibrated => if Raw.of(value.number) is some(raw) {
       calibrated_text(field, raw).bytes

@@ -1,0 +1,89 @@
+// What a connection's watches remember, and what they have to report of a record.
+import shared_state { Table, Visitor }
+import ./dictionary { Field }
+import ./layout { Reading }
+import ./plan { Form, add_value }
+import ./watch { Sample, Target, Watches, sample_of }
+
+const max_values = 4096
+
+// One repeat of a watched field. A place has little memory to spare beside its two backlogs, so the
+// indexes are kept small. A record has fewer than 65,536 bits, and each repeat takes at least one.
+data Spot { target: Target, indexes: List<u16> }
+
+// The last value that was reported for each spot. It's a Table, so that a record only copies the
+// values that it changes.
+pub type Memory { reported: Table<Spot, Sample> = Table() }
+
+pub fn Memory.new() -> Memory { Memory {} }
+
+pub fn Memory.visit_tables(edit self, edit visitor: Visitor) { @reported.visit(edit visitor) }
+
+pub fn Memory.forget(edit self, target: Target) {
+  @reported.retain((spot, _) => spot.target != target)
+}
+
+data News { spot: Spot, sample: Sample }
+
+pub fn Memory.remember(edit self, report: Report) {
+  for each in report.news { @reported.put(each.spot, each.sample) }
+}
+
+// What one connection's watches have to report of one record.
+pub type Report {
+  news: List<News> = [],
+  first_count: Size = 0,           // How many of those spots haven't been seen before.
+  pub readonly items: Text? = "",  // Each has a space before it. None if there's no room for them.
+}
+
+pub fn Report.new() -> Report { Report {} }
+
+pub fn Report.is_empty(self) -> Bool { @news.is_empty() }
+
+// Looks at the readings at these positions. Returns none if there would be too many values to
+// remember. That comes before the items' being too long, so it goes on counting after they are.
+pub fn Memory.report(
+  self,
+  watches: Watches,
+  fields: [Field],
+  readings: [Reading],
+  positions: [Size],
+  room: Size,
+) -> Report? {
+  var report = Report {}
+  for position in positions {
+    reading = readings[position]
+    @consider(edit report, watches, fields[reading.field], reading, :raw, room)
+    @consider(edit report, watches, fields[reading.field], reading, :calibrated, room)
+    if report.first_count > 0 and @reported.size() + report.first_count > max_values { return none }
+  }
+
+  report
+}
+
+fn Memory.consider(
+  self,
+  edit report: Report,
+  watches: Watches,
+  field: Field,
+  reading: Reading,
+  form: Form,
+  room: Size,
+) {
+  target = Target { name: field.name, form }
+  rule = watches.get(target) else return
+  spot = Spot { target, indexes: reading.indexes.map(index => u16(index)) }
+  sample = sample_of(field, form, reading.value)
+  last = @reported.get(spot)
+  if not rule.reports(sample, last) { return }
+
+  if last is none { report.first_count += 1 }
+  if edit report.items is some(items) {
+    items.push(' ')
+    if rule.state_of(sample) is some(state) { items.add("{state.name}:") }
+    add_value(edit items, field, reading, form)
+    if items.size > room { report.items = none }
+  }
+
+  report.news.push(News { spot, sample })
+}
