@@ -7,8 +7,9 @@ import tasks
 import ./catalog { Catalog }
 import ./command { Command }
 import ./dictionary { Dictionary, Version }
+import ./events { Memory, Report }
 import ./layout { Reading, as_values, only_kept }
-import ./outbox { Outbox, Output }
+import ./outbox { Ending, Outbox, Output }
 import ./plan { Form, Interest, Plan, Share, SubscriberId, Wants, wanted_text }
 import ./planner { Planner }
 import ./record { Rejection }
@@ -19,6 +20,7 @@ pub shared port Shared = SharedState<Broker>
 pub type Broker {
   planner: Frozen<Planner>,  // Frozen, so that the change for each record doesn't copy it.
   outboxes: Table<SubscriberId, Outbox> = Table(),
+  memories: Table<SubscriberId, Memory> = Table(),
   joined_count: Int = 0,
   accepted_count: Int = 0,
   rejected_count: Int = 0,
@@ -41,6 +43,7 @@ pub type Broker {
 
 fn Broker.visit_tables(edit self, edit visitor: Visitor) {
   @outboxes.visit_with_rows(edit visitor, Outbox.visit_tables)
+  @memories.visit_with_rows(edit visitor, Memory.visit_tables)
 }
 
 fn Broker.new(take dictionaries: Catalog) -> Broker {
@@ -84,6 +87,7 @@ pub fn Broker.join(edit self) -> SubscriberId {
   @joined_count += 1
   id = SubscriberId(@joined_count)
   @outboxes.put(id, Outbox())
+  @memories.put(id, Memory())
   id
 }
 
@@ -92,6 +96,7 @@ pub fn Broker.leave(edit self, id: SubscriberId) {
   claim @spares_others(id, old self)
 
   @outboxes.remove(id)
+  @memories.remove(id)
   if @is_subscribed(id) { @planner.edit_value(edited => edited.forget(id)) }
 }
 
@@ -189,7 +194,12 @@ pub fn Broker.run(edit self, id: SubscriberId, given: Command) {
 }
 
 fn Broker.set_watch(edit self, id: SubscriberId, target: Target, rule: Rule?) -> Text {
-  edit_interests(edit @planner, edited => edited.set_watch(id, target, rule))
+  @planner.edit_value(edited => edited.set_watch(id, target, rule)) catch refusal {
+    return error_for(refusal)
+  }
+
+  @memories.at_to_edit(id).forget(target)
+  "OK"
 }
 
 fn ok(words: [Text]) -> Text { "OK{words.map(word => " {word}").join("")}" }
@@ -210,21 +220,22 @@ fn edit_interests(
   edit current: Frozen<Planner>,
   make_edit: nonblocking fn(edit Planner) fails planner.Refusal,
 ) -> Text {
-  current.edit_value(make_edit) catch refusal {
-    return match refusal {
-      :unknown_name(name) => "ERR unknown-name {name}"
-      :no_table(name) => "ERR no-table {name}"
-      :wrong_unit(name) => "ERR wrong-unit {name}"
-    }
-  }
-
+  current.edit_value(make_edit) catch refusal { return error_for(refusal) }
   "OK"
+}
+
+fn error_for(refusal: planner.Refusal) -> Text {
+  match refusal {
+    :unknown_name(name) => "ERR unknown-name {name}"
+    :no_table(name) => "ERR no-table {name}"
+    :wrong_unit(name) => "ERR wrong-unit {name}"
+  }
 }
 
 // ## Records
 
-// A record's line may have this many bytes, counting its newline.
-const max_data_size = 1 << 20
+// A record's DATA and EVENT lines may have this many bytes together, counting their newlines.
+const max_lines_size = 1 << 20
 
 // Accepted records are numbered from 1. One that comes after the broker has stopped isn't judged.
 pub type Verdict = accepted(number: Int) | rejected(Rejection) | too_late
@@ -271,15 +282,16 @@ pub fn Broker.publish(edit self, edit tx: Tx, bytes: [u8]) -> Verdict {
     and identical(@planner.catalog, old @planner.catalog)
 
   if @stopped_at is not none { return :too_late }
-  Decoded { by_plan, readings } = @decode(bytes) catch reason {
+  decoded = @decode(bytes) catch reason {
     @rejected_count += 1
     return :rejected(reason)
   }
 
   @accepted_count += 1
-  heading = "DATA {@accepted_count} v{by_plan.version}"
-  room = max_data_size - heading.size - 1
-  shares = by_plan.shares(readings, room, proof_only(@planner.interests))
+  by_plan = decoded.by_plan
+  stamp = "{@accepted_count} v{by_plan.version}"
+  room = max_lines_size - "DATA \n".size - stamp.size
+  shares = by_plan.shares(decoded.readings, room, proof_only(@planner.interests))
   proof {
     if @planner.catalog.get(u16(256 * bytes[0] + bytes[1])) is some(named) {
       prove every position in 0..shares.size {
@@ -294,29 +306,74 @@ pub fn Broker.publish(edit self, edit tx: Tx, bytes: [u8]) -> Verdict {
     }
   }
 
-  deliver(edit @outboxes, edit tx, heading, shares)
+  watched = by_plan.watched(decoded.readings)
+  for position, share in shares {
+    if not watched.is_empty() and watched.get(position) is some(positions) {
+      @tell_watcher(edit tx, stamp, decoded, share, positions)
+    } else {
+      deliver(edit @outboxes, edit tx, stamp, share)
+    }
+  }
+
   :accepted(@accepted_count)
 }
 
-fn deliver(edit outboxes: Table<SubscriberId, Outbox>, edit tx: Tx, heading: Str, shares: [Share]) {
-  proved require every j in 0..shares.size {
-    every i in 0..j { shares[i].subscriber != shares[j].subscriber }
-  }
+// Gives a subscriber its DATA and EVENT lines, or else ends its outbox. `watched` has the positions
+// of the readings that it watches.
+fn Broker.tell_watcher(
+  edit self,
+  edit tx: Tx,
+  stamp: Str,
+  decoded: Decoded,
+  share: Share,
+  watched: [Size],
+) {
+  id = share.subscriber
+  (watches, fields) = (@planner.interests[id].watches, decoded.by_plan.fields)
+  report = @memories.at(id).report(watches, fields, decoded.readings, watched, max_lines_size)
+    else return cut_off(edit @outboxes, edit tx, id, :too_many_values)
+  if report.is_empty() { return deliver(edit @outboxes, edit tx, stamp, share) }
 
-  claim has_delivered(outboxes, heading, shares, old outboxes)
+  lines = both_lines(stamp, share, report)
+    else return cut_off(edit @outboxes, edit tx, id, :data_too_long)
 
-  for i, share in shares {
-    invariant has_delivered(outboxes, heading, shares[..i], old outboxes)
+  // The two lines are added as one, so a subscriber that's too slow never gets just the first.
+  @outboxes.at_to_edit(id).add(lines)
+  @memories.at_to_edit(id).remember(report)
+  tx.wake_all(output_signal(id))
+}
 
-    if share.values is some(values) {
-      if values.is_empty() { continue }
-      outboxes.at_to_edit(share.subscriber).add("{heading}{values}\n")
-    } else {
-      outboxes.at_to_edit(share.subscriber).end(:data_too_long)
-    }
+// Returns none if they're too long.
+fn both_lines(stamp: Str, share: Share, report: Report) -> Text? {
+  values = share.values else return none
+  items = report.items else return none
+  data_line = if values.is_empty() { "" } else { "DATA {stamp}{values}\n" }
+  lines = "{data_line}EVENT {stamp}{items}\n"
+  if lines.size <= max_lines_size { lines } else { none }
+}
 
-    tx.wake_all(output_signal(share.subscriber))
-  }
+// Gives a subscriber that has no events its DATA line, if it has one.
+inline fn deliver(
+  edit outboxes: Table<SubscriberId, Outbox>,
+  edit tx: Tx,
+  stamp: Str,
+  share: Share,
+) {
+  values =
+    share.values else return cut_off(edit outboxes, edit tx, share.subscriber, :data_too_long)
+  if values.is_empty() { return }
+  outboxes.at_to_edit(share.subscriber).add("DATA {stamp}{values}\n")
+  tx.wake_all(output_signal(share.subscriber))
+}
+
+fn cut_off(
+  edit outboxes: Table<SubscriberId, Outbox>,
+  edit tx: Tx,
+  id: SubscriberId,
+  reason: Ending,
+) {
+  outboxes.at_to_edit(id).end(reason)
+  tx.wake_all(output_signal(id))
 }
 
 data Decoded { by_plan: Frozen<Plan>, readings: List<Reading> }

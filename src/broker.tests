@@ -184,12 +184,16 @@ test "a client that leaves takes its outbox and its interests with it" {
   dictionaries.add(dictionary.parse("version 1\nfield lamp u8"))
   var state = Broker(dictionaries), tx = Tx.for_test()
   (ann, bo) = (state.join(), state.join())
-  state.run(ann, command.parse(each("STATUS", "SUB raw lamp", "PUBLISH", "HELLO")))
+  state.run(
+    ann,
+    command.parse(each("STATUS", "SUB raw lamp", "WATCH raw lamp", "PUBLISH", "HELLO")),
+  )
   state.run(bo, command.parse("SUB raw lamp"))
   expect state.publish(edit tx, [0, 1, 7]) == :accepted(1)
 
   state.leave(ann)
   expect state.outboxes.keys() == [bo] and state.planner.interests.keys() == [bo]
+  expect state.memories.keys() == [bo]
   expect state.publish(edit tx, [0, 1, 8]) == :accepted(2)
   expect state.take_output(bo).text == "OK\nDATA 1 v1 lamp=7\nDATA 2 v1 lamp=8\n"
 }

@@ -112,23 +112,3 @@ spec fn was_refused_line(outbox: Outbox?, before: Outbox?) -> Bool {
     and later.queued() == earlier.queued()
     and later.ending == (earlier.ending else :data_too_long)
 }
-
-spec fn has_delivered(
-  outboxes: Table<SubscriberId, Outbox>,
-  heading: [u8],
-  shares: [Share],
-  before: Table<SubscriberId, Outbox>,
-) -> Bool {
-  (every share in shares {
-    (later, earlier) = (outboxes.get(share.subscriber), before.get(share.subscriber))
-    if share.values is some(values) {
-      was_given_line(later, heading, values.bytes, earlier)
-    } else {
-      was_refused_line(later, earlier)
-    }
-  })
-    and every id: SubscriberId {
-      (any share in shares { share.subscriber == id })
-        or identical(outboxes.get(id), before.get(id))
-    }
-}

@@ -36,8 +36,6 @@ pub type Report {
   pub readonly items: Text? = "",  // Each has a space before it. None if there's no room for them.
 }
 
-pub fn Report.new() -> Report { Report {} }
-
 pub fn Report.is_empty(self) -> Bool { @news.is_empty() }
 
 // Looks at the readings at these positions. Returns none if there would be too many values to

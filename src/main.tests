@@ -285,6 +285,175 @@ test "subscriptions end when their client leaves, or starts to publish" {
 
 // ## Watches
 
+const sample: [u8] = embed "../dictionaries/rover-1.dict"
+
+// Starts the server with these dictionaries, and connects a rover to it.
+fn with_dictionaries(files: [(Str, [u8])], scenario: fn()) {
+  scenarios.run(main, settings: flags.map(flag => flag[..]), files: files, () => {
+    ask("rover", ["PUBLISH"])
+    scenario()
+  })
+}
+
+fn with_sample(scenario: fn()) { with_dictionaries([("dicts/1.dict", sample)], scenario) }
+
+// Sends commands that have to succeed, on a connection that has no lines waiting.
+fn ask(connection: Str, commands: [Str]) {
+  for line in commands { expect send(connection, "{line}\n") == "OK\n" }
+}
+
+// Packs pairs of a value and its width.
+fn packed_fields(fields: [(Int, Int)]) -> List<u8> {
+  var bytes = List<u8>(), at = 0
+  for (value, width) in fields {
+    for bit in reverse 0..width {
+      if at % 8 == 0 { bytes.push(0) }
+      bytes[at / 8] |= u8(((value >> bit) & 1) << (7 - at % 8))
+      at += 1
+    }
+  }
+
+  bytes
+}
+
+fn parked(battery: Int) -> List<u8> { packed_fields([(0, 2), (battery, 12)]) }
+
+fn driving(left: Int, right: Int) -> List<u8> {
+  packed_fields([(1, 2), (0, 12), (left, 11), (right, 11)])
+}
+
+fn drilling(forces: [Int]) -> List<u8> {
+  packed_fields([(2, 2), (0, 15), (forces.size, 3)] + forces.map(force => (force, 10)))
+}
+
+test "a watch reports the first value after its OK, and then each change" {
+  with_sample(() => {
+    ask("ann", ["WATCH raw mode"])
+    for packed in [parked(0), parked(0), driving(0, 0)] { publish(1, packed) }
+    ask("bo", ["WATCH raw mode"])
+    publish(1, driving(0, 0))
+    expect send("rover", framed(1, parked(0) + [0])) == "ERR too-long\n"
+    for packed in [driving(0, 0), parked(0)] { publish(1, packed) }
+    expect receive("ann") == "EVENT 1 v1 mode=0\nEVENT 3 v1 mode=1\nEVENT 6 v1 mode=0\n"
+    expect receive("bo") == "EVENT 4 v1 mode=1\nEVENT 6 v1 mode=0\n"
+  })
+}
+
+test "a watch with a step reports a slow drift" {
+  with_sample(() => {
+    ask("ann", ["WATCH cal battery by 1.5:V"])
+    expect send("ann", "PLAN 1\n") == "OK mode battery taps\n"
+    for battery in [1024, 960, 896, 1023, 1024] { publish(1, parked(battery)) }
+    expect receive("ann")
+      == "EVENT 1 v1 battery=12:V\nEVENT 3 v1 battery=10.5:V\nEVENT 5 v1 battery=12:V\n"
+  })
+}
+
+test "a watch with limits reports each repeat's crossings" {
+  with_sample(() => {
+    ask("ann", ["WATCH cal wheel.current within -4:A 4:A"])
+    for (left, right) in [(100, 800), (200, 801), (200, 900), (-900, 1001), (0, 1023), (0, 0)] {
+      publish(1, driving(left, right))
+    }
+
+    expect receive("ann").lines() == [
+      "EVENT 1 v1 ok:wheel[0].current=0.5:A ok:wheel[1].current=4:A",
+      "EVENT 2 v1 high:wheel[1].current=4.005:A",
+      "EVENT 4 v1 low:wheel[0].current=-4.5:A unknown:wheel[1].current=above-table",
+      "EVENT 5 v1 ok:wheel[0].current=0:A",
+      "EVENT 6 v1 ok:wheel[1].current=0:A",
+    ]
+  })
+}
+
+test "a record without a field or a repeat makes a watch forget nothing" {
+  with_sample(() => {
+    ask("ann", ["WATCH raw tap.force"])
+    for packed in [drilling([5, -7]), parked(0), drilling([5]), drilling([6, -7, 0])] {
+      publish(1, packed)
+    }
+
+    expect receive("ann")
+      == "EVENT 1 v1 tap[0].force=5 tap[1].force=-7\nEVENT 4 v1 tap[0].force=6 tap[2].force=0\n"
+  })
+}
+
+test "events follow a record's data, and the same watch again starts afresh" {
+  with_sample(() => {
+    ask("ann", ["SUB raw mode", "WATCH raw battery within 1000 2000", "WATCH cal battery"])
+    for _ in 0..2 { publish(1, parked(1024)) }
+    expect receive("ann")
+      == "DATA 1 v1 mode=0\nEVENT 1 v1 ok:battery=1024 battery=12:V\nDATA 2 v1 mode=0\n"
+
+    ask("ann", ["WATCH raw battery within 1000 2000", "UNSUB raw mode"])
+    publish(1, parked(1024))
+    expect receive("ann") == "EVENT 3 v1 ok:battery=1024\n"
+
+    ask("ann", ["UNWATCH cal battery"])
+    publish(1, parked(512))
+    expect receive("ann") == "EVENT 4 v1 low:battery=512\n"
+  })
+}
+
+const in_millivolts = "version 2\ntable t mV 0:0 255:25500\nfield battery u8 t"
+
+test "an amount in another unit isn't measured against a limit or a step" {
+  with_dictionaries([("dicts/1.dict", sample), ("dicts/2.dict", in_millivolts)], () => {
+    ask("ann", ["WATCH cal battery within 10:V 30:V"])
+    ask("bo", ["WATCH cal battery by 1:V"])
+    publish(1, parked(1024))
+    for battery in [u8(120), 121] { publish(2, [battery]) }
+    publish(1, parked(1024))
+    expect receive("ann").lines() == [
+      "EVENT 1 v1 ok:battery=12:V",
+      "EVENT 2 v2 unknown:battery=12000:mV",
+      "EVENT 4 v1 ok:battery=12:V",
+    ]
+    expect receive("bo").lines() == [
+      "EVENT 1 v1 battery=12:V",
+      "EVENT 2 v2 battery=12000:mV",
+      "EVENT 3 v2 battery=12100:mV",
+      "EVENT 4 v1 battery=12:V",
+    ]
+  })
+}
+
+test "a watch that's refused reports nothing" {
+  with_sample(() => {
+    expect send("ann", "WATCH raw speed\n") == "ERR unknown-name speed\n"
+    expect send("ann", "WATCH cal mode\n") == "ERR no-table mode\n"
+    expect send("ann", "WATCH cal battery by 1:A\n") == "ERR wrong-unit battery\n"
+    for rest in [
+      "cal battery by 1",
+      "raw battery by 0",
+      "raw battery within 2 1",
+      "raw mode battery",
+    ] {
+      expect send("ann", "WATCH {rest}\n") == "ERR bad-arguments\n"
+    }
+
+    ask("ann", ["UNWATCH raw mode"])
+    publish(1, parked(0))
+    expect receive("ann") == ""
+  })
+}
+
+test "a subscriber with too many values is told so, and costs nobody else anything" {
+  repeats = "version 1\nfield n u16\ngroup g n\nfield x u1\nend"
+  with_dictionaries([("dicts/1.dict", repeats)], () => {
+    ask("ann", ["WATCH raw g.x"])
+    ask("bo", ["WATCH raw n"])
+    for i, n in [4096, 1, 4097] {
+      expect send("rover", framed(1, packed_fields([(n, 16)] + List.filled(n, (0, 1)))))
+        == "OK {i + 1}\n"
+    }
+
+    items = List.filled_by(4096, i => " g[{i}].x=0").join("")
+    expect receive_to_end("ann") == "EVENT 1 v1{items}\nBYE too-many-values\n"
+    expect receive("bo") == "EVENT 1 v1 n=4096\nEVENT 2 v1 n=1\nEVENT 3 v1 n=4097\n"
+  })
+}
+
 test "a watch is refused for the first mistake that it has, and changes nothing" {
   with_server(() => {
     expect send("ann", "WATCH cal lump by 0:deg\n") == "ERR bad-arguments\n"

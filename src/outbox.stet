@@ -7,12 +7,13 @@ import shared_state { Table, Visitor }
 pub const max_backlog = 4 << 20
 
 // Why a client gets no more lines, and the last one that it gets.
-pub table Ending | line: Str {
-  too_slow       | "BYE too-slow\n"
-  data_too_long  | "BYE data-too-long\n"
-  bad_command    | "BYE bad-command\n"
-  shutting_down  | "BYE shutting-down\n"
-  publishing     | "OK\n"
+pub table Ending  | line: Str {
+  too_slow        | "BYE too-slow\n"
+  data_too_long   | "BYE data-too-long\n"
+  too_many_values | "BYE too-many-values\n"
+  bad_command     | "BYE bad-command\n"
+  shutting_down   | "BYE shutting-down\n"
+  publishing      | "OK\n"
 }
 
 // Lines are gathered into chunks of at least this many bytes. Every change to an outbox copies the

@@ -27,6 +27,7 @@ pub type Plan {
   pub readonly fields: Frozen<List<Field>>,
   pub readonly kept: Set<FieldId>,  // The fields that the layout reads.
   subscribers: List<SubscriberId>,
+  is_watched: Bool,           // Whether any of the fields is.
   audiences: List<Audience>,  // One for each of the dictionary's fields.
 }
 
@@ -53,6 +54,7 @@ pub spec fn Plan.serves(self, interests: Interests) -> Bool {
       lists_who_wants(@audiences[id].raw, interests, @fields[id].name, :raw)
         and lists_who_wants(@audiences[id].calibrated, interests, @fields[id].name, :calibrated)
         and lists_who_watches(@audiences[id].watchers, interests, @fields[id].name)
+        and (@is_watched or @audiences[id].watchers.is_empty())
         and (@audiences[id].is_empty() or @kept.has(id))
     }
 }
@@ -96,6 +98,7 @@ pub fn Plan.new(named: Dictionary, interests: Interests) -> Plan {
     fields: named.fields,
     kept,
     subscribers: interests.keys(),
+    is_watched: audiences.any(audience => not audience.watchers.is_empty()),
     audiences,
   }
 }
@@ -131,6 +134,20 @@ fn who_watches(interests: Interests, name: Frozen<Text>) -> List<Size> {
   }
 
   positions
+}
+
+// For each subscriber that watches any of these readings, returns the positions of those that it
+// does. The keys are positions in the plan's subscribers.
+pub fn Plan.watched(self, readings: [Reading]) -> Map<Size, List<Size>> {
+  var watched = Map<Size, List<Size>>()
+  if not @is_watched { return watched }
+  for i, reading in readings {
+    for position in @audiences[reading.field].watchers {
+      watched.get_or_insert(position, []).push(i)
+    }
+  }
+
+  watched
 }
 
 // One subscriber's part of a record, or none if there's no room for it. Each value in it has a
