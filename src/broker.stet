@@ -7,7 +7,7 @@ import tasks
 import ./catalog { Catalog }
 import ./command { Command }
 import ./dictionary { Dictionary, Version }
-import ./events { Memory, Report }
+import ./events { Memories, Report }
 import ./layout { Reading, as_values, only_kept }
 import ./outbox { Ending, Outbox, Output }
 import ./plan { Form, Interest, Plan, Share, SubscriberId, Wants, wanted_text }
@@ -20,7 +20,7 @@ pub shared port Shared = SharedState<Broker>
 pub type Broker {
   planner: Frozen<Planner>,  // Frozen, so that the change for each record doesn't copy it.
   outboxes: Table<SubscriberId, Outbox> = Table(),
-  memories: Table<SubscriberId, Memory> = Table(),
+  memories: Memories = Memories(),
   joined_count: Int = 0,
   accepted_count: Int = 0,
   rejected_count: Int = 0,
@@ -43,7 +43,7 @@ pub type Broker {
 
 fn Broker.visit_tables(edit self, edit visitor: Visitor) {
   @outboxes.visit_with_rows(edit visitor, Outbox.visit_tables)
-  @memories.visit_with_rows(edit visitor, Memory.visit_tables)
+  @memories.visit_tables(edit visitor)
 }
 
 fn Broker.new(take dictionaries: Catalog) -> Broker {
@@ -87,7 +87,6 @@ pub fn Broker.join(edit self) -> SubscriberId {
   @joined_count += 1
   id = SubscriberId(@joined_count)
   @outboxes.put(id, Outbox())
-  @memories.put(id, Memory())
   id
 }
 
@@ -198,7 +197,7 @@ fn Broker.set_watch(edit self, id: SubscriberId, target: Target, rule: Rule?) ->
     return error_for(refusal)
   }
 
-  @memories.at_to_edit(id).forget(target)
+  @memories.start_afresh(id, target)
   "OK"
 }
 
@@ -330,7 +329,8 @@ fn Broker.tell_watcher(
 ) {
   id = share.subscriber
   (watches, fields) = (@planner.interests[id].watches, decoded.by_plan.fields)
-  report = @memories.at(id).report(watches, fields, decoded.readings, watched, max_lines_size)
+  memory = @memories.get(id) else panic("a watcher has a memory")
+  report = memory.report(watches, fields, decoded.readings, watched, max_lines_size)
     else return cut_off(edit @outboxes, edit tx, id, :too_many_values)
   if report.is_empty() { return deliver(edit @outboxes, edit tx, stamp, share) }
 
@@ -339,7 +339,7 @@ fn Broker.tell_watcher(
 
   // The two lines are added as one, so a subscriber that's too slow never gets just the first.
   @outboxes.at_to_edit(id).add(lines)
-  @memories.at_to_edit(id).remember(report)
+  @memories.remember(id, report)
   tx.wake_all(output_signal(id))
 }
 

@@ -193,7 +193,7 @@ test "a client that leaves takes its outbox and its interests with it" {
 
   state.leave(ann)
   expect state.outboxes.keys() == [bo] and state.planner.interests.keys() == [bo]
-  expect state.memories.keys() == [bo]
+  expect state.memories.get(ann) is none
   expect state.publish(edit tx, [0, 1, 8]) == :accepted(2)
   expect state.take_output(bo).text == "OK\nDATA 1 v1 lamp=7\nDATA 2 v1 lamp=8\n"
 }

@@ -22,7 +22,7 @@ pub fn Field.description(self) -> Text {
 }
 
 // Adds the name of one of the field's readings, as in wheel[2].current.
-pub fn Field.add_label(self, edit line: Text, indexes: [Int]) {
+pub inline fn Field.add_label(self, edit line: Text, indexes: [Int]) {
   claim line.bytes == old line.bytes + label(@name.bytes, indexes)
 
   var rest = @name[..]

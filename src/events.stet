@@ -2,7 +2,7 @@
 import shared_state { Table, Visitor }
 import ./dictionary { Field }
 import ./layout { Reading }
-import ./plan { Form, add_value }
+import ./plan { Form, SubscriberId, add_value }
 import ./watch { Sample, Target, Watches, sample_of }
 
 const max_values = 4096
@@ -15,19 +15,49 @@ data Spot { target: Target, indexes: List<u16> }
 // values that it changes.
 pub type Memory { reported: Table<Spot, Sample> = Table() }
 
-pub fn Memory.new() -> Memory { Memory {} }
+fn Memory.new() -> Memory { Memory {} }
 
-pub fn Memory.visit_tables(edit self, edit visitor: Visitor) { @reported.visit(edit visitor) }
+fn Memory.visit_tables(edit self, edit visitor: Visitor) { @reported.visit(edit visitor) }
 
-pub fn Memory.forget(edit self, target: Target) {
-  @reported.retain((spot, _) => spot.target != target)
-}
+fn Memory.forget(edit self, target: Target) { @reported.retain((spot, _) => spot.target != target) }
 
 data News { spot: Spot, sample: Sample }
 
-pub fn Memory.remember(edit self, report: Report) {
+fn Memory.remember(edit self, report: Report) {
   for each in report.news { @reported.put(each.spot, each.sample) }
 }
+
+// ## Every client's memory
+
+// Each Table in the broker adds to the cost of every record, so there's none until someone watches.
+pub type Memories { rows: Table<SubscriberId, Memory>? = none }
+
+pub fn Memories.new() -> Memories { Memories {} }
+
+pub fn Memories.visit_tables(edit self, edit visitor: Visitor) {
+  if edit @rows is some(rows) { rows.visit_with_rows(edit visitor, Memory.visit_tables) }
+}
+
+pub fn Memories.get(self, id: SubscriberId) -> read Memory? { (try @rows).get(id) }
+
+// Frees a watch's values. A client has a memory from its first call of this.
+pub fn Memories.start_afresh(edit self, id: SubscriberId, target: Target) {
+  if @rows is none { @rows = Table() }
+  edit rows = @rows else never
+  if not rows.has(id) { rows.put(id, Memory()) }
+  rows.at_to_edit(id).forget(target)
+}
+
+pub fn Memories.remember(edit self, id: SubscriberId, report: Report) {
+  edit rows = @rows else panic("a watcher has a memory")
+  rows.at_to_edit(id).remember(report)
+}
+
+pub fn Memories.remove(edit self, id: SubscriberId) {
+  if edit @rows is some(rows) { rows.remove(id) }
+}
+
+// ## Reports
 
 // What one connection's watches have to report of one record.
 pub type Report {
