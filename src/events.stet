@@ -11,20 +11,37 @@ const max_values = 4096
 // indexes are kept small. A record has fewer than 65,536 bits, and each repeat takes at least one.
 data Spot { target: Target, indexes: List<u16> }
 
-// The last value that was reported for each spot. It's a Table, so that a record only copies the
-// values that it changes.
-pub type Memory { reported: Table<Spot, Sample> = Table() }
+type Samples = Map<Frozen<Spot>, Sample>
+
+// The last value that was reported for each spot. A change copies all of this that isn't Frozen,
+// and a Frozen part if it edits that. A Table would hold each changed value three times over at the
+// commit, which a full broker has no room for.
+pub type Memory {
+  settled: Frozen<Samples> = Frozen.of(Map()),  // Has every spot.
+  recent: Samples = Map(),                      // A few newer values, which come before those.
+}
+
+const max_recent = 32
 
 fn Memory.new() -> Memory { Memory {} }
 
-fn Memory.visit_tables(edit self, edit visitor: Visitor) { @reported.visit(edit visitor) }
+fn Memory.last(self, spot: Frozen<Spot>) -> read Sample? {
+  @recent.get(spot) else @settled.get(spot)
+}
 
-fn Memory.forget(edit self, target: Target) { @reported.retain((spot, _) => spot.target != target) }
+fn Memory.forget(edit self, target: Target) {
+  @recent.retain((spot, _) => spot.target != target)
+  @settled.edit_value(all => all.retain((spot, _) => spot.target != target))
+}
 
-data News { spot: Spot, sample: Sample }
+data News { spot: Frozen<Spot>, sample: Sample }
 
 fn Memory.remember(edit self, report: Report) {
-  for each in report.news { @reported.put(each.spot, each.sample) }
+  for each in report.news { @recent[each.spot] = each.sample }
+  if report.first_count == 0 and @recent.size <= max_recent { return }
+
+  recent = replace(edit @recent, Map())
+  @settled.edit_value(all => for spot, sample in recent { all[spot] = sample })
 }
 
 // ## Every client's memory
@@ -35,7 +52,7 @@ pub type Memories { rows: Table<SubscriberId, Memory>? = none }
 pub fn Memories.new() -> Memories { Memories {} }
 
 pub fn Memories.visit_tables(edit self, edit visitor: Visitor) {
-  if edit @rows is some(rows) { rows.visit_with_rows(edit visitor, Memory.visit_tables) }
+  if edit @rows is some(rows) { rows.visit(edit visitor) }
 }
 
 pub fn Memories.get(self, id: SubscriberId) -> read Memory? { (try @rows).get(id) }
@@ -83,7 +100,7 @@ pub fn Memory.report(
     reading = readings[position]
     @consider(edit report, watches, fields[reading.field], reading, :raw, room)
     @consider(edit report, watches, fields[reading.field], reading, :calibrated, room)
-    if report.first_count > 0 and @reported.size() + report.first_count > max_values { return none }
+    if report.first_count > 0 and @settled.size + report.first_count > max_values { return none }
   }
 
   report
@@ -100,9 +117,9 @@ fn Memory.consider(
 ) {
   target = Target { name: field.name, form }
   rule = watches.get(target) else return
-  spot = Spot { target, indexes: reading.indexes.map(index => u16(index)) }
+  spot = Frozen.of(Spot { target, indexes: reading.indexes.map(index => u16(index)) })
   sample = sample_of(field, form, reading.value)
-  last = @reported.get(spot)
+  last = @last(spot)
   if not rule.reports(sample, last) { return }
 
   if last is none { report.first_count += 1 }

@@ -53,6 +53,20 @@ test "4,096 values can be remembered, one for each form and repeat, until a watc
   expect memory.items_for(both, 1, 1) == " g[0].x=5:V"
 }
 
+test "a value is remembered however many others have changed since, and until it's forgotten" {
+  count = each(u16(1), 32, 33, 100)
+  target = target_of("g.x", :raw)
+  var memory = Memory()
+  expect memory.items_for(watching([target]), 100, 0).words().count() == 100
+  expect memory.items_for(watching([target]), count, 1).words().count() == count
+  expect memory.items_for(watching([target]), count, 1) == ""
+  expect memory.items_for(watching([target]), 101, 1).words().count() == 101 - count
+  expect memory.items_for(watching([target]), count, 0).words().count() == count
+
+  memory.forget(target)
+  expect memory.items_for(watching([target]), count, 0).words().count() == count
+}
+
 test "too many values come before too long a line" {
   watches = watching([target_of("g.x", :raw)])
   var memory = Memory()

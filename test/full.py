@@ -148,20 +148,21 @@ def lines_that_are_too_long_leave_the_rover_alone(name_size):
             assert subscriber.read() == b"BYE data-too-long\n"
 
 
-os.mkdir("dicts")
-a_line_may_have_just_one_mib()
-subscribers_that_stop_reading_the_longest_lines_leave_the_rover_alone()
-lines_that_are_too_long_leave_the_rover_alone(50)
-lines_that_are_too_long_leave_the_rover_alone(4000)
-subscribers_that_stop_reading_short_lines_leave_the_rover_alone()
-for value_count in [1, 3, 10, 60, 100, 400, 5000, 65_520]:
-    every_place_has_room_for_its_largest_backlog(value_count)
+if __name__ == "__main__":
+    os.mkdir("dicts")
+    a_line_may_have_just_one_mib()
+    subscribers_that_stop_reading_the_longest_lines_leave_the_rover_alone()
+    lines_that_are_too_long_leave_the_rover_alone(50)
+    lines_that_are_too_long_leave_the_rover_alone(4000)
+    subscribers_that_stop_reading_short_lines_leave_the_rover_alone()
+    for value_count in [1, 3, 10, 60, 100, 400, 5000, 65_520]:
+        every_place_has_room_for_its_largest_backlog(value_count)
 
-# The more places there are, the less each gains from the one that the rover hardly uses.
-for places in [2, 16, 64]:
-    for value_count in [40_000, 50_000, 62_333]:
-        every_place_has_room_for_two_backlogs_of_long_lines(value_count, places)
+    # The more places there are, the less each gains from the one that the rover hardly uses.
+    for places in [2, 16, 64]:
+        for value_count in [40_000, 50_000, 62_333]:
+            every_place_has_room_for_two_backlogs_of_long_lines(value_count, places)
 
-# The listener doesn't find memory short in every run.
-for _ in range(3):
-    a_rover_may_pause_partway_through_a_record_while_memory_is_short()
+    # The listener doesn't find memory short in every run.
+    for _ in range(3):
+        a_rover_may_pause_partway_through_a_record_while_memory_is_short()
