@@ -177,6 +177,140 @@ test "each subscriber gets what the rover packed, however interests change" (see
   }
 }
 
+// ## Watches
+
+// The model works on the text that a DATA line would show. `words` are those after a WATCH's name,
+// and `seen` has the last text that was reported for each label, or for limits the last state.
+data ModelWatch { words: List<Text>, seen: Map<Text, Text> = Map() }
+
+// The number in `shown`, if it has one in the same unit as this step or limit.
+fn measured(shown: Str, like: Str) -> F64? {
+  (number, unit) = shown.cut(':')
+  if unit == like.cut(':').1 { number.to_float() } else { none }
+}
+
+fn number_in(word: Str) -> F64 { measured(word, word) else panic("it's a step or a limit") }
+
+fn ModelWatch.item_for(edit self, label: Str, shown: Str) -> Text {
+  last = copy (@seen.get(label) else "")
+  if @words is ["within", low, high] {
+    state = match measured(shown, low) {
+      none => "unknown"
+      some(number) if number < number_in(low) => "low"
+      some(number) if number > number_in(high) => "high"
+      else => "ok"
+    }
+
+    if state == last { return "" }
+    @seen[label] = state
+    return " {state}:{label}={shown}"
+  }
+
+  if shown == last { return "" }
+  if @words is ["by", step]
+      and measured(shown, step) is some(now)
+      and measured(last, step) is some(before)
+      and (now - before).abs() < number_in(step) {
+    return ""
+  }
+
+  @seen[label] = shown
+  " {label}={shown}"
+}
+
+// Version 0 is in V, version 1 is in mV, and version 2 has no tables.
+fn shown_in(version: Int, form: Str, value: i128) -> Text {
+  if form == "raw" { return "{value}" }
+  if version == 2 { "no-table" } else { half_of(value).replace("V", ["V", "mV"][version]) }
+}
+
+data Watcher {
+  id: SubscriberId,
+  wanted: Set<(Text, Text)> = Set(),
+  watches: Map<(Text, Text), ModelWatch> = Map(),
+}
+
+// Sends a made-up command, and keeps the model in step. `names` has each version's fields.
+fn Watcher.send_command(edit self, edit state: Broker, edit rng: Rng, names: [List<Text>]) {
+  name = copy (rng.choice(names[rng.below(3)]) else return)
+  form = ["raw", "cal"][rng.below(2)]
+  unit_version = rng.below(2)
+  unit = if form == "raw" { "" } else { [":V", ":mV"][unit_version] }
+  low = rng.below(5) - 2
+  (verb, words): (Str, List<Text>) = match rng.below(8) {
+    0 => (["SUB", "UNSUB"][rng.below(2)], [])
+    1 => ("UNWATCH", [])
+    2 | 3 => ("WATCH", [])
+    4 | 5 => ("WATCH", ["by", "{1 + rng.below(3)}{unit}"])
+    else => ("WATCH", ["within", "{low}{unit}", "{low + rng.below(3)}{unit}"])
+  }
+
+  state.run(@id, command.parse("{verb} {form} {name} {words.join(" ")}"))
+  reply = state.take_output(@id).text
+  if form == "cal" and not names[0].has(name) and not names[1].has(name) {
+    expect reply == "ERR no-table {name}\n"
+  } else if form == "cal" and not words.is_empty() and not names[unit_version].has(name) {
+    expect reply == "ERR wrong-unit {name}\n"
+  } else {
+    expect reply == "OK\n"
+    if verb == "SUB" { @wanted.add((form, name)) }
+    if verb == "UNSUB" { @wanted.swap_remove((form, name)) }
+    if verb == "WATCH" { @watches[(form, name)] = ModelWatch { words } }
+    if verb == "UNWATCH" { @watches.swap_remove((form, name)) }
+  }
+}
+
+fn Watcher.lines_for(edit self, number: Int, version: Int, sent: [Sent]) -> Text {
+  var values = "", items = ""
+  for each in sent {
+    for form in ["raw", "cal"] {
+      shown = shown_in(version, form, each.value)
+      if @wanted.has((form, each.full_name)) { values.add(" {each.label}={shown}") }
+      if edit @watches.get((form, each.full_name)) is some(own) {
+        items.add(own.item_for(each.label, shown))
+      }
+    }
+  }
+
+  (if values == "" { "" } else { "DATA {number} v{version}{values}\n" })
+    + if items == "" { "" } else { "EVENT {number} v{version}{items}\n" }
+}
+
+test "each watcher hears of just what it asked about, across versions and commands" (seed: u32) {
+  var rng = random.new(seed), dictionaries = Catalog()
+  var layouts = List<List<Part>>(), names = List<List<Text>>()
+  for version in 0..3 {
+    var author = Author { rng: random.new(u32(rng.below(1 << 32))) }
+    layouts.push(author.write_parts("", 0, []))
+    names.push(author.full_names)
+    table = if version == 1 { halves.replace("V", "mV") } else { halves }
+    lines = if version == 2 { author.text.replace(" halves", "") } else { author.text }
+    dictionaries.add(dictionary.parse("version {version}\n{table}\n{lines}"))
+  }
+
+  var state = Broker(dictionaries), tx = Tx.for_test(), version = 0
+  var watchers = List.filled_by(3, _ => Watcher { id: state.join() })
+  for number in 1..=80 {
+    edit changed = watchers[rng.below(3)]
+    if rng.below(40) == 0 {
+      state.leave(changed.id)
+      changed = Watcher { id: state.join() }
+    } else {
+      changed.send_command(edit state, edit rng, names)
+    }
+
+    if rng.below(3) == 0 { version = rng.below(3) }
+    var rover = Rover { rng: random.new(u32(rng.below(1 << 32))) }
+    rover.pack(layouts[version], "")
+    bytes = rover.record(version)
+    expect state.publish(edit tx, bytes + [0]) == :rejected(:too_long)
+    expect state.publish(edit tx, bytes) == :accepted(number)
+    for edit watcher in watchers {
+      expect state.take_output(watcher.id).text == watcher.lines_for(number, version, rover.sent)
+    }
+  }
+}
+
 // ## Leaving
 
 test "a client that leaves takes its outbox and its interests with it" {
