@@ -362,3 +362,61 @@ test "a line may have 1 MiB, whichever of its values goes past that" {
   expect state.take_output(bo).text
     == "OK\nDATA 1 v1 end=7\nDATA 2 v2 lamp=1 end=0\nDATA 3 v1 end=8\n"
 }
+
+test "a record's two lines share the 1 MiB, and a subscriber gets both or neither" {
+  excess = each(-1, 0, 1, 1 << 20)
+  size = 1_048_576 + excess - "DATA 1 v1 =0\nEVENT 1 v1 ok:=0\n".size
+  data_size = each(1, size / 2, size - 1)
+  (in_data, in_event) = ("d".repeat(data_size), "e".repeat(size - data_size))
+  var dictionaries = Catalog()
+  dictionaries.add(dictionary.parse("version 1\nfield {in_data} u4\nfield {in_event} u4"))
+  var state = Broker(dictionaries), tx = Tx.for_test()
+  ann = state.join()
+  for line in ["SUB raw {in_data}", "WATCH raw {in_event} within 0 0"] {
+    state.run(ann, command.parse(line))
+  }
+
+  expect state.publish(edit tx, [0, 1, 0]) == :accepted(1)
+  rest = if excess <= 0 {
+    "DATA 1 v1 {in_data}=0\nEVENT 1 v1 ok:{in_event}=0\n"
+  } else {
+    "BYE data-too-long\n"
+  }
+
+  expect state.take_output(ann).text == "OK\nOK\n{rest}"
+}
+
+// ## The most values
+
+test "a record with too many values gives no lines, however long they would be" {
+  name = "x".repeat(each(1, 300))
+  var dictionaries = Catalog()
+  dictionaries.add(dictionary.parse("version 1\ngroup g 4104\nfield {name} u1\nend"))
+  var state = Broker(dictionaries), tx = Tx.for_test()
+  ann = state.join()
+  for verb in ["SUB", "WATCH"] { state.run(ann, command.parse("{verb} raw g.{name}")) }
+  expect state.publish(edit tx, [0, 1] + List.filled(513, u8(0))) == :accepted(1)
+  expect state.take_output(ann).text == "OK\nOK\nBYE too-many-values\n"
+}
+
+test "ending or replacing a watch frees its values, and a command that fails doesn't" {
+  (line, is_freed) = each(
+    ("UNWATCH raw g.x", true),
+    ("WATCH raw g.x", true),
+    ("WATCH raw g.x by 0", false),
+    ("UNSUB raw g.x", false),
+  )
+  var dictionaries = Catalog()
+  dictionaries.add(dictionary.parse("version 1\ngroup g 4096\nfield x u1\nend"))
+  dictionaries.add(dictionary.parse("version 2\nfield lamp u8"))
+  var state = Broker(dictionaries), tx = Tx.for_test()
+  ann = state.join()
+  for name in ["g.x", "lamp"] { state.run(ann, command.parse("WATCH raw {name}")) }
+  expect state.publish(edit tx, [0, 1] + List.filled(512, u8(0))) == :accepted(1)
+  state.run(ann, command.parse(line))
+  expect state.take_output(ann).ending is none
+
+  expect state.publish(edit tx, [0, 2, 7]) == :accepted(2)
+  expect state.take_output(ann).text
+    == if is_freed { "EVENT 2 v2 lamp=7\n" } else { "BYE too-many-values\n" }
+}

@@ -528,6 +528,54 @@ test "a subscriber that stops reading is dropped with no gap, and holds up nobod
   })
 }
 
+test "a watcher that stops reading is dropped after both of a record's lines" {
+  with_long_lines(() => {
+    ask("slow", ["WATCH raw n"])
+    for n in 1..=30 { publish(1, List.filled(26, u8(n))) }
+
+    lines = write_bytes_until("slow", [], 30s, _ => false).bytes().utf8_lossy().lines()
+    expect lines.size == 45 and lines.last() == "BYE too-slow"
+    for n in 1..=22 {
+      expect lines[2 * n - 2].starts_with("DATA {n} v1 g[0].")
+      expect lines[2 * n - 1] == "EVENT {n} v1 n={n}"
+    }
+  })
+}
+
+test "while two rovers publish and others start to watch, a watcher hears of every change" {
+  with_rover(() => {
+    ask("lander", ["PUBLISH"])
+    ask("ann", ["WATCH raw lamp"])
+    requests = [
+      ("rover", framed(2, [0, 1]) + framed(2, [0, 1])),
+      ("lander", framed(2, [0, 2])),
+      ("bo", copy "WATCH raw lamp\nWATCH raw lamp\n".bytes),
+    ]
+    replies = simulate(only: [], () => tasks.map(requests, ((name, bytes)) => send(name, bytes)))
+
+    // The lander's reply says which of the three records was its own.
+    lamps = List.filled_by(3, i => if replies[1] == "OK {i + 1}\n" { 2 } else { 1 })
+    expect lamps.has(2) and receive("ann") == changes_in(lamps, 0, 3)
+
+    // Each of the other's watches began at some record, and knew nothing of the earlier ones.
+    expect any first in 0..=3 {
+      any second in first..=3 {
+        replies[2] == "OK\n{changes_in(lamps, first, second)}OK\n{changes_in(lamps, second, 3)}"
+      }
+    }
+  })
+}
+
+// What a watch reports of the lamps from `first` up to `end`.
+fn changes_in(lamps: [Int], first: Int, end: Int) -> Text {
+  var lines = ""
+  for i in first..end {
+    if i == first or lamps[i] != lamps[i - 1] { lines.add("EVENT {i + 1} v2 lamp={lamps[i]}\n") }
+  }
+
+  lines
+}
+
 test "a subscriber whose line would be too long is told so, and costs nobody else anything" {
   long_name = "x".repeat(8000)
   scenarios.run(
@@ -682,6 +730,27 @@ test "a shutdown doesn't wait for the rest of a command or a record" {
   check_shutdown([habit], earlier: 0, racing: 0, part: each(1, 2, 4))
 }
 
+test "at a shutdown, a watcher that's behind gets all its events before the goodbye" {
+  with_dictionaries([("dicts/a.dict", "version 1\ngroup g 8\nfield {wide_name} u1\nend")], () => {
+    ask("ann", ["WATCH raw g.{wide_name}"])
+    var expected = ""
+    for n in 1..=20 {
+      publish(1, [u8(255 * (n % 2))])
+      items = List.filled_by(8, i => " g[{i}].{wide_name}={n % 2}").join("")
+      expected.add("EVENT {n} v1{items}\n")
+    }
+
+    (_, received) = tasks.all(
+      () => send_sigterm(),
+      () => {
+        _ = tasks.sleep(1s)
+        receive_to_end("ann")
+      },
+    )
+    expect received == expected + goodbye
+  })
+}
+
 // ## Time limits
 
 test "a client with no subscriptions may be quiet for just 10 minutes" {
@@ -753,6 +822,17 @@ test "SIGHUP adds a version, which current subscriptions apply to" {
     publish(3, [0x80])
     publish(2, [1, 2])
     expect receive("ann") == "DATA 1 v3 lamp=1\nDATA 2 v2 lamp=2\n"
+  })
+}
+
+test "a watch follows a version that's loaded later, and a reload makes it forget nothing" {
+  with_rover(() => {
+    ask("ann", ["WATCH raw lamp"])
+    publish(2, [0, 1])
+    reload_config([("dicts/c.dict", "version 3\nfield lamp u1")])
+    wait(1s)
+    for packed in [u8(0x80), 0] { publish(3, [packed]) }
+    expect receive("ann") == "EVENT 1 v2 lamp=1\nEVENT 3 v3 lamp=0\n"
   })
 }
 

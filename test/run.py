@@ -84,6 +84,32 @@ def many_subscribers():
             assert values_of(client.read()) == f"v3 f{i}={n + i}"
 
 
+def many_watchers():
+    clients = [Client(f"WATCH raw f{i} by 100") for i in range(100)]
+    publish([wide_record(n) for n in range(2000)])
+    for i, client in enumerate(clients):
+        for n in range(0, 2000, 100):
+            assert values_of(client.read()) == f"v3 f{i}={n + i}"
+
+
+def a_watcher_that_remembers_all_that_it_may():
+    # This takes about a second. Copying all the values at each change would take far longer.
+    ann = Client("WATCH raw g.bit")
+    publish([framed(2, (4096, 16), (0, 4096))])
+    assert len(ann.read().split()) == 3 + 4096
+    changes = [framed(2, (1, 16), (1, 1)), framed(2, (1, 16), (0, 1))] * 1000
+    deadline = time.monotonic() + 10
+    for _ in range(100):
+        publish(changes)
+        for n in range(2000):
+            assert values_of(ann.read()) == f"v2 g[0].bit={n % 2 - 1}"
+        assert time.monotonic() < deadline
+
+    count = 8188 * 8
+    assert publish([framed(2, (count, 16), (0, count))])[0].startswith("OK ")
+    assert ann.read() == "BYE too-many-values"
+
+
 def a_subscriber_that_never_reads():
     slow = Client("SUB raw " + " ".join(f"f{i}" for i in range(200)))
     ann = Client("SUB raw f0")
@@ -159,6 +185,8 @@ try:
         the_sample_dictionary,
         the_largest_record_with_the_most_values,
         many_subscribers,
+        many_watchers,
+        a_watcher_that_remembers_all_that_it_may,
         a_subscriber_that_never_reads,
         a_long_backlog_of_short_lines,
         two_bursts_take_turns,
