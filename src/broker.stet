@@ -1,16 +1,16 @@
 // The state that all connections share. A change runs on a draft, so if it fails or panics, the
 // state stays as it was and the other connections carry on.
-part broker_meaning
+part broker_delivery, broker_meaning
 
 import shared_state { SharedState, Table, Tx, Visitor }
 import tasks
 import ./catalog { Catalog }
 import ./command { Command }
-import ./dictionary { Dictionary, Version }
-import ./events { Memories, Report }
-import ./layout { Reading, as_values, only_kept }
+import ./dictionary { Dictionary, Field, Version }
+import ./events { Findings, Memories, Memory, Report }
+import ./layout { Reading, Value, as_values, only_kept }
 import ./outbox { Ending, Outbox, Output }
-import ./plan { Form, Interest, Plan, Share, SubscriberId, Wants, wanted_text }
+import ./plan { Form, Interests, Plan, Share, SubscriberId, Wants, picked, wanted_text }
 import ./planner { Planner }
 import ./record { Rejection }
 import ./watch { Rule, Target }
@@ -64,6 +64,7 @@ pub fn Broker.set_dictionaries(edit self, loaded: Catalog) {
   claim identical(@planner.catalog.value, loaded)
   claim identical(@planner.interests, old @planner.interests)
     and identical(@outboxes, old @outboxes)
+    and identical(@memories, old @memories)
 
   @planner.edit_value(edited => edited.set_catalog(loaded))
 }
@@ -78,7 +79,7 @@ pub fn output_signal(id: SubscriberId) -> tasks.Notify { output_added.derive(Int
 pub fn Broker.join(edit self) -> SubscriberId {
   // A new client never takes over the lines or the interests of another.
   claim if (old self).is_sound() {
-    not (old @outboxes).has(result) and not @is_subscribed(result)
+    not (old @outboxes).has(result) and not @is_subscribed(result) and @memories.get(result) is none
   }
 
   claim @outboxes.get(result) is some(added) and added.is_drained() and added.ending is none
@@ -91,7 +92,7 @@ pub fn Broker.join(edit self) -> SubscriberId {
 }
 
 pub fn Broker.leave(edit self, id: SubscriberId) {
-  claim not @outboxes.has(id) and not @planner.interests.has(id)
+  claim not @outboxes.has(id) and not @planner.interests.has(id) and @memories.get(id) is none
   claim @spares_others(id, old self)
 
   @outboxes.remove(id)
@@ -115,7 +116,9 @@ pub fn Broker.take_output(edit self, id: SubscriberId) -> Output {
     and @outboxes.get(id) is some(after)
     and after.is_drained()
     and after.ending == before.ending
-  claim @spares_others(id, old self) and identical(@planner, old @planner)
+  claim @spares_others(id, old self)
+    and identical(@planner, old @planner)
+    and identical(@memories, old @memories)
 
   @outboxes.at_to_edit(id).take_output()
 }
@@ -164,6 +167,9 @@ pub fn Broker.run(edit self, id: SubscriberId, given: Command) {
     else => identical(@planner.interests, old @planner.interests)
   }
 
+  // Only a WATCH or an UNWATCH makes a watch forget anything.
+  claim given is :watch(_, _) | :unwatch(_) or identical(@memories, old @memories)
+
   // No command loses a line that's waiting, or gets ahead of one.
   claim (old @outboxes).get(id) is some(before)
     and @outboxes.get(id) is some(after)
@@ -176,8 +182,8 @@ pub fn Broker.run(edit self, id: SubscriberId, given: Command) {
     :unsubscribe(form, names) => {
       edit_interests(edit @planner, edited => edited.unsubscribe(id, form, names))
     }
-    :watch(target, rule) => @set_watch(id, target, rule)
-    :unwatch(target) => @set_watch(id, target, none)
+    :watch(target, rule) => set_watch(edit @planner, edit @memories, id, target, rule)
+    :unwatch(target) => set_watch(edit @planner, edit @memories, id, target, none)
     :versions => ok(@planner.catalog.versions().map(version => "{version}"))
     :fields(version) => @list_fields(version)
     :plan(version) => @list_planned_fields(version)
@@ -192,12 +198,18 @@ pub fn Broker.run(edit self, id: SubscriberId, given: Command) {
   @outboxes.at_to_edit(id).add("{reply}\n")
 }
 
-fn Broker.set_watch(edit self, id: SubscriberId, target: Target, rule: Rule?) -> Text {
-  @planner.edit_value(edited => edited.set_watch(id, target, rule)) catch refusal {
+fn set_watch(
+  edit current: Frozen<Planner>,
+  edit memories: Memories,
+  id: SubscriberId,
+  target: Target,
+  rule: Rule?,
+) -> Text {
+  current.edit_value(edited => edited.set_watch(id, target, rule)) catch refusal {
     return error_for(refusal)
   }
 
-  @memories.start_afresh(id, target)
+  memories.start_afresh(id, target)
   "OK"
 }
 
@@ -233,9 +245,6 @@ fn error_for(refusal: planner.Refusal) -> Text {
 
 // ## Records
 
-// A record's DATA and EVENT lines may have this many bytes together, counting their newlines.
-const max_lines_size = 1 << 20
-
 // Accepted records are numbered from 1. One that comes after the broker has stopped isn't judged.
 pub type Verdict = accepted(number: Int) | rejected(Rejection) | too_late
 
@@ -248,21 +257,24 @@ pub fn Broker.publish(edit self, edit tx: Tx, bytes: [u8]) -> Verdict {
     (result is :accepted(_)) == is_acceptable(old @planner.catalog, bytes)
   }
 
-  // Nobody is sent any part of a rejected record.
-  claim if result is :rejected(_) { identical(@outboxes, old @outboxes) }
+  // Nobody is sent any part of a rejected record, and no watch learns or forgets anything.
+  claim if result is :rejected(_) {
+    identical(@outboxes, old @outboxes) and identical(@memories, old @memories)
+  }
 
-  // Each client is given one line with just the values that it wants of an accepted record, or
-  // nothing if there are none, or a goodbye if the line is too long. That depends on no plan, and
-  // on nobody else's interests.
+  // Each client is given a line with just the values that it wants of an accepted record, and one
+  // with just what its watches have to report, which they then remember. There's no line without
+  // values, and a goodbye in place of both if they're past a limit. That depends on no plan, and on
+  // nobody else's interests.
   claim if result is :accepted(number) {
     (old @planner.catalog).get(u16(256 * bytes[0] + bytes[1])) is some(named)
       and every id: SubscriberId {
-        values = values_for((old @planner.interests).get(id), named, bytes[2..])
+        values = named.layout.meaning(bytes[2..]).values
         was_told(
-          @outboxes.get(id),
-          heading_of(number, named.version),
-          values,
-          (old @outboxes).get(id),
+          client(id, @outboxes, @memories),
+          stamp_of(number, named.version),
+          owed_to(id, old @planner.interests, old @memories, named.fields, values),
+          client(id, old @outboxes, old @memories),
         )
       }
   }
@@ -287,100 +299,30 @@ pub fn Broker.publish(edit self, edit tx: Tx, bytes: [u8]) -> Verdict {
   }
 
   @accepted_count += 1
-  by_plan = decoded.by_plan
-  stamp = "{@accepted_count} v{by_plan.version}"
-  room = max_lines_size - "DATA \n".size - stamp.size
-  shares = by_plan.shares(decoded.readings, room, proof_only(@planner.interests))
+  stamp = "{@accepted_count} v{decoded.by_plan.version}"
   proof {
     if @planner.catalog.get(u16(256 * bytes[0] + bytes[1])) is some(named) {
-      prove every position in 0..shares.size {
-        shares[position].holds(
-          values_for(@planner.interests.values()[position], named, bytes[2..]),
-          room,
-        )
+      values = named.layout.meaning(bytes[2..]).values
+      prove every id: SubscriberId {
+        owed_to(id, @planner.interests, @memories, named.fields, as_values(decoded.readings))
+          == owed_to(id, @planner.interests, @memories, named.fields, values)
       } by {
-        values = named.layout.meaning(bytes[2..]).values
-        plan.nothing_wanted_is_skipped(by_plan.value, named, @planner.interests, position, values)
+        nothing_owed_is_skipped(
+          id, decoded.by_plan.value, named, @planner.interests, @memories, values,
+        )
       }
     }
   }
 
-  watched = by_plan.watched(decoded.readings)
-  for position, share in shares {
-    if not watched.is_empty() and watched.get(position) is some(positions) {
-      @tell_watcher(edit tx, stamp, decoded, share, positions)
-    } else {
-      deliver(edit @outboxes, edit tx, stamp, share)
-    }
-  }
-
+  deliver(edit @outboxes, edit @memories, edit tx, stamp, decoded, @planner.interests)
   :accepted(@accepted_count)
-}
-
-// Gives a subscriber its DATA and EVENT lines, or else ends its outbox. `watched` has the positions
-// of the readings that it watches.
-fn Broker.tell_watcher(
-  edit self,
-  edit tx: Tx,
-  stamp: Str,
-  decoded: Decoded,
-  share: Share,
-  watched: [Size],
-) {
-  id = share.subscriber
-  (watches, fields) = (@planner.interests[id].watches, decoded.by_plan.fields)
-  memory = @memories.get(id) else panic("a watcher has a memory")
-  report = memory.report(watches, fields, decoded.readings, watched, max_lines_size)
-    else return cut_off(edit @outboxes, edit tx, id, :too_many_values)
-  if report.is_empty() { return deliver(edit @outboxes, edit tx, stamp, share) }
-
-  lines = both_lines(stamp, share, report)
-    else return cut_off(edit @outboxes, edit tx, id, :data_too_long)
-
-  // The two lines are added as one, so a subscriber that's too slow never gets just the first.
-  @outboxes.at_to_edit(id).add(lines)
-  @memories.remember(id, report)
-  tx.wake_all(output_signal(id))
-}
-
-// Returns none if they're too long.
-fn both_lines(stamp: Str, share: Share, report: Report) -> Text? {
-  values = share.values else return none
-  items = report.items else return none
-  data_line = if values.is_empty() { "" } else { "DATA {stamp}{values}\n" }
-  lines = "{data_line}EVENT {stamp}{items}\n"
-  if lines.size <= max_lines_size { lines } else { none }
-}
-
-// Gives a subscriber that has no events its DATA line, if it has one.
-inline fn deliver(
-  edit outboxes: Table<SubscriberId, Outbox>,
-  edit tx: Tx,
-  stamp: Str,
-  share: Share,
-) {
-  values =
-    share.values else return cut_off(edit outboxes, edit tx, share.subscriber, :data_too_long)
-  if values.is_empty() { return }
-  outboxes.at_to_edit(share.subscriber).add("DATA {stamp}{values}\n")
-  tx.wake_all(output_signal(share.subscriber))
-}
-
-fn cut_off(
-  edit outboxes: Table<SubscriberId, Outbox>,
-  edit tx: Tx,
-  id: SubscriberId,
-  reason: Ending,
-) {
-  outboxes.at_to_edit(id).end(reason)
-  tx.wake_all(output_signal(id))
 }
 
 data Decoded { by_plan: Frozen<Plan>, readings: List<Reading> }
 
 fn Broker.decode(edit self, bytes: [u8]) -> Decoded fails Rejection {
   claim succeeds == is_acceptable(old @planner.catalog, bytes)
-  claim identical(@outboxes, old @outboxes)
+  claim identical(@outboxes, old @outboxes) and identical(@memories, old @memories)
 
   // The readings are those that the named version's whole layout gives for the plan's fields, and
   // the plan is for the current interests.

@@ -3,11 +3,15 @@ part of broker
 
 // ## Subscribers
 
-// Whether every subscriber has an outbox, and no id that's yet to be given out has one. This can't
-// be a claim of the type itself, since the library doesn't claim that a visit keeps a table's rows.
+// Whether every subscriber and every client with a memory has an outbox, every watcher has a
+// memory, and no id that's yet to be given out has an outbox. This can't be a claim of the type
+// itself, since the library doesn't claim that a visit keeps a table's rows.
 spec fn Broker.is_sound(self) -> Bool {
   every id: SubscriberId {
     (@outboxes.has(id) or not @planner.interests.has(id))
+      and (@outboxes.has(id) or @memories.get(id) is none)
+      and (@memories.get(id) is not none
+        or every target: Target { @planner.rule_for(id, target) is none })
       and (Int(id) <= @joined_count or not @outboxes.has(id))
   }
 }
@@ -19,11 +23,12 @@ spec fn Broker.is_stopped_if_said_so(self) -> Bool {
   }
 }
 
-// Whether every client but this one has the outbox and the interests that it had before.
+// Whether every client but this one has the outbox, the interests and the memory that it had
+// before.
 spec fn Broker.spares_others(self, id: SubscriberId, before: Broker) -> Bool {
-  @planner.spares_others(id, before.planner.value) and every other: SubscriberId {
-    other == id or identical(@outboxes.get(other), before.outboxes.get(other))
-  }
+  @planner.spares_others(id, before.planner.value)
+    and spares_other_outboxes(id, @outboxes, before.outboxes)
+    and @memories.spares_others(id, before.memories)
 }
 
 // If all the names are known, the interests have been set and the reply is OK. Otherwise nothing
@@ -43,7 +48,7 @@ spec fn Broker.has_tried_to_set(
   }
 }
 
-// The same, for a WATCH, or for an UNWATCH if there's no rule.
+// The same, for a WATCH, or for an UNWATCH if there's no rule. Either frees the watch's values.
 spec fn Broker.has_tried_to_watch(
   self,
   id: SubscriberId,
@@ -52,7 +57,10 @@ spec fn Broker.has_tried_to_watch(
   before: Broker,
 ) -> Bool {
   if before.planner.allows(target, rule) {
-    @planner.has_set_watch(id, target, rule, before.planner.value) and @has_said_ok(id, before)
+    @planner.has_set_watch(id, target, rule, before.planner.value)
+      and @memories.get(id) is some(own)
+      and own.has_forgotten(target, before.memories.get(id))
+      and @has_said_ok(id, before)
   } else {
     @has_refused(id, before)
   }
@@ -66,6 +74,7 @@ spec fn Broker.has_said_ok(self, id: SubscriberId, before: Broker) -> Bool {
 
 spec fn Broker.has_refused(self, id: SubscriberId, before: Broker) -> Bool {
   identical(@planner.interests, before.planner.interests)
+    and identical(@memories, before.memories)
     and before.outboxes.get(id) is some(earlier)
     and @outboxes.get(id) is some(later)
     and (later.ending is not none or (earlier.queued() + "ERR ".bytes).is_prefix_of(later.queued()))
@@ -79,36 +88,107 @@ spec fn is_acceptable(dictionaries: Catalog, bytes: [u8]) -> Bool {
     and named.layout.fits(bytes[2..])
 }
 
-// What a client with these interests wants of all the values that the dictionary finds in a record.
-spec fn values_for(interests: Wants?, named: Dictionary, packed: [u8]) -> [u8] {
-  wanted = interests else return []
-  wanted_text(named.layout.meaning(packed).values, named.fields, wanted.subscribed)
+spec fn stamp_of(number: Int, version: Version) -> [u8] {
+  signed_decimal(number) + " v".bytes + signed_decimal(version)
 }
 
-spec fn heading_of(number: Int, version: Version) -> [u8] {
-  "DATA ".bytes + signed_decimal(number) + " v".bytes + signed_decimal(version)
-}
+// The values for a client's DATA line, and what its watches have to report.
+spec data Owed { values: List<u8> = [], found: Findings = Findings {} }
 
-// Whether an outbox has been given the line for these values, or ended if that's over 1 MiB.
-spec fn was_told(outbox: Outbox?, heading: [u8], values: [u8], before: Outbox?) -> Bool {
-  if heading.size + values.size + 1 > 1_048_576 {
-    was_refused_line(outbox, before)
-  } else {
-    was_given_line(outbox, heading, values, before)
+spec fn owed_to(
+  id: SubscriberId,
+  interests: Interests,
+  memories: Memories,
+  fields: [Field],
+  values: [Value],
+) -> Owed {
+  wanted = interests.get(id) else return Owed {}
+  Owed {
+    values: wanted_text(values, fields, wanted.subscribed),
+    found: if memories.get(id) is some(memory) {
+      memory.findings(values, fields, wanted.watches)
+    } else {
+      Findings {}
+    },
   }
 }
 
-// There's no line if there are no values.
-spec fn was_given_line(outbox: Outbox?, heading: [u8], values: [u8], before: Outbox?) -> Bool {
-  if values.is_empty() { return identical(outbox, before) }
-  outbox is some(later)
-    and before is some(earlier)
-    and later.was_given(heading + values + ['\n'], earlier)
+// All that a record can change for one client.
+spec data ClientState { outbox: Outbox?, memory: Memory? }
+
+spec fn client(id: SubscriberId, outboxes: Outboxes, memories: Memories) -> ClientState {
+  ClientState { outbox: outboxes.get(id), memory: memories.get(id) }
 }
 
-spec fn was_refused_line(outbox: Outbox?, before: Outbox?) -> Bool {
+// Whether a client has been given what it's owed, or else has been cut off for passing a limit.
+spec fn was_told(now: ClientState, stamp: [u8], owed: Owed, before: ClientState) -> Bool {
+  if before.memory is some(earlier) and not earlier.has_room_for(owed.found.news) {
+    return was_ended(now.outbox, :too_many_values, before.outbox)
+      and identical(now.memory, before.memory)
+  }
+
+  lines =
+    line_of("DATA ".bytes, stamp, owed.values) + line_of("EVENT ".bytes, stamp, owed.found.text)
+  was_given_lines(now.outbox, lines, before.outbox)
+    and if owed.found.news.is_empty() or lines.size > 1_048_576 {
+      identical(now.memory, before.memory)
+    } else {
+      before.memory is some(earlier)
+        and now.memory is some(later)
+        and later.has_learned(owed.found.news, earlier)
+    }
+}
+
+// There's no line if there are no values.
+spec fn line_of(word: [u8], stamp: [u8], values: [u8]) -> [u8] {
+  if values.is_empty() { [] } else { word + stamp + values + ['\n'] }
+}
+
+// Whether an outbox has been given these lines, or ended if they're over 1 MiB.
+spec fn was_given_lines(outbox: Outbox?, lines: [u8], before: Outbox?) -> Bool {
+  if lines.is_empty() { return identical(outbox, before) }
+  if lines.size > 1_048_576 { return was_ended(outbox, :data_too_long, before) }
+  outbox is some(later) and before is some(earlier) and later.was_given(lines, earlier)
+}
+
+spec fn was_ended(outbox: Outbox?, reason: Ending, before: Outbox?) -> Bool {
   outbox is some(later)
     and before is some(earlier)
     and later.queued() == earlier.queued()
-    and later.ending == (earlier.ending else :data_too_long)
+    and later.ending == (earlier.ending else reason)
+}
+
+// Whether the share has this text, unless that makes a DATA line of over 1 MiB.
+spec fn is_share_of(share: Share, stamp: [u8], text: [u8]) -> Bool {
+  room = 1_048_576 - "DATA \n".size - stamp.size
+  room >= 0 and share.holds(text, room)
+}
+
+spec fn spares_other_outboxes(id: SubscriberId, outboxes: Outboxes, before: Outboxes) -> Bool {
+  every other: SubscriberId {
+    other == id or identical(outboxes.get(other), before.get(other))
+  }
+}
+
+// The fields that a plan passes over would have added nothing to any client's lines.
+proof fn nothing_owed_is_skipped(
+  id: SubscriberId,
+  built: Plan,
+  named: Dictionary,
+  interests: Interests,
+  memories: Memories,
+  values: [Value],
+) {
+  require built.is_for(named, interests)
+  claim owed_to(id, interests, memories, named.fields, only_kept(values, built.kept))
+    == owed_to(id, interests, memories, named.fields, values)
+
+  position = interests.position(id) else return
+  plan.nothing_wanted_is_skipped(built, named, interests, position, values)
+  plan.nothing_watched_is_skipped(built, named, interests, position, values)
+
+  memory = memories.get(id) else return
+  wanted = interests.values()[position]
+  events.only_watched_values_count(memory, values, named.fields, wanted)
+  events.only_watched_values_count(memory, only_kept(values, built.kept), named.fields, wanted)
 }

@@ -3,7 +3,7 @@ import ./calibration { Unit }
 import ./dictionary { Version, parse_amount, parse_version, parse_whole, unit_mistake }
 import ./plan { Form }
 import ./raw { Raw }
-import ./watch { Rule, Target }
+import ./watch { Rule, Step, Target }
 
 pub type Command =
   | subscribe(form: Form, names: List<Text>)
@@ -61,7 +61,7 @@ fn parse_rule(form: Form, words: [Str]) -> Rule? {
     [] => :any_change
     ["by", step_word] => {
       (step, unit) = try parse_quantity(form, step_word)
-      if step > 0 { :by_step(step, unit) } else { none }
+      :by_step(try Step.of(step), unit)
     }
     ["within", low_word, high_word] => {
       (low, unit) = try parse_quantity(form, low_word)

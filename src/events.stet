@@ -1,15 +1,18 @@
 // What a connection's watches remember, and what they have to report of a record.
+part events_meaning
+
 import shared_state { Table, Visitor }
 import ./dictionary { Field }
-import ./layout { Reading }
-import ./plan { Form, SubscriberId, add_value }
-import ./watch { Sample, Target, Watches, sample_of }
+import ./layout { Reading, Value }
+import ./plan { Form, SubscriberId, Wants, add_value, only_watched, picked, value_text }
+import ./raw { Raw }
+import ./watch { Sample, State, Target, Watches, sample_of }
 
 const max_values = 4096
 
 // One repeat of a watched field. A place has little memory to spare beside its two backlogs, so the
 // indexes are kept small. A record has fewer than 65,536 bits, and each repeat takes at least one.
-data Spot { target: Target, indexes: List<u16> }
+pub data Spot { target: Target, indexes: List<u16> }
 
 type Samples = Map<Frozen<Spot>, Sample>
 
@@ -20,6 +23,8 @@ pub type Memory {
   settled: Frozen<Samples> = Frozen.of(Map()),  // Has every spot.
   recent: Samples = Map(),                      // A few newer values, which come before those.
 }
+  claim every spot, _ in @recent { @settled.has(spot) }
+  claim @settled.size <= 4096
 
 const max_recent = 32
 
@@ -30,18 +35,47 @@ fn Memory.last(self, spot: Frozen<Spot>) -> read Sample? {
 }
 
 fn Memory.forget(edit self, target: Target) {
+  claim @has_forgotten(target, old self)
+
   @recent.retain((spot, _) => spot.target != target)
   @settled.edit_value(all => all.retain((spot, _) => spot.target != target))
 }
 
-data News { spot: Frozen<Spot>, sample: Sample }
+pub data News { spot: Frozen<Spot>, sample: Sample }
 
 fn Memory.remember(edit self, report: Report) {
-  for each in report.news { @recent[each.spot] = each.sample }
-  if report.first_count == 0 and @recent.size <= max_recent { return }
+  proved require report.fits(self)
+  claim @has_learned(report.news, old self)
+
+  if report.first_count == 0 and @recent.size + report.news.size <= max_recent {
+    return put_all(edit @recent, report.news)
+  }
 
   recent = replace(edit @recent, Map())
-  @settled.edit_value(all => for spot, sample in recent { all[spot] = sample })
+  @settled.edit_value(all => {
+    update(edit all, recent)
+    put_all(edit all, report.news)
+  })
+}
+
+fn update(edit samples: Samples, newer: Samples) {
+  proved require every spot, _ in newer { samples.has(spot) }
+  claim samples.size == old samples.size
+  claim every spot: Frozen<Spot> {
+    samples.get(spot) == (newer.get(spot) else (old samples).get(spot))
+  }
+
+  for spot, sample in newer { samples[spot] = sample }
+}
+
+fn put_all(edit samples: Samples, news: [News]) {
+  claim has_put(samples, news, old samples)
+
+  for i, each in news {
+    invariant has_put(samples, news[..i], old samples)
+
+    samples[each.spot] = each.sample
+  }
 }
 
 // ## Every client's memory
@@ -49,7 +83,11 @@ fn Memory.remember(edit self, report: Report) {
 // Each Table in the broker adds to the cost of every record, so there's none until someone watches.
 pub type Memories { rows: Table<SubscriberId, Memory>? = none }
 
-pub fn Memories.new() -> Memories { Memories {} }
+pub fn Memories.new() -> Memories {
+  claim every id: SubscriberId { result.get(id) is none }
+
+  Memories {}
+}
 
 pub fn Memories.visit_tables(edit self, edit visitor: Visitor) {
   if edit @rows is some(rows) { rows.visit(edit visitor) }
@@ -59,6 +97,9 @@ pub fn Memories.get(self, id: SubscriberId) -> read Memory? { (try @rows).get(id
 
 // Frees a watch's values. A client has a memory from its first call of this.
 pub fn Memories.start_afresh(edit self, id: SubscriberId, target: Target) {
+  claim @get(id) is some(own) and own.has_forgotten(target, (old self).get(id))
+  claim @spares_others(id, old self)
+
   if @rows is none { @rows = Table() }
   edit rows = @rows else never
   if not rows.has(id) { rows.put(id, Memory()) }
@@ -66,11 +107,19 @@ pub fn Memories.start_afresh(edit self, id: SubscriberId, target: Target) {
 }
 
 pub fn Memories.remember(edit self, id: SubscriberId, report: Report) {
+  proved require @get(id) is some(own) and report.fits(own)
+  claim (old self).get(id) is some(before)
+    and @get(id) is some(after)
+    and after.has_learned(report.news, before)
+  claim @spares_others(id, old self)
+
   edit rows = @rows else panic("a watcher has a memory")
   rows.at_to_edit(id).remember(report)
 }
 
 pub fn Memories.remove(edit self, id: SubscriberId) {
+  claim @get(id) is none and @spares_others(id, old self)
+
   if edit @rows is some(rows) { rows.remove(id) }
 }
 
@@ -78,7 +127,7 @@ pub fn Memories.remove(edit self, id: SubscriberId) {
 
 // What one connection's watches have to report of one record.
 pub type Report {
-  news: List<News> = [],
+  pub readonly news: List<News> = [],
   first_count: Size = 0,           // How many of those spots haven't been seen before.
   pub readonly items: Text? = "",  // Each has a space before it. None if there's no room for them.
 }
@@ -95,12 +144,22 @@ pub fn Memory.report(
   positions: [Size],
   room: Size,
 ) -> Report? {
+  spec found = @findings(picked(readings, positions), fields, watches)
+  claim (result is not none) == @has_room_for(found.news)
+  claim if result is some(made) { made.holds(found, room) and made.fits(self) }
+
   var report = Report {}
-  for position in positions {
+  for i, position in positions {
+    invariant report.holds(@findings(picked(readings, positions[..i]), fields, watches), room)
+    invariant report.fits(self)
+
     reading = readings[position]
     @consider(edit report, watches, fields[reading.field], reading, :raw, room)
     @consider(edit report, watches, fields[reading.field], reading, :calibrated, room)
-    if report.first_count > 0 and @settled.size + report.first_count > max_values { return none }
+    if @settled.size + report.first_count > max_values {
+      proof unseen_only_grow(self, watches, fields, readings, positions, i + 1)
+      return none
+    }
   }
 
   report
@@ -115,6 +174,15 @@ fn Memory.consider(
   form: Form,
   room: Size,
 ) {
+  spec added = @with_value(Findings {}, reading.as_value(), field, form, watches)
+  claim report.news == old report.news + added.news
+  claim report.first_count == old report.first_count + @count_unseen(added.news)
+  claim if old report.items is some(before) and added.news.size > 0 {
+    report.holds(Findings { news: report.news, text: before.bytes + added.text }, room)
+  } else {
+    report.items == old report.items
+  }
+
   target = Target { name: field.name, form }
   rule = watches.get(target) else return
   spot = Frozen.of(Spot { target, indexes: reading.indexes.map(index => u16(index)) })

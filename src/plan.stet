@@ -17,7 +17,7 @@ pub type Interests = Map<SubscriberId, Wants>
 pub fn Wants.is_empty(self) -> Bool { @subscribed.is_empty() and @watches.is_empty() }
 
 // Whether the field is watched in either form.
-fn Wants.is_watching(self, name: Frozen<Text>) -> Bool {
+pub fn Wants.is_watching(self, name: Frozen<Text>) -> Bool {
   @watches.has(Target { name, form: :raw }) or @watches.has(Target { name, form: :calibrated })
 }
 
@@ -138,16 +138,40 @@ fn who_watches(interests: Interests, name: Frozen<Text>) -> List<Size> {
 
 // For each subscriber that watches any of these readings, returns the positions of those that it
 // does. The keys are positions in the plan's subscribers.
-pub fn Plan.watched(self, readings: [Reading]) -> Map<Size, List<Size>> {
+pub fn Plan.watched(
+  self,
+  readings: [Reading],
+  interests: ProofOnly<Interests>,
+) -> Map<Size, List<Size>> {
+  proved require @serves(interests)
+  claim lists_watched(result, readings, readings.size, @fields, interests)
+
   var watched = Map<Size, List<Size>>()
   if not @is_watched { return watched }
   for i, reading in readings {
-    for position in @audiences[reading.field].watchers {
-      watched.get_or_insert(position, []).push(i)
-    }
+    invariant lists_watched(watched, readings, i, @fields, interests)
+
+    add_to_each(edit watched, @audiences[reading.field].watchers, i)
   }
 
   watched
+}
+
+fn add_to_each(edit lists: Map<Size, List<Size>>, keys: [Size], item: Size) {
+  proved require every key: Size { keys.count_of(key) <= 1 }
+  claim every key: Size {
+    list_at(lists, key)
+      == list_at(old lists, key) + if keys.count_of(key) > 0 { [item] } else { [] }
+  }
+
+  for i, next in keys {
+    invariant every key: Size {
+      list_at(lists, key)
+        == list_at(old lists, key) + if keys[..i].count_of(key) > 0 { [item] } else { [] }
+    }
+
+    lists.get_or_insert(next, []).push(item)
+  }
 }
 
 // One subscriber's part of a record, or none if there's no room for it. Each value in it has a
