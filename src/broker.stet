@@ -8,7 +8,7 @@ import ./catalog { Catalog }
 import ./command { Command }
 import ./dictionary { Dictionary, Field, Version }
 import ./events { Findings, Memories, Memory, Report }
-import ./layout { Reading, Value, as_values, only_kept }
+import ./layout { Index, Reading, Value, as_values, only_kept }
 import ./outbox { Ending, Outbox, Output }
 import ./plan { Form, Interests, Plan, Share, SubscriberId, Wants, picked, wanted_text }
 import ./planner { Planner }

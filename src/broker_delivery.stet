@@ -72,7 +72,7 @@ fn tell_watcher(
   decoded: Decoded,
   share: Share,
   wanted: Wants,
-  watched: [Size],
+  watched: [Index],
 ) {
   spec text = wanted_text(as_values(decoded.readings), decoded.by_plan.fields, wanted.subscribed)
   claim if is_share_of(share, stamp.bytes, text) {

@@ -2,7 +2,9 @@
 part dictionary_scope
 
 import ./calibration { Amount, Millionths, Point, Table }
-import ./layout { Count, FieldId, Layout, Step, fields_of, is_scoped, step_is_scoped }
+import ./layout {
+  Count, FieldId, Index, Layout, Step, fields_of, is_scoped, step_is_scoped, widened,
+}
 import ./raw { Encoding, Raw, Width }
 
 // In bytes, counting the two that name the record's version.
@@ -22,13 +24,13 @@ pub fn Field.description(self) -> Text {
 }
 
 // Adds the name of one of the field's readings, as in wheel[2].current.
-pub inline fn Field.add_label(self, edit line: Text, indexes: [Int]) {
-  claim line.bytes == old line.bytes + label(@name.bytes, indexes)
+pub inline fn Field.add_label(self, edit line: Text, indexes: [Index]) {
+  claim line.bytes == old line.bytes + label(@name.bytes, widened(indexes))
 
   var rest = @name[..]
   for i, index in indexes {
-    invariant line.bytes + label(rest.bytes, indexes[i..])
-      == old line.bytes + label(@name.bytes, indexes)
+    invariant line.bytes + label(rest.bytes, widened(indexes)[i..])
+      == old line.bytes + label(@name.bytes, widened(indexes))
 
     (group, inner) = rest.cut('.')
     line.add("{group}[{index}].")

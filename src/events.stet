@@ -3,16 +3,15 @@ part events_meaning
 
 import shared_state { Table, Visitor }
 import ./dictionary { Field }
-import ./layout { Reading, Value }
+import ./layout { Index, Reading, Value }
 import ./plan { Form, SubscriberId, Wants, add_value, only_watched, picked, value_text }
 import ./raw { Raw }
 import ./watch { Sample, State, Target, Watches, sample_of }
 
 const max_values = 4096
 
-// One repeat of a watched field. A place has little memory to spare beside its two backlogs, so the
-// indexes are kept small. A record has fewer than 65,536 bits, and each repeat takes at least one.
-pub data Spot { target: Target, indexes: List<u16> }
+// One repeat of a watched field.
+pub data Spot { target: Target, indexes: List<Index> }
 
 type Samples = Map<Frozen<Spot>, Sample>
 
@@ -141,7 +140,7 @@ pub fn Memory.report(
   watches: Watches,
   fields: [Field],
   readings: [Reading],
-  positions: [Size],
+  positions: [Index],
   room: Size,
 ) -> Report? {
   spec found = @findings(picked(readings, positions), fields, watches)
@@ -185,7 +184,7 @@ fn Memory.consider(
 
   target = Target { name: field.name, form }
   rule = watches.get(target) else return
-  spot = Frozen.of(Spot { target, indexes: reading.indexes.map(index => u16(index)) })
+  spot = Frozen.of(Spot { target, indexes: reading.indexes })
   sample = sample_of(field, form, reading.value)
   last = @last(spot)
   if not rule.reports(sample, last) { return }

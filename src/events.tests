@@ -16,7 +16,7 @@ fn Memory.items_for(
   parsed = dictionary.parse(repeats)
   packed = concat([count.be_bytes(), List.filled((Int(count) + 7) / 8, 255 * bit)])
   readings = parsed.layout.unpack(packed)
-  positions = List.filled_by(readings.size, i => Size(i))
+  positions = List.filled_by(readings.size, i => Index(i))
   report = @report(watches, parsed.fields, readings, positions, room) else return "too many"
   @remember(report)
   report.items else "too long"

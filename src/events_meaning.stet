@@ -132,7 +132,7 @@ proof fn unseen_only_grow(
   watches: Watches,
   fields: [Field],
   readings: [Reading],
-  positions: [Size],
+  positions: [Index],
   done: Size,
 ) {
   require done <= positions.size

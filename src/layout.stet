@@ -19,7 +19,11 @@ pub type Count = fixed(Size) | value_of(FieldId)
 pub data Layout { steps: List<Step>, field_count: Size }
 
 // One value from a record. It has an index for each group that its field is in, outermost first.
-pub data Reading { field: FieldId, indexes: List<Int>, value: Raw }
+pub data Reading { field: FieldId, indexes: List<Index>, value: Raw }
+
+// The number of a repeat or of a reading. Each takes at least one of a record's bits, of which
+// there are under 65,536. A larger type would take memory that a full broker can't spare.
+pub type Index = u16
 
 // The record's size isn't the one that its layout calls for.
 pub type Misfit = too_short | too_long
@@ -65,7 +69,7 @@ fn Cursor.follow(edit self, steps: [Step], packed: [u8], indexes: [Int]) fails M
         @advance(encoding.width, packed)
         value = encoding.read(packed, start)
         @latest[field] = value
-        @readings.push(Reading { field, indexes: copy indexes, value })
+        @readings.push(Reading { field, indexes: indexes.map(index => Index(index)), value })
       }
       :skip(bit_count) => @advance(bit_count, packed)
       :when(mode, values, body) => if values.has(@latest[mode]) { @follow(body, packed, indexes) }

@@ -14,8 +14,10 @@ spec fn Place.in_pass(self, index: Int) -> Place {
 }
 
 pub spec fn Reading.as_value(self) -> Value {
-  Value { field: @field, indexes: @indexes, number: @value }
+  Value { field: @field, indexes: widened(@indexes), number: @value }
 }
+
+pub spec fn widened(indexes: [Index]) -> [Int] { indexes.map(index => Int(index)) }
 
 pub spec fn as_values(readings: [Reading]) -> [Value] { readings.map(each => each.as_value()) }
 

@@ -2,7 +2,7 @@
 part plan_meaning
 
 import ./dictionary { Dictionary, Field, Version, label }
-import ./layout { FieldId, Layout, Reading, Value, as_values, only_kept, stands_for }
+import ./layout { FieldId, Index, Layout, Reading, Value, as_values, only_kept, stands_for }
 import ./raw { Raw }
 import ./watch { Target, Watches }
 
@@ -142,22 +142,22 @@ pub fn Plan.watched(
   self,
   readings: [Reading],
   interests: ProofOnly<Interests>,
-) -> Map<Size, List<Size>> {
+) -> Map<Size, List<Index>> {
   proved require @serves(interests)
   claim lists_watched(result, readings, readings.size, @fields, interests)
 
-  var watched = Map<Size, List<Size>>()
+  var watched = Map<Size, List<Index>>()
   if not @is_watched { return watched }
   for i, reading in readings {
     invariant lists_watched(watched, readings, i, @fields, interests)
 
-    add_to_each(edit watched, @audiences[reading.field].watchers, i)
+    add_to_each(edit watched, @audiences[reading.field].watchers, Index(i))
   }
 
   watched
 }
 
-fn add_to_each(edit lists: Map<Size, List<Size>>, keys: [Size], item: Size) {
+fn add_to_each(edit lists: Map<Size, List<Index>>, keys: [Size], item: Index) {
   proved require every key: Size { keys.count_of(key) <= 1 }
   claim every key: Size {
     list_at(lists, key)
@@ -189,7 +189,14 @@ pub spec fn Share.holds(self, text: [u8], room: Int) -> Bool {
 
 fn Share.add(edit self, item: Str, room: Size) {
   edit values = @values else return
-  if item.size <= room - values.size { values.add(item) } else { @values = none }
+  if item.size > room - values.size {
+    @values = none
+    return
+  }
+
+  // Left to grow by doubling, a long share could take twice its room.
+  if values.size < room / 4 <= values.size + item.size { values.reserve(room - values.size) }
+  values.add(item)
 }
 
 // Divides up a record's readings, and gives a share to each subscriber, even if it wants none of

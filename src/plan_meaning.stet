@@ -66,19 +66,19 @@ pub spec fn only_watched(values: [Value], fields: [Field], wanted: Wants) -> [Va
 }
 
 // The values of the readings at these positions.
-pub spec fn picked(readings: [Reading], positions: [Size]) -> [Value] {
+pub spec fn picked(readings: [Reading], positions: [Index]) -> [Value] {
   last = positions.last() else return []
   earlier = picked(readings, positions[..positions.size - 1])
   if readings.get(last) is some(reading) { earlier + [reading.as_value()] } else { earlier }
 }
 
-pub spec fn list_at(lists: Map<Size, List<Size>>, key: Size) -> [Size] {
+pub spec fn list_at(lists: Map<Size, List<Index>>, key: Size) -> [Index] {
   if lists.get(key) is some(list) { list } else { [] }
 }
 
 // Whether each subscriber's list picks out just what it watches of the first `count` readings.
 pub spec fn lists_watched(
-  lists: Map<Size, List<Size>>,
+  lists: Map<Size, List<Index>>,
   readings: [Reading],
   count: Int,
   fields: [Field],

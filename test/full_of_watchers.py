@@ -1,9 +1,14 @@
 #!/usr/bin/env python3
-"""Runs the built broker with little memory, and with a stalled watcher in every place."""
+"""Runs the built broker with little memory, and with all the stalled watchers that fit."""
+import contextlib
 import os
 import struct
 
 from full import broker_with_rover, connect
+
+# 4,096 of the watched field's items make a line of 1 MB, and so do 4,256 of the other's.
+UNIT, WATCHED, SUBSCRIBED = "u" * 64, "a" * 22, "b" * 80
+GROUPS = "g." * 32
 
 
 def nested(count, field):
@@ -11,51 +16,68 @@ def nested(count, field):
     return "group g 1\n" * 31 + f"group g {count}\nfield {field}\n" + "end\n" * 32
 
 
-def watchers_with_two_backlogs_leave_the_rover_alone(places, other_count=0):
-    # Each watcher remembers as much as it may, and every record changes it all. A line is 1 MB.
-    unit, name = "u" * 64, "a" * 22
-    dictionary = f"table t {unit} 0:0 1:1\n" + nested(4096, f"{name} u1 t")
-    if other_count:
-        dictionary += nested(other_count, "other u1")
+DICTIONARY = (
+    f"table t {UNIT} 0:0 1:1\nfield n u16\nfield m u16\n"
+    + nested("n", f"{WATCHED} u1 t")
+    + nested("m", f"{SUBSCRIBED} u1")
+)
 
-    def flip(number):
-        packed = bytes([255 * (number % 2)]) * ((4096 + other_count) // 8)
-        rover.write(struct.pack(">HH", 2 + len(packed), 1) + packed)
-        rover.flush()
-        assert rover.readline() == b"OK %d\n" % number
 
-    def line(number):
-        items = (f" {'g[0].' * 31}g[{i}].{name}={number % 2}:{unit}" for i in range(4096))
-        return f"EVENT {number} v1{''.join(items)}\n".encode()
+def publish(rover, number, watched_count=4096, subscribed_count=0):
+    """Sends a record whose values all differ from the last one's."""
+    counts = struct.pack(">HH", watched_count, subscribed_count)
+    packed = counts + bytes([255 * (number % 2)]) * ((watched_count + subscribed_count) // 8)
+    rover.write(struct.pack(">HH", 2 + len(packed), 1) + packed)
+    rover.flush()
+    assert rover.readline() == b"OK %d\n" % number
 
-    with broker_with_rover(dictionary, places) as (rover, stack):
-        command = f"WATCH cal {'g.' * 32}{name}"
-        watcher_count = places - 2 if other_count else places - 1
-        watchers, replies = zip(*(connect(stack, command) for _ in range(watcher_count)))
-        assert set(replies) == {b"OK\n"}
+
+def event(number):
+    items = (f" {'g[0].' * 31}g[{i}].{WATCHED}={number % 2}:{UNIT}" for i in range(4096))
+    return f"EVENT {number} v1{''.join(items)}\n".encode()
+
+
+@contextlib.contextmanager
+def stalled_watchers(places):
+    """Yields the rover after 11 records, and a function that reads the rest of a watcher's lines.
+
+    Each watcher remembers as much as it may, and has two whole backlogs. No outbox has ended yet.
+    """
+    with broker_with_rover(DICTIONARY, places) as (rover, stack):
+        commands = f"WATCH cal {GROUPS}{WATCHED}\nSUB raw {GROUPS}{SUBSCRIBED}"
+        watchers, replies = zip(*(connect(stack, commands) for _ in range(places - 1)))
+        assert set(replies) == {b"OK\n"} == {watcher.readline() for watcher in watchers}
 
         # Five lines build up behind the first. Once they're being sent, so do another five.
         for number in range(1, 7):
-            flip(number)
-        begun = [watcher.read(len(line(1)) + 1) for watcher in watchers]
-        for number in range(7, 11):
-            flip(number)
+            publish(rover, number)
+        first_size = len(event(1))
+        begun = [watcher.read(first_size + 1) for watcher in watchers]
+        for number in range(7, 12):
+            publish(rover, number)
 
-        # While memory is shortest, the last place has the rest of the record read too.
-        if other_count:
-            greedy, _ = connect(stack, f"WATCH raw {'g.' * 32}other")
-        for number in range(11, 14):
-            flip(number)
+        owed = b"".join(event(number) for number in range(1, 12))
+        yield rover, lambda: (begun[0] + watchers[0].read()).removeprefix(owed)
 
-        owed = b"".join(line(number) for number in range(1, 12))
-        assert begun[0] + watchers[0].read() == owed + b"BYE too-slow\n"
-        if other_count:
-            assert greedy.read() == b"BYE too-many-values\n"
+
+def records_that_change_every_value_leave_the_rover_alone(places):
+    with stalled_watchers(places) as (rover, read_rest):
+        for number in [12, 13]:
+            publish(rover, number)
+        assert read_rest() == b"BYE too-slow\n"
+
+
+def the_largest_record_leaves_the_rover_alone(places):
+    with stalled_watchers(places) as (rover, read_rest):
+        for number in [12, 13]:
+            publish(rover, number, 65_488 - 4256, 4256)
+        assert read_rest() == b"BYE too-many-values\n"
 
 
 os.mkdir("dicts")
 for places in [2, 16, 64]:
-    watchers_with_two_backlogs_leave_the_rover_alone(places)
+    records_that_change_every_value_leave_the_rover_alone(places)
 
-# This is the largest dictionary, in the smallest broker that README.md allows for it.
-watchers_with_two_backlogs_leave_the_rover_alone(16, other_count=65_520 - 4096)
+# README.md says that this needs 256 MiB, which is 16 places.
+for places in [16, 64]:
+    the_largest_record_leaves_the_rover_alone(places)
