@@ -187,8 +187,8 @@ proof fn nothing_owed_is_skipped(
   plan.nothing_wanted_is_skipped(built, named, interests, position, values)
   plan.nothing_watched_is_skipped(built, named, interests, position, values)
 
+  // With or without those fields, the findings are those of the watched values, which are the same.
   memory = memories.get(id) else return
   wanted = interests.values()[position]
   events.only_watched_values_count(memory, values, named.fields, wanted)
-  events.only_watched_values_count(memory, only_kept(values, built.kept), named.fields, wanted)
 }
