@@ -1,5 +1,8 @@
 # Notes
 
+## Open questions
+- **Should the number of names that one connection subscribes to or watches be limited?** Each takes memory, even a watch that has seen no value, and a place has about 1 MiB beside its two backlogs. In a full 256M broker whose subscribers have all stopped reading, the rover is reset if each has 20,000 names, which breaks rule 4. It isn't at 10,000. `SUB` did this before there were watches, and it takes a dictionary with that many fields. Refusing names past a limit would cure it, but no ticket gives one.
+
 ## Rules that must always hold
 1. A raw value is exactly what the record's bits say, whatever its sign, width or position.
 2. I'm never told about a field that's absent in the record's mode.

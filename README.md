@@ -1,6 +1,6 @@
 # Rover Channels by Name
 
-A TCP broker that unpacks tightly packed rover telemetry, and gives each subscriber just the named measurements that it wants, raw or in useful units. Each record is decoded once, by a plan that reads only what the current subscribers need.
+A TCP broker that unpacks tightly packed rover telemetry, and gives each subscriber just the named measurements that it wants, raw or in useful units: from every record, or only when they change or cross a limit. Each record is decoded once, by a plan that reads only what the current subscribers need.
 
 ## Trying it
     stet build
@@ -64,40 +64,63 @@ A command is one line, and its reply is one line that begins with `OK` or `ERR`.
 |-|-|
 | `SUB raw NAME...`, `SUB cal NAME...` | Asks for raw or calibrated values, in every version that has those names. A field in a group brings all its repeats. |
 | `UNSUB raw NAME...`, `UNSUB cal NAME...` | Stops them. |
+| `WATCH FORM NAME` | Reports a value that differs from the last one that this watch reported. FORM is `raw` or `cal`. |
+| `WATCH FORM NAME by STEP` | Reports one that's at least STEP from the last one that it reported. |
+| `WATCH FORM NAME within LOW HIGH` | Reports one whose state differs from the last one's: `low`, `ok` (both limits included), `high` or `unknown`. |
+| `UNWATCH FORM NAME` | Ends that watch, if there is one. |
 | `VERSIONS` | Lists the loaded versions. |
 | `FIELDS VERSION` | Lists a version's fields, with their types and units. |
-| `PLAN VERSION` | Lists the fields that are being extracted: the wanted ones, the modes and the counts. |
+| `PLAN VERSION` | Lists the fields that are being extracted: the wanted and the watched ones, the modes and the counts. |
 | `STATUS` | Counts the accepted and the rejected records. |
 | `PUBLISH` | Makes this a rover's connection from now on. |
 
-The errors are `unknown-name NAME`, `no-table NAME`, `unknown-version` and `bad-arguments`. A command that fails changes nothing.
+The errors are `bad-arguments`, `unknown-name NAME`, `no-table NAME`, `wrong-unit NAME` and `unknown-version`. A `WATCH` gets the first of those that applies. A command that fails changes nothing.
 
 **A subscriber** gets `DATA NUMBER vVERSION NAME=VALUE...` for each record that has something it wants. Accepted records are numbered from 1. A raw value is a whole number. A calibrated one is `AMOUNT:UNIT`, or else `below-table`, `above-table` or `no-table`. A change of interests applies to exactly the lines after its `OK`.
 
-A `DATA` line may have up to 1 MiB (1,048,576 bytes), counting its newline. A subscriber whose line would be longer gets all its earlier lines, no part of that one, and then `BYE data-too-long`. The record is still accepted, and everyone else gets their line.
+**A watch** gives `EVENT NUMBER vVERSION ITEM...` for each record with something to report, after any `DATA` line. Items are written and ordered as in `DATA`, and a `within` item has its state in front. So `WATCH cal wheel.current within -4:A 4:A` might give:
+
+    EVENT 1 v1 ok:wheel[0].current=0.5:A ok:wheel[1].current=4:A
+    EVENT 2 v1 high:wheel[1].current=4.005:A
+
+- With `raw`, a step or a limit is a whole number. With `cal` it's `AMOUNT:UNIT`, and some loaded version has to have the name in that unit. Both have a table's forms and ranges. A step is above zero, and LOW is no higher than HIGH and in the same unit.
+- Each repeat in a group is followed by itself, and its first value after the `OK` is always reported. A watch follows every accepted record, from every rover and version. A record without the field or the repeat makes it forget nothing.
+- Values are compared as they're shown. `below-table`, `above-table`, `no-table` and an amount in another unit are `unknown` to `within`. If the new or the last reported value is one of those, `by` reports any difference.
+- A connection has one watch for each form and name, and another `WATCH` starts it afresh. Watches and subscriptions don't affect each other, but everywhere else a watch counts as a subscription.
+
+**Two limits** end a subscriber at a record. It gets all its earlier lines, no part of that record's, and then a `BYE`. The record is still accepted, and everyone else gets their lines.
+- A connection's watches may remember 4,096 values, one for each form and repeat seen. Ending or replacing a watch frees its values. A record that would pass that gives `BYE too-many-values`.
+- Otherwise, a record's `DATA` and `EVENT` lines may have up to 1 MiB (1,048,576 bytes) together, counting their newlines. Longer ones give `BYE data-too-long`.
 
 **A rover** sends each record after its size in two bytes, highest first. A record is its version, in two bytes as well, and then its fields, padded to a whole byte. The rover has to read the replies, of which there's one for each record: `OK NUMBER`, or `ERR` and one of `no-version`, `unknown-version`, `too-short`, `too-long` and `too-large` (over 8,192 bytes).
 
-When the broker ends a connection, it first sends `BYE` and a reason if it can: `bad-command`, `too-long` (a line of over 8,192 bytes), `data-too-long`, `too-slow` (4 MiB behind), `timed-out`, `full` or `shutting-down`.
+When the broker ends a connection, it first sends `BYE` and a reason if it can: `bad-command`, `too-long` (a line of over 8,192 bytes), `data-too-long`, `too-many-values`, `too-slow` (4 MiB behind), `timed-out`, `full` or `shutting-down`.
 
 **At SIGTERM** the broker accepts no more records, and exits with 0 within 5 seconds, or as soon as it has nothing left to send.
 - A rover gets the reply to each record that was judged, and then `BYE shutting-down`. Its later records get no reply and no number, so those are the ones to send again.
-- A subscriber gets its line for every accepted record, and then `BYE shutting-down`. It has 4 seconds to take them. If it's slower, it gets `BYE too-slow` or its connection just ends, and the others lose nothing.
+- A subscriber gets its lines for every accepted record, and then `BYE shutting-down`. It has 4 seconds to take them. If it's slower, it gets `BYE too-slow` or its connection just ends, and the others lose nothing.
 
 ## What's proved
 The proofs begin with a parsed command, or a record's bytes and its dictionary's parsed layout. They end with the text in each client's outbox, and the call that sends it.
 
 **Records**
-- Until the broker stops, a record is accepted exactly when it's within the size limit, names a loaded version, and ends where that version's layout does. Subscriptions play no part. A rejected record adds nothing to anyone's output.
-- For an accepted record, each client's outbox is given one `DATA` line with every value that the client wants, in order, and no others. If there are none, it's given nothing. If that line would be over 1 MiB, the outbox is given none of it, and ends with `BYE data-too-long` unless it had already ended. All this depends only on the record, its number, its version and that client's own interests.
-- The values that have been gathered for one subscriber from a record have at most 1 MiB, however many it wants.
+- Until the broker stops, a record is accepted exactly when it's within the size limit, names a loaded version, and ends where that version's layout does. Subscriptions and watches play no part. A rejected record adds nothing to anyone's output, and changes nothing that a watch remembers.
+- For an accepted record, each client's outbox is given one `DATA` line with every value that the client wants, in order, and no others. If there are none, it's given nothing. If the client passes one of the two limits, its outbox is given neither of the record's lines, and ends with that limit's `BYE` unless it had already ended. All this depends only on the record, its number, its version, that client's own interests and what its own watches remember.
+- The values that have been gathered for one subscriber's `DATA` line have at most 1 MiB, however many it wants. A record adds at most 1 MiB to an outbox.
 - A raw value in that line is exactly what its bits say, for every width, sign and position.
 - No value comes from a block that its mode leaves out. In every dictionary that the parser accepts, a mode or a count has been read from the same record before it's used, in the current pass of each group around it.
 - A calibrated amount is exact at a table's points. Between two of them it's within half a millionth of their line, and outside the table the line says `below-table` or `above-table`. Dropping an amount's trailing zeros, and rounding a tie to even, are only tested.
 
+**Watches**
+- For an accepted record, a client that's within the limits is given one `EVENT` line, behind its `DATA` line, with just the values that its watches' rules report, in order. If there are none, there's no line. Each is judged against the last value that was reported for the same name, form and repeat. The reported values are then remembered, and all the others are kept.
+- The three rules report exactly what the list of commands says, and always report a first value. Of two values in a row, a plain watch reports the second just when it differs, and `within` just when its state does. No rule reports the same value twice in a row.
+- A state is only `ok` if the value is within the limits, and for `cal` only if the record's own table gives it an amount in the limits' unit.
+- A connection's watches never remember more than 4,096 values.
+- `WATCH` and `UNWATCH` succeed exactly when the name is in a loaded version, with a table for `cal`, and in the rule's unit if it has one. They then change just that watch, of just that client, and free just its values. One that fails changes no watch and frees nothing, and nor does any other command or a reload. Reading a step or a limit from the command is only tested.
+
 **Subscribers**
-- `SUB` and `UNSUB` succeed exactly when each name is in a loaded version, with a table for `cal`. They then change just the interests that they name, of just that client, and the `OK` goes behind every earlier line. One that fails changes no interests, and nor does any other command, a record or a reload.
-- Joining, leaving, a command and taking output never touch another client's outbox or interests. Leaving removes the client's own, and a new client starts with none.
+- `SUB` and `UNSUB` succeed exactly when each name is in a loaded version, with a table for `cal`. They then change just the interests that they name, of just that client, and the `OK` goes behind every earlier line. One that fails changes no subscriptions, and nor does any other command, a record or a reload.
+- Joining, leaving, a command and taking output never touch another client's outbox, interests or remembered values. Leaving removes the client's own, and a new client starts with none.
 - An outbox gives out each line once, and in order. It only refuses a line once it has ended or the line finds it full, which ends it. It then takes no more, and gives out all the earlier lines and then its last one, such as `BYE too-slow`. So there's no silent gap in what it gives out.
 - An outbox stores at most one chunk of text for each KiB that's waiting, however short its lines are. The memory that this takes is only tested.
 - A connection's task passes all that it takes from the outbox to `send`, once, before it takes more.
@@ -113,17 +136,18 @@ The proofs begin with a parsed command, or a record's bytes and its dictionary's
 These claims are about calls that return. They take the library at its word, and assume that `shared_state` keeps the state as each change left it.
 
 ## What's checked at run time
-- Indexes, arithmetic, and that a client has an outbox. Only reading a raw value, converting one and finding a field by name are proved never to panic. A panic in a change drops the whole change, and ends the connection that made it.
-- That there's memory for a change. If there isn't, it panics, so an extreme dictionary in a small, full broker can still get a rover disconnected (see NOTES.md).
+- Indexes, arithmetic, that a repeat's number fits in 16 bits, and that a client has an outbox and a watcher a memory. Only reading a raw value, converting one and finding a field by name are proved never to panic. A panic in a change drops the whole change, and ends the connection that made it.
+- That there's memory for a change. If there isn't, it panics, so a rover can still be disconnected if the largest dictionaries have under 256 MiB, or if a full broker's clients each want tens of thousands of names (see NOTES.md).
 - That a calibration table's raw values rise, as each table is built.
 
 ## What's only tested
-- That a parsed dictionary has the fields, widths, modes, counts and tables that its file gives. A model rover packs records for made-up dictionaries, and every line is compared with what it packed.
+- That a parsed dictionary has the fields, widths, modes, counts and tables that its file gives. A model rover packs records for made-up dictionaries, and every line is compared with what it packed. A model of watches is compared in the same way.
 - Parsing commands, the reason that an `ERR` gives, and the replies to `VERSIONS`, `FIELDS`, `PLAN` and `STATUS`. That a plan reads no more than it has to.
 - The code between a socket and the broker, on a simulated network: framing, a rover's replies, using the right client's id, waking a subscriber, and leaving when a connection ends. Slow subscribers, clients that act at once, time limits and reloading are tested there too.
 - That SIGTERM stops the broker, that the last lines and replies then arrive, and that it exits in time. Those are tested on the simulated network, with clients in drawn states, and against the built program (test/shutdown.py).
-- Against the built program (test/run.py): the largest record, 100 subscribers, that a long backlog doesn't slow the broker, that a burst leaves other connections their turn, and starting on a port that's taken.
+- Against the built program (test/run.py): the largest record, 100 subscribers, 100 watchers, that neither a long backlog nor 4,096 remembered values slow the broker, that a burst leaves other connections their turn, and starting on a port that's taken.
 - Against the built program with little memory (test/full.py): `BYE full`, and that a rover carries on when every other client has stopped reading, with two whole backlogs of lines of up to 1 MiB, or wants lines of up to 260 MB. That a rover may then pause partway through a record.
+- The same with watchers that each remember 4,096 values, and with the largest dictionary at 256 MiB (test/full_of_watchers.py).
 
 ## The code
 | In src/ | Has |
@@ -132,5 +156,6 @@ These claims are about calls that return. They take the library at its word, and
 | layout | Unpacking a record, and narrowing a layout. layout_meaning defines what it has to do, layout_scope rules out stale modes and counts, and layout_lemmas helps with the proofs |
 | dictionary, catalog, folder | Parsing and keeping the dictionaries. dictionary_scope says what the parser keeps true |
 | plan, planner | The extraction plans, and keeping them current. plan_meaning defines what a subscriber has to be told |
-| record, command, outbox, broker | What comes in, what goes out, and the shared state. broker_meaning has the terms for its claims |
+| watch, events | A watch's rule, and what a connection's watches remember and report. events_meaning defines what they have to report |
+| record, command, outbox, broker | What comes in, what goes out, and the shared state. broker_delivery gives out a record's lines, and broker_meaning has the terms for its claims |
 | talk, main | Connections, starting up and shutting down |
