@@ -1,7 +1,7 @@
 # Notes
 
 ## Open questions
-- **Should the number of names that one connection subscribes to or watches be limited?** Each takes memory, even a watch that has seen no value, and a place has about 1 MiB beside its two backlogs. In a full 256M broker whose subscribers have all stopped reading, the rover is reset if each has 20,000 names, which breaks rule 4. It isn't at 10,000. `SUB` did this before there were watches, and it takes a dictionary with that many fields. Refusing names past a limit would cure it, but no ticket gives one.
+- **Should `READ` give a field's last known value when the latest record lacks it?** The ticket doesn't say what makes a value current. Here it's only what the latest accepted record has, so once the rover has parked, `READ raw wheel.current` has no items. An older value would go out under the number and version of a record that doesn't have it, which breaks rule 2. To give one, the reply would have to say which record each item came from.
 
 ## Rules that must always hold
 1. A raw value is exactly what the record's bits say, whatever its sign, width or position.
@@ -13,6 +13,9 @@
 7. If I'm told `BYE shutting-down`, I've had my lines for every record that was accepted while I was subscribed or watching.
 8. A watch tells me of every change or crossing that I asked about, once, at the record where it happened.
 9. I'm never told `ok` unless that record's value is within my limits, in my unit.
+10. A value that I read is as exact as one that I subscribe to.
+11. A `READ` never changes anyone's `DATA` or `EVENT` lines, or a rover's replies.
+12. A command that's refused changes nothing.
 
 ## Other rules
 - The current mode comes from an earlier field of the same record. Decoding remembers nothing from one record to the next, so a lost record can't make later ones be misread.
@@ -23,6 +26,11 @@
 - A burst doesn't wait for subscribers, since a live rover must never be held up. A subscriber that falls 4 MiB behind is dropped, even if it's reading at full speed.
 - A record's `DATA` and `EVENT` lines may have up to 1 MiB together, counting their newlines. If they're longer, just that subscriber gets neither, and then `BYE data-too-long`. No dictionary, `SUB` or `WATCH` is refused because of it.
 - A connection's watches may remember 4,096 values, one for each form and repeat seen. A record that would pass that gives just that subscriber no lines, and then `BYE too-many-values`, even if its lines would be too long as well.
+- A connection may have 8,192 subscriptions and watches in all, one for each form and name. Counted in the same way, their names may have 256 KiB. A `SUB` or a `WATCH` that would pass either limit gets `ERR too-many-names`, unless another error applies. Repeating a subscription or replacing a watch adds nothing, and ending one frees its room.
+- `READ` answers from the latest accepted record alone, whichever rover sent it. A name that its mode, its counts or its version leave out has no current value, and no item.
+- A `READ`'s error is the first that applies of `SUB`'s for its arguments and names, `no-record`, and `data-too-long` (over 1 MiB with the newline). None ends the connection.
+- A `READ`'s reply comes after my lines for the record that it names, and before those for later ones. If I'm already 4 MiB behind, it's answered once those lines have been sent, and doesn't get me dropped.
+- A `READ` isn't a subscription. It takes none of a connection's room for names, and doesn't affect `PLAN`, `STATUS` or any watch.
 - A watch follows every accepted record, from every rover and version, and compares values as they're shown. A rejected record, or one without the field or the repeat, makes it forget nothing.
 - `below-table`, `above-table`, `no-table` and an amount in another unit are `unknown` to `within`. If the new or the last reported value is one of those, `by` reports any difference.
 - A connection has one watch for each form and name. Another `WATCH` replaces it and starts afresh, even if it's the same.
@@ -36,8 +44,8 @@
 - A name is a letter and then letters, digits and underscores, and its case matters. A full name is defined just once in a version, even across modes.
 - A mode or a count is named without its group, and the nearest field of that name is meant.
 - Blocks nest up to 32 deep. A fixed count, or a number of spare bits, is from 1 to 65,536.
-- `SUB`, `UNSUB`, `WATCH` and `UNWATCH` refuse a name that no loaded version has, and `cal` refuses one that none has a table for. Repeating a `SUB`, an `UNSUB` or an `UNWATCH` does no harm.
-- One repeat of a group, such as `wheel[1].current`, can't be subscribed to or watched by itself.
+- `SUB`, `UNSUB`, `WATCH`, `UNWATCH` and `READ` refuse a name that no loaded version has, and `cal` refuses one that none has a table for. Repeating a `SUB`, an `UNSUB` or an `UNWATCH` does no harm.
+- One repeat of a group, such as `wheel[1].current`, can't be subscribed to, watched or read by itself.
 - Subscribers aren't told of a rejected record, except through `STATUS`.
 - `PUBLISH` ends that connection's subscriptions. A blank line is ignored, and any other line that isn't a command ends the connection.
 - A rover's burst of records doesn't keep the other connections waiting until it ends.
@@ -45,6 +53,6 @@
 - A subscriber that closes its sending side is disconnected. A connection that's reset may end partway through a line, so a line only counts once its newline has come.
 - There's room for one connection for each 16 MiB of memory (`STET_MEMORY`, or else the container's or the machine's). Rovers and subscribers share those places, and a quiet one keeps its place. The largest dictionaries need at least 256 MiB.
 - A shutdown answers the whole commands that a client has sent so far, as many as one read takes in, and doesn't wait for any others or for the rest of a record. A command that gets no reply wasn't carried out.
-- Nothing is saved. A restart forgets subscriptions and numbers records from 1 again.
+- Nothing is saved. A restart forgets subscriptions and the latest record, and numbers records from 1 again.
 - The broker won't start, and exits with 2, if the folder or a dictionary can't be read, a dictionary has a mistake, two different ones have the same version, or there are none. A dictionary has to be UTF-8, and can't be a link to a file outside the folder. Comments, spacing and the names of tables don't make two dictionaries different. Hidden files are ignored.
 - A reload only adds versions. If a file has a mistake or would change a loaded version, that's logged and none is added. Changing or removing a version takes a restart.
