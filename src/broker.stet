@@ -240,6 +240,7 @@ fn error_for(refusal: planner.Refusal) -> Text {
     :unknown_name(name) => "ERR unknown-name {name}"
     :no_table(name) => "ERR no-table {name}"
     :wrong_unit(name) => "ERR wrong-unit {name}"
+    :too_many_names => "ERR too-many-names"
   }
 }
 

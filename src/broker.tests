@@ -334,26 +334,46 @@ test "a client that leaves takes its outbox and its interests with it" {
 
 // ## The longest line
 
+// A connection's names are too short to fill a line by themselves, so a group repeats one of them.
+// `lines` are for a dictionary, and `packed` gives the values that `items` has.
+data Filler { lines: Text, names: List<Text>, packed: List<u8>, items: Text }
+
+// Returns fields whose items have exactly `size` bytes. Each item has `state` before its name.
+fn filler(letter: Str, size: Int, state: Str = "") -> Filler {
+  (count, repeated) = (size / 8000, letter.repeat(7900))
+  repeats = List.filled_by(count, i => " {state}{letter}[{i}].{repeated}=0").join("")
+  last = letter.repeat(size - repeats.size - " {state}=0".size)
+  group = if count == 0 { "" } else { "group {letter} {count}\nfield {repeated} u8\nend\n" }
+  Filler {
+    lines: "{group}field {last} u8\n",
+    names: if count == 0 { [last] } else { ["{letter}.{repeated}", last] },
+    packed: List.filled(count + 1, u8(0)),
+    items: "{repeats} {state}{last}=0",
+  }
+}
+
 test "a line may have 1 MiB, whichever of its values goes past that" {
-  // The name sets the line's size. An excess of over 6 bytes is in the value that has it.
+  // An excess of over 6 bytes is in the calibrated value, or before it.
   excess = each(-1, 0, 1, 6, 7, 1 << 20)
-  heat = "h".repeat(1_048_576 + excess - "DATA 2 v2 =1:K end=0\n".size)
+  bulk = filler("b", 1_048_576 + excess - "DATA 2 v2 heat=1:K end=0\n".size)
   var dictionaries = Catalog()
   dictionaries.add(dictionary.parse("version 1\nfield end u8"))
-  dictionaries.add(
-    dictionary.parse("version 2\ntable t K 0:0 1:1\nfield {heat} u4 t\nfield lamp u4\nfield end u8")
-  )
+  others = "table t K 0:0 1:1\nfield heat u4 t\nfield lamp u4\nfield end u8"
+  dictionaries.add(dictionary.parse("version 2\n{bulk.lines}{others}"))
 
   var state = Broker(dictionaries), tx = Tx.for_test()
   (ann, bo) = (state.join(), state.join())
-  for line in ["SUB cal {heat}", "SUB raw end"] { state.run(ann, command.parse(line)) }
+  for line in ["SUB cal heat", "SUB raw {bulk.names.join(" ")} end"] {
+    state.run(ann, command.parse(line))
+  }
+
   state.run(bo, command.parse("SUB raw lamp end"))
   expect state.publish(edit tx, [0, 1, 7]) == :accepted(1)
-  expect state.publish(edit tx, [0, 2, 0x11, 0]) == :accepted(2)
+  expect state.publish(edit tx, [0, 2] + bulk.packed + [0x11, 0]) == :accepted(2)
   expect state.publish(edit tx, [0, 1, 8]) == :accepted(3)
 
   rest = if excess <= 0 {
-    "DATA 2 v2 {heat}=1:K end=0\nDATA 3 v1 end=8\n"
+    "DATA 2 v2{bulk.items} heat=1:K end=0\nDATA 3 v1 end=8\n"
   } else {
     "BYE data-too-long\n"
   }
@@ -365,25 +385,25 @@ test "a line may have 1 MiB, whichever of its values goes past that" {
 
 test "a record's two lines share the 1 MiB, and a subscriber gets both or neither" {
   excess = each(-1, 0, 1, 1 << 20)
-  size = 1_048_576 + excess - "DATA 1 v1 =0\nEVENT 1 v1 ok:=0\n".size
-  data_size = each(1, size / 2, size - 1)
-  (in_data, in_event) = ("d".repeat(data_size), "e".repeat(size - data_size))
+  size = 1_048_576 + excess - "DATA 1 v1\nEVENT 1 v1\n".size
+  data_size = each(" d=0".size, size / 2, size - " ok:e=0".size)
+  (in_data, in_event) = (filler("d", data_size), filler("e", size - data_size, "ok:"))
   var dictionaries = Catalog()
-  dictionaries.add(dictionary.parse("version 1\nfield {in_data} u4\nfield {in_event} u4"))
+  dictionaries.add(dictionary.parse("version 1\n{in_data.lines}{in_event.lines}"))
   var state = Broker(dictionaries), tx = Tx.for_test()
   ann = state.join()
-  for line in ["SUB raw {in_data}", "WATCH raw {in_event} within 0 0"] {
-    state.run(ann, command.parse(line))
-  }
+  commands = in_data.names.map(name => "SUB raw {name}")
+    + in_event.names.map(name => "WATCH raw {name} within 0 0")
+  for line in commands { state.run(ann, command.parse(line)) }
+  expect state.take_output(ann).text == "OK\n".repeat(commands.size)
 
-  expect state.publish(edit tx, [0, 1, 0]) == :accepted(1)
-  rest = if excess <= 0 {
-    "DATA 1 v1 {in_data}=0\nEVENT 1 v1 ok:{in_event}=0\n"
-  } else {
-    "BYE data-too-long\n"
-  }
-
-  expect state.take_output(ann).text == "OK\nOK\n{rest}"
+  expect state.publish(edit tx, [0, 1] + in_data.packed + in_event.packed) == :accepted(1)
+  expect state.take_output(ann).text
+    == if excess <= 0 {
+      "DATA 1 v1{in_data.items}\nEVENT 1 v1{in_event.items}\n"
+    } else {
+      "BYE data-too-long\n"
+    }
 }
 
 // ## The most values

@@ -494,6 +494,67 @@ test "watches end when their client leaves, or starts to publish" {
   })
 }
 
+// ## A connection's names
+
+// Subscribes to the fields from f1 to this one, in as many commands as it takes.
+fn subscribe_up_to(connection: Str, form: Str, last: Int) {
+  names = List.filled_by(last, i => "f{i + 1}")
+  for some_names in names.chunks(1000) { ask(connection, ["SUB {form} {some_names.join(" ")}"]) }
+}
+
+test "a connection may have 8,192 subscriptions and watches in all" {
+  fields = List.filled_by(4097, i => "field f{i + 1} u1 t\n").join("")
+  with_dictionaries([("dicts/1.dict", "version 1\ntable t V 0:0 1:1\n{fields}")], () => {
+    subscribe_up_to("ann", "raw", 4096)
+    subscribe_up_to("ann", "cal", 4095)
+    ask("ann", ["WATCH raw f1", "SUB raw f1", "WATCH raw f1 by 1"])
+    expect send("ann", "SUB cal f4096\n") == "ERR too-many-names\n"
+    expect send("ann", "WATCH cal f1\n") == "ERR too-many-names\n"
+    expect send("ann", "SUB raw f4097 speed\n") == "ERR unknown-name speed\n"
+    expect send("ann", "WATCH cal f1 by 1:A\n") == "ERR wrong-unit f1\n"
+
+    ask("ann", ["UNSUB raw f1"])
+    expect send("ann", "SUB raw f1 f4097\n") == "ERR too-many-names\n"
+    ask("ann", ["SUB cal f4096"])
+
+    // A name that's given twice takes one place.
+    ask("ann", ["UNWATCH raw f1", "SUB raw f4097 f2 f4097"])
+    expect send("ann", "WATCH raw f1\n") == "ERR too-many-names\n"
+  })
+}
+
+// Each has 4,096 letters, so together they have 256 KiB.
+const long_names: List<Text> = List.filled_by(64, i => "x".repeat(i + 1).pad_end(4096, 'y'))
+
+fn with_long_names(scenario: fn()) {
+  fields = long_names.map(name => "field {name} u1\n").join("")
+  with_dictionaries([("dicts/1.dict", "version 1\n{fields}field z u1")], scenario)
+}
+
+test "a connection's names may have 256 KiB in all" {
+  with_long_names(() => {
+    for name in long_names { ask("ann", ["SUB raw {name}"]) }
+    expect send("ann", "SUB raw z\n") == "ERR too-many-names\n"
+    ask("bo", ["SUB raw z"])
+  })
+}
+
+test "a name that's subscribed to and watched counts twice, and a refusal changes nothing" {
+  with_long_names(() => {
+    for name in long_names[..32] { ask("ann", ["SUB raw {name}", "WATCH raw {name}"]) }
+    publish(1, List.filled(9, u8(0)))
+    items = long_names[..32].map(name => " {name}=0").join("")
+    expect receive("ann") == "DATA 1 v1{items}\nEVENT 1 v1{items}\n"
+
+    expect send("ann", "{each("SUB", "WATCH")} raw z\n") == "ERR too-many-names\n"
+    publish(1, List.filled(9, u8(0)))
+    expect receive("ann") == "DATA 2 v1{items}\n"
+
+    ask("ann", ["WATCH raw {long_names[0]} by 1", "UNWATCH raw {long_names[1]}", "SUB raw z"])
+    expect send("ann", "WATCH raw {long_names[1]}\n") == "ERR too-many-names\n"
+  })
+}
+
 // ## Several clients at once
 
 // Connects a rover, and a subscriber named slow that gets 200 KB of each 26-byte record.

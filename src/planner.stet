@@ -3,7 +3,7 @@
 import ./catalog { Catalog }
 import ./dictionary { Version }
 import ./plan { Form, Interest, Interests, Plan, SubscriberId, Wants }
-import ./watch { Rule, Target }
+import ./watch { Rule, Target, Watches }
 
 pub type Planner {
   pub readonly catalog: Frozen<Catalog>,
@@ -42,9 +42,9 @@ pub fn Planner.build_plan(edit self, version: Version) {
 
 // ## Interests
 
-// No version has the field, or none has a table for it, or none has it in a watch's unit. It's most
-// likely a typing mistake.
-pub type Refusal = unknown_name(Text) | no_table(Text) | wrong_unit(Text)
+// No version has the field, or none has a table for it, or none has it in a watch's unit. Those are
+// most likely typing mistakes. Or else the client has no room for more names.
+pub type Refusal = unknown_name(Text) | no_table(Text) | wrong_unit(Text) | too_many_names
 
 pub spec fn Planner.wants(self, id: SubscriberId, interest: Interest) -> Bool {
   @interests.get(id) is some(wanted) and wanted.subscribed.has(interest)
@@ -89,6 +89,7 @@ pub fn Planner.subscribe(edit self, id: SubscriberId, form: Form, names: [Text])
     wanted.add(Interest { name, form })
   }
 
+  check_room(wanted, @wants_of(id).watches)
   @set_wants(id, Wants { ..@wants_of(id), subscribed: Frozen.of(wanted) })
 }
 
@@ -178,6 +179,7 @@ pub fn Planner.set_watch(edit self, id: SubscriberId, target: Target, rule: Rule
   var watches = @wants_of(id).watches.value
   if rule is some(given) {
     watches[Target { ..target, name: @catalog.shared_name(target.name) }] = given
+    check_room(@wants_of(id).subscribed, watches)
   } else {
     watches.swap_remove(target)
   }
@@ -211,6 +213,17 @@ fn Planner.check_names(self, form: Form, names: [Text]) fails Refusal {
       fail :no_table(name)
     }
   }
+}
+
+// A connection's subscriptions and watches share these limits.
+const max_names = 8192
+const max_names_size = 256 << 10
+
+fn check_room(subscribed: Set<Interest>, watches: Watches) fails Refusal {
+  var size = 0
+  for interest in subscribed { size += interest.name.size }
+  for target, _ in watches { size += target.name.size }
+  if subscribed.size + watches.size > max_names or size > max_names_size { fail :too_many_names }
 }
 
 fn no_wants() -> Wants {
