@@ -6,6 +6,7 @@ import shared_state { SharedState, Table, Tx, Visitor }
 import tasks
 import ./catalog { Catalog }
 import ./command { Command }
+import ./current
 import ./dictionary { Dictionary, Field, Version }
 import ./events { Findings, Memories, Memory, Report }
 import ./layout { Index, Reading, Value, as_values, only_kept }
@@ -24,6 +25,7 @@ pub type Broker {
   joined_count: Int = 0,
   accepted_count: Int = 0,
   rejected_count: Int = 0,
+  latest: Frozen<List<u8>>? = none,   // The last accepted record. It's only unpacked for a READ.
   stopped_at: MonotonicTime? = none,  // When it stopped judging records.
 }
   claim every method except [visit_tables] {
@@ -184,6 +186,7 @@ pub fn Broker.run(edit self, id: SubscriberId, given: Command) {
     }
     :watch(target, rule) => set_watch(edit @planner, edit @memories, id, target, rule)
     :unwatch(target) => set_watch(edit @planner, edit @memories, id, target, none)
+    :read(form, names) => @read(form, names)
     :versions => ok(@planner.catalog.versions().map(version => "{version}"))
     :fields(version) => @list_fields(version)
     :plan(version) => @list_planned_fields(version)
@@ -211,6 +214,17 @@ fn set_watch(
 
   memories.start_afresh(id, target)
   "OK"
+}
+
+fn Broker.read(self, form: Form, names: [Text]) -> Text {
+  @planner.check_names(form, names) catch refusal { return error_for(refusal) }
+  bytes = @latest else return "ERR no-record"
+  opened = record.open(bytes) catch _ { panic("an accepted record has a version") }
+  named = @planner.catalog.get(opened.version) else panic("a version is never unloaded")
+  start = "OK {@accepted_count} v{named.version}"
+  room: Size = max_lines_size - start.size - "\n".size
+  items = current.items(named, opened.packed, form, names, room) else return "ERR data-too-long"
+  "{start}{items}"
 }
 
 fn ok(words: [Text]) -> Text { "OK{words.map(word => " {word}").join("")}" }
@@ -300,6 +314,7 @@ pub fn Broker.publish(edit self, edit tx: Tx, bytes: [u8]) -> Verdict {
   }
 
   @accepted_count += 1
+  @latest = Frozen.of(copy bytes)
   stamp = "{@accepted_count} v{decoded.by_plan.version}"
   proof {
     if @planner.catalog.get(u16(256 * bytes[0] + bytes[1])) is some(named) {

@@ -406,6 +406,19 @@ test "a record's two lines share the 1 MiB, and a subscriber gets both or neithe
     }
 }
 
+test "a READ's reply may have 1 MiB, with its newline" {
+  excess = each(-1, 0, 1, 1 << 20)
+  bulk = filler("b", 1_048_576 + excess - "OK 1 v10\n".size)
+  var dictionaries = Catalog()
+  dictionaries.add(dictionary.parse("version 10\n{bulk.lines}"))
+  var state = Broker(dictionaries), tx = Tx.for_test()
+  ann = state.join()
+  expect state.publish(edit tx, [0, 10] + bulk.packed) == :accepted(1)
+  state.run(ann, command.parse("READ raw {bulk.names.join(" ")}"))
+  expect state.take_output(ann).text
+    == if excess <= 0 { "OK 1 v10{bulk.items}\n" } else { "ERR data-too-long\n" }
+}
+
 // ## The most values
 
 test "a record with too many values gives no lines, however long they would be" {

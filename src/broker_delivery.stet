@@ -1,7 +1,8 @@
 // Gives each subscriber its lines for an accepted record.
 part of broker
 
-// A record's DATA and EVENT lines may have this many bytes together, counting their newlines.
+// A record's DATA and EVENT lines may have this many bytes together, counting their newlines. So
+// may a READ's reply.
 const max_lines_size = 1 << 20
 
 type Outboxes = Table<SubscriberId, Outbox>

@@ -10,6 +10,7 @@ pub type Command =
   | unsubscribe(form: Form, names: List<Text>)
   | watch(Target, Rule)
   | unwatch(Target)
+  | read(form: Form, names: List<Text>)
   | versions
   | fields(Version)
   | plan(Version)
@@ -22,7 +23,7 @@ pub fn parse(line: [u8]) -> Command {
   words = (line.utf8() else return :unknown).words().list()
   if parse_words(words) is some(parsed) { return parsed }
   match words {
-    ["SUB" | "UNSUB" | "WATCH" | "UNWATCH", ..] => :bad_arguments
+    ["SUB" | "UNSUB" | "WATCH" | "UNWATCH" | "READ", ..] => :bad_arguments
     ["VERSIONS" | "FIELDS" | "PLAN" | "STATUS" | "PUBLISH", ..] => :bad_arguments
     else => :unknown
   }
@@ -37,6 +38,7 @@ fn parse_words(words: [Str]) -> Command? {
       :watch(target, try parse_rule(target.form, words[3..]))
     }
     ["UNWATCH", form, name] => :unwatch(try parse_target(form, name))
+    ["READ", form, _, ..] => :read(try parse_form(form), words[2..].map(word => copy word))
     ["VERSIONS"] => :versions
     ["FIELDS", version] => :fields(try parse_version(version))
     ["PLAN", version] => :plan(try parse_version(version))

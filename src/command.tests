@@ -5,6 +5,8 @@ test parsed {
   "  SUB\tcal  Tilt g.a_1 "  => :subscribe(:calibrated, ["Tilt", "g.a_1"])
   "UNSUB cal Tilt lamp Tilt" => :unsubscribe(:calibrated, ["Tilt", "lamp", "Tilt"])
   "SUB raw raw cal"          => :subscribe(:raw, ["raw", "cal"])
+  "READ raw tilt"            => :read(:raw, ["tilt"])
+  "READ cal g.a Tilt g.a"    => :read(:calibrated, ["g.a", "Tilt", "g.a"])
   "VERSIONS"                 => :versions
   "FIELDS 0"                 => :fields(0)
   "PLAN 65535"               => :plan(65535)
@@ -16,10 +18,11 @@ test "every name on a long line counts" {
   names = List.filled_by(1000, i => "Name{i}")
   expect parse("SUB raw {names.join(" ")}") == :subscribe(:raw, names)
   expect parse("UNSUB raw {names.join(" ")}") == :unsubscribe(:raw, names)
+  expect parse("READ raw {names.join(" ")}") == :read(:raw, names)
 }
 
 test "a command with the wrong arguments is only an error" {
-  for verb in ["SUB", "UNSUB"] {
+  for verb in ["SUB", "UNSUB", "READ"] {
     for rest in ["", "raw", "cal", "tilt", "RAW tilt"] {
       expect parse("{verb} {rest}") == :bad_arguments
     }

@@ -203,7 +203,7 @@ pub spec fn Planner.spares_others(self, id: SubscriberId, before: Planner) -> Bo
   }
 }
 
-fn Planner.check_names(self, form: Form, names: [Text]) fails Refusal {
+pub fn Planner.check_names(self, form: Form, names: [Text]) fails Refusal {
   claim succeeds == @knows_all(form, names)
 
   for name in names {
