@@ -3,7 +3,7 @@ import net
 import shared_state
 import tasks
 import server/listener
-import ./broker { Shared }
+import ./broker { Shared, Verdict }
 import ./command
 import ./outbox { Ending, Output }
 import ./plan { SubscriberId }
@@ -99,34 +99,43 @@ fn receive_records(edit connection: listener.Connection) {
   connection.idle_timeout = forever  // A rover may be quiet for hours.
   loop {
     connection.mark_idle()
-    bytes = (read_record(edit connection) catch :draining { none }) else break
-    match shared_state.change(Shared, (state, tx) => state.publish(edit tx, bytes)) {
+    match publish_next(edit connection) {
       :accepted(number) => send(edit connection, "OK {number}\n")
       :rejected(reason) => send(edit connection, "ERR {reason.word}\n")
       :too_late => break
     }
 
-    // In a burst the reads never wait, and the other connections still need their turn. read_exact
-    // offers them one too, but parsing the connection's buffer in place wouldn't.
+    // In a burst the reads never wait, and the other connections still need their turn.
     _ = tasks.yield_now()
   }
 
   send(edit connection, Ending.shutting_down.line)
 }
 
-// Returns none at a shutdown.
-fn read_record(edit connection: listener.Connection) -> List<u8>? {
+// The broker copies each record that it accepts, so this only lends it the bytes.
+fn publish_next(edit connection: listener.Connection) -> Verdict {
   if connection.buffered().be16(0) is some(size) and connection.buffered_size() - 2 >= size {
-    connection.skip(2)
-    return connection.read_exact(size)
+    verdict = publish(connection.buffered()[2..2 + Int(size)])
+    connection.skip(2 + Int(size))
+    return verdict
   }
 
+  frame = (gather_frame(edit connection) catch :draining { none }) else return :too_late
+  publish(frame[2..])
+}
+
+fn publish(bytes: [u8]) -> Verdict {
+  shared_state.change(Shared, (state, tx) => state.publish(edit tx, bytes))
+}
+
+// Returns a record with its size before it, or none at a shutdown.
+fn gather_frame(edit connection: listener.Connection) -> List<u8>? {
   // No read is left to wait for the rest of a record. It wouldn't notice a shutdown, and the
   // listener could end it when the subscribers' backlogs leave memory short.
   var frame = List<u8>()
   while not listener.is_stopping() {
     missing = 2 + Int(frame.be16(0) else 0) - frame.size
-    if missing == 0 { return frame.split_off(2) }
+    if missing == 0 { return frame }
 
     timeout = if frame.is_empty() { forever } else { read_timeout }
     match connection.wait_for_input_or(broker.stop_signal, timeout, listener.is_stopping) {
