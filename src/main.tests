@@ -692,6 +692,27 @@ test "a watcher that stops reading is dropped after both of a record's lines" {
   })
 }
 
+test "a READ doesn't get a subscriber dropped, however far behind it is" {
+  // Records 2 to 22 make a whole backlog, and one more is too many with or without a READ.
+  last = each(21, 22, 23)
+  with_long_lines(() => {
+    publish(1, List.filled(26, u8(1)))
+    values = receive("slow").strip_prefix("DATA ") else panic("it's subscribed")
+
+    // The second command waits in the broker for as long as the first one's reply is being sent.
+    begun = send_without_reading("slow", "READ raw g.{"x".repeat(1000)}\nREAD raw n\n")
+    wait(1s)
+    for n in 2..=last { publish(1, List.filled(26, u8(n))) }
+
+    reply = write_bytes_until("slow", [], 30s, _ => false)
+    lines = (begun + reply.bytes().utf8_lossy()).lines()
+    expect lines.size == min(last, 22) + 1 and "{lines[0]}\n" == "OK {values}"
+    for i in 1..lines.size - 1 { expect lines[i].starts_with("DATA {i + 1} v1 g[0].") }
+    expect lines.last() == if last <= 22 { "OK {last} v1 n={last}" } else { "BYE too-slow" }
+    expect reply.is_closed() == (last > 22)
+  })
+}
+
 test "while two rovers publish and others start to watch, a watcher hears of every change" {
   with_rover(() => {
     ask("lander", ["PUBLISH"])

@@ -58,6 +58,8 @@ pub fn Outbox.has_output(self) -> Bool {
   @backlog > 0 or @ending is not none
 }
 
+pub fn Outbox.is_full(self) -> Bool { @backlog >= max_backlog }
+
 // Whether this is what an outbox should be once it has been given a line. The line goes behind all
 // the others, unless the outbox has ended. A line that finds it full ends it.
 pub spec fn Outbox.was_given(self, line: [u8], before: Outbox) -> Bool {
@@ -78,7 +80,7 @@ pub fn Outbox.add(edit self, line: Str) {
   claim if old @ending is not none { identical(self, old self) }
 
   // The new line isn't counted, so that a client that keeps up can be sent one of any size.
-  if @backlog >= max_backlog { @end(:too_slow) }
+  if @is_full() { @end(:too_slow) }
   if @ending is not none { return }
   @backlog += line.size
   @newest.add(line)

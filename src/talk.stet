@@ -50,22 +50,18 @@ fn serve_commands(edit connection: listener.Connection) -> Ending {
   }
 
   member = Member { id: shared_state.change(Shared, (state, _) => state.join()) }
+  var postponed: List<u8>? = none
   loop {
     output = take_output(member.id)
     send(edit connection, output.text)
     if output.ending is some(ending) { return ending }
 
     connection.mark_idle()
-    line = connection.read_line_or(
-      max_line_size,
-      broker.output_signal(member.id),
-      () => listener.is_stopping()
-        or shared_state.read(Shared, state => state.has_output(member.id)),
-    ) catch :draining {
-      none
+    line = postponed.take() else next_line(edit connection, member.id)
+    if line is some(given) and not try_line(edit connection, member.id, given) {
+      postponed = line
+      continue
     }
-
-    if line is some(given) { run_line(edit connection, member.id, given) }
 
     // A shutdown answers the commands that have been read in, and doesn't wait for more.
     if listener.is_stopping() and (line is none or not connection.buffered().has('\n')) {
@@ -77,10 +73,27 @@ fn serve_commands(edit connection: listener.Connection) -> Ending {
   }
 }
 
-fn run_line(edit connection: listener.Connection, id: SubscriberId, line: [u8]) {
-  if line.trim().is_empty() { return }
+// Returns none if there's output to send first, or at a shutdown.
+fn next_line(edit connection: listener.Connection, id: SubscriberId) -> List<u8>? {
+  connection.read_line_or(
+    max_line_size,
+    broker.output_signal(id),
+    () => listener.is_stopping() or shared_state.read(Shared, state => state.has_output(id)),
+  ) catch :draining {
+    none
+  }
+}
 
+// Returns false, and does nothing, if the line has to wait for the client's backlog to be sent.
+fn try_line(edit connection: listener.Connection, id: SubscriberId, line: [u8]) -> Bool {
+  if line.trim().is_empty() { return true }
+
+  // A reply that finds the outbox full ends it, and a READ mustn't cost a subscriber its lines.
   given = command.parse(line)
+  if given is :read(_, _) and shared_state.read(Shared, state => state.is_behind(id)) {
+    return false
+  }
+
   is_subscribed = shared_state.change(Shared, (state, _) => {
     state.run(id, given)
     state.is_subscribed(id)
@@ -88,6 +101,7 @@ fn run_line(edit connection: listener.Connection, id: SubscriberId, line: [u8]) 
 
   // A subscriber may only listen. TCP keepalive drops a dead one.
   connection.idle_timeout = if is_subscribed { forever } else { idle_timeout }
+  true
 }
 
 fn take_output(id: SubscriberId) -> Output {
