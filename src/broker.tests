@@ -276,7 +276,30 @@ fn Watcher.lines_for(edit self, number: Int, version: Int, sent: [Sent]) -> Text
     + if items == "" { "" } else { "EVENT {number} v{version}{items}\n" }
 }
 
-test "each watcher hears of just what it asked about, across versions and commands" (seed: u32) {
+// Reads a few names from any of the versions. `sent` is what the latest record had.
+fn Watcher.check_read(
+  self,
+  edit state: Broker,
+  edit rng: Rng,
+  names: [List<Text>],
+  number: Int,
+  version: Int,
+  sent: [Sent],
+) {
+  form = ["raw", "cal"][rng.below(2)]
+  known = names[..if form == "raw" { 3 } else { 2 }].join([])
+  if known.is_empty() { return }
+  asked = List.filled_by(1 + rng.below(4), _ => known[rng.below(known.size)])
+  items = sent
+    .filter(each => asked.has(each.full_name))
+    .map(each => " {each.label}={shown_in(version, form, each.value)}")
+  state.run(@id, command.parse("READ {form} {asked.join(" ")}"))
+  expect state.take_output(@id).text == "OK {number} v{version}{items.join("")}\n"
+}
+
+test "each watcher hears of just what it asked about, across versions, commands and reads" (
+  seed: u32,
+) {
   var rng = random.new(seed), dictionaries = Catalog()
   var layouts = List<List<Part>>(), names = List<List<Text>>()
   for version in 0..3 {
@@ -308,6 +331,9 @@ test "each watcher hears of just what it asked about, across versions and comman
     for edit watcher in watchers {
       expect state.take_output(watcher.id).text == watcher.lines_for(number, version, rover.sent)
     }
+
+    expect state.publish(edit tx, [0, 3] + bytes[2..]) == :rejected(:unknown_version)
+    watchers[rng.below(3)].check_read(edit state, edit rng, names, number, version, rover.sent)
   }
 }
 

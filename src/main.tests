@@ -747,6 +747,39 @@ fn changes_in(lamps: [Int], first: Int, end: Int) -> Text {
   lines
 }
 
+test "while two rovers publish, each READ's reply follows just the lines up to its record" {
+  with_rover(() => {
+    ask("lander", ["PUBLISH"])
+    publish(2, [0, 9])
+    for name in ["ann", "bo"] { ask(name, ["SUB raw lamp"]) }
+    reads = copy "READ raw lamp\n".repeat(2).bytes
+    requests = [
+      ("rover", framed(2, [0, 1]) + framed(2, [0, 1])),
+      ("lander", framed(2, [0, 2])),
+      ("ann", reads),
+      ("bo", reads),
+    ]
+    replies = simulate(only: [], () => tasks.map(requests, ((name, bytes)) => send(name, bytes)))
+    expect (replies[0] + replies[1]).lines().sorted() == ["OK 2", "OK 3", "OK 4"]
+
+    // The lander's reply says which of the records was its own.
+    stamped = List.filled_by(4, i => {
+      lamp = if i == 0 { 9 } else if replies[1] == "OK {i + 1}\n" { 2 } else { 1 }
+      "{i + 1} v2 lamp={lamp}"
+    })
+
+    for received in replies[2..] {
+      var number = 1
+      for line in received.lines() {
+        if line.starts_with("DATA ") { number += 1 }
+        expect line.cut(' ').1 == stamped[number - 1]
+      }
+
+      expect number == 4 and received.count("OK ") == 2
+    }
+  })
+}
+
 test "a subscriber whose line would be too long is told so, and costs nobody else anything" {
   long_name = "x".repeat(8000)
   scenarios.run(
@@ -919,6 +952,26 @@ test "at a shutdown, a watcher that's behind gets all its events before the good
       },
     )
     expect received == expected + goodbye
+  })
+}
+
+test "at a shutdown, READs that have been read in are answered, even behind a whole backlog" {
+  with_long_lines(() => {
+    publish(1, List.filled(26, u8(1)))
+    expect receive("slow").starts_with("DATA 1 ")
+    begun = send_without_reading("slow", "READ raw g.{"x".repeat(1000)}\nREAD raw n\n")
+    wait(1s)
+    for n in 2..=22 { publish(1, List.filled(26, u8(n))) }
+
+    (_, received) = tasks.all(
+      () => send_sigterm(),
+      () => {
+        _ = tasks.sleep(1s)
+        receive_to_end("slow")
+      },
+    )
+    expect (begun + received).lines().size == 24
+    expect received.ends_with("\nOK 22 v1 n=22\n{goodbye}")
   })
 }
 
