@@ -432,6 +432,29 @@ test "a record's two lines share the 1 MiB, and a subscriber gets both or neithe
     }
 }
 
+test "a subscriber that's too far behind is still told if its lines would be too long" {
+  (excess, watch_line) = (each(0, 1), each("", "EVENT 6 v1 e=1\n"))
+  bulk = filler("b", 1_048_576 + excess - "DATA 6 v1\n".size - watch_line.size)
+  earlier = filler("c", 1_000_000)
+  var dictionaries = Catalog()
+  dictionaries.add(dictionary.parse("version 1\n{bulk.lines}field e u8"))
+  dictionaries.add(dictionary.parse("version 2\n{earlier.lines}"))
+  var state = Broker(dictionaries), tx = Tx.for_test()
+  ann = state.join()
+  for name in bulk.names + earlier.names { state.run(ann, command.parse("SUB raw {name}")) }
+  if watch_line != "" { state.run(ann, command.parse("WATCH raw e")) }
+  _ = state.take_output(ann)
+
+  for n in 1..=5 {
+    expect state.publish(edit tx, [0, 2] + earlier.packed) == :accepted(n)
+  }
+
+  expect state.publish(edit tx, [0, 1] + bulk.packed + [1]) == :accepted(6)
+  lines = List.filled_by(5, i => "DATA {i + 1} v2{earlier.items}\n").join("")
+  expect state.take_output(ann).text
+    == lines + if excess == 0 { "BYE too-slow\n" } else { "BYE data-too-long\n" }
+}
+
 test "a READ's reply may have 1 MiB, with its newline" {
   excess = each(-1, 0, 1, 1 << 20)
   bulk = filler("b", 1_048_576 + excess - "OK 1 v10\n".size)

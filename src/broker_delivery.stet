@@ -28,9 +28,14 @@ fn deliver(
   }
 
   room: Size = max_lines_size - "DATA \n".size - stamp.size
-  shares = decoded.by_plan.shares(decoded.readings, room, proof_only(interests))
+  shares = decoded.by_plan.shares(
+    decoded.readings,
+    room,
+    id => outboxes.at(id).is_full(),
+    proof_only(interests),
+  )
   watched = decoded.by_plan.watched(decoded.readings, proof_only(interests))
-  for position, share in shares {
+  for position, share in take shares {
     invariant every id: SubscriberId {
       if interests.position(id) is some(at) and at < position {
         was_told(
@@ -118,7 +123,7 @@ fn both_lines(stamp: Str, share: Share, report: Report) -> Text? {
   items = report.items else return none
   data_line = if values.is_empty() { "" } else { "DATA {stamp}{values}\n" }
   lines = "{data_line}EVENT {stamp}{items}\n"
-  if lines.size <= max_lines_size { lines } else { none }
+  if share.dropped_size + lines.size <= max_lines_size { lines } else { none }
 }
 
 // Gives a subscriber that has no events its DATA line, if it has one.

@@ -9,7 +9,7 @@ pub fn items(named: Dictionary, packed: [u8], form: Form, names: [Text], room: S
   interests = one_subscriber(form, names)
   own = Plan(named, interests)
   readings = own.layout.unpack(packed) catch _ { panic("an accepted record fits its layout") }
-  own.shares(readings, room, proof_only(interests))[0].values
+  own.shares(readings, room, _ => false, proof_only(interests))[0].values
 }
 
 fn one_subscriber(form: Form, names: [Text]) -> Interests {

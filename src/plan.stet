@@ -175,8 +175,12 @@ fn add_to_each(edit lists: Map<Size, List<Index>>, keys: [Size], item: Index) {
 }
 
 // One subscriber's part of a record, or none if there's no room for it. Each value in it has a
-// space before it.
-pub data Share { subscriber: SubscriberId, values: Text? }
+// space before it. If the subscriber's outbox is full, the line will be refused and only its size
+// matters, so `values` may lack the first `dropped_size` bytes.
+pub data Share { subscriber: SubscriberId, values: Text?, dropped_size: Size = 0 }
+
+// A full broker has no room for a long share beside each full outbox.
+const size_to_drop = 16 << 10
 
 // Whether the share has this text, or else has none because the text is too long.
 pub spec fn Share.holds(self, text: [u8], room: Int) -> Bool {
@@ -187,11 +191,16 @@ pub spec fn Share.holds(self, text: [u8], room: Int) -> Bool {
   }
 }
 
-fn Share.add(edit self, item: Str, room: Size) {
+fn Share.add(edit self, item: Str, room: Size, is_full: pure fn(SubscriberId) -> Bool) {
   edit values = @values else return
-  if item.size > room - values.size {
+  if item.size > room - @dropped_size - values.size {
     @values = none
     return
+  }
+
+  if values.size < size_to_drop <= values.size + item.size and is_full(@subscriber) {
+    @dropped_size += values.size
+    values.clear()
   }
 
   // Left to grow by doubling, a long share could take twice its room.
@@ -206,6 +215,7 @@ pub fn Plan.shares(
   self,
   readings: [Reading],
   room: Size,
+  is_full: pure fn(SubscriberId) -> Bool,
   interests: ProofOnly<Interests>,
 ) -> List<Share> {
   proved require @serves(interests), room <= 1 << 20
@@ -235,8 +245,17 @@ pub fn Plan.shares(
     }
 
     (audience, field) = (@audiences[reading.field], @fields[reading.field])
-    hand_out(edit shares, audience.raw, edit item, field, reading, :raw, room)
-    hand_out(edit shares, audience.calibrated, edit item, field, reading, :calibrated, room)
+    hand_out(edit shares, audience.raw, edit item, field, reading, :raw, room, is_full)
+    hand_out(
+      edit shares,
+      audience.calibrated,
+      edit item,
+      field,
+      reading,
+      :calibrated,
+      room,
+      is_full,
+    )
   }
 
   shares
@@ -251,6 +270,7 @@ inline fn hand_out(
   reading: Reading,
   form: Form,
   room: Size,
+  is_full: pure fn(SubscriberId) -> Bool,
 ) {
   spec added = item_text(reading.as_value(), field, form)
   proved require every position: Size { positions.count_of(position) <= 1 }
@@ -258,7 +278,7 @@ inline fn hand_out(
 
   if positions.all(position => shares[position].values is none) { return }
   write_item(edit item, field, reading, form)
-  for position in positions { shares[position].add(item, room) }
+  for position in positions { shares[position].add(item, room, is_full) }
 }
 
 spec fn has_added(

@@ -38,15 +38,19 @@ def event(number):
 
 
 @contextlib.contextmanager
-def stalled_watchers(places):
+def stalled_watchers(places, other_fields="", other_commands=()):
     """Yields the rover after 11 records, and a function that reads the rest of a watcher's lines.
 
     Each watcher remembers as much as it may, and has two whole backlogs. No outbox has ended yet.
     """
-    with broker_with_rover(DICTIONARY, places) as (rover, stack):
+    with broker_with_rover(DICTIONARY + other_fields, places) as (rover, stack):
         commands = f"WATCH cal {GROUPS}{WATCHED}\nSUB raw {GROUPS}{SUBSCRIBED}"
         watchers, replies = zip(*(connect(stack, commands) for _ in range(places - 1)))
         assert set(replies) == {b"OK\n"} == {watcher.readline() for watcher in watchers}
+        for watcher in watchers:
+            watcher.write("".join(f"{command}\n" for command in other_commands).encode())
+            watcher.flush()
+            assert all(watcher.readline() == b"OK\n" for _ in other_commands)
 
         # Five lines build up behind the first. Once they're being sent, so do another five.
         for number in range(1, 7):
@@ -74,10 +78,11 @@ def the_largest_record_leaves_the_rover_alone(places):
         assert read_rest() == b"BYE too-many-values\n"
 
 
-os.mkdir("dicts")
-for places in [2, 16, 64]:
-    records_that_change_every_value_leave_the_rover_alone(places)
+if __name__ == "__main__":
+    os.mkdir("dicts")
+    for places in [2, 16, 64]:
+        records_that_change_every_value_leave_the_rover_alone(places)
 
-# README.md says that this needs 256 MiB, which is 16 places.
-for places in [16, 64]:
-    the_largest_record_leaves_the_rover_alone(places)
+    # README.md says that this needs 256 MiB, which is 16 places.
+    for places in [16, 64]:
+        the_largest_record_leaves_the_rover_alone(places)
