@@ -56,6 +56,17 @@ pub fn Catalog.shared_name(self, name: Str) -> Frozen<Text> {
   panic("the name has been checked")
 }
 
+// The same, for the unit that some version gives the field.
+pub fn Catalog.shared_unit(self, name: Str, unit: Unit) -> Unit {
+  claim result == unit
+
+  for _, each in @dictionaries {
+    if each.field_named(name)?.calibration?.unit is some(own) and own == unit { return own }
+  }
+
+  panic("the unit has been checked")
+}
+
 // Adding the same dictionary again does nothing.
 pub fn Catalog.add(edit self, added: Dictionary) fails Conflict {
   // A version never changes its meaning, and no other version is affected.

@@ -178,7 +178,9 @@ pub fn Planner.set_watch(edit self, id: SubscriberId, target: Target, rule: Rule
 
   var watches = @wants_of(id).watches.value
   if rule is some(given) {
-    watches[Target { ..target, name: @catalog.shared_name(target.name) }] = given
+    name = @catalog.shared_name(target.name)
+    shared_unit = given.unit().map(unit => @catalog.shared_unit(name, unit))
+    watches[Target { ..target, name }] = given.with_unit(shared_unit)
     check_room(@wants_of(id).subscribed, watches)
   } else {
     watches.swap_remove(target)

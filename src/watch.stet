@@ -56,6 +56,14 @@ pub fn Rule.unit(self) -> Unit? {
   }
 }
 
+pub fn Rule.with_unit(self, unit: Unit?) -> Rule {
+  match self {
+    :any_change => :any_change
+    :by_step(step, _) => :by_step(step, unit)
+    :within_limits(low, high, _) => :within_limits(low, high, unit)
+  }
+}
+
 pub type State = low | ok | high | unknown
 
 // Only a rule with limits gives a sample a state.
