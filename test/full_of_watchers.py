@@ -38,14 +38,15 @@ def event(number):
 
 
 @contextlib.contextmanager
-def stalled_watchers(places, other_fields="", other_commands=()):
+def stalled_watchers(places, other_fields="", other_commands=(), free_places=0):
     """Yields the rover after 11 records, and a function that reads the rest of a watcher's lines.
 
     Each watcher remembers as much as it may, and has two whole backlogs. No outbox has ended yet.
     """
     with broker_with_rover(DICTIONARY + other_fields, places) as (rover, stack):
         commands = f"WATCH cal {GROUPS}{WATCHED}\nSUB raw {GROUPS}{SUBSCRIBED}"
-        watchers, replies = zip(*(connect(stack, commands) for _ in range(places - 1)))
+        count = places - 1 - free_places
+        watchers, replies = zip(*(connect(stack, commands) for _ in range(count)))
         assert set(replies) == {b"OK\n"} == {watcher.readline() for watcher in watchers}
         for watcher in watchers:
             watcher.write("".join(f"{command}\n" for command in other_commands).encode())

@@ -72,6 +72,30 @@ def the_largest_record_with_the_most_values():
     assert values_of(ann.read()) == expected and values_of(bo.read()) == expected
 
 
+def reading_the_largest_record():
+    count = 8188 * 8
+    [reply] = publish([framed(2, (count, 16), (-1, count))])
+    ann = Client("STATUS")
+    items = " ".join(f"g[{i}].bit=-1" for i in range(count))
+    longest_command = "READ raw" + " g.bit" * 1364
+    assert len(longest_command) == 8192
+    assert ann.ask(longest_command) == f"{reply} v2 {items}"
+
+
+def a_burst_of_reads_leaves_the_rover_its_turn():
+    # As in two_bursts_take_turns, the broker is paused until both bursts have arrived.
+    publish([framed(4, (0, 8 + 32))])
+    ann, rover = Client("STATUS"), Client("PUBLISH")
+    server.send_signal(signal.SIGSTOP)
+    os.waitpid(server.pid, os.WUNTRACED)
+    ann.socket.sendall(b"READ raw m\n" * 200)
+    rover.socket.sendall(framed(4, (0, 8 + 32)) * 200)
+
+    server.send_signal(signal.SIGCONT)
+    read, accepted = ([int(each.read().split()[1]) for _ in range(200)] for each in [ann, rover])
+    assert read == sorted(read) and any(accepted[0] <= number < accepted[-1] for number in read)
+
+
 def wide_record(n):
     return framed(3, *((n + i, 13) for i in range(200)))
 
@@ -184,6 +208,8 @@ try:
     for check in [
         the_sample_dictionary,
         the_largest_record_with_the_most_values,
+        reading_the_largest_record,
+        a_burst_of_reads_leaves_the_rover_its_turn,
         many_subscribers,
         many_watchers,
         a_watcher_that_remembers_all_that_it_may,
