@@ -113,7 +113,7 @@ pub fn Broker.has_output(self, id: SubscriberId) -> Bool {
 }
 
 // Whether the client's outbox is full.
-pub fn Broker.is_behind(self, id: SubscriberId) -> Bool { @outboxes.at(id).is_full() }
+pub fn Broker.is_behind(self, id: SubscriberId) -> Bool { is_full(@outboxes, id) }
 
 pub fn Broker.take_output(edit self, id: SubscriberId) -> Output {
   claim (old @outboxes).get(id) is some(before)

@@ -31,7 +31,7 @@ fn deliver(
   shares = decoded.by_plan.shares(
     decoded.readings,
     room,
-    id => outboxes.at(id).is_full(),
+    id => is_full(outboxes, id),
     proof_only(interests),
   )
   watched = decoded.by_plan.watched(decoded.readings, proof_only(interests))
@@ -69,6 +69,10 @@ fn deliver(
   }
 }
 
+fn is_full(outboxes: Outboxes, id: SubscriberId) -> Bool {
+  outboxes.get(id) is some(own) and own.is_full()
+}
+
 // `watched` has the positions of the readings that the subscriber watches.
 fn tell_watcher(
   edit outboxes: Outboxes,
@@ -81,7 +85,7 @@ fn tell_watcher(
   watched: [Index],
 ) {
   spec text = wanted_text(as_values(decoded.readings), decoded.by_plan.fields, wanted.subscribed)
-  claim if is_share_of(share, stamp.bytes, text) {
+  claim if is_share_of(share, stamp.bytes, text, old outboxes) {
     (old memories).get(share.subscriber) is some(before)
       and was_told(
         client(share.subscriber, outboxes, memories),

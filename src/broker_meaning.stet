@@ -31,8 +31,8 @@ spec fn Broker.spares_others(self, id: SubscriberId, before: Broker) -> Bool {
     and @memories.spares_others(id, before.memories)
 }
 
-// If all the names are known, the interests have been set and the reply is OK. Otherwise nothing
-// has changed, and the reply is an error.
+// If all the names are known, and there's room for any new ones, the interests have been set and
+// the reply is OK. Otherwise nothing has changed, and the reply is an error.
 spec fn Broker.has_tried_to_set(
   self,
   id: SubscriberId,
@@ -41,7 +41,13 @@ spec fn Broker.has_tried_to_set(
   is_wanted: Bool,
   before: Broker,
 ) -> Bool {
-  if before.planner.knows_all(form, names) {
+  is_allowed = if is_wanted {
+    before.planner.can_subscribe(id, form, names)
+  } else {
+    before.planner.knows_all(form, names)
+  }
+
+  if is_allowed {
     @planner.has_set(id, form, names, is_wanted, before.planner.value) and @has_said_ok(id, before)
   } else {
     @has_refused(id, before)
@@ -56,7 +62,7 @@ spec fn Broker.has_tried_to_watch(
   rule: Rule?,
   before: Broker,
 ) -> Bool {
-  if before.planner.allows(target, rule) {
+  if before.planner.allows(id, target, rule) {
     @planner.has_set_watch(id, target, rule, before.planner.value)
       and @memories.get(id) is some(own)
       and own.has_forgotten(target, before.memories.get(id))
@@ -158,10 +164,11 @@ spec fn was_ended(outbox: Outbox?, reason: Ending, before: Outbox?) -> Bool {
     and later.ending == (earlier.ending else reason)
 }
 
-// Whether the share has this text, unless that makes a DATA line of over 1 MiB.
-spec fn is_share_of(share: Share, stamp: [u8], text: [u8]) -> Bool {
+// Whether the share has this text, unless that makes a DATA line of over 1 MiB. For a full outbox,
+// its size will do.
+spec fn is_share_of(share: Share, stamp: [u8], text: [u8], outboxes: Outboxes) -> Bool {
   room = 1_048_576 - "DATA \n".size - stamp.size
-  room >= 0 and share.holds(text, room)
+  room >= 0 and share.holds(text, room, is_full(outboxes, share.subscriber))
 }
 
 spec fn spares_other_outboxes(id: SubscriberId, outboxes: Outboxes, before: Outboxes) -> Bool {

@@ -5,6 +5,8 @@ import ./plan { Form, Interest, Interests, Plan, SubscriberId, Wants }
 // Returns the items that a subscriber to these names would get of a record, each with a space
 // before it. Returns none if they'd have over `room` bytes.
 pub fn items(named: Dictionary, packed: [u8], form: Form, names: [Text], room: Size) -> Text? {
+  proved require room <= 1 << 20
+
   // The reader has a plan of its own, so the subscribers' plans stay as they are.
   interests = one_subscriber(form, names)
   own = Plan(named, interests)

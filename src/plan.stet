@@ -182,10 +182,13 @@ pub data Share { subscriber: SubscriberId, values: Text?, dropped_size: Size = 0
 // A full broker has no room for a long share beside each full outbox.
 const size_to_drop = 16 << 10
 
-// Whether the share has this text, or else has none because the text is too long.
-pub spec fn Share.holds(self, text: [u8], room: Int) -> Bool {
+// Whether the share has this text, or just its size if that's allowed, or else has none because the
+// text is too long.
+pub spec fn Share.holds(self, text: [u8], room: Int, may_drop: Bool) -> Bool {
   if @values is some(values) {
-    values.bytes == text and text.size <= room
+    @dropped_size + values.size == text.size
+      and text.size <= room
+      and if @dropped_size == 0 { values.bytes == text } else { may_drop and not values.is_empty() }
   } else {
     text.size > room
   }
@@ -226,6 +229,7 @@ pub fn Plan.shares(
       and share.holds(
         wanted_text(as_values(readings), @fields, interests.values()[position].subscribed),
         room,
+        is_full(share.subscriber),
       )
   }
 
@@ -241,6 +245,7 @@ pub fn Plan.shares(
         and share.holds(
           wanted_text(as_values(readings[..i]), @fields, interests.values()[position].subscribed),
           room,
+          is_full(share.subscriber),
         )
     }
 
@@ -275,6 +280,9 @@ inline fn hand_out(
   spec added = item_text(reading.as_value(), field, form)
   proved require every position: Size { positions.count_of(position) <= 1 }
   claim has_added(shares, old shares, positions, added, room)
+  claim every position, share in shares {
+    share.dropped_size == (old shares)[position].dropped_size or is_full(share.subscriber)
+  }
 
   if positions.all(position => shares[position].values is none) { return }
   write_item(edit item, field, reading, form)
@@ -292,12 +300,21 @@ spec fn has_added(
     if position < shares.size {
       shares[position].subscriber == before[position].subscriber
         and if positions.count_of(position) > 0 and before[position].values is some(values) {
-          shares[position].holds(values.bytes + item, room)
+          shares[position].has_grown(before[position].dropped_size, values.bytes, item, room)
         } else {
-          shares[position].values == before[position].values
+          shares[position] == before[position]
         }
     }
   }
+}
+
+// Whether the item has gone behind the values that the share had, or in their place, or else the
+// share has been given up.
+spec fn Share.has_grown(self, dropped_size: Int, values: [u8], item: [u8], room: Int) -> Bool {
+  if dropped_size + values.size + item.size > room { return @values is none }
+  @values is some(now)
+    and ((@dropped_size == dropped_size and now.bytes == values + item)
+      or (@dropped_size == dropped_size + values.size and now.bytes == item))
 }
 
 fn write_item(edit text: Text, field: Field, reading: Reading, form: Form) {

@@ -18,6 +18,9 @@ pub type Planner {
   // A client that wants nothing isn't a subscriber.
   claim every _, wanted in @interests { not wanted.is_empty() }
 
+  // No client ever has too many names.
+  claim every _, wanted in @interests { has_room(wanted.subscribed, wanted.watches, []) }
+
 pub fn Planner.new(take dictionaries: Catalog) -> Planner {
   claim result.interests.is_empty()
 
@@ -74,17 +77,36 @@ spec fn is_named(interest: Interest, form: Form, names: [Text]) -> Bool {
   interest.form == form and names.has(interest.name)
 }
 
+pub spec fn Planner.can_subscribe(self, id: SubscriberId, form: Form, names: [Text]) -> Bool {
+  own = @wants_of(id)
+  @knows_all(form, names)
+    and has_room(own.subscribed, own.watches, new_names(own.subscribed, form, names))
+}
+
+// Each of the names that isn't yet subscribed to in this form, once.
+spec fn new_names(subscribed: Set<Interest>, form: Form, names: [Text]) -> [Text] {
+  name = names.last() else return []
+  earlier = names[..names.size - 1]
+  is_new = not subscribed.has(Interest { name, form }) and not earlier.has(name)
+  new_names(subscribed, form, earlier) + if is_new { [name] } else { [] }
+}
+
 pub fn Planner.subscribe(edit self, id: SubscriberId, form: Form, names: [Text]) fails Refusal {
-  claim succeeds == (old self).knows_all(form, names)
+  claim succeeds == (old self).can_subscribe(id, form, names)
   claim if succeeds { @has_set(id, form, names, true, old self) } else { identical(self, old self) }
   claim @spares_others(id, old self) and identical(@catalog, old @catalog)
 
   @check_names(form, names)
   var wanted = @wants_of(id).subscribed.value
+  spec before = wanted
   for i, name in names {
     invariant every interest: Interest {
       wanted.has(interest) == (@wants(id, interest) or is_named(interest, form, names[..i]))
     }
+
+    invariant wanted.size == before.size + new_names(before, form, names[..i]).size
+    invariant subscribed_size(wanted)
+      == subscribed_size(before) + new_names(before, form, names[..i]).sum(added => added.size)
 
     wanted.add(Interest { name, form })
   }
@@ -110,6 +132,8 @@ pub fn Planner.unsubscribe(edit self, id: SubscriberId, form: Form, names: [Text
       wanted.has(interest) == (@wants(id, interest) and not is_named(interest, form, names[..i]))
     }
 
+    invariant has_room(wanted, @wants_of(id).watches, [])
+
     wanted.swap_remove(Interest { name, form })
   }
 
@@ -132,8 +156,12 @@ spec fn Planner.has_same_watches(self, before: Planner) -> Bool {
   }
 }
 
-pub spec fn Planner.allows(self, target: Target, rule: Rule?) -> Bool {
+pub spec fn Planner.allows(self, id: SubscriberId, target: Target, rule: Rule?) -> Bool {
+  own = @wants_of(id)
   @catalog.offers(target.name, needs_table: target.form is :calibrated)
+    and (rule is none
+      or own.watches.has(target)
+      or has_room(own.subscribed, own.watches, [target.name.value]))
     and if rule is some(given) and given.unit() is some(unit) {
       @catalog.offers_in(target.name, unit)
     } else {
@@ -161,7 +189,7 @@ pub spec fn Planner.has_set_watch(
 
 // Starts or replaces a watch, or ends it if there's no rule.
 pub fn Planner.set_watch(edit self, id: SubscriberId, target: Target, rule: Rule?) fails Refusal {
-  claim succeeds == (old self).allows(target, rule)
+  claim succeeds == (old self).allows(id, target, rule)
   claim if succeeds {
     @has_set_watch(id, target, rule, old self)
   } else {
@@ -221,7 +249,22 @@ pub fn Planner.check_names(self, form: Form, names: [Text]) fails Refusal {
 const max_names = 8192
 const max_names_size = 256 << 10
 
+// Whether a client could have these subscriptions and watches, and one for each added name too.
+spec fn has_room(subscribed: Set<Interest>, watches: Watches, added: [Text]) -> Bool {
+  subscribed.size + watches.size + added.size <= 8192
+    and subscribed_size(subscribed) + watched_size(watches) + added.sum(name => name.size)
+      <= 262_144
+}
+
+spec fn subscribed_size(subscribed: Set<Interest>) -> Int {
+  subscribed.keys().sum(interest => interest.name.size)
+}
+
+spec fn watched_size(watches: Watches) -> Int { watches.keys().sum(target => target.name.size) }
+
 fn check_room(subscribed: Set<Interest>, watches: Watches) fails Refusal {
+  claim succeeds == has_room(subscribed, watches, [])
+
   var size = 0
   for interest in subscribed { size += interest.name.size }
   for target, _ in watches { size += target.name.size }
@@ -235,6 +278,7 @@ fn no_wants() -> Wants {
 fn Planner.wants_of(self, id: SubscriberId) -> Wants { @interests.get(id) else no_wants() }
 
 fn Planner.set_wants(edit self, id: SubscriberId, take wanted: Wants) {
+  proved require has_room(wanted.subscribed, wanted.watches, [])
   claim every interest: Interest { @wants(id, interest) == wanted.subscribed.has(interest) }
   claim every target: Target { @rule_for(id, target) == wanted.watches.get(target) }
   claim @interests.has(id) == not wanted.is_empty()
