@@ -43,6 +43,11 @@ pub type Broker {
     }
   }
 
+  // Only a record changes what there is to read.
+  claim every method except [publish] {
+    identical(@latest, old @latest) and @accepted_count == old @accepted_count
+  }
+
 fn Broker.visit_tables(edit self, edit visitor: Visitor) {
   @outboxes.visit_with_rows(edit visitor, Outbox.visit_tables)
   @memories.visit_tables(edit visitor)
@@ -50,6 +55,7 @@ fn Broker.visit_tables(edit self, edit visitor: Visitor) {
 
 fn Broker.new(take dictionaries: Catalog) -> Broker {
   claim result.is_sound() and result.is_stopped_if_said_so() and result.stopped_at is none
+  claim result.latest is none
 
   Broker { planner: Frozen.of(Planner(dictionaries)) }
 }
@@ -174,6 +180,17 @@ pub fn Broker.run(edit self, id: SubscriberId, given: Command) {
 
   // Only a WATCH or an UNWATCH makes a watch forget anything.
   claim given is :watch(_, _) | :unwatch(_) or identical(@memories, old @memories)
+
+  // A READ is answered from the latest record, and changes nothing but the reader's own outbox.
+  claim if given is :read(form, names) {
+    @has_answered(id, form, names, old self)
+      and identical(self, Broker { ..old self, outboxes: @outboxes })
+  }
+
+  // Nor does it ever cut off a reader that isn't already a whole backlog behind.
+  claim if given is :read(_, _) and not (old self).is_behind(id) {
+    @outboxes.get(id)?.ending == (old @outboxes).get(id)?.ending
+  }
 
   // No command loses a line that's waiting, or gets ahead of one.
   claim (old @outboxes).get(id) is some(before)
@@ -309,6 +326,13 @@ pub fn Broker.publish(edit self, edit tx: Tx, bytes: [u8]) -> Verdict {
   claim if result is :accepted(number) { number == @accepted_count }
   claim identical(@planner.interests, old @planner.interests)
     and identical(@planner.catalog, old @planner.catalog)
+
+  // A reader gets the record that has the latest number, and never one that was rejected.
+  claim if result is :accepted(_) {
+    @latest is some(kept) and kept.value == bytes
+  } else {
+    identical(@latest, old @latest)
+  }
 
   if @stopped_at is not none { return :too_late }
   decoded = @decode(bytes) catch reason {

@@ -48,7 +48,8 @@ spec fn Broker.has_tried_to_set(
   }
 
   if is_allowed {
-    @planner.has_set(id, form, names, is_wanted, before.planner.value) and @has_said_ok(id, before)
+    @planner.has_set(id, form, names, is_wanted, before.planner.value)
+      and @has_said(id, "OK\n".bytes, before)
   } else {
     @has_refused(id, before)
   }
@@ -66,16 +67,36 @@ spec fn Broker.has_tried_to_watch(
     @planner.has_set_watch(id, target, rule, before.planner.value)
       and @memories.get(id) is some(own)
       and own.has_forgotten(target, before.memories.get(id))
-      and @has_said_ok(id, before)
+      and @has_said(id, "OK\n".bytes, before)
   } else {
     @has_refused(id, before)
   }
 }
 
-spec fn Broker.has_said_ok(self, id: SubscriberId, before: Broker) -> Bool {
+// Whether the client has been given a READ's reply, or else the first error that applies.
+spec fn Broker.has_answered(
+  self,
+  id: SubscriberId,
+  form: Form,
+  names: [Text],
+  before: Broker,
+) -> Bool {
+  if not before.planner.knows_all(form, names) { return @has_refused(id, before) }
+  bytes = before.latest else return @has_said(id, "ERR no-record\n".bytes, before)
+  if bytes.size < 2 { return false }
+  named = before.planner.catalog.get(u16(256 * bytes[0] + bytes[1])) else return false
+  values = named.layout.meaning(bytes[2..]).values
+  reply = "OK ".bytes
+    + stamp_of(before.accepted_count, named.version)
+    + current.text_of(values, named.fields, form, names)
+    + ['\n']
+  @has_said(id, if reply.size <= 1_048_576 { reply } else { "ERR data-too-long\n".bytes }, before)
+}
+
+spec fn Broker.has_said(self, id: SubscriberId, reply: [u8], before: Broker) -> Bool {
   before.outboxes.get(id) is some(earlier)
     and @outboxes.get(id) is some(later)
-    and later.was_given("OK\n", earlier)
+    and later.was_given(reply, earlier)
 }
 
 spec fn Broker.has_refused(self, id: SubscriberId, before: Broker) -> Bool {
