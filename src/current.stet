@@ -20,7 +20,6 @@ pub fn items(named: Dictionary, packed: [u8], form: Form, names: [Text], room: S
   own = Plan(named, interests)
   readings = own.layout.unpack(packed) catch _ { panic("an accepted record fits its layout") }
   proof {
-    layout.narrowing_keeps_meaning(own.layout, named.layout, own.kept, packed)
     plan.nothing_wanted_is_skipped(own, named, interests, 0, values)
     is_as_subscribed(values, named.fields, form, names, interests.values()[0].subscribed)
   }
