@@ -2,6 +2,7 @@
 
 ## Open questions
 - **Should `READ` give a field's last known value when the latest record lacks it?** The ticket doesn't say what makes a value current. Here it's only what the latest accepted record has, so once the rover has parked, `READ raw wheel.current` has no items. An older value would go out under the number and version of a record that doesn't have it, which breaks rule 2. To give one, the reply would have to say which record each item came from.
+- **Is 256 MiB an acceptable minimum for a full broker whose clients have all the names that they may?** At 32 to 80 MiB, with 8,192 names and two backlogs of 1 MiB lines in every place, the rover is reset, which breaks rule 4. It isn't at 96 MiB or more. README.md asks for 256 MiB, as it does for the largest dictionaries. The other cure is fewer places in a small broker.
 
 ## Rules that must always hold
 1. A raw value is exactly what the record's bits say, whatever its sign, width or position.
@@ -51,7 +52,7 @@
 - A rover's burst of records doesn't keep the other connections waiting until it ends.
 - A client with no subscriptions is dropped after 10 quiet minutes. Anyone is dropped after 60 s of silence partway through a line or a record, or 60 s without reading what's being sent.
 - A subscriber that closes its sending side is disconnected. A connection that's reset may end partway through a line, so a line only counts once its newline has come.
-- There's room for one connection for each 16 MiB of memory (`STET_MEMORY`, or else the container's or the machine's). Rovers and subscribers share those places, and a quiet one keeps its place. The largest dictionaries need at least 256 MiB.
+- There's room for one connection for each 16 MiB of memory (`STET_MEMORY`, or else the container's or the machine's). Rovers and subscribers share those places, and a quiet one keeps its place. The largest dictionaries need at least 256 MiB, and so does a full broker whose clients each have thousands of names.
 - A shutdown answers the whole commands that a client has sent so far, as many as one read takes in, and doesn't wait for any others or for the rest of a record. A command that gets no reply wasn't carried out.
 - Nothing is saved. A restart forgets subscriptions and the latest record, and numbers records from 1 again.
 - The broker won't start, and exits with 2, if the folder or a dictionary can't be read, a dictionary has a mistake, two different ones have the same version, or there are none. A dictionary has to be UTF-8, and can't be a link to a file outside the folder. Comments, spacing and the names of tables don't make two dictionaries different. Hidden files are ignored.

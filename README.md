@@ -1,6 +1,6 @@
 # Rover Channels by Name
 
-A TCP broker that unpacks tightly packed rover telemetry, and gives each subscriber just the named measurements that it wants, raw or in useful units: from every record, or only when they change or cross a limit. Each record is decoded once, by a plan that reads only what the current subscribers need.
+A TCP broker that unpacks tightly packed rover telemetry, and gives each subscriber just the named measurements that it wants, raw or in useful units: from every record, or only when they change or cross a limit. Each record is decoded once for them all, by a plan that reads only what the current subscribers need. Anyone can also read the latest record's values, without waiting for the next.
 
 ## Trying it
     stet build
@@ -55,7 +55,7 @@ Each `.dict` file in the folder describes one version of the records. To add a v
 
 Blocks can be nested. A mode or a count has to come earlier in the same block or in one around it, and a table has to come before the fields that use it.
 
-The largest dictionaries, such as one with 65,520 values inside 32 nested groups, need a broker of at least 256 MiB (`STET_MEMORY=256M`).
+The largest dictionaries, such as one with 65,520 values inside 32 nested groups, need a broker of at least 256 MiB (`STET_MEMORY=256M`). So does a full broker whose clients each have thousands of names.
 
 ## The protocol
 A command is one line, and its reply is one line that begins with `OK` or `ERR`.
@@ -68,13 +68,14 @@ A command is one line, and its reply is one line that begins with `OK` or `ERR`.
 | `WATCH FORM NAME by STEP` | Reports one that's at least STEP from the last one that it reported. |
 | `WATCH FORM NAME within LOW HIGH` | Reports one whose state differs from the last one's: `low`, `ok` (both limits included), `high` or `unknown`. |
 | `UNWATCH FORM NAME` | Ends that watch, if there is one. |
+| `READ FORM NAME...` | Gives the current values straight away. |
 | `VERSIONS` | Lists the loaded versions. |
 | `FIELDS VERSION` | Lists a version's fields, with their types and units. |
 | `PLAN VERSION` | Lists the fields that are being extracted: the wanted and the watched ones, the modes and the counts. |
 | `STATUS` | Counts the accepted and the rejected records. |
 | `PUBLISH` | Makes this a rover's connection from now on. |
 
-The errors are `bad-arguments`, `unknown-name NAME`, `no-table NAME`, `wrong-unit NAME` and `unknown-version`. A `WATCH` gets the first of those that applies. A command that fails changes nothing.
+The errors are `bad-arguments`, `unknown-name NAME`, `no-table NAME`, `wrong-unit NAME`, `too-many-names`, `no-record`, `data-too-long` and `unknown-version`. A command gets the first of those that applies, and of two bad names the earlier. A command that fails changes nothing, and doesn't end the connection.
 
 **A subscriber** gets `DATA NUMBER vVERSION NAME=VALUE...` for each record that has something it wants. Accepted records are numbered from 1. A raw value is a whole number. A calibrated one is `AMOUNT:UNIT`, or else `below-table`, `above-table` or `no-table`. A change of interests applies to exactly the lines after its `OK`.
 
@@ -87,6 +88,17 @@ The errors are `bad-arguments`, `unknown-name NAME`, `no-table NAME`, `wrong-uni
 - Each repeat in a group is followed by itself, and its first value after the `OK` is always reported. A watch follows every accepted record, from every rover and version. A record without the field or the repeat makes it forget nothing.
 - Values are compared as they're shown. `below-table`, `above-table`, `no-table` and an amount in another unit are `unknown` to `within`. If the new or the last reported value is one of those, `by` reports any difference.
 - A connection has one watch for each form and name, and another `WATCH` starts it afresh. Watches and subscriptions don't affect each other, but everywhere else a watch counts as a subscription.
+
+**A connection's names** are limited. It may have 8,192 subscriptions and watches in all, one for each form and name. Counted in the same way, their names may have 256 KiB (262,144 bytes) in all. A `SUB` or a `WATCH` that would pass either limit gets `ERR too-many-names`. Repeating a subscription or replacing a watch adds nothing, and ending one frees its room.
+
+**A reader** gets `OK NUMBER vVERSION ITEM...`, for the latest accepted record from any rover. Items are written and ordered as in `DATA`, once each. So after the record in "Trying it", `READ cal wheel.current battery` gives:
+
+    OK 1 v1 battery=12:V wheel[0].current=-1.25:A wheel[1].current=0.5:A
+
+- Only that record's values are current. A name that it lacks is left out, even if an earlier record had it, and even if that leaves no items.
+- The error is `no-record` if none has been accepted yet, and `data-too-long` if the reply would be over 1 MiB with its newline.
+- The reply comes after the connection's lines for that record, and before those for later ones.
+- A `READ` needs no subscription and isn't one. It doesn't affect `PLAN`, `STATUS` or any watch.
 
 **Two limits** end a subscriber at a record. It gets all its earlier lines, no part of that record's, and then a `BYE`. The record is still accepted, and everyone else gets their lines.
 - A connection's watches may remember 4,096 values, one for each form and repeat seen. Ending or replacing a watch frees its values. A record that would pass that gives `BYE too-many-values`.
@@ -116,14 +128,20 @@ The proofs begin with a parsed command, or a record's bytes and its dictionary's
 - The three rules report exactly what the list of commands says, and always report a first value. Of two values in a row, a plain watch reports the second just when it differs, and `within` just when its state does. No rule reports the same value twice in a row.
 - A state is only `ok` if the value is within the limits, and for `cal` only if the record's own table gives it an amount in the limits' unit.
 - A connection's watches never remember more than 4,096 values.
-- `WATCH` and `UNWATCH` succeed exactly when the name is in a loaded version, with a table for `cal`, and in the rule's unit if it has one. They then change just that watch, of just that client, and free just its values. One that fails changes no watch and frees nothing, and nor does any other command or a reload. Reading a step or a limit from the command is only tested.
+- `WATCH` and `UNWATCH` succeed exactly when the name is in a loaded version, with a table for `cal`, and in the rule's unit if it has one, and a new watch is within the limits on names. They then change just that watch, of just that client, and free just its values. One that fails changes no watch and frees nothing, and nor does any other command or a reload. Reading a step or a limit from the command is only tested.
 
 **Subscribers**
-- `SUB` and `UNSUB` succeed exactly when each name is in a loaded version, with a table for `cal`. They then change just the interests that they name, of just that client, and the `OK` goes behind every earlier line. One that fails changes no subscriptions, and nor does any other command, a record or a reload.
+- `SUB` and `UNSUB` succeed exactly when each name is in a loaded version, with a table for `cal`, and a `SUB`'s new names are within the limits. They then change just the interests that they name, of just that client, and the `OK` goes behind every earlier line. One that fails changes no subscriptions, and nor does any other command, a record or a reload.
+- A connection never has more than 8,192 subscriptions and watches, or 256 KiB of their names.
 - Joining, leaving, a command and taking output never touch another client's outbox, interests or remembered values. Leaving removes the client's own, and a new client starts with none.
 - An outbox gives out each line once, and in order. It only refuses a line once it has ended or the line finds it full, which ends it. It then takes no more, and gives out all the earlier lines and then its last one, such as `BYE too-slow`. So there's no silent gap in what it gives out.
 - An outbox stores at most one chunk of text for each KiB that's waiting, however short its lines are. The memory that this takes is only tested.
 - A connection's task passes all that it takes from the outbox to `send`, once, before it takes more.
+
+**Readers**
+- The broker keeps the bytes of the latest accepted record, with its number. A rejected record, a command or a reload never changes them.
+- A `READ` is refused if a `SUB` wouldn't know its names. Otherwise its outbox is given `ERR no-record` if there's no such record, `ERR data-too-long` if the reply would be over 1 MiB, or else the reply. That has the record's number and version, and byte for byte the items that a subscriber to those names would get of it. It goes behind all the client's earlier lines.
+- A `READ` changes nothing but the reader's own outbox, and only ends that if it was already full. That a `READ` waits for a full outbox to be sent is only tested.
 
 **Shutting down**
 - `BYE shutting-down` goes behind all the lines in a client's outbox. By the time it's in any outbox the broker has stopped, and from then on no record is judged, numbered or counted.
@@ -136,18 +154,20 @@ The proofs begin with a parsed command, or a record's bytes and its dictionary's
 These claims are about calls that return. They take the library at its word, and assume that `shared_state` keeps the state as each change left it.
 
 ## What's checked at run time
-- Indexes, arithmetic, that a repeat's number fits in 16 bits, and that a client has an outbox and a watcher a memory. Only reading a raw value, converting one and finding a field by name are proved never to panic. A panic in a change drops the whole change, and ends the connection that made it.
-- That there's memory for a change. If there isn't, it panics, so a rover can still be disconnected if the largest dictionaries have under 256 MiB, or if a full broker's clients each want tens of thousands of names (see NOTES.md).
+- Indexes, arithmetic, that a repeat's number fits in 16 bits, that a client has an outbox and a watcher a memory, and that the latest record still fits a loaded version. Only reading a raw value, converting one and finding a field by name are proved never to panic. A panic in a change drops the whole change, and ends the connection that made it.
+- That there's memory for a change. If there isn't, it panics, so a rover can still be disconnected if the broker has under 256 MiB, and either the largest dictionaries or a stalled client with thousands of names in every place.
 - That a calibration table's raw values rise, as each table is built.
 
 ## What's only tested
-- That a parsed dictionary has the fields, widths, modes, counts and tables that its file gives. A model rover packs records for made-up dictionaries, and every line is compared with what it packed. A model of watches is compared in the same way.
-- Parsing commands, the reason that an `ERR` gives, and the replies to `VERSIONS`, `FIELDS`, `PLAN` and `STATUS`. That a plan reads no more than it has to.
+- That a parsed dictionary has the fields, widths, modes, counts and tables that its file gives. A model rover packs records for made-up dictionaries, and every line is compared with what it packed. A model of watches, and the replies to `READ`, are compared in the same way.
+- Parsing commands, the reason that an `ERR` gives for a name or a limit on names, and the replies to `VERSIONS`, `FIELDS`, `PLAN` and `STATUS`. That a plan reads no more than it has to.
 - The code between a socket and the broker, on a simulated network: framing, a rover's replies, using the right client's id, waking a subscriber, and leaving when a connection ends. Slow subscribers, clients that act at once, time limits and reloading are tested there too.
 - That SIGTERM stops the broker, that the last lines and replies then arrive, and that it exits in time. Those are tested on the simulated network, with clients in drawn states, and against the built program (test/shutdown.py).
-- Against the built program (test/run.py): the largest record, 100 subscribers, 100 watchers, that neither a long backlog nor 4,096 remembered values slow the broker, that a burst leaves other connections their turn, and starting on a port that's taken.
+- Against the built program (test/run.py): the largest record, reading it, 100 subscribers, 100 watchers, that neither a long backlog nor 4,096 remembered values slow the broker, that a burst of records or of `READ`s leaves other connections their turn, and starting on a port that's taken.
 - Against the built program with little memory (test/full.py): `BYE full`, and that a rover carries on when every other client has stopped reading, with two whole backlogs of lines of up to 1 MiB, or wants lines of up to 260 MB. That a rover may then pause partway through a record.
 - The same with watchers that each remember 4,096 values, and with the largest dictionary at 256 MiB (test/full_of_watchers.py).
+- The same with clients that stall on the longest replies to `READ`, and with one that reads the largest record (test/full_of_readers.py).
+- The same at 256 MiB with watchers that each have 8,192 names, as subscriptions (test/full_of_names.py) or as watches (slow/full_of_watches.py, which is run by hand).
 
 ## The code
 | In src/ | Has |
@@ -156,6 +176,7 @@ These claims are about calls that return. They take the library at its word, and
 | layout | Unpacking a record, and narrowing a layout. layout_meaning defines what it has to do, layout_scope rules out stale modes and counts, and layout_lemmas helps with the proofs |
 | dictionary, catalog, folder | Parsing and keeping the dictionaries. dictionary_scope says what the parser keeps true |
 | plan, planner | The extraction plans, and keeping them current. plan_meaning defines what a subscriber has to be told |
+| current | What a `READ` is told of the latest record |
 | watch, events | A watch's rule, and what a connection's watches remember and report. events_meaning defines what they have to report |
 | record, command, outbox, broker | What comes in, what goes out, and the shared state. broker_delivery gives out a record's lines, and broker_meaning has the terms for its claims |
 | talk, main | Connections, starting up and shutting down |
