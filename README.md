@@ -113,49 +113,58 @@ When the broker ends a connection, it first sends `BYE` and a reason if it can: 
 - A subscriber gets its lines for every accepted record, and then `BYE shutting-down`. It has 4 seconds to take them. If it's slower, it gets `BYE too-slow` or its connection just ends, and the others lose nothing.
 
 ## What's proved
-The proofs begin with a parsed command, or a record's bytes and its dictionary's parsed layout. They end with the text in each client's outbox, and the call that sends it.
+The proofs begin with a parsed command, or with a record's bytes and its parsed dictionary. They end at each client's *outbox*, which holds the lines that are waiting to be sent to it. Two gaps apply to every rule below, and REVIEWS.md has cases of both:
+- **It isn't proved that a line reaches the client.** A client that's behind when the broker ends its connection can lose its last lines and its `BYE`, if it then sends a command.
+- **It isn't proved that there's enough memory or time.** The rules are about work that finishes. Subscribers can still slow the rover down or get it disconnected, as "What's checked at run time" says.
+
+The proofs also trust Stet's library, and assume that it keeps the broker's state as each change left it.
 
 **Records**
-- Until the broker stops, a record is accepted exactly when it's within the size limit, names a loaded version, and ends where that version's layout does. Subscriptions and watches play no part. A rejected record adds nothing to anyone's output, and changes nothing that a watch remembers.
-- For an accepted record, each client's outbox is given one `DATA` line with every value that the client wants, in order, and no others. If there are none, it's given nothing. If the client passes one of the two limits, its outbox is given neither of the record's lines, and ends with that limit's `BYE` unless it had already ended. All this depends only on the record, its number, its version, that client's own interests and what its own watches remember.
-- The values that have been gathered for one subscriber's `DATA` line have at most 1 MiB, however many it wants. A record adds at most 1 MiB to an outbox.
-- A raw value in that line is exactly what its bits say, for every width, sign and position.
-- No value comes from a block that its mode leaves out. In every dictionary that the parser accepts, a mode or a count has been read from the same record before it's used, in the current pass of each group around it.
-- A calibrated amount is exact at a table's points. Between two of them it's within half a millionth of their line, and outside the table the line says `below-table` or `above-table`. Dropping an amount's trailing zeros, and rounding a tie to even, are only tested.
+- Until the broker stops, a record is accepted exactly when it's within the size limit, names a loaded version, and has the length that this version calls for. Subscriptions and watches play no part in that verdict.
+- A rejected record adds nothing to any outbox, and changes nothing that a watch remembers.
+- An accepted record gives each client one `DATA` line with every value that it wants, in order, and no others. If it wants none, there's no line. What other clients want makes no difference.
+- If a record would take a client past 1 MiB of lines or 4,096 remembered values, that client is given none of the record's lines. It's given that limit's `BYE`, unless it already has another.
+- A record adds at most 1 MiB to an outbox, and at most 1 MiB is gathered for one `DATA` line.
+- A raw value is exactly what its bits say, for every width, sign and position.
+- No value comes from a block that its mode leaves out. A mode or a count always comes from the same record, and from the same repeat of each group around it.
+- A calibrated amount is exact at a table's points. Between two of them it's within half a millionth of their line, and outside the table it's `below-table` or `above-table`. Dropping an amount's trailing zeros, and rounding a tie to even, are only tested.
 
 **Watches**
-- For an accepted record, a client that's within the limits is given one `EVENT` line, behind its `DATA` line, with just the values that its watches' rules report, in order. If there are none, there's no line. Each is judged against the last value that was reported for the same name, form and repeat. The reported values are then remembered, and all the others are kept.
-- The three rules report exactly what the list of commands says, and always report a first value. Of two values in a row, a plain watch reports the second just when it differs, and `within` just when its state does. No rule reports the same value twice in a row.
+- An accepted record gives a watcher one `EVENT` line, behind its `DATA` line, with just the values that its watches report, in order. If there are none, there's no line.
+- Each value is judged against the last one that was reported for the same name, form and repeat. A record changes what a watch remembers only by reporting a value.
+- The three kinds of watch report exactly what the list of commands says, and always report a first value. Of two values in a row, a plain watch reports the second just when it differs, and `within` just when its state does. No watch reports the same value twice in a row.
 - A state is only `ok` if the value is within the limits, and for `cal` only if the record's own table gives it an amount in the limits' unit.
 - A connection's watches never remember more than 4,096 values.
-- `WATCH` and `UNWATCH` succeed exactly when the name is in a loaded version, with a table for `cal`, and in the rule's unit if it has one, and a new watch is within the limits on names. They then change just that watch, of just that client, and free just its values. One that fails changes no watch and frees nothing, and nor does any other command or a reload. Reading a step or a limit from the command is only tested.
+- `WATCH` and `UNWATCH` succeed exactly when the name is known (as for `SUB`), some version has it in the watch's unit if there is one, and there's room for a new watch. They then change just that watch, and forget just its values. Reading a step or a limit from the command is only tested.
 
 **Subscribers**
-- `SUB` and `UNSUB` succeed exactly when each name is in a loaded version, with a table for `cal`, and a `SUB`'s new names are within the limits. They then change just the interests that they name, of just that client, and the `OK` goes behind every earlier line. One that fails changes no subscriptions, and nor does any other command, a record or a reload.
+- `SUB` and `UNSUB` succeed exactly when each name is in a loaded version, with a table for `cal`, and there's room for a `SUB`'s new names. They then change just the subscriptions that they name, and the `OK` goes behind every earlier line.
+- A refused command, any other command, a record and a reload change no subscription or watch. That a client leaves after `PUBLISH` or a `BYE`, which ends them all, is only tested.
 - A connection never has more than 8,192 subscriptions and watches, or 256 KiB of their names.
-- Joining, leaving, a command and taking output never touch another client's outbox, interests or remembered values. Leaving removes the client's own, and a new client starts with none.
-- An outbox gives out each line once, and in order. It only refuses a line once it has ended or the line finds it full, which ends it. It then takes no more, and gives out all the earlier lines and then its last one, such as `BYE too-slow`. So there's no silent gap in what it gives out.
-- An outbox stores at most one chunk of text for each KiB that's waiting, however short its lines are. The memory that this takes is only tested.
-- A connection's task passes all that it takes from the outbox to `send`, once, before it takes more.
+- A client that joins, leaves, sends a command or is sent its lines never affects another's outbox, subscriptions or watches. Leaving removes its own, and a new client starts with none.
+- An outbox gives out each line once, in order, and with no silent gap. A line that finds it full ends it. It then takes no more, and gives out all the earlier lines and a last one, such as `BYE too-slow`. That it's full at 4 MiB, and the memory that it takes, are only tested.
+- All that's taken from an outbox is handed to the connection, once, before any more is taken.
 
 **Readers**
-- The broker keeps the bytes of the latest accepted record, with its number. A rejected record, a command or a reload never changes them.
-- A `READ` is refused if a `SUB` wouldn't know its names. Otherwise its outbox is given `ERR no-record` if there's no such record, `ERR data-too-long` if the reply would be over 1 MiB, or else the reply. That has the record's number and version, and byte for byte the items that a subscriber to those names would get of it. It goes behind all the client's earlier lines.
+- The broker keeps the latest accepted record, with its number. A rejected record, a command or a reload never changes them.
+- A `READ` is refused if a `SUB` wouldn't know its names. Otherwise it gets `ERR no-record` if there's no record yet, or `ERR data-too-long` if the reply would be over 1 MiB.
+- Any other `READ` gets that record's number and version, and byte for byte the items that a subscriber to those names would get of it. The reply goes behind all the client's earlier lines.
 - A `READ` changes nothing but the reader's own outbox, and only ends that if it was already full. That a `READ` waits for a full outbox to be sent is only tested.
 
 **Shutting down**
-- `BYE shutting-down` goes behind all the lines in a client's outbox. By the time it's in any outbox the broker has stopped, and from then on no record is judged, numbered or counted.
-- A connection's task never leaves that goodbye to the listener, which would say it without what's waiting. That the listener doesn't say it unasked is only tested.
+- `BYE shutting-down` goes behind all the lines in a client's outbox. Once it's in any outbox, no more records are judged, numbered or counted.
+- The broker's own code never has that goodbye sent without the lines that are waiting. That the server library doesn't do so by itself is only tested.
 
 **Dictionaries**
-- Of the fields that the parser has recorded for the open blocks, a mode or a count means the nearest one with its name. No two fields of a version have the same full name.
-- Adding a dictionary, or loading the folder again, never changes a version that's already there. A second dictionary of one version is accepted only if its fields, tables and layout are all the same. That SIGHUP starts from the broker's own versions, and hands it the result, is only tested.
-
-These claims are about calls that return. They take the library at its word, and assume that `shared_state` keeps the state as each change left it.
+- A mode or a count means the nearest field of that name, of those that the parser has noted for the blocks around it. No two fields of a version have the same full name.
+- Loading the folder again never changes a version that's already there. That SIGHUP loads it on top of the broker's own versions, and then uses the result, is only tested.
+- A second dictionary of one version is accepted only if its fields, their tables and its layout are all the same. That a different one stops the start or the reload is only tested.
 
 ## What's checked at run time
-- Indexes, arithmetic, that a repeat's number fits in 16 bits, that a client has an outbox and a watcher a memory, and that the latest record still fits a loaded version. Only reading a raw value, converting one and finding a field by name are proved never to panic. A panic in a change drops the whole change, and ends the connection that made it.
-- That there's memory for a change. If there isn't, it panics, so a rover can still be disconnected if the broker has under 256 MiB, and either the largest dictionaries or a stalled client with thousands of names in every place.
+A check that fails is a panic. A panic over a command or a record drops that whole change, and ends the connection that sent it. A panic in a reload ends the broker.
+- Indexes, arithmetic, that a repeat's number fits in 16 bits, that a client has an outbox and a watcher a memory, and that the latest record still fits a loaded version. Only reading a raw value, converting one and finding a field by name are proved never to panic.
+- That there's memory for a change. Under 256 MiB, a rover can be disconnected by the largest dictionaries, or by a stalled client with thousands of names in every place. Even at 256 MiB, 100 versions of 4,000 fields can leave too little for a record or a reload.
+- That no record takes over 10 seconds of work. With the largest dictionaries and 1,500 subscribers one can, and the rover is disconnected.
 - That a calibration table's raw values rise, as each table is built.
 
 ## What's only tested
