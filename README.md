@@ -139,7 +139,7 @@ The proofs also trust Stet's library, and assume that it keeps the broker's stat
 
 **Subscribers**
 - `SUB` and `UNSUB` succeed exactly when each name is in a loaded version, with a table for `cal`, and there's room for a `SUB`'s new names. They then change just the subscriptions that they name, and the `OK` goes behind every earlier line.
-- A refused command, any other command, a record and a reload change no subscription or watch. That a client leaves after `PUBLISH` or a `BYE`, which ends them all, is only tested.
+- A subscription or a watch only starts or ends by its own command, if that succeeds, or ends when its client leaves. No other command, record or reload does that, or makes a watch forget anything. That `PUBLISH` or a `BYE` counts as leaving is only tested.
 - A connection never has more than 8,192 subscriptions and watches, or 256 KiB of their names.
 - A client that joins, leaves, sends a command or is sent its lines never affects another's outbox, subscriptions or watches. Leaving removes its own, and a new client starts with none.
 - An outbox gives out each line once, in order, and with no silent gap. A line that finds it full ends it. It then takes no more, and gives out all the earlier lines and a last one, such as `BYE too-slow`. That it's full at 4 MiB, and the memory that it takes, are only tested.
