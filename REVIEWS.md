@@ -48,3 +48,45 @@ Each of these was seen, and is documented or looks deliberate.
 - Records and commands in pieces, half-closed connections, sizes at each side of 8,192 bytes, odd numbers and odd spacing, the 60 s and 10 minute limits, and readers as slow as 1 KB a second.
 - Dictionaries with a byte order mark, CR LF, units such as `°C`, and keywords as names. Reloads with the folder missing, replaced or behind a swapped link, with a pipe or a folder named `.dict`, and 60 in a row.
 - Two things come from the server library, and aren't counted. A SIGHUP within a millisecond of "listening on" can kill the broker. A client that has sent nothing at all loses its place in a full broker, though NOTES.md says that a quiet one keeps it.
+
+## 2027-01-09, second review, of 6f84292
+The code is the same as at 8f19347, so the five bugs above still stand. This looked where that review didn't, with the same kind of machine and setup. Again, no wrong value was found.
+
+### Bugs, worst first
+**6. At a shutdown, a rover that's behind loses replies to accepted records, so it would send them twice.** This is the rover's side of bug 1, and needs no command.
+- Input: the sample dictionary. The rover sends 20,000 parked records, and hasn't yet read the replies. `STATUS` says `accepted=20000`. Send SIGTERM. The rover sends one more record 2.5 s later, and from 2.7 s reads as fast as it can.
+- Right: `OK 1` to `OK 20000`, and `BYE shutting-down`. README.md promises "the reply to each record that was judged", and says that those with no reply are the ones to send again. NOTES.md gives clients 4 s.
+- Seen, 3 times in 3: 15,132 replies, and then a reset. So 4,868 accepted records look unsent. Without the last record, or with 10,000, it gets every reply and the `BYE`.
+
+**7. `FIELDS` can get the rover reset in a 256 MiB broker, or can't be answered at all.**
+- Input: `STET_MEMORY=256M`. The dictionary is `version 1`, `field n u16`, `group g n`, `field aaaaa u1`, `end`, and then 65,000 `u1` fields with names of 75 letters inside `when n 65535`. 15 clients send `SUB raw g.aaaaa`, and stop reading. The rover sends a record with an n of 60,000, each client sends `FIELDS 1`, and the rover sends four more. Each client reads one line, and the rover carries on.
+- Right: `OK 6` and so on, as it gets without the `FIELDS` (up to `OK 13` was tried). "A live rover must never be held up", and README.md says that 256 MiB is enough for the largest dictionaries.
+- Seen, 4 times in 4: the rover is reset at its sixth record. With names of 40 letters it isn't.
+- One client is enough to see the other half. At 256M, take 65,520 `u1` fields, `channel_0` and so on, inside 32 nested groups of one repeat, whose names have 12 letters. The rover's record is accepted, but `FIELDS 1` gets a reset, with no reply or `BYE`. With 10 letters it gets its 24 MB reply.
+
+**8. A mistyped command ends a subscriber that would have caught up.**
+- Input: the dictionary is `version 1`, `field n u16`, `group g n`, `field X u1`, `end`, where X is 100 letters. A sends `SUB raw g.X`, reads the `OK`, and pauses. The rover sends six records with an n of 9,000, 50 ms apart, and no more. A sends `READ raw`, and reads on.
+- Right: six `DATA` lines and `ERR bad-arguments`, with the connection still open. The ticket says that none of a `READ`'s errors ends the connection. NOTES.md says that a `READ` from 4 MiB behind "doesn't get me dropped", and rule 12 that a refused command changes nothing.
+- Seen: the six lines and `BYE too-slow`, with no reply. `READ Raw n`, `SUB raw speed` and `WATCH raw n by 0` do the same. With no command, `READ raw n` or `READ raw speed`, A stays connected.
+- `STATUS` and a good `UNSUB` end it too, though nothing promises otherwise for those.
+
+**9. A broker whose dictionaries nearly fill its memory says "listening on", and then serves nobody.**
+- Input: `STET_MEMORY=256M`, and 230 versions of 4,000 channels. Or just one dictionary: the nested one of bug 7, with group names of 30 letters. Connect, and send `PUBLISH`.
+- Right: `OK`, since README.md says that 256 MiB is enough for "65,520 values inside 32 nested groups". Or else it should refuse to start, so that the operator finds out before the rover does.
+- Seen: it keeps running, and resets each connection, even for `STATUS`. With 300 versions a client gets no answer in 5 s. The only warning at the start is the library's log line on memory. With 200 versions both commands are answered.
+
+### For the owner to decide
+Each of these was seen, and is documented or comes from the server library.
+- **A slow reader can be taken for one that isn't reading.** With the sample dictionary and 20,000 lines waiting, a subscriber that read 1,000 bytes twice a second was reset after 66 s, with no `BYE`. It was about 0.5 MB behind. The library only sees progress in large steps. With an 8 KB receive buffer, the same reader was still connected after 200 s.
+- **A rover that sends a file and closes loses records, and isn't told.** `cat` of `PUBLISH` and 5,000 records to `/dev/tcp/…` exited with 0, and 3,412 were accepted. With 1,000 records, all were. README.md does say that a rover has to read its replies.
+- **A watcher can't tell rejected records from good news.** If the rover moves to a version that isn't loaded, a `within` watch's last word stays `ok`, and `READ` goes on giving the old values. Only `STATUS` shows it.
+- **8,192 watches are allowed, but only 4,096 can work.** 4,097 watches on plain fields each got `OK`, and the next record gave `BYE too-many-values`.
+
+### What else was tried
+- 12,000 damaged dictionaries through SIGHUP, with random records for the 1,158 that loaded. Nothing panicked. Tables of up to 131,072 points load at once.
+- Folders given as `.`, `../d`, `d/` or a link, links inside the folder, and file names that aren't UTF-8 or have a newline. A link that leaves the folder and comes back (`../d/0.dict`) is refused.
+- A file added during a reload, SIGTERM during one, a reload beside stalled clients, SIGINT, a second SIGTERM, and a restart on the same port.
+- 60,000 connections that subscribed, watched and left, and 3,000 reloads. Memory stayed within 5 MiB. After memory ran short, clients that left were cleaned up.
+- A rover's burst beside clients that flood `READ` or `STATUS`, and two rovers' bursts to a subscriber that reads at full speed. Nobody was starved or dropped.
+- Shutdowns with 1,200 subscribers, half of them not reading, and with 500 clients that each had 1,000 slow `READ`s waiting. The subscribers that kept up got every line, and the broker exited with 0 within 4.1 s.
+- Records that look like HTTP, TLS, STUN or commands, replies before a half-sent record or an overlong line, and the 60 s limit on a half-sent line while `DATA` flows.
