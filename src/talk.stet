@@ -24,8 +24,9 @@ pub const options: listener.Options = listener.Options {
 }
 
 pub fn handle_connection(edit connection: listener.Connection) {
-  // send_goodbye would tell of the shutdown without the lines or the replies that are waiting.
-  claim never (fails :draining)
+  // For any other failure, send_goodbye would say BYE without the lines or the replies that are
+  // waiting.
+  claim if fails { fails :aborted }
 
   if serve_commands(edit connection) is :publishing { receive_records(edit connection) }
 }

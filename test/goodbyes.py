@@ -1,5 +1,6 @@
 #!/usr/bin/env python3
 """Has the built broker end connections whose clients are behind, and go on sending."""
+import socket
 import time
 
 from harness import SAMPLE, Broker, counted, counted_record, framed, run_together
@@ -63,12 +64,92 @@ def a_slow_subscriber_sends_commands_after_a_line_that_is_too_long():
         assert list(ann.lines) == [b"BYE data-too-long\n"]
 
 
+# What a client may do for this many seconds before it reads.
+
+
+def sends_one_late_command(client, seconds):
+    time.sleep(seconds)
+    client.send(b"STATUS\n")
+
+
+def keeps_sending_commands(client, seconds):
+    for _ in range(10):
+        time.sleep(seconds / 10)
+        client.send(b"STATUS\n")
+
+
+def sends_many_blank_lines(client, seconds):
+    time.sleep(seconds)
+    client.send((b" " * 999 + b"\n") * 50)
+
+
+def closes_its_sending_side(client, seconds):
+    time.sleep(seconds)
+    client.socket.shutdown(socket.SHUT_WR)
+
+
+HABITS = [
+    sends_one_late_command,
+    keeps_sending_commands,
+    sends_many_blank_lines,
+    closes_its_sending_side,
+]
+
+NAME = "x" * 1000
+ITEMS = "".join(f" g[{i}].{NAME}=0" for i in range(10))  # A line has 10 KB.
+SENT_FOR = {"bad-command": b"HELLO\n", "too-long": b"x" * 9000, "timed-out": b"STAT"}
+COUNT_FOR = {"data-too-long": 2000, "too-many-values": 5000}
+
+
+def every_client_gets_its_lines_and_its_goodbye(word, line_count, seconds=2.5):
+    with Broker([counted(len(NAME))], memory="256M") as broker:
+        rover = broker.connect("PUBLISH")
+        clients = [broker.connect(f"SUB raw g.{NAME}") for _ in HABITS]
+        owed = [f"DATA {n + 1} v1{ITEMS}\n".encode() for n in range(line_count)]
+        if word == "too-many-values":
+            for client in clients:
+                assert client.ask(f"WATCH raw g.{NAME}") == b"OK\n"
+            owed[1:1] = [f"EVENT 1 v1{ITEMS}\n".encode()][:line_count]
+
+        others = [broker.connect("PUBLISH") for _ in range(15 - len(clients))]
+        last = [counted_record(COUNT_FOR[word])] if word in COUNT_FOR else []
+        broker.publish(rover, [counted_record(10)] * line_count + last)
+        for client in clients:
+            client.send(SENT_FOR.get(word, b""))
+        if word == "timed-out":
+            time.sleep(61)
+        if word == "shutting-down":
+            broker.terminate()
+
+        def follow(habit, client):
+            habit(client, seconds)
+            time.sleep(0.1)
+            return [line for line in client.lines if not line.startswith(b"OK accepted=")]
+
+        results = broker.threads.map(follow, HABITS, clients)
+
+        # A newcomer to the full broker mustn't be given a place that still has lines to deliver.
+        if word != "shutting-down":
+            time.sleep(1)
+            others += [broker.connect() for _ in clients]
+
+        for *lines, goodbye in results:
+            assert goodbye == f"BYE {word}\n".encode()
+            assert lines == (owed[: max(len(lines), 418)] if word == "too-slow" else owed)
+
+
 if __name__ == "__main__":
+    # The lines are all with the client's system, or some are with the broker's, or in the outbox.
+    for line_count in [1, 18, 200]:
+        words = ["bad-command", "too-long", "data-too-long", "too-many-values", "shutting-down"]
+        run_together([(every_client_gets_its_lines_and_its_goodbye, w, line_count) for w in words])
+
     run_together(
         [
             (a_subscriber_sends_a_line_during_a_shutdown, b"READ raw mode\n"),
             (a_subscriber_sends_a_line_during_a_shutdown, b"\n"),
             (a_rover_sends_a_record_during_a_shutdown,),
             (a_slow_subscriber_sends_commands_after_a_line_that_is_too_long,),
+            (every_client_gets_its_lines_and_its_goodbye, "too-slow", 1000),
         ]
     )
