@@ -17,6 +17,7 @@
 10. A value that I read is as exact as one that I subscribe to.
 11. A `READ` never changes anyone's `DATA` or `EVENT` lines, or a rover's replies.
 12. A command that's refused changes nothing.
+13. If I keep reading in time, I get every line and reply that I'm owed, and then my `BYE`, whatever I send.
 
 ## Other rules
 - The current mode comes from an earlier field of the same record. Decoding remembers nothing from one record to the next, so a lost record can't make later ones be misread.
@@ -38,7 +39,7 @@
 - A watch counts as a subscription in the rules below, but `SUB` and `UNSUB` don't affect watches, nor watches them.
 - A subscriber that's falling behind gets both of a record's lines, or neither.
 - A step or a limit that no table could have is `ERR bad-arguments`. That includes a unit that's empty, has a colon or is over 64 bytes.
-- Once a shutdown has begun, no more records are accepted. Clients have 4 s to take their last lines and replies, and the broker exits with 0 within 5 s.
+- Once a shutdown has begun, no more records are accepted. Clients have 4 s to take their last lines and replies, and the broker exits with 0 within 5 s. It waits that long for a client that doesn't close, even one that's owed nothing more.
 - A line's values are in the order of their bits, with a field's raw value before its calibrated one.
 - A calibrated amount is rounded to six places, with a tie going to the even one. A table's amounts are within 1e12 of zero, and its unit has at most 64 bytes.
 - The padding bits in a record's last byte may be anything.
@@ -51,9 +52,10 @@
 - `PUBLISH` ends that connection's subscriptions. A blank line is ignored, and any other line that isn't a command ends the connection.
 - A rover's burst of records doesn't keep the other connections waiting until it ends.
 - A client with no subscriptions is dropped after 10 quiet minutes. Anyone is dropped after 60 s of silence partway through a line or a record, or 60 s without reading what's being sent.
-- A subscriber that closes its sending side is disconnected. A connection that's reset may end partway through a line, so a line only counts once its newline has come.
+- After any `BYE` but a shutdown's, a client has at least 60 s to take its last lines. What it sends then is thrown away. It has to go on reading while it sends, and 60 s without reading still ends it, even if those began before the `BYE`. A client that's turned away is sent `BYE full` at once, and isn't waited for.
+- A subscriber that closes its sending side gets the lines that are waiting, and is disconnected. A connection that's reset may end partway through a line, so a line only counts once its newline has come.
 - There's room for one connection for each 16 MiB of memory (`STET_MEMORY`, or else the container's or the machine's). Rovers and subscribers share those places, and a quiet one keeps its place. The largest dictionaries need at least 256 MiB, and so does a full broker whose clients each have thousands of names.
-- A shutdown answers the whole commands that a client has sent so far, as many as one read takes in, and doesn't wait for any others or for the rest of a record. A command that gets no reply wasn't carried out.
+- A shutdown answers the whole commands that a client has sent so far, as many as one read takes in, and doesn't wait for any others or for the rest of a record. A run of commands is cut short in the last of the 4 s. A command that gets no reply wasn't carried out.
 - Nothing is saved. A restart forgets subscriptions and the latest record, and numbers records from 1 again.
 - The broker won't start, and exits with 2, if the folder or a dictionary can't be read, a dictionary has a mistake, two different ones have the same version, or there are none. A dictionary has to be UTF-8, and can't be a link to a file outside the folder. Comments, spacing and the names of tables don't make two dictionaries different. Hidden files are ignored.
 - A reload only adds versions. If a file has a mistake or would change a loaded version, that's logged and none is added. Changing or removing a version takes a restart.

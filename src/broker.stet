@@ -151,16 +151,23 @@ pub fn Broker.stop(edit self, edit tx: Tx, now: MonotonicTime) -> MonotonicTime 
   now
 }
 
-// Puts the goodbye behind all of a client's lines, and sees to it that there are no more records.
-pub fn Broker.dismiss(edit self, edit tx: Tx, id: SubscriberId, now: MonotonicTime) {
+// Puts the goodbye behind all of a client's lines. If it tells of a shutdown, this sees to it that
+// there are no more records.
+pub fn Broker.dismiss(
+  edit self,
+  edit tx: Tx,
+  id: SubscriberId,
+  ending: Ending,
+  now: MonotonicTime,
+) {
   claim (old @outboxes).get(id) is some(before)
     and @outboxes.get(id) is some(after)
     and after.queued() == before.queued()
-    and after.ending == (before.ending else :shutting_down)
+    and after.ending == (before.ending else ending)
   claim @spares_others(id, old self)
 
-  _ = @stop(edit tx, now)
-  @outboxes.at_to_edit(id).end(:shutting_down)
+  if ending is :shutting_down { _ = @stop(edit tx, now) }
+  @outboxes.at_to_edit(id).end(ending)
 }
 
 // ## Commands

@@ -35,7 +35,9 @@ fn main() {
         _ = tasks.all(() => reload_at_each_sighup(path), talk.stop_at_sigterm)
       },
     )
-    if not has_listened { tasks.quit(1) }
+
+    // A shutdown has no time left for freeing a large state.
+    tasks.quit(if has_listened { 0 } else { 1 })
   }
 }
 

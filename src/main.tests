@@ -122,14 +122,18 @@ test "a line that isn't text, or is too long, closes the connection" {
   })
 }
 
-test "a shutdown doesn't wait for an idle client" {
+test "a shutdown waits for an idle client to close, but only for 4 s" {
+  does_close = each(true, false)
   with_server(() => {
     expect send("ann", "VERSIONS\n") == "OK 1 2\n"
     since = checkpoint()
-    send_sigterm()
+    _ = tasks.all(
+      () => send_sigterm(),
+      () => if does_close { expect receive("ann") == "BYE shutting-down\n" },
+    )
     expect since.exit_codes() == [0]
-    expect checkpoint().at - since.at < 1000
-    expect receive("ann") == "BYE shutting-down\n"
+    expect (checkpoint().at - since.at) / 1000 == if does_close { 0 } else { 4 }
+    if not does_close { expect receive("ann") == "BYE shutting-down\n" }
   })
 }
 

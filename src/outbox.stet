@@ -12,8 +12,12 @@ pub table Ending  | line: Str {
   data_too_long   | "BYE data-too-long\n"
   too_many_values | "BYE too-many-values\n"
   bad_command     | "BYE bad-command\n"
+  too_long        | "BYE too-long\n"
+  timed_out       | "BYE timed-out\n"
+  full            | "BYE full\n"
   shutting_down   | "BYE shutting-down\n"
   publishing      | "OK\n"
+  closed          | ""
 }
 
 // Lines are gathered into chunks of at least this many bytes. Every change to an outbox copies the

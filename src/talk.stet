@@ -15,10 +15,14 @@ const read_timeout = 60s
 // How long clients have to take their last lines. The broker has to exit within 5 s of SIGTERM.
 const time_to_finish = 4s
 
+// How long clients have to take their last lines when there's no shutdown.
+const time_to_close = 60s
+
 pub const options: listener.Options = listener.Options {
   idle_timeout,
   read_timeout,
-  shutdown_timeout: time_to_finish + 600ms,  // The listener keeps the last 0.6 s for itself.
+  close_wait: time_to_close,
+  shutdown_timeout: time_to_finish + 700ms,  // The listener keeps the last 0.6 s for itself.
   files_per_connection: 0,
   memory_per_connection: 2 * outbox.max_backlog,  // One backlog being sent, and the next one.
 }
@@ -28,7 +32,14 @@ pub fn handle_connection(edit connection: listener.Connection) {
   // waiting.
   claim if fails { fails :aborted }
 
-  if serve_commands(edit connection) is :publishing { receive_records(edit connection) }
+  if serve_commands(edit connection) is :publishing {
+    send(edit connection, receive_records(edit connection).line)
+  }
+
+  // The listener waits for the client to close, but at a shutdown it may not.
+  if listener.is_stopping() {
+    tasks.uncanceled(time_left(), () => wait_for_close(edit connection))
+  }
 }
 
 // However a connection ends, even in a panic, this ends its subscriptions.
@@ -65,23 +76,37 @@ fn serve_commands(edit connection: listener.Connection) -> Ending {
     }
 
     // A shutdown answers the commands that have been read in, and doesn't wait for more.
-    if listener.is_stopping() and (line is none or not connection.buffered().has('\n')) {
-      shared_state.change(
-        Shared,
-        (state, tx) => state.dismiss(edit tx, member.id, Clock.monotonic()),
-      )
+    if listener.is_stopping() and (line is none or not can_answer_another(connection)) {
+      dismiss(member.id, :shutting_down)
     }
   }
 }
 
-// Returns none if there's output to send first, or at a shutdown.
+fn dismiss(id: SubscriberId, ending: Ending) {
+  shared_state.change(Shared, (state, tx) => state.dismiss(edit tx, id, ending, Clock.monotonic()))
+}
+
+// Returns none if there's output to send first, if there will be no more lines, or at a shutdown.
 fn next_line(edit connection: listener.Connection, id: SubscriberId) -> List<u8>? {
   connection.read_line_or(
     max_line_size,
     broker.output_signal(id),
     () => listener.is_stopping() or shared_state.read(Shared, state => state.has_output(id)),
-  ) catch :draining {
+  ) catch reason {
+    dismiss(id, ending_for(reason))
     none
+  }
+}
+
+// What to tell a client whose connection couldn't be read.
+fn ending_for(reason: listener.EndReason) -> Ending {
+  match reason {
+    :full => :full
+    :idle => :timed_out
+    :too_long => :too_long
+    :draining => :shutting_down
+    :closed => if listener.is_stopping() { :shutting_down } else { :closed }
+    :stopped(_) | :aborted => fail listener.EndReason.aborted
   }
 }
 
@@ -110,21 +135,20 @@ fn take_output(id: SubscriberId) -> Output {
 }
 
 // Each record follows its size, so one that's rejected doesn't affect the next.
-fn receive_records(edit connection: listener.Connection) {
+fn receive_records(edit connection: listener.Connection) -> Ending {
   connection.idle_timeout = forever  // A rover may be quiet for hours.
   loop {
     connection.mark_idle()
-    match publish_next(edit connection) {
+    verdict = publish_next(edit connection) catch reason { return ending_for(reason) }
+    match verdict {
       :accepted(number) => send(edit connection, "OK {number}\n")
       :rejected(reason) => send(edit connection, "ERR {reason.word}\n")
-      :too_late => break
+      :too_late => return :shutting_down
     }
 
     // In a burst the reads never wait, and the other connections still need their turn.
     _ = tasks.yield_now()
   }
-
-  send(edit connection, Ending.shutting_down.line)
 }
 
 // The broker copies each record that it accepts, so this only lends it the bytes.
@@ -135,7 +159,7 @@ fn publish_next(edit connection: listener.Connection) -> Verdict {
     return verdict
   }
 
-  frame = (gather_frame(edit connection) catch :draining { none }) else return :too_late
+  frame = gather_frame(edit connection) else return :too_late
   publish(frame[2..])
 }
 
@@ -174,6 +198,14 @@ fn stop() -> MonotonicTime {
   shared_state.change(Shared, (state, tx) => state.stop(edit tx, Clock.monotonic()))
 }
 
+// How much of a shutdown's time is left for clients to take their lines.
+fn time_left() -> Duration { stop() + time_to_finish - Clock.monotonic() }
+
+// A long run of commands mustn't use up the time that a client needs for its goodbye.
+fn can_answer_another(connection: listener.Connection) -> Bool {
+  connection.buffered().has('\n') and time_left() > 1s
+}
+
 // A send that a shutdown cuts off ends the connection with no goodbye.
 fn send(edit connection: listener.Connection, text: Str) {
   {
@@ -181,25 +213,34 @@ fn send(edit connection: listener.Connection, text: Str) {
 
     // The listener cancels each connection that was waiting for input, even one that has just been
     // given a line. So from here on, a send goes by a time limit of its own.
-    tasks.uncanceled(stop() + time_to_finish - Clock.monotonic(), () => {
+    tasks.uncanceled(time_left(), () => {
       connection.send(text)
       connection.flush()
       connection.mark_idle()  // Or a canceled connection is reset, and loses what's on its way.
     })
-  } catch :draining {
+  } catch _ {
     fail listener.EndReason.aborted
   }
 }
 
-// The listener calls this whenever a connection ends, unless handle_connection returned normally.
+// ## Ending a connection
+
+// Input to a closed socket resets the connection, and the client loses the lines that it hasn't
+// taken yet. So the socket stays open until the client closes it, or runs out of time.
+fn wait_for_close(edit connection: listener.Connection) {
+  connection.flush()
+  Net.shutdown(connection.socket)
+  var ignored = List<u8>()
+  while Net.read(connection.socket, edit ignored, 64 << 10) is :ok(_) { ignored.clear() }
+}
+
+// The listener calls this if a connection breaks, or if a client's turn never comes.
 pub fn send_goodbye(socket: net.Conn, reason: listener.EndReason) {
-  word = match reason {
-    :full => "full"
-    :idle => "timed-out"
-    :too_long => "too-long"
-    :draining => "shutting-down"  // This client's turn never came, so it's owed nothing else.
-    :stopped(_) | :closed | :aborted => return
+  ending: Ending = match reason {
+    :full => :full
+    :draining => :shutting_down
+    else => return
   }
 
-  _ = Net.write(socket, "BYE {word}\n")
+  _ = Net.write(socket, ending.line)
 }

@@ -1,5 +1,6 @@
 #!/usr/bin/env python3
 """Has the built broker end connections whose clients are behind, and go on sending."""
+import contextlib
 import socket
 import time
 
@@ -138,6 +139,42 @@ def every_client_gets_its_lines_and_its_goodbye(word, line_count, seconds=2.5):
             assert lines == (owed[: max(len(lines), 418)] if word == "too-slow" else owed)
 
 
+def a_shutdown_comes_after_another_goodbye():
+    with Broker([SAMPLE]) as broker:
+        ann = broker.connect("SUB raw battery")
+        broker.publish(broker.connect("PUBLISH"), [PARKED] * 8000)
+        ann.send(b"HELLO\n")
+        time.sleep(0.5)
+        lines = send_late_in_a_shutdown(broker, ann, b"STATUS\n")
+        assert lines == battery_lines(8000) + [b"BYE bad-command\n"]
+
+
+def a_run_of_commands_does_not_use_up_a_shutdown():
+    with Broker([counted(500_000)]) as broker:
+        ann = broker.connect()
+        ann.send(b"FIELDS 1\n" * 1000)
+        reply = ann.read()
+        broker.terminate()
+        while (line := ann.read()) == reply:
+            time.sleep(0.02)
+        assert line == GOODBYE
+
+
+def a_client_that_is_turned_away_gets_its_goodbye():
+    with Broker([SAMPLE], memory="32M") as broker:
+        for _ in range(2):
+            broker.connect("PUBLISH")
+
+        def follow(habit):
+            # A client that has no place isn't waited for, but its one line has already arrived.
+            client = broker.connect()
+            with contextlib.suppress(OSError):
+                habit(client, 2.5)
+            return list(client.lines)
+
+        assert list(broker.threads.map(follow, HABITS)) == [[b"BYE full\n"]] * len(HABITS)
+
+
 if __name__ == "__main__":
     # The lines are all with the client's system, or some are with the broker's, or in the outbox.
     for line_count in [1, 18, 200]:
@@ -151,5 +188,8 @@ if __name__ == "__main__":
             (a_rover_sends_a_record_during_a_shutdown,),
             (a_slow_subscriber_sends_commands_after_a_line_that_is_too_long,),
             (every_client_gets_its_lines_and_its_goodbye, "too-slow", 1000),
+            (a_shutdown_comes_after_another_goodbye,),
+            (a_run_of_commands_does_not_use_up_a_shutdown,),
+            (a_client_that_is_turned_away_gets_its_goodbye,),
         ]
     )

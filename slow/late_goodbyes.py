@@ -1,5 +1,5 @@
 #!/usr/bin/env python3
-"""Has the built broker wait nearly a minute for clients to take their last lines, and time them out.
+"""Has the built broker wait nearly a minute for clients to take their last lines.
 
 This takes two minutes. Run it with PROGRAM as the built broker's full path.
 """
