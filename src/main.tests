@@ -717,6 +717,31 @@ test "a READ doesn't get a subscriber dropped, however far behind it is" {
   })
 }
 
+test "a command from 4 MiB behind is answered after the earlier lines, and the next record follows" {
+  (line, answer) = each(
+    ("READ raw", "ERR bad-arguments"),
+    ("SUB raw speed", "ERR unknown-name speed"),
+    ("STATUS", "OK accepted=6 rejected=0"),
+    ("UNSUB raw n", "OK"),
+  )
+  name = "x".repeat(100)
+  with_dictionaries(
+    [("dicts/1.dict", "version 1\nfield n u16\ngroup g n\nfield {name} u1\nend")],
+    () => {
+      ask("ann", ["SUB raw g.{name}"])
+      for _ in 0..6 {
+        publish(1, packed_fields([(9000, 16)] + List.filled(9000, (0, 1))))
+      }
+
+      items = List.filled_by(9000, i => " g[{i}].{name}=0").join("")
+      lines = List.filled_by(6, i => "DATA {i + 1} v1{items}\n").join("")
+      expect send("ann", "{line}\n").strip_prefix(lines) == "{answer}\n"
+      publish(1, packed_fields([(1, 16), (0, 1)]))
+      expect receive("ann") == "DATA 7 v1 g[0].{name}=0\n"
+    },
+  )
+}
+
 test "while two rovers publish and others start to watch, a watcher hears of every change" {
   with_rover(() => {
     ask("lander", ["PUBLISH"])
