@@ -194,9 +194,13 @@ pub fn Broker.run(edit self, id: SubscriberId, given: Command) {
       and identical(self, Broker { ..old self, outboxes: @outboxes })
   }
 
-  // Nor does it ever cut off a reader that isn't already a whole backlog behind.
-  claim if given is :read(_, _) and not (old self).is_behind(id) {
-    @outboxes.get(id)?.ending == (old @outboxes).get(id)?.ending
+  // A command is only carried out if its reply can still be sent, and no reply gets a client
+  // dropped. Only these two end the exchange of commands.
+  claim (old @outboxes).get(id)?.ending is none
+  claim @outboxes.get(id)?.ending == match given {
+    :publish => some(Ending.publishing)
+    :unknown => some(Ending.bad_command)
+    else => none
   }
 
   // No command loses a line that's waiting, or gets ahead of one.
