@@ -18,6 +18,7 @@
 11. A `READ` never changes anyone's `DATA` or `EVENT` lines, or a rover's replies.
 12. A command that's refused changes nothing.
 13. If I keep reading in time, I get every line and reply that I'm owed, and then my `BYE`, whatever I send.
+14. A command's reply never gets me dropped as too slow.
 
 ## Other rules
 - The current mode comes from an earlier field of the same record. Decoding remembers nothing from one record to the next, so a lost record can't make later ones be misread.
@@ -31,7 +32,8 @@
 - A connection may have 8,192 subscriptions and watches in all, one for each form and name. Counted in the same way, their names may have 256 KiB. A `SUB` or a `WATCH` that would pass either limit gets `ERR too-many-names`, unless another error applies. Repeating a subscription or replacing a watch adds nothing, and ending one frees its room.
 - `READ` answers from the latest accepted record alone, whichever rover sent it. A name that its mode, its counts or its version leave out has no current value, and no item.
 - A `READ`'s error is the first that applies of `SUB`'s for its arguments and names, `no-record`, and `data-too-long` (over 1 MiB with the newline). None ends the connection.
-- A `READ`'s reply comes after my lines for the record that it names, and before those for later ones. If I'm already 4 MiB behind, it's answered once those lines have been sent, and doesn't get me dropped.
+- A `READ`'s reply comes after my lines for the record that it names, and before those for later ones.
+- If I'm already 4 MiB behind, any command waits until I've been sent enough of those lines, and is then carried out and answered. If a record ends me first, it isn't carried out.
 - A `READ` isn't a subscription. It takes none of a connection's room for names, and doesn't affect `PLAN`, `STATUS` or any watch.
 - A watch follows every accepted record, from every rover and version, and compares values as they're shown. A rejected record, or one without the field or the repeat, makes it forget nothing.
 - `below-table`, `above-table`, `no-table` and an amount in another unit are `unknown` to `within`. If the new or the last reported value is one of those, `by` reports any difference.
@@ -55,7 +57,7 @@
 - After any `BYE` but a shutdown's, a client has at least 60 s to take its last lines. What it sends then is thrown away. It has to go on reading while it sends, and 60 s without reading still ends it, even if those began before the `BYE`. A client that's turned away is sent `BYE full` at once, and isn't waited for.
 - A subscriber that closes its sending side gets the lines that are waiting, and is disconnected. A connection that's reset may end partway through a line, so a line only counts once its newline has come.
 - There's room for one connection for each 16 MiB of memory (`STET_MEMORY`, or else the container's or the machine's). Rovers and subscribers share those places, and a quiet one keeps its place. The largest dictionaries need at least 256 MiB, and so does a full broker whose clients each have thousands of names.
-- A shutdown answers the whole commands that a client has sent so far, as many as one read takes in, and doesn't wait for any others or for the rest of a record. A run of commands is cut short in the last of the 4 s. A command that gets no reply wasn't carried out.
+- A shutdown answers the whole commands that a client has sent so far, as many as one read takes in, and doesn't wait for any others or for the rest of a record. A run of commands is cut short in the last of the 4 s. A command or a record that gets no reply before a `BYE` wasn't carried out.
 - Nothing is saved. A restart forgets subscriptions and the latest record, and numbers records from 1 again.
 - The broker won't start, and exits with 2, if the folder or a dictionary can't be read, a dictionary has a mistake, two different ones have the same version, or there are none. A dictionary has to be UTF-8, and can't be a link to a file outside the folder. Comments, spacing and the names of tables don't make two dictionaries different. Hidden files are ignored.
 - A reload only adds versions. If a file has a mistake or would change a loaded version, that's logged and none is added. Changing or removing a version takes a restart.

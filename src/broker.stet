@@ -118,8 +118,9 @@ pub fn Broker.has_output(self, id: SubscriberId) -> Bool {
   @outboxes.at(id).has_output()
 }
 
-// Whether the client's outbox is full.
-pub fn Broker.is_behind(self, id: SubscriberId) -> Bool { is_full(@outboxes, id) }
+pub fn Broker.can_answer(self, id: SubscriberId) -> Bool {
+  @outboxes.get(id) is some(own) and own.has_room_for_reply()
+}
 
 pub fn Broker.take_output(edit self, id: SubscriberId) -> Output {
   claim (old @outboxes).get(id) is some(before)
@@ -174,6 +175,7 @@ pub fn Broker.dismiss(
 
 // Carries out a command, and puts its reply in the client's outbox.
 pub fn Broker.run(edit self, id: SubscriberId, given: Command) {
+  proved require @can_answer(id)
   claim @spares_others(id, old self) and identical(@planner.catalog, old @planner.catalog)
 
   // Only these four commands change any interests.
@@ -196,7 +198,6 @@ pub fn Broker.run(edit self, id: SubscriberId, given: Command) {
 
   // A command is only carried out if its reply can still be sent, and no reply gets a client
   // dropped. Only these two end the exchange of commands.
-  claim (old @outboxes).get(id)?.ending is none
   claim @outboxes.get(id)?.ending == match given {
     :publish => some(Ending.publishing)
     :unknown => some(Ending.bad_command)

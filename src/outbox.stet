@@ -64,6 +64,9 @@ pub fn Outbox.has_output(self) -> Bool {
 
 pub fn Outbox.is_full(self) -> Bool { @backlog >= max_backlog }
 
+// A reply would end an outbox that's full, and be lost in one that has ended.
+pub fn Outbox.has_room_for_reply(self) -> Bool { @ending is none and not @is_full() }
+
 // Whether this is what an outbox should be once it has been given a line. The line goes behind all
 // the others, unless the outbox has ended. A line that finds it full ends it.
 pub spec fn Outbox.was_given(self, line: [u8], before: Outbox) -> Bool {

@@ -114,16 +114,12 @@ fn ending_for(reason: listener.EndReason) -> Ending {
 fn try_line(edit connection: listener.Connection, id: SubscriberId, line: [u8]) -> Bool {
   if line.trim().is_empty() { return true }
 
-  // A reply that finds the outbox full ends it, and a READ mustn't cost a subscriber its lines.
   given = command.parse(line)
-  if given is :read(_, _) and shared_state.read(Shared, state => state.is_behind(id)) {
-    return false
-  }
-
   is_subscribed = shared_state.change(Shared, (state, _) => {
+    if not state.can_answer(id) { return none }
     state.run(id, given)
-    state.is_subscribed(id)
-  })
+    some(state.is_subscribed(id))
+  }) else return false
 
   // A subscriber may only listen. TCP keepalive drops a dead one.
   connection.idle_timeout = if is_subscribed { forever } else { idle_timeout }
