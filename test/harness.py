@@ -18,6 +18,10 @@ def counted(name_size):
     return f"version 1\nfield n u16\ngroup g n\nfield {'x' * name_size} u1\nend\n"
 
 
+def channels(version, count, prefix="channel_"):
+    return f"version {version}\n" + "".join(f"field {prefix}{i} u8\n" for i in range(count))
+
+
 def framed(version, packed):
     return struct.pack(">HH", 2 + len(packed), version) + packed
 
@@ -35,6 +39,10 @@ class Client:
     def ask(self, command):
         self.send(f"{command}\n".encode())
         return self.read()
+
+    def subscribe(self, names, form="raw"):
+        for start in range(0, len(names), 200):
+            assert self.ask(f"SUB {form} {' '.join(names[start : start + 200])}") == b"OK\n"
 
     def close(self):
         self.lines.close()
