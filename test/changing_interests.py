@@ -58,4 +58,31 @@ def a_client_sets_up_beside_a_hundred_watchers():
                 send_one_by_one(ann, verb, 4000, seconds=10)
 
 
+def idle_channels(version, count, prefix="channel_"):
+    """The channels are only in mode 1, so a record of mode 0 is quick to give out."""
+    _, fields = channels(version, count, prefix).split("\n", 1)
+    return f"version {version}\nfield mode u8\nwhen mode 1\n{fields}end\n"
+
+
+def the_rover_is_on_time_whatever_its_plans_cost(versions, fields, clients, prefix, rate):
+    dictionaries = [idle_channels(version, fields) for version in range(versions)]
+    with Broker(dictionaries + [idle_channels(9999, 4000, "other_")], memory="4G") as broker:
+        for _ in range(clients):
+            broker.connect().subscribe([f"{prefix}{i}" for i in range(4000)])
+
+        with steady_rover(broker, [framed(version, b"\0") for version in range(versions)], rate):
+            deadline = time.monotonic() + 3
+            while time.monotonic() < deadline:
+                verbs = ["SUB", "WATCH", "UNSUB", "UNWATCH", "SUB"]
+                broker.connect(*(f"{verb} raw channel_0" for verb in verbs)).close()
+
+
 a_client_sets_up_beside_a_hundred_watchers()
+for shape in [
+    (1, 4000, 200, "channel_", 500),  # Many clients want every field.
+    (1, 4000, 200, "other_", 500),  # They want another version's.
+    (1, 65_000, 1, "channel_", 2000),  # The version is very large.
+    (10, 4000, 30, "channel_", 1000),  # The rover goes through several versions.
+    (1000, 1, 100, "other_", 2000),  # It goes through very many.
+]:
+    the_rover_is_on_time_whatever_its_plans_cost(*shape)
