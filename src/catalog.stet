@@ -32,7 +32,7 @@ pub spec fn Catalog.offers(self, name: Str, needs_table: Bool) -> Bool {
 }
 
 // Whether any version has a field of this name that passes the test.
-pub fn Catalog.has_field(self, name: Str, is_suitable: fn(Field) -> Bool) -> Bool {
+pub fn Catalog.has_field(self, name: Frozen<Text>, is_suitable: fn(Field) -> Bool) -> Bool {
   @dictionaries.any((_, each) => each.field_named(name) is some(field) and is_suitable(field))
 }
 
@@ -46,8 +46,8 @@ pub spec fn Catalog.offers_in(self, name: Str, unit: Unit) -> Bool {
 }
 
 // Returns a field's own name, which costs nothing to keep.
-pub fn Catalog.shared_name(self, name: Str) -> Frozen<Text> {
-  claim result.value == name
+pub fn Catalog.shared_name(self, name: Frozen<Text>) -> Frozen<Text> {
+  claim result == name
 
   for _, each in @dictionaries {
     if each.field_named(name) is some(field) { return field.name }
@@ -57,7 +57,7 @@ pub fn Catalog.shared_name(self, name: Str) -> Frozen<Text> {
 }
 
 // The same, for the unit that some version gives the field.
-pub fn Catalog.shared_unit(self, name: Str, unit: Unit) -> Unit {
+pub fn Catalog.shared_unit(self, name: Frozen<Text>, unit: Unit) -> Unit {
   claim result == unit
 
   for _, each in @dictionaries {

@@ -30,7 +30,7 @@ pub fn items(named: Dictionary, packed: [u8], form: Form, names: [Text], room: S
 fn one_subscriber(form: Form, names: [Text]) -> Interests {
   claim result.size == 1 and is_just(result.values()[0].subscribed, form, names)
 
-  subscribed = Set.of(names.map(name => Interest { name, form }))
+  subscribed = Set.of(names.map(name => Interest { name: Frozen.of(name), form }))
   var interests: Interests = Map()
   interests[SubscriberId(0)] = Wants {
     subscribed: Frozen.of(subscribed),
@@ -55,7 +55,7 @@ pub spec fn text_of(values: [Value], fields: [Field], form: Form, names: [Text])
 
 spec fn is_just(subscribed: Set<Interest>, form: Form, names: [Text]) -> Bool {
   every interest: Interest {
-    subscribed.has(interest) == (interest.form == form and names.has(interest.name))
+    subscribed.has(interest) == (interest.form == form and names.has(interest.name.value))
   }
 }
 

@@ -51,15 +51,15 @@ pub type Dictionary {
   pub readonly version: Version,
   pub readonly fields: Frozen<List<Field>>,
   pub readonly layout: Layout,
-  ids: Map<Text, FieldId>,
+  ids: Map<Frozen<Text>, FieldId>,
 }
   claim is_scoped(@layout.steps, [])
   claim is_index_of(@ids, @fields)
 
 // Whether each field is listed under its own name, and nothing else is. So no two share a name.
-spec fn is_index_of(ids: Map<Text, FieldId>, fields: [Field]) -> Bool {
+spec fn is_index_of(ids: Map<Frozen<Text>, FieldId>, fields: [Field]) -> Bool {
   (every id, field in fields { ids.get(field.name) == id })
-    and every name, id in ids { id < fields.size and fields[id].name.value == name }
+    and every name, id in ids { id < fields.size and fields[id].name == name }
 }
 
 // Every mode and count that decides what a record holds was read from that record, in the current
@@ -70,11 +70,13 @@ pub proof fn no_mode_or_count_is_stale(named: Dictionary, packed: [u8]) {
   layout.scoped_layout_is_strict(named.layout, packed)
 }
 
-pub fn Dictionary.field_named(self, name: Str) -> read Field? {
+pub fn Dictionary.id_of(self, name: Frozen<Text>) -> FieldId? { @ids.get(name) }
+
+pub fn Dictionary.field_named(self, name: Frozen<Text>) -> read Field? {
   claim never panics
-  claim if result is some(found) { found.name.value == name and @fields.has(found) }
+  claim if result is some(found) { found.name == name and @fields.has(found) }
   claim every field in @fields {
-    if field.name.value == name { result == field }
+    if field.name == name { result == field }
   }
 
   @fields[try @ids.get(name)]
@@ -109,7 +111,7 @@ type Parser {
   version: Version? = none,
   tables: Map<Text, Frozen<Table>> = Map(),
   fields: List<Field> = [],
-  ids: Map<Text, FieldId> = Map(),
+  ids: Map<Frozen<Text>, FieldId> = Map(),
   block: Block = Block { kind: :record, line_number: 1 },  // The one that new lines go in.
   outer_blocks: List<Block> = [],                          // Those around it, outermost first.
 }
@@ -182,13 +184,15 @@ fn Parser.finish(take self) -> Dictionary fails Mistake {
 fn Parser.add_field(edit self, name: Str, type_word: Str, table_name: Str?) fails Mistake {
   @check_name(name)
   encoding = parse_encoding(type_word) else fail @mistake("a type is u1 to u64, or s1 to s64")
-  full_name = "{@block.prefix}{name}"
-  if @ids.has(full_name) { fail @mistake("there's already a field named {full_name}") }
+  full_name = Frozen.of("{@block.prefix}{name}")
+  if @ids.has(full_name) {
+    fail @mistake("there's already a field named {full_name.value}")
+  }
 
   table = if table_name is some(word) { some(@earlier_table(word)) } else { none }
   id: FieldId = @fields.size
   @ids[full_name] = id
-  @fields.push(Field { name: Frozen.of(full_name), encoding, calibration: table })
+  @fields.push(Field { name: full_name, encoding, calibration: table })
   @block.add_step(:read(id, encoding), proof_only(@outer_blocks))
   @block.fields[name] = id
 }

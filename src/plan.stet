@@ -10,11 +10,15 @@ pub type SubscriberId = distinct Int
 pub type Form = raw | calibrated
 
 // Interests go by name, since a field may be somewhere else in each version.
-pub data Interest { name: Text, form: Form }
+pub data Interest { name: Frozen<Text>, form: Form }
 pub data Wants { subscribed: Frozen<Set<Interest>>, watches: Frozen<Watches> }
 pub type Interests = Map<SubscriberId, Wants>
 
 pub fn Wants.is_empty(self) -> Bool { @subscribed.is_empty() and @watches.is_empty() }
+
+fn Wants.is_subscribed(self, name: Frozen<Text>, form: Form) -> Bool {
+  @subscribed.has(Interest { name, form })
+}
 
 // Whether the field is watched in either form.
 pub fn Wants.is_watching(self, name: Frozen<Text>) -> Bool {
@@ -32,7 +36,7 @@ pub type Plan {
 }
 
 // Who wants a field in each form, and who watches it, as positions in the plan's subscribers.
-data Audience { raw: List<Size>, calibrated: List<Size>, watchers: List<Size> }
+data Audience { raw: List<Size> = [], calibrated: List<Size> = [], watchers: List<Size> = [] }
 
 fn Audience.is_empty(self) -> Bool {
   @raw.is_empty() and @calibrated.is_empty() and @watchers.is_empty()
@@ -51,39 +55,28 @@ pub spec fn Plan.serves(self, interests: Interests) -> Bool {
   @subscribers == interests.keys()
     and @audiences.size == @fields.size
     and every id in 0..@fields.size {
-      lists_who_wants(@audiences[id].raw, interests, @fields[id].name, :raw)
-        and lists_who_wants(@audiences[id].calibrated, interests, @fields[id].name, :calibrated)
-        and lists_who_watches(@audiences[id].watchers, interests, @fields[id].name)
+      @audiences[id].is_of(@fields[id].name, interests, interests.size)
         and (@is_watched or @audiences[id].watchers.is_empty())
         and (@audiences[id].is_empty() or @kept.has(id))
     }
 }
 
-spec fn lists_who_wants(positions: [Size], interests: Interests, name: Text, form: Form) -> Bool {
-  every position: Size {
-    positions.count_of(position) == Int(
-      position < interests.size
-        and interests.values()[position].subscribed.has(Interest { name, form })
-    )
-  }
-}
-
-spec fn lists_who_watches(positions: [Size], interests: Interests, name: Frozen<Text>) -> Bool {
-  every position: Size {
-    positions.count_of(position)
-      == Int(position < interests.size and interests.values()[position].is_watching(name))
+// Whether this lists just those of the first `count` subscribers who want the name, once each.
+spec fn Audience.is_of(self, name: Frozen<Text>, interests: Interests, count: Int) -> Bool {
+  count <= interests.size and every position: Size {
+    @raw.count_of(position)
+        == Int(position < count and interests.values()[position].is_subscribed(name, :raw))
+      and @calibrated.count_of(position)
+        == Int(position < count and interests.values()[position].is_subscribed(name, :calibrated))
+      and @watchers.count_of(position)
+        == Int(position < count and interests.values()[position].is_watching(name))
   }
 }
 
 pub fn Plan.new(named: Dictionary, interests: Interests) -> Plan {
   claim result.is_for(named, interests)
 
-  audiences = named.fields.map(field => Audience {
-    raw: who_wants(interests, field.name, :raw),
-    calibrated: who_wants(interests, field.name, :calibrated),
-    watchers: who_watches(interests, field.name),
-  })
-
+  audiences = audiences_of(named, interests)
   var wanted = Set<FieldId>()
   for id, audience in audiences {
     invariant every done in 0..id { audiences[done].is_empty() or wanted.has(done) }
@@ -103,37 +96,88 @@ pub fn Plan.new(named: Dictionary, interests: Interests) -> Plan {
   }
 }
 
-fn who_wants(interests: Interests, name: Text, form: Form) -> List<Size> {
-  claim lists_who_wants(result, interests, name, form)
-
-  interest = Interest { name, form }
-  var positions = List<Size>()
-  for position in 0..interests.size {
-    invariant every other: Size {
-      positions.count_of(other)
-        == Int(other < position and interests.values()[other].subscribed.has(interest))
-    }
-
-    if interests.value_at(position).subscribed.has(interest) { positions.push(position) }
+// Each change of interests has this run again while a rover waits, so it doesn't ask every
+// subscriber about every field.
+fn audiences_of(named: Dictionary, interests: Interests) -> List<Audience> {
+  claim result.size == named.fields.size and every id, audience in result {
+    audience.is_of(named.fields[id].name, interests, interests.size)
   }
 
-  positions
+  var audiences = List.filled(named.fields.size, Audience {})
+  for position in 0..interests.size {
+    invariant audiences.size == named.fields.size and every id, audience in audiences {
+      audience.is_of(named.fields[id].name, interests, position)
+    }
+
+    wanted = interests.value_at(position)
+    if wanted.subscribed.size + wanted.watches.size <= 4 * named.fields.size {
+      add_by_name(edit audiences, named, wanted, position)
+    } else {
+      add_by_field(edit audiences, named.fields, wanted, position)
+    }
+  }
+
+  audiences
 }
 
-fn who_watches(interests: Interests, name: Frozen<Text>) -> List<Size> {
-  claim lists_who_watches(result, interests, name)
+// Adds the subscriber at this position to the audience of each field that it wants.
+fn add_by_name(edit audiences: List<Audience>, named: Dictionary, wanted: Wants, position: Size) {
+  proved require audiences.size == named.fields.size
+  claim has_joined(audiences, old audiences, named.fields, wanted, position)
 
-  var positions = List<Size>()
-  for position in 0..interests.size {
-    invariant every other: Size {
-      positions.count_of(other)
-        == Int(other < position and interests.values()[other].is_watching(name))
+  for interest in wanted.subscribed {
+    invariant audiences.size == named.fields.size and every id, field in named.fields {
+      (raw, calibrated) = (
+        Interest { name: field.name, form: :raw },
+        Interest { name: field.name, form: :calibrated },
+      )
+      audiences[id].has_gained(
+        (old audiences)[id],
+        position,
+        wanted.subscribed.has(raw) and not _rest.has(raw),
+        wanted.subscribed.has(calibrated) and not _rest.has(calibrated),
+        false,
+      )
     }
 
-    if interests.value_at(position).is_watching(name) { positions.push(position) }
+    id = named.id_of(interest.name) else continue
+    match interest.form {
+      :raw => audiences[id].raw.push(position)
+      :calibrated => audiences[id].calibrated.push(position)
+    }
   }
 
-  positions
+  spec before = audiences
+  for target, _ in wanted.watches {
+    invariant audiences.size == named.fields.size and every id, field in named.fields {
+      first = wanted.first_watch(field.name)
+      audiences[id].has_gained(
+        before[id],
+        position,
+        false,
+        false,
+        wanted.watches.has(first) and not _rest.has(first),
+      )
+    }
+
+    id = named.id_of(target.name) else continue
+    if target.form is :raw or not wanted.watches.has(Target { ..target, form: :raw }) {
+      audiences[id].watchers.push(position)
+    }
+  }
+}
+
+// The same, for a subscriber that has far more names than the version has fields.
+fn add_by_field(edit audiences: List<Audience>, fields: [Field], wanted: Wants, position: Size) {
+  proved require audiences.size == fields.size
+  claim has_joined(audiences, old audiences, fields, wanted, position)
+
+  for id, field in fields {
+    edit audience = audiences[id]
+    if wanted.is_subscribed(field.name, :raw) { audience.raw.push(position) }
+    if wanted.is_subscribed(field.name, :calibrated) { audience.calibrated.push(position) }
+    if wanted.is_watching(field.name) { audience.watchers.push(position) }
+  }
 }
 
 // For each subscriber that watches any of these readings, returns the positions of those that it

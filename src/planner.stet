@@ -74,7 +74,7 @@ pub spec fn Planner.has_set(
 }
 
 spec fn is_named(interest: Interest, form: Form, names: [Text]) -> Bool {
-  interest.form == form and names.has(interest.name)
+  interest.form == form and names.has(interest.name.value)
 }
 
 pub spec fn Planner.can_subscribe(self, id: SubscriberId, form: Form, names: [Text]) -> Bool {
@@ -87,7 +87,7 @@ pub spec fn Planner.can_subscribe(self, id: SubscriberId, form: Form, names: [Te
 spec fn new_names(subscribed: Set<Interest>, form: Form, names: [Text]) -> [Text] {
   name = names.last() else return []
   earlier = names[..names.size - 1]
-  is_new = not subscribed.has(Interest { name, form }) and not earlier.has(name)
+  is_new = not subscribed.has(Interest { name: Frozen.of(name), form }) and not earlier.has(name)
   new_names(subscribed, form, earlier) + if is_new { [name] } else { [] }
 }
 
@@ -108,7 +108,7 @@ pub fn Planner.subscribe(edit self, id: SubscriberId, form: Form, names: [Text])
     invariant subscribed_size(wanted)
       == subscribed_size(before) + new_names(before, form, names[..i]).sum(added => added.size)
 
-    wanted.add(Interest { name, form })
+    wanted.add(Interest { name: Frozen.of(name), form })
   }
 
   check_room(wanted, @wants_of(id).watches)
@@ -134,7 +134,7 @@ pub fn Planner.unsubscribe(edit self, id: SubscriberId, form: Form, names: [Text
 
     invariant has_room(wanted, @wants_of(id).watches, [])
 
-    wanted.swap_remove(Interest { name, form })
+    wanted.swap_remove(Interest { name: Frozen.of(name), form })
   }
 
   @set_wants(id, Wants { ..@wants_of(id), subscribed: Frozen.of(wanted) })
@@ -237,9 +237,9 @@ pub fn Planner.check_names(self, form: Form, names: [Text]) fails Refusal {
   claim succeeds == @knows_all(form, names)
 
   for name in names {
-    if not @catalog.has_field(name, _ => true) { fail :unknown_name(name) }
-    if form is :calibrated
-        and not @catalog.has_field(name, field => field.calibration is not none) {
+    key = Frozen.of(name)
+    if not @catalog.has_field(key, _ => true) { fail :unknown_name(name) }
+    if form is :calibrated and not @catalog.has_field(key, field => field.calibration is not none) {
       fail :no_table(name)
     }
   }
