@@ -52,6 +52,7 @@
 - One repeat of a group, such as `wheel[1].current`, can't be subscribed to, watched or read by itself.
 - Subscribers aren't told of a rejected record, except through `STATUS`.
 - `PUBLISH` ends that connection's subscriptions. A blank line is ignored, and any other line that isn't a command ends the connection.
+- A `SUB`, `UNSUB`, `WATCH` or `UNWATCH` may wait a moment, so that rebuilding plans takes at most half of the broker's time. The rover comes first.
 - A rover's burst of records doesn't keep the other connections waiting until it ends.
 - A client with no subscriptions is dropped after 10 quiet minutes. Anyone is dropped after 60 s of silence partway through a line or a record, or 60 s without reading what's being sent.
 - After any `BYE` but a shutdown's, a client has at least 60 s to take its last lines. What it sends then is thrown away. It has to go on reading while it sends, and 60 s without reading still ends it, even if those began before the `BYE`. A client that's turned away is sent `BYE full` at once, and isn't waited for.

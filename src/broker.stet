@@ -27,6 +27,7 @@ pub type Broker {
   rejected_count: Int = 0,
   latest: Frozen<List<u8>>? = none,   // The last accepted record. It's only unpacked for a READ.
   stopped_at: MonotonicTime? = none,  // When it stopped judging records.
+  plans_kept_until: MonotonicTime? = none,
 }
   claim every method except [visit_tables] {
     if (old self).is_sound() { @is_sound() }
@@ -408,6 +409,18 @@ fn Broker.decode(edit self, bytes: [u8]) -> Decoded fails Rejection {
 
 fn Broker.plan_for(edit self, version: Version) -> Frozen<Plan>? {
   if @planner.catalog.get(version) is none { return none }
-  if not @planner.plans.has(version) { @planner.edit_value(edited => edited.build_plan(version)) }
+  if not @planner.plans.has(version) {
+    start = Clock.monotonic()
+    @planner.edit_value(edited => edited.build_plan(version))
+    @plans_kept_until = max(@plans_kept_until else start, start) + (Clock.monotonic() - start) * 2
+  }
+
   @planner.plans[version]
+}
+
+// A change of interests discards the plans, and the rover waits while they're built again. So the
+// next change has to wait until they've served for as long as they took to build. That leaves at
+// least half of the time for records, however many changes clients ask for.
+pub fn Broker.time_until_next_change(self, now: MonotonicTime) -> Duration {
+  (@plans_kept_until else now) - now
 }

@@ -19,6 +19,10 @@ pub type Command =
   | bad_arguments
   | unknown
 
+pub fn Command.changes_interests(self) -> Bool {
+  self is :subscribe(_, _) | :unsubscribe(_, _) | :watch(_, _) | :unwatch(_)
+}
+
 pub fn parse(line: [u8]) -> Command {
   words = (line.utf8() else return :unknown).words().list()
   if parse_words(words) is some(parsed) { return parsed }

@@ -91,11 +91,15 @@ fn next_line(edit connection: listener.Connection, id: SubscriberId) -> List<u8>
   connection.read_line_or(
     max_line_size,
     broker.output_signal(id),
-    () => listener.is_stopping() or shared_state.read(Shared, state => state.has_output(id)),
+    () => has_work(id),
   ) catch reason {
     dismiss(id, ending_for(reason))
     none
   }
+}
+
+fn has_work(id: SubscriberId) -> Bool {
+  listener.is_stopping() or shared_state.read(Shared, state => state.has_output(id))
 }
 
 // What to tell a client whose connection couldn't be read.
@@ -110,11 +114,20 @@ fn ending_for(reason: listener.EndReason) -> Ending {
   }
 }
 
-// Returns false, and does nothing, if the line has to wait for the client's backlog to be sent.
+// Returns false if the line hasn't been carried out, and has to be tried again.
 fn try_line(edit connection: listener.Connection, id: SubscriberId, line: [u8]) -> Bool {
   if line.trim().is_empty() { return true }
 
   given = command.parse(line)
+  if given.changes_interests() and not listener.is_stopping() {
+    pause = shared_state.read(Shared, state => state.time_until_next_change(Clock.monotonic()))
+    if pause > 0s {
+      connection.flush()
+      _ = broker.output_signal(id).wait_until(pause, () => has_work(id))
+      return false
+    }
+  }
+
   is_subscribed = shared_state.change(Shared, (state, _) => {
     if not state.can_answer(id) { return none }
     state.run(id, given)

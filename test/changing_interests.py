@@ -58,6 +58,21 @@ def a_client_sets_up_beside_a_hundred_watchers():
                 send_one_by_one(ann, verb, 4000, seconds=10)
 
 
+def a_hundred_watchers_set_up_at_once():
+    with Broker([channels(1, 8000)], memory="2G") as broker:
+        watchers = [broker.connect() for _ in range(100)]
+        with steady_rover(broker, [framed(1, bytes(8000))], rate=100):
+            for i, watcher in enumerate(watchers):
+                names = [f"channel_{50 * i + j}" for j in range(50)]
+                lines = [f"{verb} raw {name}\n" for verb in ["WATCH", "UNWATCH"] for name in names]
+                watcher.send("".join(lines * 10).encode())
+
+            for watcher in watchers:
+                for _ in range(1000):
+                    while (line := watcher.read()) != b"OK\n":
+                        assert line.startswith(b"EVENT ")
+
+
 def idle_channels(version, count, prefix="channel_"):
     """The channels are only in mode 1, so a record of mode 0 is quick to give out."""
     _, fields = channels(version, count, prefix).split("\n", 1)
@@ -78,6 +93,7 @@ def the_rover_is_on_time_whatever_its_plans_cost(versions, fields, clients, pref
 
 
 a_client_sets_up_beside_a_hundred_watchers()
+a_hundred_watchers_set_up_at_once()
 for shape in [
     (1, 4000, 200, "channel_", 500),  # Many clients want every field.
     (1, 4000, 200, "other_", 500),  # They want another version's.
