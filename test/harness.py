@@ -90,6 +90,19 @@ class Broker(contextlib.ExitStack):
         for number in range(first, first + len(frames)):
             assert rover.read() == b"OK %d\n" % number
 
+    def reload(self):
+        """Sends SIGHUP, and returns the log's line on the outcome."""
+        earlier, deadline = self.log().count("reload: "), time.monotonic() + 60
+        self.process.send_signal(signal.SIGHUP)
+        while len(outcomes := re.findall("reload: .*\n", self.log())) == earlier:
+            assert self.process.poll() is None, f"the broker exited with {self.process.poll()}"
+            assert time.monotonic() < deadline
+            time.sleep(0.02)
+        return outcomes[-1].strip()
+
+    def has_refused_to_start(self):
+        return self.first_line == b"" and self.process.wait() == 2 and "too large" in self.log()
+
     def terminate(self):
         self.terminated_at = time.monotonic()
         self.process.send_signal(signal.SIGTERM)
