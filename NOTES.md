@@ -61,4 +61,4 @@
 - A shutdown answers the whole commands that a client has sent so far, as many as one read takes in, and doesn't wait for any others or for the rest of a record. A run of commands is cut short in the last of the 4 s. A command or a record that gets no reply before a `BYE` wasn't carried out.
 - Nothing is saved. A restart forgets subscriptions and the latest record, and numbers records from 1 again.
 - The broker won't start, and exits with 2, if the folder or a dictionary can't be read, a dictionary has a mistake, two different ones have the same version, or there are none. A dictionary has to be UTF-8, and can't be a link to a file outside the folder. Comments, spacing and the names of tables don't make two dictionaries different. Hidden files are ignored.
-- A reload only adds versions. If a file has a mistake or would change a loaded version, that's logged and none is added. Changing or removing a version takes a restart.
+- A reload only adds versions. If a file has a mistake or would change a loaded version, or if there's no room, that's logged and none is added. There's no room if the dictionaries would be too large by README.md's rule, or if reading them would take the broker past three quarters of its memory. That may pass once stalled clients have gone. Changing or removing a version takes a restart.

@@ -2,7 +2,10 @@
 import ./calibration { Unit }
 import ./dictionary { Dictionary, Field, Version }
 
-pub type Catalog { dictionaries: Map<Version, Dictionary> = Map() }
+pub type Catalog {
+  dictionaries: Map<Version, Frozen<Dictionary>> = Map(),  // Frozen, so that a reload shares them.
+  pub readonly size: Size = 0,                             // The sum of their counted sizes.
+}
   // A dictionary is only ever found under its own version.
   claim every version, found in @dictionaries { found.version == version }
 
@@ -11,7 +14,9 @@ pub data Conflict { version: Version }
 
 pub fn Catalog.new() -> Catalog { Catalog {} }
 
-pub fn Catalog.get(self, version: Version) -> read Dictionary? { @dictionaries.get(version) }
+pub fn Catalog.get(self, version: Version) -> read Dictionary? {
+  (try @dictionaries.get(version)).value
+}
 
 pub fn Catalog.versions(self) -> List<Version> { @dictionaries.keys().sorted() }
 
@@ -68,7 +73,7 @@ pub fn Catalog.shared_unit(self, name: Frozen<Text>, unit: Unit) -> Unit {
 }
 
 // Adding the same dictionary again does nothing.
-pub fn Catalog.add(edit self, added: Dictionary) fails Conflict {
+pub fn Catalog.add(edit self, take added: Dictionary, counted_size: Size = 0) fails Conflict {
   // A version never changes its meaning, and no other version is affected.
   claim every version: Version {
     if (old self).get(version) is not none or version != added.version {
@@ -84,9 +89,12 @@ pub fn Catalog.add(edit self, added: Dictionary) fails Conflict {
   // A version that's already there is accepted just when the two agree in everything.
   claim if (old self).get(added.version) is some(known) { succeeds == (known == added) }
 
-  if @dictionaries.get(added.version) is some(known) {
+  claim @size == old @size + if (old self).get(added.version) is none { counted_size } else { 0 }
+
+  if @get(added.version) is some(known) {
     if known != added { fail Conflict { version: added.version } }
   } else {
-    @dictionaries[added.version] = added
+    @dictionaries[added.version] = Frozen.of(added)
+    @size += counted_size
   }
 }

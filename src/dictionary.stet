@@ -97,6 +97,25 @@ pub fn parse(contents: [u8]) -> Dictionary fails Mistake {
   parser.finish()
 }
 
+// The most memory that a file's dictionary and its plan could take. README.md gives this rule. It's
+// worked out before the file is parsed, so it has to cope with any mistake.
+pub fn counted_size(contents: [u8]) -> Size {
+  var size: Size = 1000, prefix_sizes = List<Size>()
+  for line in contents.split('\n') {
+    text = line.cut('#').0
+    size += 100 * text.words().count()
+    keyword = text.words().first() else continue
+    prefix_size = prefix_sizes.last() else 0
+    name_size = prefix_size + (text.words().get(1)?.size else 0)
+    if keyword == "field" or keyword == "group" { size += name_size }
+    if keyword == "group" { prefix_sizes.push(name_size + ".".size) }
+    if keyword == "when" { prefix_sizes.push(prefix_size) }
+    if keyword == "end" { _ = prefix_sizes.pop() }
+  }
+
+  size
+}
+
 fn not_utf8(contents: [u8]) -> Mistake {
   at = contents.find_invalid_utf8() else panic("the contents aren't UTF-8")
   Mistake { line_number: 1 + contents[..at].count(c => c == '\n'), reason: "this isn't UTF-8 text" }

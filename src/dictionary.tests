@@ -28,6 +28,17 @@ test "a dictionary needs one version that fits in a record's header" {
   expect mistake_in("version 2") == "2: unknown kind of line"
 }
 
+// ## Sizes
+
+test counted_size {
+  ""                             => 1000
+  "version 1  # two words\r\n\n" => 1200
+  "field abc u1"                 => 1303
+  "table t V 0:0 1:1"            => 1500
+  "group gg 2\nwhen m 1\nend\nfield a u1\nend\nfield b u1" => 2407
+  "end\nfield\ngroup"            => 1300
+}
+
 // ## Fields
 
 const flat = """

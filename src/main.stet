@@ -23,7 +23,7 @@ data Options is cli.Cli {
 fn main() {
   Options { listen: address, dictionaries } = cli.read<Options>("rover-channels")
   path = dictionaries.path()
-  with Shared = broker.new(folder.load(path, Catalog())) {
+  with Shared = broker.new(folder.load_at_start(path)) {
     has_listened = listener.serve(
       address.host,
       address.port,
@@ -46,7 +46,16 @@ fn reload_at_each_sighup(path: Path) {
   settings.on_reload(
     [path],
     forever,
-    _ => folder.load(path, shared_state.read(Shared, state => state.dictionaries())),
-    loaded => shared_state.change(Shared, (state, _) => state.set_dictionaries(loaded)),
+    _ => folder.load_if_room(path, shared_state.read(Shared, state => state.dictionaries())),
+    loaded => add_dictionaries(loaded),
   )
+}
+
+// Any change can be stopped for lack of memory, and outside a connection that would end the broker.
+fn add_dictionaries(loaded: Catalog) {
+  tasks.isolated(
+    () => shared_state.change(Shared, (state, _) => state.set_dictionaries(loaded))
+  ) catch report {
+    Log.line("reload: no version was added, as there's no room: {report}")
+  }
 }
