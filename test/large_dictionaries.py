@@ -1,0 +1,66 @@
+#!/usr/bin/env python3
+"""Runs the built broker with as many dictionaries as it has to take, and subscribers to them."""
+from harness import Broker, channels, framed
+
+CHANNELS = [f"channel_{i}" for i in range(4000)]
+ITEMS = "".join(f" {name}=0" for name in CHANNELS)
+
+
+def versions(numbers):
+    return [channels(number, 4000) for number in numbers]
+
+
+def subscribers(broker, count):
+    clients = [broker.connect() for _ in range(count)]
+    for client in clients:
+        client.subscribe(CHANNELS)
+    return clients
+
+
+def subscribers_keep_up_with_a_hundred_versions(memory):
+    with Broker(versions(range(1, 101)), memory) as broker:
+        if memory == "256M" and broker.has_refused_to_start():
+            return
+
+        rover, clients = broker.connect("PUBLISH"), subscribers(broker, 14)
+        for number, version in enumerate([*range(1, 101), 1], 1):
+            if number == 101:
+                assert broker.reload() == "reload: done"
+            broker.publish(rover, [framed(version, bytes(4000))], first=number)
+            for client in clients:
+                assert client.read() == f"DATA {number} v{version}{ITEMS}\n".encode()
+
+
+def subscribers_stall_on_thirty_versions():
+    with Broker(versions(range(1, 31)), "256M") as broker:
+        rover, clients = broker.connect("PUBLISH"), subscribers(broker, 15)
+        broker.publish(rover, [framed(1 + n % 30, bytes(4000)) for n in range(300)])
+        broker.add(versions(range(31, 331)))
+        assert "too large" in broker.reload()
+        broker.publish(rover, [framed(1, bytes(4000))], first=301)
+
+        clients[0].close()
+        while (reply := broker.connect().ask("VERSIONS")) == b"BYE full\n":
+            pass
+        assert reply.split() == [b"OK"] + [b"%d" % number for number in range(1, 31)]
+
+
+def clients_stall_on_the_fields_of_a_nested_dictionary(group):
+    fields = "".join(f"field channel_{i} u1\n" for i in range(65_520))
+    nested = "version 1\n" + f"group {group} 1\n" * 32 + fields + "end\n" * 32
+    with Broker([nested], "256M") as broker:
+        rover, clients = broker.connect("PUBLISH"), [broker.connect() for _ in range(15)]
+        for client in clients:
+            client.send(b"FIELDS 1\n")
+            assert client.lines.read(2) == b"OK"
+
+        broker.publish(rover, [framed(1, bytes(8190))] * 3)
+        listed = "".join(f" {(group + '.') * 32}channel_{i}:u1" for i in range(65_520))
+        assert clients[0].read() == f"{listed}\n".encode()
+
+
+subscribers_keep_up_with_a_hundred_versions("1G")
+subscribers_keep_up_with_a_hundred_versions("256M")
+subscribers_stall_on_thirty_versions()
+for group in ["g", "g" * 10]:
+    clients_stall_on_the_fields_of_a_nested_dictionary(group)
