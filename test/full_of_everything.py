@@ -1,0 +1,146 @@
+#!/usr/bin/env python3
+"""Gives the built broker all the dictionaries that README.md's rule allows, and then fills every
+place with a client that holds as much memory as it may."""
+import itertools
+import struct
+import sys
+
+from harness import Broker, channels, framed
+
+UNIT, GROUPS = "u" * 64, "g." * 32
+WATCHED, SUBSCRIBED = GROUPS + "a" * 25, GROUPS + "b" * 88
+SPARE_NAMES = [f"f{i}".ljust(31, "x") for i in range(8189)]
+
+
+def nested(count, field):
+    return "group g 1\n" * 31 + f"group g {count}\nfield {field}\n" + "end\n" * 32
+
+
+# 4,096 of the watched field's items make a line of nearly 1 MiB, and so do 4,128 of the other's.
+BASE = (
+    f"version 0\ntable t {UNIT} 0:0 1:1\nfield n u16\nfield m u16\n"
+    + nested("n", f"{'a' * 25} u1 t")
+    + nested("m", f"{'b' * 88} u1")
+    + "when n 65535\n"
+    + "".join(f"field {name} u1 t\n" for name in SPARE_NAMES)
+    + "end\n"
+)
+
+
+def counted_size(text):
+    """README.md's rule, for a file with no comments."""
+    size, prefixes = 1000 + 100 * len(text.split()), [""]
+    for keyword, *rest in map(str.split, text.splitlines()):
+        if keyword in ("field", "group"):
+            size += len(prefixes[-1] + rest[0])
+        if keyword in ("group", "when"):
+            prefixes.append(prefixes[-1] + (f"{rest[0]}." if keyword == "group" else ""))
+        if keyword == "end":
+            prefixes.pop()
+    return size
+
+
+def repeated(make_lines, start=""):
+    """Returns a function that fills a given room with one dictionary."""
+
+    def fill(room):
+        begun = counted_size(f"version 1\n{start}")
+        each = counted_size(f"version 1\n{start}{make_lines(999_999)}") - begun
+        ends = "end\n" * start.count("group")
+        count = (room - begun - 100 * start.count("group")) // each
+        return [f"version 1\n{start}" + "".join(map(make_lines, range(count))) + ends]
+
+    return fill
+
+
+def many(make):
+    return lambda room: [make(1 + i) for i in range(min(room // counted_size(make(1)), 65_535))]
+
+
+def same_names(version):
+    return f"version {version}\n" + "".join(f"field {name} u1 \n" for name in SPARE_NAMES[:4097])
+
+
+FILLINGS = {
+    "versions with the subscribed names": many(same_names),
+    "versions of 4,000 channels": many(lambda version: channels(version, 4000)),
+    "tiny versions": many(lambda version: f"version {version}\nfield {SPARE_NAMES[0]} u1\n"),
+    "fields": repeated(lambda i: f"field c{i} u1\n"),
+    "nested fields": repeated(lambda i: f"field c{i} u1\n", "group gggggggggg 1\n" * 32),
+    "long names": repeated(lambda i: f"field c{i}{'x' * 1_100_000} u1\n"),
+    "modes": repeated(lambda i: f"field c{i} u1\nwhen c{i} 1\nspare 1\nend\n"),
+    "nested modes": repeated(lambda _: "when m 1\n" * 32 + "end\n" * 32, "field m u1\n"),
+}
+
+
+def record(number, watched_count=4096, subscribed_count=0):
+    """Its values all differ from the last one's."""
+    values = bytes([255 * (number % 2)]) * ((watched_count + subscribed_count) // 8)
+    return framed(0, struct.pack(">HH", watched_count, subscribed_count) + values)
+
+
+def the_rover_is_served(filling, places=16, names_are_watched=False):
+    room = (places << 24) // 6
+    others = FILLINGS[filling](room - counted_size(BASE))
+    with Broker([BASE, *others], f"{16 * places}M") as broker:
+        rover, numbers = broker.connect("PUBLISH"), itertools.count(1)
+
+        def publish(*counts):
+            number = next(numbers)
+            broker.publish(rover, [record(number, *counts)], first=number)
+
+        commands = [f"WATCH cal {WATCHED}", f"SUB raw {SUBSCRIBED}"]
+        clients = [broker.connect(*commands) for _ in range(places - 1)]
+        for i, client in enumerate(clients):
+            if names_are_watched:
+                for name in SPARE_NAMES:
+                    assert client.ask(f"WATCH cal {name} within 0:{UNIT} 1:{UNIT}") == b"OK\n"
+            else:
+                # As far as they can, the clients give each field a different audience.
+                for form, bit in [("raw", 0), ("cal", 1)]:
+                    names = [n for j, n in enumerate(SPARE_NAMES) if j >> i % 13 & 1 == bit]
+                    client.subscribe(names, form)
+
+        # Even a record that's rejected has its version's plan built.
+        frames = [framed(version + 1, bytes(8190)) for version in range(len(others))]
+        broker.threads.submit(rover.send, b"".join(frames))
+        for _ in frames:
+            assert rover.read() in (b"ERR too-short\n", b"ERR too-long\n")
+
+        # Each client stalls on a line, with a whole backlog behind it and a command to be answered.
+        # It reads until that backlog has begun to come, and is given as many lines as it can hold.
+        publish(0, 4128)
+        for _ in range(5):
+            publish()
+        replies = itertools.cycle([f"READ cal {WATCHED}", "FIELDS 1", "PLAN 1"])
+        for client, command in zip(clients, replies):
+            client.send(f"{command}\n".encode())
+            assert len(client.read()) > 1_040_000 and client.lines.read(6) == b"EVENT "
+
+        for _ in range(5):
+            publish()
+            outcome = broker.reload()
+            assert outcome == "reload: done" or "no room" in outcome
+        for _ in range(2):
+            publish(65_488 - 4128, 4128)
+
+        assert clients[0].lines.read().endswith((b"BYE too-slow\n", b"BYE too-many-values\n"))
+        status = open(f"/proc/{broker.process.pid}/status").read() if sys.platform == "linux" else ""
+        print(filling, *(line for line in status.splitlines() if line.startswith("VmHWM")))
+
+
+def the_rule_is_exact():
+    room, start = (256 << 20) // 6, "version 1\nfield x"
+    for excess in [0, 1]:
+        name = "x" * (room + excess - counted_size(f"{start} u1"))
+        with Broker([f"{start}{name} u1"], "256M") as broker:
+            if excess:
+                assert broker.has_refused_to_start()
+            else:
+                broker.publish(broker.connect("PUBLISH"), [framed(1, b"\0")])
+
+
+if __name__ == "__main__":
+    for filling in FILLINGS:
+        the_rover_is_served(filling)
+    the_rule_is_exact()
