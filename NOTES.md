@@ -1,8 +1,7 @@
 # Notes
 
 ## Open questions
-- **Should `READ` give a field's last known value when the latest record lacks it?** The ticket doesn't say what makes a value current. Here it's only what the latest accepted record has, so once the rover has parked, `READ raw wheel.current` has no items. An older value would go out under the number and version of a record that doesn't have it, which breaks rule 2. To give one, the reply would have to say which record each item came from.
-- **Is 256 MiB an acceptable minimum for a full broker whose clients have all the names that they may?** At 32 to 80 MiB, with 8,192 names and two backlogs of 1 MiB lines in every place, the rover is reset, which breaks rule 4. It isn't at 96 MiB or more. README.md asks for 256 MiB, as it does for the largest dictionaries. The other cure is fewer places in a small broker.
+None.
 
 ## Rules that must always hold
 1. A raw value is exactly what the record's bits say, whatever its sign, width or position.
@@ -19,6 +18,7 @@
 12. A command that's refused changes nothing.
 13. If I keep reading in time, I get every line and reply that I'm owed, and then my `BYE`, whatever I send.
 14. A command's reply never gets me dropped as too slow.
+15. No reload ends the broker or a connection. From 256 MiB up, nothing that clients do within the limits gets the rover disconnected.
 
 ## Other rules
 - The current mode comes from an earlier field of the same record. Decoding remembers nothing from one record to the next, so a lost record can't make later ones be misread.
@@ -57,8 +57,8 @@
 - A client with no subscriptions is dropped after 10 quiet minutes. Anyone is dropped after 60 s of silence partway through a line or a record, or 60 s without reading what's being sent.
 - After any `BYE` but a shutdown's, a client has at least 60 s to take its last lines. What it sends then is thrown away. It has to go on reading while it sends, and 60 s without reading still ends it, even if those began before the `BYE`. A client that's turned away is sent `BYE full` at once, and isn't waited for.
 - A subscriber that closes its sending side gets the lines that are waiting, and is disconnected. A connection that's reset may end partway through a line, so a line only counts once its newline has come.
-- There's room for one connection for each 16 MiB of memory (`STET_MEMORY`, or else the container's or the machine's). Rovers and subscribers share those places, and a quiet one keeps its place. The largest dictionaries need at least 256 MiB, and so does a full broker whose clients each have thousands of names.
+- There's room for one connection for each 16 MiB of memory (`STET_MEMORY`, or else the container's or the machine's). Rovers and subscribers share those places, and a quiet one keeps its place.
 - A shutdown answers the whole commands that a client has sent so far, as many as one read takes in, and doesn't wait for any others or for the rest of a record. A run of commands is cut short in the last of the 4 s. A command or a record that gets no reply before a `BYE` wasn't carried out.
 - Nothing is saved. A restart forgets subscriptions and the latest record, and numbers records from 1 again.
-- The broker won't start, and exits with 2, if the folder or a dictionary can't be read, a dictionary has a mistake, two different ones have the same version, or there are none. A dictionary has to be UTF-8, and can't be a link to a file outside the folder. Comments, spacing and the names of tables don't make two dictionaries different. Hidden files are ignored.
+- The broker won't start, and exits with 2, if the folder or a dictionary can't be read, a dictionary has a mistake, two different ones have the same version, or there are none, or from 256 MiB up if they're too large. A dictionary has to be UTF-8, and can't be a link to a file outside the folder. Comments, spacing and the names of tables don't make two dictionaries different. Hidden files are ignored.
 - A reload only adds versions. If a file has a mistake or would change a loaded version, or if there's no room, that's logged and none is added. There's no room if the dictionaries would be too large by README.md's rule, or if reading them would take the broker past three quarters of its memory. That may pass once stalled clients have gone. Changing or removing a version takes a restart.

@@ -55,7 +55,9 @@ Each `.dict` file in the folder describes one version of the records. To add a v
 
 Blocks can be nested. A mode or a count has to come earlier in the same block or in one around it, and a table has to come before the fields that use it.
 
-The largest dictionaries, such as one with 65,520 values inside 32 nested groups, need a broker of at least 256 MiB (`STET_MEMORY=256M`). So does a full broker whose clients each have thousands of names.
+**The dictionaries may count up to a sixth of the broker's memory** (`STET_MEMORY`, or else the container's or the machine's). Each version counts 1,000 bytes, 100 for each word in its file outside comments, and the length of each field's and group's full name. No file may be longer than that sixth either. So 256 MiB takes 35 versions of 4,000 fields like `field channel_1234 u8`, and 1 GiB takes 143.
+- At the start, a broker with more says that they're too large, and exits with 2. One with under 256 MiB starts anyway, but then the rover can be disconnected for want of memory.
+- A reload that would pass the limit, or that has no room to read the files just then, is logged and adds no version.
 
 ## The protocol
 A command is one line, and its reply is one line that begins with `OK` or `ERR`.

@@ -13,8 +13,12 @@ fn dictionary_room() -> Size { memory_limit() / 6 }
 
 fn memory_limit() -> Size { Size(runtime.read(:memory_limit) else system.no_limit) }
 
+// A smaller broker doesn't promise to serve the rover whatever happens, so it takes what it can.
+const min_memory = 256 << 20
+
 pub fn load_at_start(folder: Path) -> Catalog fails settings.Invalid {
-  load(folder, Catalog(), system.no_limit)
+  if memory_limit() < min_memory { return load(folder, Catalog(), system.no_limit) }
+  load_if_room(folder, Catalog())
 }
 
 // Returns the known dictionaries, along with the folder's new ones, if there's room for those and

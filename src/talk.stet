@@ -19,6 +19,8 @@ const time_to_finish = 4s
 const time_to_close = 60s
 
 pub const options: listener.Options = listener.Options {
+  // A record's work grows with the number of subscribers, and mustn't get the rover stopped.
+  limits: tasks.Limits { cpu: :per_slice(forever) },
   idle_timeout,
   read_timeout,
   close_wait: time_to_close,
