@@ -1,7 +1,9 @@
 // Unpacks a record that has already been accepted, for a READ.
 import ./dictionary { Dictionary, Field }
 import ./layout { Value }
-import ./plan { Form, Interest, Interests, Plan, SubscriberId, Wants, value_text, wanted_text }
+import ./plan {
+  Audiences, Form, Interest, Interests, Plan, SubscriberId, Wants, value_text, wanted_text,
+}
 
 // Returns the items that a subscriber to these names would get of a record, each with a space
 // before it. Returns none if they'd have over `room` bytes.
@@ -17,7 +19,8 @@ pub fn items(named: Dictionary, packed: [u8], form: Form, names: [Text], room: S
 
   // The reader has a plan of its own, so the subscribers' plans stay as they are.
   interests = one_subscriber(form, names)
-  own = Plan(named, interests)
+  var audiences = Audiences()
+  own = Plan(named, interests, edit audiences)
   readings = own.layout.unpack(packed) catch _ { panic("an accepted record fits its layout") }
   proof {
     plan.nothing_wanted_is_skipped(own, named, interests, 0, values)

@@ -31,12 +31,38 @@ pub type Plan {
   pub readonly fields: Frozen<List<Field>>,
   pub readonly kept: Set<FieldId>,  // The fields that the layout reads.
   subscribers: List<SubscriberId>,
-  is_watched: Bool,           // Whether any of the fields is.
-  audiences: List<Audience>,  // One for each of the dictionary's fields.
+  is_watched: Bool,                   // Whether any of the fields is.
+  audiences: List<Frozen<Audience>>,  // One for each of the dictionary's fields.
 }
 
 // Who wants a field in each form, and who watches it, as positions in the plan's subscribers.
 data Audience { raw: List<Size> = [], calibrated: List<Size> = [], watchers: List<Size> = [] }
+
+// Plans share their equal audiences. Otherwise each version would take memory for every
+// subscriber's every name.
+pub type Audiences { known: Set<Frozen<Audience>> = Set() }
+
+pub fn Audiences.new() -> Audiences { Audiences {} }
+
+fn Audiences.share(edit self, audiences: [Audience]) -> List<Frozen<Audience>> {
+  claim result.size == audiences.size
+    and every id, shared in result { shared.value == audiences[id] }
+
+  var all = List<Frozen<Audience>>()
+  for id, audience in audiences {
+    invariant all.size == id and every done, shared in all { shared.value == audiences[done] }
+
+    if all.last() is some(last) and last.value == audience {
+      all.push(last)
+    } else {
+      key = Frozen.of(audience)
+      @known.add(key)
+      all.push(@known.key_at(@known.position(key) else never))
+    }
+  }
+
+  all
+}
 
 fn Audience.is_empty(self) -> Bool {
   @raw.is_empty() and @calibrated.is_empty() and @watchers.is_empty()
@@ -73,7 +99,7 @@ spec fn Audience.is_of(self, name: Frozen<Text>, interests: Interests, count: In
   }
 }
 
-pub fn Plan.new(named: Dictionary, interests: Interests) -> Plan {
+pub fn Plan.new(named: Dictionary, interests: Interests, edit known: Audiences) -> Plan {
   claim result.is_for(named, interests)
 
   audiences = audiences_of(named, interests)
@@ -92,7 +118,7 @@ pub fn Plan.new(named: Dictionary, interests: Interests) -> Plan {
     kept,
     subscribers: interests.keys(),
     is_watched: audiences.any(audience => not audience.watchers.is_empty()),
-    audiences,
+    audiences: known.share(audiences),
   }
 }
 

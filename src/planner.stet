@@ -2,13 +2,14 @@
 // and each is built again when a record of its version next arrives.
 import ./catalog { Catalog }
 import ./dictionary { Version }
-import ./plan { Form, Interest, Interests, Plan, SubscriberId, Wants }
+import ./plan { Audiences, Form, Interest, Interests, Plan, SubscriberId, Wants }
 import ./watch { Rule, Target, Watches }
 
 pub type Planner {
   pub readonly catalog: Frozen<Catalog>,
   pub readonly interests: Interests = Map(),
   pub readonly plans: Map<Version, Frozen<Plan>> = Map(),
+  audiences: Frozen<Audiences> = Frozen.of(Audiences()),  // Those of the plans.
 }
   // No plan is ever out of date, or filed under the wrong version.
   claim every version, built in @plans {
@@ -30,8 +31,13 @@ pub fn Planner.new(take dictionaries: Catalog) -> Planner {
 pub fn Planner.set_catalog(edit self, take dictionaries: Catalog) {
   claim identical(@catalog.value, dictionaries) and identical(@interests, old @interests)
 
-  @plans.clear()
+  @discard_plans()
   @catalog = Frozen.of(dictionaries)
+}
+
+fn Planner.discard_plans(edit self) {
+  @plans.clear()
+  @audiences = Frozen.of(Audiences())
 }
 
 // Builds a version's plan, if the version is known.
@@ -40,7 +46,9 @@ pub fn Planner.build_plan(edit self, version: Version) {
   claim @plans.has(version) == (@catalog.get(version) is not none)
 
   named = @catalog.get(version) else return
-  @plans[version] = Frozen.of(Plan(named, @interests))
+  var audiences = @audiences.value
+  @plans[version] = Frozen.of(Plan(named, @interests, edit audiences))
+  @audiences = Frozen.of(audiences)
 }
 
 // ## Interests
@@ -285,6 +293,6 @@ fn Planner.set_wants(edit self, id: SubscriberId, take wanted: Wants) {
   claim @spares_others(id, old self) and identical(@catalog, old @catalog)
 
   if wanted == @wants_of(id) { return }
-  @plans.clear()
+  @discard_plans()
   if wanted.is_empty() { @interests.swap_remove(id) } else { @interests[id] = wanted }
 }
