@@ -13,9 +13,7 @@ pub data Point { raw: Raw, amount: Amount }
 
 // The amounts may rise or fall, but the raw values have to rise.
 pub data Table { unit: Unit, points: List<Point> }
-  where points.size >= 2 and every j in 0..points.size {
-    every i in 0..j { points[i].raw < points[j].raw }
-  }
+  where points.size >= 2 and every i in 1..points.size { points[i - 1].raw < points[i].raw }
 
 // A raw value may be below the table's first point, or above its last.
 pub type Conversion = amount(Millionths) | below_table | above_table
