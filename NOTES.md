@@ -26,7 +26,7 @@ None.
 - The highest bit of each byte comes first, and signed fields are two's complement. There are no little-endian or floating-point fields.
 - A raw value outside its calibration table is reported as below or above the table, which is never extended or clamped.
 - There's no sign-in, so anyone who can reach the port can subscribe or publish. Only the operator can add a dictionary.
-- A burst doesn't wait for subscribers, since a live rover must never be held up. A subscriber that falls 4 MiB behind is dropped, even if it's reading at full speed.
+- A burst doesn't wait for subscribers, since a live rover must never be held up. A subscriber that falls 4 MiB behind is dropped, even if it's reading at full speed. That doesn't count a reply, or the lines that are being sent, of which there are up to 1 MiB.
 - A record's `DATA` and `EVENT` lines may have up to 1 MiB together, counting their newlines. If they're longer, just that subscriber gets neither, and then `BYE data-too-long`. No dictionary, `SUB` or `WATCH` is refused because of it.
 - A connection's watches may remember 4,096 values, one for each form and repeat seen. A record that would pass that gives just that subscriber no lines, and then `BYE too-many-values`, even if its lines would be too long as well.
 - A connection may have 8,192 subscriptions and watches in all, one for each form and name. Counted in the same way, their names may have 256 KiB. A `SUB` or a `WATCH` that would pass either limit gets `ERR too-many-names`, unless another error applies. Repeating a subscription or replacing a watch adds nothing, and ending one frees its room.

@@ -8,8 +8,8 @@ import sys
 
 sys.dont_write_bytecode = True
 sys.path.append(str(pathlib.Path(__file__).resolve().parent.parent / "test"))
-from full_of_everything import FILLINGS, the_rover_is_served
-from harness import Broker, framed
+from full_of_everything import FILLINGS, many, the_rover_is_served
+from harness import Broker, channels, framed
 
 
 def the_rover_is_served_however_long_a_record_takes():
@@ -25,3 +25,5 @@ the_rover_is_served_however_long_a_record_takes()
 for filling in FILLINGS:
     the_rover_is_served(filling, places=64)
 the_rover_is_served("nested fields", names_are_watched=True)
+FILLINGS["tiny versions"] = many(lambda version: channels(version, 1))
+the_rover_is_served("tiny versions")

@@ -19,6 +19,6 @@ with tempfile.TemporaryDirectory() as folder:
     os.mkdir("dicts")
     commands = [f"WATCH cal {name} within 0:{UNIT} 1:{UNIT}" for name in NAMES]
     with stalled_watchers(16, FIELDS, commands) as (rover, read_rest):
-        for number in [12, 13]:
+        for number in [8, 9]:
             publish(rover, number, 65_488 - 4256, 4256)
         assert read_rest() == b"BYE too-many-values\n"

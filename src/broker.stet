@@ -125,10 +125,8 @@ pub fn Broker.can_answer(self, id: SubscriberId) -> Bool {
 
 pub fn Broker.take_output(edit self, id: SubscriberId) -> Output {
   claim (old @outboxes).get(id) is some(before)
-    and result.is_all_of(before)
     and @outboxes.get(id) is some(after)
-    and after.is_drained()
-    and after.ending == before.ending
+    and result.was_taken(before, after)
   claim @spares_others(id, old self)
     and identical(@planner, old @planner)
     and identical(@memories, old @memories)
@@ -197,8 +195,9 @@ pub fn Broker.run(edit self, id: SubscriberId, given: Command) {
       and identical(self, Broker { ..old self, outboxes: @outboxes })
   }
 
-  // A command is only carried out if its reply can still be sent, and no reply gets a client
-  // dropped. Only these two end the exchange of commands.
+  // No reply gets a client dropped, now or by counting toward its backlog. Only these two commands
+  // end the exchange.
+  claim @outboxes.get(id)?.backlog == (old @outboxes).get(id)?.backlog
   claim @outboxes.get(id)?.ending == match given {
     :publish => some(Ending.publishing)
     :unknown => some(Ending.bad_command)
@@ -231,7 +230,7 @@ pub fn Broker.run(edit self, id: SubscriberId, given: Command) {
     :unknown => return @outboxes.at_to_edit(id).end(:bad_command)
   }
 
-  @outboxes.at_to_edit(id).add("{reply}\n")
+  @outboxes.at_to_edit(id).add_reply("{reply}\n")
 }
 
 fn set_watch(

@@ -451,7 +451,7 @@ test "a subscriber that's too far behind is still told if its lines would be too
 
   expect state.publish(edit tx, [0, 1] + bulk.packed + [1]) == :accepted(6)
   lines = List.filled_by(5, i => "DATA {i + 1} v2{earlier.items}\n").join("")
-  expect state.take_output(ann).text
+  expect List.filled_by(5, _ => state.take_output(ann).text).join("")
     == lines + if excess == 0 { "BYE too-slow\n" } else { "BYE data-too-long\n" }
 }
 

@@ -96,7 +96,7 @@ spec fn Broker.has_answered(
 spec fn Broker.has_said(self, id: SubscriberId, reply: [u8], before: Broker) -> Bool {
   before.outboxes.get(id) is some(earlier)
     and @outboxes.get(id) is some(later)
-    and later.was_given(reply, earlier)
+    and later.queued() == earlier.queued() + reply
 }
 
 spec fn Broker.has_refused(self, id: SubscriberId, before: Broker) -> Bool {
@@ -104,7 +104,7 @@ spec fn Broker.has_refused(self, id: SubscriberId, before: Broker) -> Bool {
     and identical(@memories, before.memories)
     and before.outboxes.get(id) is some(earlier)
     and @outboxes.get(id) is some(later)
-    and (later.ending is not none or (earlier.queued() + "ERR ".bytes).is_prefix_of(later.queued()))
+    and (earlier.queued() + "ERR ".bytes).is_prefix_of(later.queued())
 }
 
 // ## Records

@@ -24,19 +24,33 @@ pub table Ending  | line: Str {
 // lines that aren't in a chunk yet, so this is kept small.
 const chunk_size = 1024
 
+// A row costs memory besides its text. With no short rows, a limit on the backlog is also a limit
+// on the memory, however short the lines are.
+type Chunk = Text where it.size >= 1024
+type Chunks = Table<Int, Frozen<Chunk>>
+
+// A client is handed up to this many bytes of chunks at a time, or else one chunk. If it were
+// handed a whole backlog, it could stall on that while a second built up, and a full broker has no
+// room for those beside its dictionaries.
+const max_output_size = 1 << 20
+
 pub type Outbox {
-  // By position, from 0. The library's Queue would do, but only its Table has claims. They're
-  // Frozen, or committing a record would take room for a second copy of everyone's line.
-  chunks: Table<Int, Frozen<Text>> = Table(),
-  chunk_count: Size = 0,
-  newest: Text = "",  // The lines after the last chunk.
-  pub readonly backlog: Int = 0,
+  // By position, from first_chunk up to end_chunk. The library's Queue would do, but only its Table
+  // has claims. They're Frozen, or committing a record would take room for a second copy of
+  // everyone's line.
+  chunks: Chunks = Table(),
+  first_chunk: Size = 0,
+  end_chunk: Size = 0,
+  newest: Text = "",              // The lines after the last chunk.
+  pub readonly backlog: Int = 0,  // The size of the lines that are waiting, apart from any reply.
+  reply: Reply? = none,
   pub readonly ending: Ending? = none,
 }
-  // A row costs memory besides its text. With few enough rows, a limit on the backlog is also a
-  // limit on the memory, however short the lines are.
-  claim 1024 * @chunk_count + @newest.size <= @backlog
-  claim @newest.size < 1024
+  claim @first_chunk <= @end_chunk and @newest.size < 1024
+
+// A reply that's among the waiting lines. It ends in the chunk at this position, or in the newest
+// lines if there's no such chunk yet.
+data Reply { position: Size, size: Size }
 
 pub fn Outbox.new() -> Outbox {
   claim result.is_drained() and result.ending is none
@@ -47,11 +61,15 @@ pub fn Outbox.new() -> Outbox {
 pub fn Outbox.visit_tables(edit self, edit visitor: Visitor) { @chunks.visit(edit visitor) }
 
 // The text of all the lines that are waiting, oldest first.
-pub spec fn Outbox.queued(self) -> [u8] { joined(@chunks, @chunk_count) + @newest.bytes }
+pub spec fn Outbox.queued(self) -> [u8] {
+  joined(@chunks, @first_chunk, @end_chunk) + @newest.bytes
+}
 
-spec fn joined(chunks: Table<Int, Frozen<Text>>, count: Int) -> [u8] {
-  if count <= 0 { return [] }
-  joined(chunks, count - 1) + if chunks.get(count - 1) is some(chunk) { chunk.bytes } else { [] }
+spec fn joined(chunks: Chunks, first: Int, end: Int) -> [u8] {
+  decreases max(end - first, 0)
+
+  if end <= first { return [] }
+  joined(chunks, first, end - 1) + if chunks.get(end - 1) is some(chunk) { chunk.bytes } else { [] }
 }
 
 pub spec fn Outbox.is_drained(self) -> Bool { @queued().is_empty() and @backlog == 0 }
@@ -59,16 +77,18 @@ pub spec fn Outbox.is_drained(self) -> Bool { @queued().is_empty() and @backlog 
 pub fn Outbox.has_output(self) -> Bool {
   claim result or (@queued().is_empty() and @ending is none)
 
-  @backlog > 0 or @ending is not none
+  @first_chunk < @end_chunk or not @newest.is_empty() or @ending is not none
 }
 
 pub fn Outbox.is_full(self) -> Bool { @backlog >= max_backlog }
 
-// A reply would end an outbox that's full, and be lost in one that has ended.
-pub fn Outbox.has_room_for_reply(self) -> Bool { @ending is none and not @is_full() }
+// A reply isn't part of the backlog, so it only takes a limited room if there's one at a time.
+pub fn Outbox.has_room_for_reply(self) -> Bool {
+  @ending is none and not @is_full() and @reply is none
+}
 
-// Whether this is what an outbox should be once it has been given a line. The line goes behind all
-// the others, unless the outbox has ended. A line that finds it full ends it.
+// Whether this is what an outbox should be once it has been given a record's lines. They go behind
+// all the others, unless the outbox has ended. Lines that find it full end it.
 pub spec fn Outbox.was_given(self, line: [u8], before: Outbox) -> Bool {
   if before.ending is none and before.backlog < max_backlog {
     @queued() == before.queued() + line
@@ -90,16 +110,32 @@ pub fn Outbox.add(edit self, line: Str) {
   if @is_full() { @end(:too_slow) }
   if @ending is not none { return }
   @backlog += line.size
+  @append(line)
+}
+
+pub fn Outbox.add_reply(edit self, line: Str) {
+  proved require @has_room_for_reply()
+  claim @queued() == (old self).queued() + line.bytes
+  claim @backlog == old @backlog and @ending is none
+
+  @reply = Reply { position: @end_chunk, size: line.size }
+  @append(line)
+}
+
+inline fn Outbox.append(edit self, line: Str) {
+  claim @queued() == (old self).queued() + line.bytes
+
   @newest.add(line)
   if @newest.size >= chunk_size {
     @newest.shrink_to_fit()
-    @chunks.put(@chunk_count, Frozen.of(replace(edit @newest, "")))
-    @chunk_count += 1
+    @chunks.put(@end_chunk, Frozen.of(Chunk(replace(edit @newest, ""))))
+    @end_chunk += 1
   }
 }
 
 pub fn Outbox.end(edit self, ending: Ending) {
   claim @queued() == (old self).queued() and @ending == (old @ending else ending)
+  claim @backlog == old @backlog
 
   if @ending is none { @ending = ending }
 }
@@ -107,31 +143,80 @@ pub fn Outbox.end(edit self, ending: Ending) {
 // What to send, and whether that's the end.
 pub data Output { text: Text, ending: Ending? }
 
-// Whether this has every line that was waiting, and then the last line if the outbox has ended.
-pub spec fn Output.is_all_of(self, outbox: Outbox) -> Bool {
-  @ending == outbox.ending
-    and @text.bytes
-      == outbox.queued() + if @ending is some(ending) { ending.line.bytes } else { [] }
+// Whether this has the oldest lines that were waiting, and the outbox still has the others. The
+// last line only comes once there are no others, and nothing is sent twice.
+pub spec fn Output.was_taken(self, before: Outbox, after: Outbox) -> Bool {
+  after.ending == before.ending
+    and if after.queued().is_empty() {
+      @ending == before.ending
+        and @text.bytes
+          == before.queued() + (if @ending is some(ending) { ending.line.bytes } else { [] })
+        and after.is_drained()
+    } else {
+      @ending is none and not @text.is_empty() and @text.bytes + after.queued() == before.queued()
+    }
 }
 
 pub fn Outbox.take_output(edit self) -> Output {
-  claim result.is_all_of(old self)
+  claim result.was_taken(old self, self)
 
-  // Nothing is sent twice, and an outbox that has ended stays that way.
-  claim @is_drained() and @ending == old @ending
+  var end = @first_chunk, size = 0
+  while end < @end_chunk and (size == 0 or size + @chunks.at(end).size <= max_output_size) {
+    size += @chunks.at(end).size
+    end += 1
+  }
 
   // A slow client holds on to this text, which could take twice its size if it were left to grow.
   last_line = @ending?.line else ""
   var text = ""
-  text.reserve(@backlog + last_line.size)
-  for position in 0..@chunk_count {
-    invariant text.bytes == joined(@chunks, position)
+  text.reserve(size + @newest.size + last_line.size)
+  for position in @first_chunk..end {
+    invariant text.bytes == joined(@chunks, @first_chunk, position)
 
     text.add(@chunks.at(position))
+  }
+
+  if end < @end_chunk {
+    @remove_chunks(end, size)
+    return Output { text, ending: none }
   }
 
   text.add(@newest)
   text.add(last_line)
   self = Outbox { ending: @ending }
   Output { text, ending: @ending }
+}
+
+// Removes the chunks before `end`, which have `size` bytes.
+fn Outbox.remove_chunks(edit self, end: Size, size: Int) {
+  proved require @first_chunk <= end <= @end_chunk
+  claim joined(old @chunks, old @first_chunk, end) + @queued() == (old self).queued()
+
+  for position in @first_chunk..end {
+    invariant every later: Int {
+      later < position or identical(@chunks.get(later), (old @chunks).get(later))
+    }
+
+    @chunks.remove(position)
+  }
+
+  proof joined_in_two(old @chunks, @chunks, @first_chunk, end, @end_chunk)
+  @first_chunk = end
+  @backlog -= size
+  if @reply is some(reply) and reply.position < end {
+    @backlog += reply.size
+    @reply = none
+  }
+}
+
+proof fn joined_in_two(chunks: Chunks, rest: Chunks, first: Int, middle: Int, end: Int) {
+  require first <= middle <= end
+  require every later: Int {
+    later < middle or identical(rest.get(later), chunks.get(later))
+  }
+
+  decreases end - middle
+  claim joined(chunks, first, middle) + joined(rest, middle, end) == joined(chunks, first, end)
+
+  if middle < end { joined_in_two(chunks, rest, first, middle, end - 1) }
 }

@@ -29,3 +29,37 @@ test "lines of any sizes come out whole and in order" (sizes: List<LineSize>) {
   expect outbox.take_output() == Output { text: added, ending: none }
   expect not outbox.has_output()
 }
+
+// Sizes are in units of 10 KB, so that a few lines make more than is handed out at a time.
+type Action = add(Bulk) | reply(Bulk) | take_some
+type Bulk = Int where 0 <= it <= 104
+
+test "lines and replies come out in order, a MiB at a time, and only lines are a backlog" (
+  actions: [Action; 12],
+) {
+  var outbox = Outbox(), waiting = Deque<(Text, Bool)>()
+  for i, action in actions {
+    match action {
+      :add(bulk) => if not outbox.is_full() {
+        line = "{i}{"x".repeat(10_000 * bulk)}\n"
+        outbox.add(line)
+        waiting.push_back((line, false))
+      }
+      :reply(bulk) => if outbox.has_room_for_reply() {
+        line = "{i}{"x".repeat(10_000 * bulk)}\n"
+        outbox.add_reply(line)
+        waiting.push_back((line, true))
+      }
+      :take_some => {
+        text = outbox.take_output().text
+        expect text.size <= (1 << 20) + 1024 and text.is_empty() == waiting.is_empty()
+        expect text
+          == List.filled_by(text.count("\n"), _ => waiting.pop_front()?.0 else "?").join("")
+      }
+    }
+
+    backlog = waiting.map(((line, is_reply)) => if is_reply { 0 } else { line.size }).sum()
+    expect outbox.backlog == backlog and outbox.has_output() == not waiting.is_empty()
+    expect outbox.has_room_for_reply() == (backlog < 4 << 20 and not waiting.any(each => each.1))
+  }
+}

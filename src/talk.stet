@@ -26,7 +26,7 @@ pub const options: listener.Options = listener.Options {
   close_wait: time_to_close,
   shutdown_timeout: time_to_finish + 700ms,  // The listener keeps the last 0.6 s for itself.
   files_per_connection: 0,
-  memory_per_connection: 2 * outbox.max_backlog,  // One backlog being sent, and the next one.
+  memory_per_connection: 2 * outbox.max_backlog,  // Its backlog, a reply, and what's being sent.
 }
 
 pub fn handle_connection(edit connection: listener.Connection) {

@@ -68,7 +68,7 @@ def publish(rover, value_count, numbers):
 
 def subscribers_that_stop_reading_short_lines_leave_the_rover_alone():
     with full_broker(1) as (rover, subscribers):
-        # This is 12 MB of lines: more than a backlog being sent, a second one and the sockets hold.
+        # This is 12 MB of lines: more than what's being sent, a backlog and the sockets hold.
         publish(rover, 1, range(1, 500_000))
         assert subscribers[0].read().endswith(b" v1 g[0].a=0\nBYE too-slow\n")
 
@@ -79,7 +79,7 @@ def every_place_has_room_for_its_largest_backlog(value_count):
     count = (MAX_BACKLOG + (1 << 20)) // line_size + 1  # The extra is for what the sockets hold.
     nearly_full = count * 2 // 3
     with full_broker(value_count) as (rover, subscribers):
-        # Each subscriber reads until its first backlog is being sent, and then a second builds up.
+        # Each subscriber reads until its first backlog is being sent, and then it fills up again.
         publish(rover, value_count, range(1, nearly_full))
         begun = [subscriber.read(1 << 20) for subscriber in subscribers]
         publish(rover, value_count, range(nearly_full, nearly_full + 2 * count))
@@ -110,29 +110,30 @@ def subscribers_that_stop_reading_the_longest_lines_leave_the_rover_alone():
         publish(rover, 62_334, range(1, 31))
 
 
-def build_two_backlogs(rover, subscribers, value_count):
+def refill_the_backlog(rover, subscribers, value_count):
     """Returns what the first subscriber has read, and all the lines that it's owed."""
     values = "".join(f" g[{i}].aaaaa=0" for i in range(value_count)).encode()
     line_size = len(b"DATA 10 v1%s\n" % values)
     count = MAX_BACKLOG // line_size + 1  # The last of these lines takes a backlog past its limit.
 
-    # A whole backlog builds up behind the first line. Once it's being sent, so does a second.
+    # A whole backlog builds up behind the first line. Once its first line is being sent, it has
+    # room for just one more.
     publish(rover, value_count, [1])
     publish(rover, value_count, range(2, count + 2))
     begun = [subscriber.read(line_size + 1) for subscriber in subscribers]
     publish(rover, value_count, range(count + 2, 2 * count + 4))
-    return begun[0], [b"DATA %d v1%s" % (n + 1, values) for n in range(2 * count + 1)]
+    return begun[0], [b"DATA %d v1%s" % (n + 1, values) for n in range(count + 2)]
 
 
-def every_place_has_room_for_two_backlogs_of_long_lines(value_count, places):
+def every_place_has_room_for_a_refilled_backlog_of_long_lines(value_count, places):
     with full_broker(value_count, "aaaaa", places=places) as (rover, subscribers):
-        begun, owed = build_two_backlogs(rover, subscribers, value_count)
+        begun, owed = refill_the_backlog(rover, subscribers, value_count)
         assert (begun + subscribers[0].read()).splitlines() == owed + [b"BYE too-slow"]
 
 
 def a_rover_may_pause_partway_through_a_record_while_memory_is_short():
     with full_broker(62_333, "aaaaa", places=4) as (rover, subscribers):
-        build_two_backlogs(rover, subscribers, 62_333)
+        refill_the_backlog(rover, subscribers, 62_333)
         rover.write(b"\x00\x02\x00")
         rover.flush()
         time.sleep(3)
@@ -161,7 +162,7 @@ if __name__ == "__main__":
     # The more places there are, the less each gains from the one that the rover hardly uses.
     for places in [2, 16, 64]:
         for value_count in [40_000, 50_000, 62_333]:
-            every_place_has_room_for_two_backlogs_of_long_lines(value_count, places)
+            every_place_has_room_for_a_refilled_backlog_of_long_lines(value_count, places)
 
     # The listener doesn't find memory short in every run.
     for _ in range(3):

@@ -64,7 +64,7 @@ def same_names(version):
 FILLINGS = {
     "versions with the subscribed names": many(same_names),
     "versions of 4,000 channels": many(lambda version: channels(version, 4000)),
-    "tiny versions": many(lambda version: f"version {version}\nfield {SPARE_NAMES[0]} u1\n"),
+    "small versions": many(lambda version: channels(version, 30)),
     "fields": repeated(lambda i: f"field c{i} u1\n"),
     "nested fields": repeated(lambda i: f"field c{i} u1\n", "group gggggggggg 1\n" * 32),
     "long names": repeated(lambda i: f"field c{i}{'x' * 1_100_000} u1\n"),

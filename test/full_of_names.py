@@ -12,7 +12,7 @@ FIELDS = "when n 65535\n" + "".join(f"field {name} u1 t\n" for name in NAMES) + 
 def the_most_subscriptions_leave_room_for_the_largest_record(places):
     commands = ["SUB raw " + " ".join(NAMES[i : i + 200]) for i in range(0, len(NAMES), 200)]
     with stalled_watchers(places, FIELDS, commands) as (rover, read_rest):
-        for number in [12, 13]:
+        for number in [8, 9]:
             publish(rover, number, 65_488 - 4256, 4256)
         assert read_rest() == b"BYE too-many-values\n"
 

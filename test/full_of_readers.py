@@ -17,7 +17,7 @@ def subscribers_that_stall_on_the_longest_replies_leave_the_rover_alone(places):
             subscriber.flush()
             assert subscriber.read(3) == b"OK "
 
-        # A backlog builds up behind a reply. Once it's being sent, so does a second.
+        # A backlog builds up behind a reply. Once it's being sent, it fills up again.
         full.publish(rover, 62_333, range(2, 7))
         for subscriber in subscribers:
             while not subscriber.readline().startswith(b"DATA 2 "):
@@ -34,15 +34,15 @@ def subscribers_that_stall_on_the_longest_replies_leave_the_rover_alone(places):
 
 def the_largest_record_can_be_read_beside_stalled_watchers(places):
     with stalled_watchers(places, free_places=1) as (rover, _), contextlib.ExitStack() as stack:
-        publish(rover, 12, 65_488 - 4256, 4256)
+        publish(rover, 8, 65_488 - 4256, 4256)
         reader, reply = full.connect(stack, f"READ cal {GROUPS}{WATCHED}")
         assert reply == b"ERR data-too-long\n"
 
         reader.write(f"READ raw {GROUPS}{SUBSCRIBED}\n".encode())
         reader.flush()
         items = "".join(f" {'g[0].' * 31}g[{i}].{SUBSCRIBED}=0" for i in range(4256))
-        assert reader.readline() == f"OK 12 v1{items}\n".encode()
-        publish(rover, 13, 65_488 - 4256, 4256)
+        assert reader.readline() == f"OK 8 v1{items}\n".encode()
+        publish(rover, 9, 65_488 - 4256, 4256)
 
 
 os.mkdir("dicts")

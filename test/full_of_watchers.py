@@ -39,9 +39,9 @@ def event(number):
 
 @contextlib.contextmanager
 def stalled_watchers(places, other_fields="", other_commands=(), free_places=0):
-    """Yields the rover after 11 records, and a function that reads the rest of a watcher's lines.
+    """Yields the rover after 7 records, and a function that reads the rest of a watcher's lines.
 
-    Each watcher remembers as much as it may, and has two whole backlogs. No outbox has ended yet.
+    Each watcher remembers as much as it may, and has a whole backlog. No outbox has ended yet.
     """
     with broker_with_rover(DICTIONARY + other_fields, places) as (rover, stack):
         commands = f"WATCH cal {GROUPS}{WATCHED}\nSUB raw {GROUPS}{SUBSCRIBED}"
@@ -53,28 +53,27 @@ def stalled_watchers(places, other_fields="", other_commands=(), free_places=0):
             watcher.flush()
             assert all(watcher.readline() == b"OK\n" for _ in other_commands)
 
-        # Five lines build up behind the first. Once they're being sent, so do another five.
+        # Five lines build up behind the first. Once one is being sent, another takes its place.
         for number in range(1, 7):
             publish(rover, number)
         first_size = len(event(1))
         begun = [watcher.read(first_size + 1) for watcher in watchers]
-        for number in range(7, 12):
-            publish(rover, number)
+        publish(rover, 7)
 
-        owed = b"".join(event(number) for number in range(1, 12))
+        owed = b"".join(event(number) for number in range(1, 8))
         yield rover, lambda: (begun[0] + watchers[0].read()).removeprefix(owed)
 
 
 def records_that_change_every_value_leave_the_rover_alone(places):
     with stalled_watchers(places) as (rover, read_rest):
-        for number in [12, 13]:
+        for number in [8, 9]:
             publish(rover, number)
         assert read_rest() == b"BYE too-slow\n"
 
 
 def the_largest_record_leaves_the_rover_alone(places):
     with stalled_watchers(places) as (rover, read_rest):
-        for number in [12, 13]:
+        for number in [8, 9]:
             publish(rover, number, 65_488 - 4256, 4256)
         assert read_rest() == b"BYE too-many-values\n"
 
