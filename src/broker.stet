@@ -10,6 +10,7 @@ import ./current
 import ./dictionary { Dictionary, Field, Version }
 import ./events { Findings, Memories, Memory, Report }
 import ./layout { Index, Reading, Value, as_values, only_kept }
+import ./listing
 import ./outbox { Ending, Outbox, Output }
 import ./plan { Form, Interests, Plan, Share, SubscriberId, Wants, picked, wanted_text }
 import ./planner { Planner }
@@ -220,8 +221,16 @@ pub fn Broker.run(edit self, id: SubscriberId, given: Command) {
     :unwatch(target) => set_watch(edit @planner, edit @memories, id, target, none)
     :read(form, names) => @read(form, names)
     :versions => ok(@planner.catalog.versions().map(version => "{version}"))
-    :fields(version) => @list_fields(version)
-    :plan(version) => @list_planned_fields(version)
+    :fields(version) => match @planner.catalog.get(version) {
+      some(named) => return @outboxes.at_to_edit(id).add_listing(listing.of_all(named.fields))
+      none => unknown_version
+    }
+    :plan(version) => match @plan_for(version) {
+      some(built) => {
+        return @outboxes.at_to_edit(id).add_listing(listing.of_planned(built.fields, built.kept))
+      }
+      none => unknown_version
+    }
     :status => ok(["accepted={@accepted_count}", "rejected={@rejected_count}"])
     :publish => return @outboxes.at_to_edit(id).end(:publishing)
     :bad_arguments => "ERR bad-arguments"
@@ -262,16 +271,6 @@ fn Broker.read(self, form: Form, names: [Text]) -> Text {
 fn ok(words: [Text]) -> Text { "OK{words.map(word => " {word}").join("")}" }
 
 const unknown_version = "ERR unknown-version"
-
-fn Broker.list_fields(self, version: Version) -> Text {
-  named = @planner.catalog.get(version) else return unknown_version
-  ok(named.fields.map(field => field.description()))
-}
-
-fn Broker.list_planned_fields(edit self, version: Version) -> Text {
-  current = @plan_for(version) else return unknown_version
-  ok(current.kept.keys().sorted().map(id => current.fields[id].name.value))
-}
 
 fn edit_interests(
   edit current: Frozen<Planner>,

@@ -16,11 +16,11 @@ pub type Version = u16
 // it.
 pub data Field { name: Frozen<Text>, encoding: Encoding, calibration: Frozen<Table>? }
 
-// Returns the name, the type and any unit, as in wheel.current:s11:A.
-pub fn Field.description(self) -> Text {
+// Returns what follows the name in a reply to FIELDS, as in :s11:A.
+pub fn Field.type_and_unit(self) -> Text {
   sign = if @encoding.is_signed { "s" } else { "u" }
   unit = if @calibration is some(table) { ":{table.unit}" } else { "" }
-  "{@name}:{sign}{@encoding.width}{unit}"
+  ":{sign}{@encoding.width}{unit}"
 }
 
 // Adds the name of one of the field's readings, as in wheel[2].current.

@@ -1,6 +1,7 @@
 // The lines that a client has yet to be sent. Its replies go here as well as its measurements, so
 // that a reply marks the exact point at which a command took effect.
 import shared_state { Table, Visitor }
+import ./listing { Listing }
 
 // A client that falls this many bytes behind is disconnected. Waiting for it would hold up the
 // rover, and skipping lines would leave a gap that looks like an absent field.
@@ -44,6 +45,7 @@ pub type Outbox {
   newest: Text = "",              // The lines after the last chunk.
   pub readonly backlog: Int = 0,  // The size of the lines that are waiting, apart from any reply.
   reply: Reply? = none,
+  listing: Listing? = none,  // A reply that's sent once the lines up to `reply` have been taken.
   pub readonly ending: Ending? = none,
 }
   claim @first_chunk <= @end_chunk and @newest.size < 1024
@@ -77,14 +79,14 @@ pub spec fn Outbox.is_drained(self) -> Bool { @queued().is_empty() and @backlog 
 pub fn Outbox.has_output(self) -> Bool {
   claim result or (@queued().is_empty() and @ending is none)
 
-  @first_chunk < @end_chunk or not @newest.is_empty() or @ending is not none
+  @first_chunk < @end_chunk or not @newest.is_empty() or @listing is not none or @ending is not none
 }
 
 pub fn Outbox.is_full(self) -> Bool { @backlog >= max_backlog }
 
 // A reply isn't part of the backlog, so it only takes a limited room if there's one at a time.
 pub fn Outbox.has_room_for_reply(self) -> Bool {
-  @ending is none and not @is_full() and @reply is none
+  @ending is none and not @is_full() and @reply is none and @listing is none
 }
 
 // Whether this is what an outbox should be once it has been given a record's lines. They go behind
@@ -122,6 +124,15 @@ pub fn Outbox.add_reply(edit self, line: Str) {
   @append(line)
 }
 
+pub fn Outbox.add_listing(edit self, take added: Listing) {
+  proved require @has_room_for_reply()
+  claim @queued() == (old self).queued()
+  claim @backlog == old @backlog and @ending is none
+
+  if @has_output() { @reply = Reply { position: @end_chunk, size: 0 } }
+  @listing = added
+}
+
 inline fn Outbox.append(edit self, line: Str) {
   claim @queued() == (old self).queued() + line.bytes
 
@@ -144,11 +155,14 @@ pub fn Outbox.end(edit self, ending: Ending) {
 pub data Output { text: Text, ending: Ending? }
 
 // Whether this has the oldest lines that were waiting, and the outbox still has the others. The
-// last line only comes once there are no others, and nothing is sent twice.
+// last line only comes once there are no others, and nothing is sent twice. While a listing is
+// being sent, they all wait.
 pub spec fn Output.was_taken(self, before: Outbox, after: Outbox) -> Bool {
   after.ending == before.ending
-    and if after.queued().is_empty() {
-      @ending == before.ending
+    and if before.listing is not none and before.reply is none {
+      @ending is none and after.queued() == before.queued()
+    } else if after.queued().is_empty() {
+      @ending == (if before.listing is none { before.ending } else { none })
         and @text.bytes
           == before.queued() + (if @ending is some(ending) { ending.line.bytes } else { [] })
         and after.is_drained()
@@ -160,14 +174,22 @@ pub spec fn Output.was_taken(self, before: Outbox, after: Outbox) -> Bool {
 pub fn Outbox.take_output(edit self) -> Output {
   claim result.was_taken(old self, self)
 
+  if @reply is none and edit @listing is some(due) {
+    piece = due.next_piece()
+    if piece.ends_with("\n") { @listing = none }
+    return Output { text: piece, ending: none }
+  }
+
   var end = @first_chunk, size = 0
   while end < @end_chunk and (size == 0 or size + @chunks.at(end).size <= max_output_size) {
     size += @chunks.at(end).size
     end += 1
   }
 
+  ending = if @listing is none { @ending } else { none }
+  last_line = ending?.line else ""
+
   // A slow client holds on to this text, which could take twice its size if it were left to grow.
-  last_line = @ending?.line else ""
   var text = ""
   text.reserve(size + @newest.size + last_line.size)
   for position in @first_chunk..end {
@@ -183,8 +205,8 @@ pub fn Outbox.take_output(edit self) -> Output {
 
   text.add(@newest)
   text.add(last_line)
-  self = Outbox { ending: @ending }
-  Output { text, ending: @ending }
+  self = Outbox { listing: @listing, ending: @ending }
+  Output { text, ending }
 }
 
 // Removes the chunks before `end`, which have `size` bytes.

@@ -1,3 +1,6 @@
+import ./dictionary
+import ./listing
+
 test "a client that's too far behind gets all that was queued, and then only a goodbye" {
   var outbox = Outbox()
   long = "x".repeat(max_backlog - 1)
@@ -62,4 +65,24 @@ test "lines and replies come out in order, a MiB at a time, and only lines are a
     expect outbox.backlog == backlog and outbox.has_output() == not waiting.is_empty()
     expect outbox.has_room_for_reply() == (backlog < 4 << 20 and not waiting.any(each => each.1))
   }
+}
+
+test "a listing comes whole, after the earlier lines and before the goodbye" {
+  (earlier, later) = (each(0, 1, 3), each(0, 1))
+  (line, name) = ("{"x".repeat(each(10, 600_000))}\n", "y".repeat(200_000))
+  var outbox = Outbox(), sent = ""
+  for _ in 0..earlier { outbox.add(line) }
+  outbox.add_listing(listing.of_all(dictionary.parse("version 1\nfield {name} u1").fields))
+  while not sent.contains("OK") { sent.add(outbox.take_output().text) }
+
+  for _ in 0..later { outbox.add(line) }
+  expect not outbox.has_room_for_reply()
+  outbox.end(:timed_out)
+  loop {
+    output = outbox.take_output()
+    sent.add(output.text)
+    if output.ending is not none { break }
+  }
+
+  expect sent == "{line.repeat(earlier)}OK {name}:u1\n{line.repeat(later)}BYE timed-out\n"
 }
