@@ -3,12 +3,12 @@
 place with a client that holds as much memory as it may."""
 import itertools
 import struct
-import sys
 
 from harness import Broker, channels, framed
 
 UNIT, GROUPS = "u" * 64, "g." * 32
 WATCHED, SUBSCRIBED = GROUPS + "a" * 25, GROUPS + "b" * 88
+READ = f"READ cal {WATCHED}"
 SPARE_NAMES = [f"f{i}".ljust(31, "x") for i in range(8189)]
 
 
@@ -58,7 +58,7 @@ def many(make):
 
 
 def same_names(version):
-    return f"version {version}\n" + "".join(f"field {name} u1 \n" for name in SPARE_NAMES[:4097])
+    return f"version {version}\n" + "".join(f"field {name} u1\n" for name in SPARE_NAMES[:4097])
 
 
 FILLINGS = {
@@ -79,7 +79,8 @@ def record(number, watched_count=4096, subscribed_count=0):
     return framed(0, struct.pack(">HH", watched_count, subscribed_count) + values)
 
 
-def the_rover_is_served(filling, places=16, names_are_watched=False):
+def the_rover_is_served(filling, commands=(READ,), refills=1, places=16, names_are_watched=False):
+    print(f"{filling}, with {refills} more lines")
     room = (places << 24) // 6
     others = FILLINGS[filling](room - counted_size(BASE))
     with Broker([BASE, *others], f"{16 * places}M") as broker:
@@ -89,17 +90,36 @@ def the_rover_is_served(filling, places=16, names_are_watched=False):
             number = next(numbers)
             broker.publish(rover, [record(number, *counts)], first=number)
 
-        commands = [f"WATCH cal {WATCHED}", f"SUB raw {SUBSCRIBED}"]
-        clients = [broker.connect(*commands) for _ in range(places - 1)]
+        interests = [f"WATCH cal {WATCHED}", f"SUB raw {SUBSCRIBED}"]
+        clients = [broker.connect(*interests) for _ in range(places - 1)]
         for i, client in enumerate(clients):
             if names_are_watched:
                 for name in SPARE_NAMES:
                     assert client.ask(f"WATCH cal {name} within 0:{UNIT} 1:{UNIT}") == b"OK\n"
+            elif filling == "fields":
+                # Between them, the clients want nearly every field.
+                client.subscribe([f"c{8190 * i + j}" for j in range(8190)])
             else:
                 # As far as they can, the clients give each field a different audience.
                 for form, bit in [("raw", 0), ("cal", 1)]:
                     names = [n for j, n in enumerate(SPARE_NAMES) if j >> i % 13 & 1 == bit]
                     client.subscribe(names, form)
+
+        # Each client stalls on a line, with a whole backlog behind it. It reads just enough for its
+        # command to be carried out, so the reply waits too, and its backlog then fills up again.
+        publish(0, 4128)
+        for _ in range(5):
+            publish()
+        for client, command in zip(clients, itertools.cycle(commands)):
+            client.send(f"{command}\n".encode())
+            assert len(client.read()) > 1_040_000 and len(client.read()) > 1_040_000
+            assert client.lines.read(6) == b"EVENT "
+
+        # One line leaves room for the largest record's, and a second makes the backlog full.
+        for _ in range(refills):
+            publish()
+            outcome = broker.reload()
+            assert outcome == "reload: done" or "no room" in outcome
 
         # Even a record that's rejected has its version's plan built.
         frames = [framed(version + 1, bytes(8190)) for version in range(len(others))]
@@ -107,26 +127,10 @@ def the_rover_is_served(filling, places=16, names_are_watched=False):
         for _ in frames:
             assert rover.read() in (b"ERR too-short\n", b"ERR too-long\n")
 
-        # Each client stalls on a line, with a whole backlog behind it and a command to be answered.
-        # It reads until that backlog has begun to come, and is given as many lines as it can hold.
-        publish(0, 4128)
-        for _ in range(5):
-            publish()
-        replies = itertools.cycle([f"READ cal {WATCHED}", "FIELDS 1", "PLAN 1"])
-        for client, command in zip(clients, replies):
-            client.send(f"{command}\n".encode())
-            assert len(client.read()) > 1_040_000 and client.lines.read(6) == b"EVENT "
-
-        for _ in range(5):
-            publish()
-            outcome = broker.reload()
-            assert outcome == "reload: done" or "no room" in outcome
         for _ in range(2):
             publish(65_488 - 4128, 4128)
 
         assert clients[0].lines.read().endswith((b"BYE too-slow\n", b"BYE too-many-values\n"))
-        status = open(f"/proc/{broker.process.pid}/status").read() if sys.platform == "linux" else ""
-        print(filling, *(line for line in status.splitlines() if line.startswith("VmHWM")))
 
 
 def the_rule_is_exact():
@@ -143,4 +147,5 @@ def the_rule_is_exact():
 if __name__ == "__main__":
     for filling in FILLINGS:
         the_rover_is_served(filling)
+        the_rover_is_served(filling, [READ, "FIELDS 1", "PLAN 1"], refills=2)
     the_rule_is_exact()
