@@ -328,8 +328,8 @@ fn Parser.close_block(edit self) fails Mistake {
   outer = @outer_blocks.pop() else fail @mistake("there's no block to end")
   Block { kind, steps, .. } = replace(edit @block, outer)
   step: Step = match kind {
-    :when(mode, values) => :when(mode, values, steps)
-    :group(count) => :repeat(count, steps)
+    :when(mode, values) => :when(mode, Box.of(values), Box.of(steps))
+    :group(count) => :repeat(count, Box.of(steps))
     :record => panic("the record's own block has none around it")
   }
 

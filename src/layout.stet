@@ -7,12 +7,13 @@ import ./raw { Encoding, Raw }
 pub type FieldId = Size
 
 // A step that depends on a field comes after it, in the same list or inside a later step of that
-// list. So it always sees a value that has just been read from the same record.
+// list. So it always sees a value that has just been read from the same record. The lists are
+// boxed to halve a step's size, since a dictionary and its plan have one for each field.
 pub type Step =
   | read(field: FieldId, encoding: Encoding)
   | skip(bit_count: Size)
-  | when(mode: FieldId, values: List<Raw>, body: List<Step>)
-  | repeat(count: Count, body: List<Step>)
+  | when(mode: FieldId, values: Box<List<Raw>>, body: Box<List<Step>>)
+  | repeat(count: Count, body: Box<List<Step>>)
 
 pub type Count = fixed(Size) | value_of(FieldId)
 
@@ -185,7 +186,7 @@ fn narrow_step(step: Step, kept: Set<FieldId>) -> Step {
     :when(mode, values, body) => {
       inner = narrow_steps(body, kept)
       proof when_stands_for(mode, values, inner, body, kept)
-      :when(mode, values, inner)
+      :when(mode, values, Box.of(inner))
     }
     :repeat(count, body) => {
       inner = narrow_steps(body, kept)
@@ -198,7 +199,7 @@ fn narrow_step(step: Step, kept: Set<FieldId>) -> Step {
 // A fixed number of skips becomes one skip.
 fn repeat_step(count: Count, take body: List<Step>) -> Step {
   claim every place: Place, start: Progress {
-    after_step(result, place, start) == after_step(:repeat(count, body), place, start)
+    after_step(result, place, start) == after_step(:repeat(count, Box.of(body)), place, start)
   }
 
   if count is :fixed(times)
@@ -215,7 +216,7 @@ fn repeat_step(count: Count, take body: List<Step>) -> Step {
     return :skip(total)
   }
 
-  :repeat(count, body)
+  :repeat(count, Box.of(body))
 }
 
 // A skip that follows another is merged into it.

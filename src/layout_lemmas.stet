@@ -128,13 +128,17 @@ proof fn stands_for_one_more(
 
 proof fn when_stands_for(
   mode: FieldId,
-  values: List<Raw>,
+  values: Box<List<Raw>>,
   narrow: List<Step>,
   full: List<Step>,
   kept: Set<FieldId>,
 ) {
   require kept.has(mode), stands_for(narrow, full, kept)
-  claim step_stands_for(:when(mode, values, narrow), :when(mode, values, full), kept)
+  claim step_stands_for(
+    :when(mode, values, Box.of(narrow)),
+    :when(mode, values, Box.of(full)),
+    kept,
+  )
 
   prove every start: Progress {
     latest(start.only(kept).values, mode) == latest(start.values, mode)
@@ -145,11 +149,11 @@ proof fn when_stands_for(
 
 proof fn repeat_stands_for(count: Count, narrow: List<Step>, full: List<Step>, kept: Set<FieldId>) {
   require stands_for(narrow, full, kept), if count is :value_of(field) { kept.has(field) }
-  claim step_stands_for(:repeat(count, narrow), :repeat(count, full), kept)
+  claim step_stands_for(:repeat(count, Box.of(narrow)), :repeat(count, Box.of(full)), kept)
 
   prove every place: Place, start: Progress {
-    after_step(:repeat(count, narrow), place, start.only(kept))
-      == after_step(:repeat(count, full), place, start).only(kept)
+    after_step(:repeat(count, Box.of(narrow)), place, start.only(kept))
+      == after_step(:repeat(count, Box.of(full)), place, start).only(kept)
   } by {
     if count is :value_of(field) { latest_is_kept(start.values, field, kept) }
     passes_stand_for(narrow, full, kept, 0, pass_count(count, start), place, start)

@@ -116,7 +116,7 @@ pub fn Planner.subscribe(edit self, id: SubscriberId, form: Form, names: [Text])
     invariant subscribed_size(wanted)
       == subscribed_size(before) + new_names(before, form, names[..i]).sum(added => added.size)
 
-    wanted.add(Interest { name: Frozen.of(name), form })
+    wanted.add(Interest { name: @catalog.shared_name(Frozen.of(name)), form })
   }
 
   check_room(wanted, @wants_of(id).watches)
