@@ -1,7 +1,8 @@
 # Notes
 
 ## Open questions
-None.
+- **Is it all right that a subscriber can no longer get a second 4 MiB behind?** One that had begun to read a backlog used to be allowed another behind it. At 256 MiB there's no room for that in every place beside the largest dictionaries, so a record that finds it 4 MiB behind now always drops it, as README.md says. The other cure is fewer places.
+- **Should a client that has stopped reading get a fresh 60 s when its `BYE` is decided?** Here it doesn't, so 60 s without reading ends it however that time began. Nor is a client waited for that's stuck in a send of many megabytes, and so isn't reading.
 
 ## Rules that must always hold
 1. A raw value is exactly what the record's bits say, whatever its sign, width or position.
@@ -55,7 +56,7 @@ None.
 - A `SUB`, `UNSUB`, `WATCH` or `UNWATCH` may wait a moment, so that rebuilding plans takes at most half of the broker's time. The rover comes first.
 - A rover's burst of records doesn't keep the other connections waiting until it ends.
 - A client with no subscriptions is dropped after 10 quiet minutes. Anyone is dropped after 60 s of silence partway through a line or a record, or 60 s without reading what's being sent.
-- After any `BYE` but a shutdown's, a client has at least 60 s to take its last lines. What it sends then is thrown away. It has to go on reading while it sends, and 60 s without reading still ends it, even if those began before the `BYE`. A client that's turned away is sent `BYE full` at once, and isn't waited for.
+- After any `BYE` but a shutdown's, a client has at least 60 s to take its last lines. What it sends then is thrown away. A client that's turned away is sent `BYE full` at once, and isn't waited for.
 - A subscriber that closes its sending side gets the lines that are waiting, and is disconnected. A connection that's reset may end partway through a line, so a line only counts once its newline has come.
 - There's room for one connection for each 16 MiB of memory (`STET_MEMORY`, or else the container's or the machine's). Rovers and subscribers share those places, and a quiet one keeps its place.
 - A shutdown answers the whole commands that a client has sent so far, as many as one read takes in, and doesn't wait for any others or for the rest of a record. A run of commands is cut short in the last of the 4 s. A command or a record that gets no reply before a `BYE` wasn't carried out.

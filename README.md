@@ -108,16 +108,16 @@ The errors are `bad-arguments`, `unknown-name NAME`, `no-table NAME`, `wrong-uni
 
 **A rover** sends each record after its size in two bytes, highest first. A record is its version, in two bytes as well, and then its fields, padded to a whole byte. The rover has to read the replies, of which there's one for each record: `OK NUMBER`, or `ERR` and one of `no-version`, `unknown-version`, `too-short`, `too-long` and `too-large` (over 8,192 bytes).
 
-When the broker ends a connection, it first sends `BYE` and a reason if it can: `bad-command`, `too-long` (a line of over 8,192 bytes), `data-too-long`, `too-many-values`, `too-slow` (4 MiB behind), `timed-out`, `full` or `shutting-down`.
+When the broker ends a connection, it first sends the lines that are waiting, and then `BYE` and a reason: `bad-command`, `too-long` (a line of over 8,192 bytes), `data-too-long`, `too-many-values`, `too-slow` (a record found it 4 MiB behind), `timed-out`, `full` or `shutting-down`. A client that keeps reading gets them all, whatever it sends meanwhile. It has at least 60 seconds for that, or 4 at a shutdown. A command or a record that gets no reply before the `BYE` wasn't carried out, and no command's reply gets a client dropped.
 
-**At SIGTERM** the broker accepts no more records, and exits with 0 within 5 seconds, or as soon as it has nothing left to send.
+**At SIGTERM** the broker accepts no more records, and exits with 0 within 5 seconds, or as soon as its clients have closed.
 - A rover gets the reply to each record that was judged, and then `BYE shutting-down`. Its later records get no reply and no number, so those are the ones to send again.
 - A subscriber gets its lines for every accepted record, and then `BYE shutting-down`. It has 4 seconds to take them. If it's slower, it gets `BYE too-slow` or its connection just ends, and the others lose nothing.
 
 ## What's proved
-The proofs begin with a parsed command, or with a record's bytes and its parsed dictionary. They end at each client's *outbox*, which holds the lines that are waiting to be sent to it. Two gaps apply to every rule below, and REVIEWS.md has cases of both:
-- **It isn't proved that a line reaches the client.** A client that's behind when the broker ends its connection can lose its last lines and its `BYE`, if it then sends a command.
-- **It isn't proved that there's enough memory or time.** The rules are about work that finishes. Subscribers can still slow the rover down or get it disconnected, as "What's checked at run time" says.
+The proofs begin with a parsed command, or with a record's bytes and its parsed dictionary. They end at each client's *outbox*, which holds the lines that are waiting to be sent to it. Two gaps apply to every rule below:
+- **It isn't proved that a line reaches the client.** That's only tested.
+- **It isn't proved that there's enough memory or time.** The rules are about work that finishes. That the rover is served, and on time, is only tested.
 
 The proofs also trust Stet's library, and assume that it keeps the broker's state as each change left it.
 
@@ -144,29 +144,30 @@ The proofs also trust Stet's library, and assume that it keeps the broker's stat
 - A subscription or a watch only starts or ends by its own command, if that succeeds, or ends when its client leaves. No other command, record or reload does that, or makes a watch forget anything. That `PUBLISH` or a `BYE` counts as leaving is only tested.
 - A connection never has more than 8,192 subscriptions and watches, or 256 KiB of their names.
 - A client that joins, leaves, sends a command or is sent its lines never affects another's outbox, subscriptions or watches. Leaving removes its own, and a new client starts with none.
-- An outbox gives out each line once, in order, and with no silent gap. A line that finds it full ends it. It then takes no more, and gives out all the earlier lines and a last one, such as `BYE too-slow`. That it's full at 4 MiB, and the memory that it takes, are only tested.
+- A command is only carried out while its client's outbox has room and hasn't ended. Its reply never adds to the backlog that decides whether the outbox is full, and only `PUBLISH` or a line that isn't a command ends it.
+- An outbox gives out each line once, in order, and with no silent gap. A record's line that finds it full ends it. It then takes no more, and gives out all the earlier lines and a last one, such as `BYE too-slow`. That it's full at 4 MiB, the memory that it takes, and how a reply to `FIELDS` or `PLAN` goes out between its lines, are only tested.
 - All that's taken from an outbox is handed to the connection, once, before any more is taken.
 
 **Readers**
 - The broker keeps the latest accepted record, with its number. A rejected record, a command or a reload never changes them.
 - A `READ` is refused if a `SUB` wouldn't know its names. Otherwise it gets `ERR no-record` if there's no record yet, or `ERR data-too-long` if the reply would be over 1 MiB.
 - Any other `READ` gets that record's number and version, and byte for byte the items that a subscriber to those names would get of it. The reply goes behind all the client's earlier lines.
-- A `READ` changes nothing but the reader's own outbox, and only ends that if it was already full. That a `READ` waits for a full outbox to be sent is only tested.
+- A `READ` changes nothing but the reader's own outbox.
 
 **Shutting down**
 - `BYE shutting-down` goes behind all the lines in a client's outbox. Once it's in any outbox, no more records are judged, numbered or counted.
-- The broker's own code never has that goodbye sent without the lines that are waiting. That the server library doesn't do so by itself is only tested.
+- The broker's own code never has any `BYE` sent without the lines that are waiting. That the server library doesn't do so by itself is only tested.
 
 **Dictionaries**
 - A mode or a count means the nearest field of that name, of those that the parser has noted for the blocks around it. No two fields of a version have the same full name.
 - Loading the folder again never changes a version that's already there. That SIGHUP loads it on top of the broker's own versions, and then uses the result, is only tested.
+- Loading the folder never takes the dictionaries' total count past the limit that it's given, or adds to a total that's already past it. How a file is counted, and that the limit is a sixth of the memory, are only tested.
 - A second dictionary of one version is accepted only if its fields, their tables and its layout are all the same. That a different one stops the start or the reload is only tested.
 
 ## What's checked at run time
-A check that fails is a panic. A panic over a command or a record drops that whole change, and ends the connection that sent it. A panic in a reload ends the broker.
+A check that fails is a panic. A panic over a command or a record drops that whole change, and ends the connection that sent it. A panic in a reload is logged, and adds no version.
 - Indexes, arithmetic, that a repeat's number fits in 16 bits, that a client has an outbox and a watcher a memory, and that the latest record still fits a loaded version. Only reading a raw value, converting one and finding a field by name are proved never to panic.
-- That there's memory for a change. Under 256 MiB, a rover can be disconnected by the largest dictionaries, or by a stalled client with thousands of names in every place. Even at 256 MiB, 100 versions of 4,000 fields can leave too little for a record or a reload.
-- That no record takes over 10 seconds of work. With the largest dictionaries and 1,500 subscribers one can, and the rover is disconnected.
+- That there's memory for a change. Under 256 MiB, a rover can be disconnected by large dictionaries, or by a stalled client with thousands of names in every place.
 - That a calibration table's raw values rise, as each table is built.
 
 ## What's only tested
@@ -174,20 +175,26 @@ A check that fails is a panic. A panic over a command or a record drops that who
 - Parsing commands, the reason that an `ERR` gives for a name or a limit on names, and the replies to `VERSIONS`, `FIELDS`, `PLAN` and `STATUS`. That a plan reads no more than it has to.
 - The code between a socket and the broker, on a simulated network: framing, a rover's replies, using the right client's id, waking a subscriber, and leaving when a connection ends. Slow subscribers, clients that act at once, time limits and reloading are tested there too.
 - That SIGTERM stops the broker, that the last lines and replies then arrive, and that it exits in time. Those are tested on the simulated network, with clients in drawn states, and against the built program (test/shutdown.py).
+- That each `BYE` arrives behind its lines, whatever the client sends (test/goodbyes.py), and even after 55 s (slow/late_goodbyes.py).
+- That the rover is answered within a second while clients change their interests (test/changing_interests.py).
 - Against the built program (test/run.py): the largest record, reading it, 100 subscribers, 100 watchers, that neither a long backlog nor 4,096 remembered values slow the broker, that a burst of records or of `READ`s leaves other connections their turn, and starting on a port that's taken.
-- Against the built program with little memory (test/full.py): `BYE full`, and that a rover carries on when every other client has stopped reading, with two whole backlogs of lines of up to 1 MiB, or wants lines of up to 260 MB. That a rover may then pause partway through a record.
+- Against the built program with little memory (test/full.py): `BYE full`, and that a rover carries on when every other client has stopped reading, with a whole backlog of lines of up to 1 MiB, or wants lines of up to 260 MB. That a rover may then pause partway through a record.
 - The same with watchers that each remember 4,096 values, and with the largest dictionary at 256 MiB (test/full_of_watchers.py).
 - The same with clients that stall on the longest replies to `READ`, and with one that reads the largest record (test/full_of_readers.py).
-- The same at 256 MiB with watchers that each have 8,192 names, as subscriptions (test/full_of_names.py) or as watches (slow/full_of_watches.py, which is run by hand).
+- The same at 256 MiB with watchers that each have 8,192 names, as subscriptions (test/full_of_names.py) or as watches (slow/full_of_watches.py).
+- That the rover carries on at 256 MiB with all the dictionaries that are allowed, and the worst of those clients in every place (test/full_of_everything.py), and at 1 GiB (slow/full_of_everything_at_1g.py). That the limit leaves room for 30 and 100 large versions (test/large_dictionaries.py).
+- That no kind or size of file makes a reload end the broker or a connection (test/reloads.py).
+
+The scripts in slow/ are run by hand.
 
 ## The code
 | In src/ | Has |
 |-|-|
 | raw, calibration | One value's bits, and its conversion |
 | layout | Unpacking a record, and narrowing a layout. layout_meaning defines what it has to do, layout_scope rules out stale modes and counts, and layout_lemmas helps with the proofs |
-| dictionary, catalog, folder | Parsing and keeping the dictionaries. dictionary_scope says what the parser keeps true |
+| dictionary, catalog, folder | Parsing and keeping the dictionaries, within their share of the memory. dictionary_scope says what the parser keeps true |
 | plan, planner | The extraction plans, and keeping them current. plan_meaning defines what a subscriber has to be told |
-| current | What a `READ` is told of the latest record |
+| current, listing | What a `READ` is told of the latest record, and the replies to `FIELDS` and `PLAN` |
 | watch, events | A watch's rule, and what a connection's watches remember and report. events_meaning defines what they have to report |
 | record, command, outbox, broker | What comes in, what goes out, and the shared state. broker_delivery gives out a record's lines, and broker_meaning has the terms for its claims |
 | talk, main | Connections, starting up and shutting down |
