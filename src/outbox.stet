@@ -214,13 +214,7 @@ fn Outbox.remove_chunks(edit self, end: Size, size: Int) {
   proved require @first_chunk <= end <= @end_chunk
   claim joined(old @chunks, old @first_chunk, end) + @queued() == (old self).queued()
 
-  for position in @first_chunk..end {
-    invariant every later: Int {
-      later < position or identical(@chunks.get(later), (old @chunks).get(later))
-    }
-
-    @chunks.remove(position)
-  }
+  for position in @first_chunk..end { @chunks.remove(position) }
 
   proof joined_in_two(old @chunks, @chunks, @first_chunk, end, @end_chunk)
   @first_chunk = end

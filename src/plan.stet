@@ -49,9 +49,7 @@ fn Audiences.share(edit self, audiences: [Audience]) -> List<Frozen<Audience>> {
     and every id, shared in result { shared.value == audiences[id] }
 
   var all = List<Frozen<Audience>>()
-  for id, audience in audiences {
-    invariant all.size == id and every done, shared in all { shared.value == audiences[done] }
-
+  for audience in audiences {
     if all.last() is some(last) and last.value == audience {
       all.push(last)
     } else {
