@@ -1,5 +1,5 @@
 # Reviews
-Bugs 1 to 9 below have been fixed, and the tests have their cases. Bug 5 is tested with a slow dictionary in place of its 1,500 clients, and such a record still takes as long.
+Bugs 1 to 9 below have been fixed, and the tests have their cases. Bug 5 is tested with a slow dictionary in place of its 1,500 clients, since its first input now takes 0.2 s. Its second still takes seconds, but the rover isn't reset.
 
 ## 2027-01-09, of 8f19347
 All of this was run against `stet build`'s program, over loopback, on a machine with 4 cores and 24 GiB. No wrong value was found. The bugs are in ending a connection, and in large brokers.
