@@ -108,11 +108,22 @@ The errors are `bad-arguments`, `unknown-name NAME`, `no-table NAME`, `wrong-uni
 
 **A rover** sends each record after its size in two bytes, highest first. A record is its version, in two bytes as well, and then its fields, padded to a whole byte. The rover has to read the replies, of which there's one for each record: `OK NUMBER`, or `ERR` and one of `no-version`, `unknown-version`, `too-short`, `too-long` and `too-large` (over 8,192 bytes).
 
-When the broker ends a connection, it first sends the lines that are waiting, and then `BYE` and a reason: `bad-command`, `too-long` (a line of over 8,192 bytes), `data-too-long`, `too-many-values`, `too-slow` (a record found it 4 MiB behind), `timed-out`, `full` or `shutting-down`. A client that keeps reading gets them all, whatever it sends meanwhile. It has at least 60 seconds for that, or 4 at a shutdown. A command or a record that gets no reply before the `BYE` wasn't carried out, and no command's reply gets a client dropped.
+**When the broker ends a connection,** it first sends the lines that are waiting, and then `BYE` and a reason: `bad-command`, `too-long` (a line of over 8,192 bytes), `data-too-long`, `too-many-values`, `too-slow` (a record found it 4 MiB behind, which always drops it), `timed-out`, `full` or `shutting-down`. A command or a record that gets no reply before the `BYE` wasn't carried out, and no command's reply gets a client dropped.
+
+A client that keeps reading gets all those lines, whatever it sends meanwhile. It has at least 60 seconds for that, or 4 at a shutdown. There are three exceptions:
+- Any client that goes 60 seconds without reading what it's being sent is cut off, even if those seconds began before its `BYE`.
+- A client that's turned away is sent `BYE full` at once, and isn't waited for, so its later sends can fail.
+- A client that's stuck in a send of many megabytes, and so isn't reading, isn't waited for either, and can lose its lines.
 
 **At SIGTERM** the broker accepts no more records, and exits with 0 within 5 seconds, or as soon as its clients have closed.
 - A rover gets the reply to each record that was judged, and then `BYE shutting-down`. Its later records get no reply and no number, so those are the ones to send again.
 - A subscriber gets its lines for every accepted record, and then `BYE shutting-down`. It has 4 seconds to take them. If it's slower, it gets `BYE too-slow` or its connection just ends, and the others lose nothing.
+
+## What you can still run into
+- **A record has no time limit.** A thousand watchers that each follow thousands of values can keep the rover waiting for seconds.
+- **A dictionary that's cut short may load.** If `field b s12` has become `field b s1`, it's still a dictionary, and that version's real records are then rejected or misread. A reload never changes a version, so only a restart corrects it. Finish writing a file before you send SIGHUP.
+- **Only `STATUS` shows a subscriber that records are being rejected.** If the rover moves to a version that isn't loaded, the lines just stop, a watch's last word may stay `ok`, and `READ` goes on giving the old values.
+- **A small broker may have no room for a new version.** One with under 256 MiB starts even if its dictionaries count over a sixth of that, but it then can't add a version without a restart.
 
 ## What's proved
 The proofs begin with a parsed command, or with a record's bytes and its parsed dictionary. They end at each client's *outbox*, which holds the lines that are waiting to be sent to it. Two gaps apply to every rule below:
