@@ -88,7 +88,7 @@ def the_rover_is_served(filling, commands=(READ,), refills=1, places=16, names_a
 
         def publish(*counts):
             number = next(numbers)
-            broker.publish(rover, [record(number, *counts)], first=number)
+            broker.publish(rover, [record(number, *counts)])
 
         interests = [f"WATCH cal {WATCHED}", f"SUB raw {SUBSCRIBED}"]
         clients = [broker.connect(*interests) for _ in range(places - 1)]
@@ -139,7 +139,7 @@ def the_rule_is_exact():
         name = "x" * (room + excess - counted_size(f"{start} u1"))
         with Broker([f"{start}{name} u1"], "256M") as broker:
             if excess:
-                assert broker.has_refused_to_start()
+                broker.expect_no_start(2, "too large")
             else:
                 broker.publish(broker.connect("PUBLISH"), [framed(1, b"\0")])
 

@@ -4,9 +4,9 @@ import contextlib
 import socket
 import time
 
-from harness import SAMPLE, Broker, counted, counted_record, framed, run_together
+from harness import MAX_BACKLOG, SAMPLE, Broker, counted, counted_record, parked, run_together
 
-PARKED = framed(1, b"\x00\x1c")  # The battery is 7.
+PARKED = parked(7)
 GOODBYE = b"BYE shutting-down\n"
 
 
@@ -101,6 +101,10 @@ ITEMS = "".join(f" g[{i}].{NAME}=0" for i in range(10))  # A line has 10 KB.
 SENT_FOR = {"bad-command": b"HELLO\n", "too-long": b"x" * 9000, "timed-out": b"STAT"}
 COUNT_FOR = {"data-too-long": 2000, "too-many-values": 5000}
 
+# A client that's too slow still gets a whole backlog, the line that it stalled on, and at least one
+# that the sockets had already taken.
+LINES_BEFORE_TOO_SLOW = MAX_BACKLOG // len(f"DATA 100 v1{ITEMS}\n") + 1 + 2
+
 
 def every_client_gets_its_lines_and_its_goodbye(word, line_count, seconds=2.5):
     with Broker([counted(len(NAME))], memory="256M") as broker:
@@ -136,7 +140,8 @@ def every_client_gets_its_lines_and_its_goodbye(word, line_count, seconds=2.5):
 
         for *lines, goodbye in results:
             assert goodbye == f"BYE {word}\n".encode()
-            assert lines == (owed[: max(len(lines), 418)] if word == "too-slow" else owed)
+            count = max(len(lines), LINES_BEFORE_TOO_SLOW) if word == "too-slow" else len(owed)
+            assert lines == owed[:count]
 
 
 def a_shutdown_comes_after_another_goodbye():

@@ -13,6 +13,14 @@ from concurrent.futures import ThreadPoolExecutor
 
 SAMPLE = (pathlib.Path(__file__).resolve().parent.parent / "dictionaries/rover-1.dict").read_text()
 
+# README.md's limits, in bytes.
+MAX_RECORD = 8192
+MAX_LINE = 1 << 20
+MAX_BACKLOG = 4 << 20
+
+# What's left of the largest record after its version.
+MAX_BITS = 8 * (MAX_RECORD - 2)
+
 
 def counted(name_size):
     return f"version 1\nfield n u16\ngroup g n\nfield {'x' * name_size} u1\nend\n"
@@ -22,8 +30,30 @@ def channels(version, count, prefix="channel_"):
     return f"version {version}\n" + "".join(f"field {prefix}{i} u8\n" for i in range(count))
 
 
+def versions(numbers):
+    """README.md says how many of these fit: 35 at 256M, and 143 at 1G."""
+    return [channels(number, 4000) for number in numbers]
+
+
 def framed(version, packed):
     return struct.pack(">HH", 2 + len(packed), version) + packed
+
+
+def pack(*fields):
+    """Packs (value, width) pairs, and pads them to a whole byte."""
+    bits = "".join(format(value % (1 << width), f"0{width}b") for value, width in fields)
+    bits += "0" * (-len(bits) % 8)
+    return int(bits, 2).to_bytes(len(bits) // 8, "big")
+
+
+def parked(battery):
+    """A record of the sample dictionary."""
+    return framed(1, pack((0, 2), (battery, 12)))
+
+
+def driving(battery, left, right):
+    """A record of the sample dictionary, with the two wheels' currents."""
+    return framed(1, pack((1, 2), (battery, 12), (left, 11), (right, 11)))
 
 
 def counted_record(count):
@@ -31,8 +61,12 @@ def counted_record(count):
 
 
 class Client:
-    def __init__(self, port):
-        self.socket = socket.create_connection(("127.0.0.1", port), timeout=60)
+    def __init__(self, port, receive_buffer):
+        self.socket = socket.socket()
+        if receive_buffer:
+            self.socket.setsockopt(socket.SOL_SOCKET, socket.SO_RCVBUF, receive_buffer)
+        self.socket.settimeout(30)
+        self.socket.connect(("127.0.0.1", port))
         self.lines = self.socket.makefile("rb")
         self.send, self.read = self.socket.sendall, self.lines.readline
 
@@ -50,16 +84,18 @@ class Client:
 
 
 class Broker(contextlib.ExitStack):
-    """A fresh broker on a free port, with its clients' sockets and threads."""
+    """A fresh broker, with its clients' sockets and threads. Port 0 stands for any free one."""
 
-    def __init__(self, dictionaries, memory=None):
+    def __init__(self, dictionaries, memory=None, port=0):
         super().__init__()
+        self.accepted_count = 0
         self.folder = pathlib.Path(self.enter_context(tempfile.TemporaryDirectory()))
         self.add(dictionaries)
         self.threads = self.enter_context(ThreadPoolExecutor(8))
+        address = f"127.0.0.1:{port}"
         self.process = self.enter_context(
             subprocess.Popen(
-                [os.environ["PROGRAM"], "--listen", "127.0.0.1:0", "--dictionaries", self.folder],
+                [os.environ["PROGRAM"], "--listen", address, "--dictionaries", self.folder],
                 stdout=subprocess.PIPE,
                 stderr=self.enter_context(open(self.folder / "log", "wb")),
                 env={**os.environ, **({"STET_MEMORY": memory} if memory else {})},
@@ -67,6 +103,7 @@ class Broker(contextlib.ExitStack):
         )
         self.push(lambda failure, *_: failure and print(self.log()))
         self.callback(self.process.kill)
+        self.clients = self.enter_context(contextlib.ExitStack())
         self.first_line = self.process.stdout.readline()
 
     def add(self, dictionaries):
@@ -76,19 +113,26 @@ class Broker(contextlib.ExitStack):
     def log(self):
         return (self.folder / "log").read_text()
 
-    def connect(self, *commands):
+    def port(self):
         assert self.first_line.startswith(b"listening on")
-        client = Client(int(self.first_line.split(b":")[-1]))
-        self.callback(client.close)
+        return int(self.first_line.split(b":")[-1])
+
+    def connect(self, *commands, receive_buffer=None):
+        """Returns a new client, whose first commands have succeeded."""
+        client = Client(self.port(), receive_buffer)
+        self.clients.callback(client.close)
         for command in commands:
             assert client.ask(command) == b"OK\n"
         return client
 
-    def publish(self, rover, frames, first=1):
-        """Expects each record to be accepted, with numbers from `first` on."""
+    def publish(self, rover, frames):
+        """Expects each record to be accepted with the next number, and returns those numbers."""
+        numbers = range(self.accepted_count + 1, self.accepted_count + len(frames) + 1)
         self.threads.submit(rover.send, b"".join(frames))
-        for number in range(first, first + len(frames)):
+        for number in numbers:
             assert rover.read() == b"OK %d\n" % number
+        self.accepted_count += len(frames)
+        return numbers
 
     def reload(self):
         """Sends SIGHUP, and returns the log's line on the outcome."""
@@ -100,15 +144,16 @@ class Broker(contextlib.ExitStack):
             time.sleep(0.02)
         return outcomes[-1].strip()
 
-    def has_refused_to_start(self):
-        return self.first_line == b"" and self.process.wait() == 2 and "too large" in self.log()
+    def expect_no_start(self, exit_code, message):
+        assert self.first_line == b"" and self.process.wait(20) == exit_code
+        assert message in self.log()
 
     def terminate(self):
         self.terminated_at = time.monotonic()
         self.process.send_signal(signal.SIGTERM)
 
-    def expect_exit(self):
-        assert self.process.wait(self.terminated_at + 5 - time.monotonic()) == 0
+    def expect_exit(self, seconds=5):
+        assert self.process.wait(self.terminated_at + seconds - time.monotonic()) == 0
 
 
 def run_together(checks):

@@ -1,13 +1,9 @@
 #!/usr/bin/env python3
 """Runs the built broker with as many dictionaries as it has to take, and subscribers to them."""
-from harness import Broker, channels, framed
+from harness import Broker, framed, versions
 
 CHANNELS = [f"channel_{i}" for i in range(4000)]
 ITEMS = "".join(f" {name}=0" for name in CHANNELS)
-
-
-def versions(numbers):
-    return [channels(number, 4000) for number in numbers]
 
 
 def subscribers(broker, count):
@@ -17,16 +13,18 @@ def subscribers(broker, count):
     return clients
 
 
-def subscribers_keep_up_with_a_hundred_versions(memory):
-    with Broker(versions(range(1, 101)), memory) as broker:
-        if memory == "256M" and broker.has_refused_to_start():
-            return
+def a_hundred_versions_are_too_large_at_256m():
+    with Broker(versions(range(1, 101)), "256M") as broker:
+        broker.expect_no_start(2, "too large")
 
+
+def subscribers_keep_up_with_a_hundred_versions_at_1g():
+    with Broker(versions(range(1, 101)), "1G") as broker:
         rover, clients = broker.connect("PUBLISH"), subscribers(broker, 14)
         for number, version in enumerate([*range(1, 101), 1], 1):
             if number == 101:
                 assert broker.reload() == "reload: done"
-            broker.publish(rover, [framed(version, bytes(4000))], first=number)
+            broker.publish(rover, [framed(version, bytes(4000))])
             for client in clients:
                 assert client.read() == f"DATA {number} v{version}{ITEMS}\n".encode()
 
@@ -37,7 +35,7 @@ def subscribers_stall_on_thirty_versions():
         broker.publish(rover, [framed(1 + n % 30, bytes(4000)) for n in range(300)])
         broker.add(versions(range(31, 331)))
         assert "too large" in broker.reload()
-        broker.publish(rover, [framed(1, bytes(4000))], first=301)
+        broker.publish(rover, [framed(1, bytes(4000))])
 
         clients[0].close()
         while (reply := broker.connect().ask("VERSIONS")) == b"BYE full\n":
@@ -59,8 +57,8 @@ def clients_stall_on_the_fields_of_a_nested_dictionary(group):
         assert clients[0].read() == f"{listed}\n".encode()
 
 
-subscribers_keep_up_with_a_hundred_versions("1G")
-subscribers_keep_up_with_a_hundred_versions("256M")
+a_hundred_versions_are_too_large_at_256m()
+subscribers_keep_up_with_a_hundred_versions_at_1g()
 subscribers_stall_on_thirty_versions()
 for group in ["g", "g" * 10]:
     clients_stall_on_the_fields_of_a_nested_dictionary(group)

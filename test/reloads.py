@@ -2,22 +2,15 @@
 """Reloads the built broker's dictionaries when they're large, and its memory is limited."""
 import threading
 
-from harness import Broker, channels, counted, counted_record, framed
-
-
-def versions(numbers):
-    return [channels(number, 4000) for number in numbers]
+from harness import Broker, channels, counted, counted_record, framed, versions
 
 
 def an_unchanged_folder_is_reloaded(memory, count):
     with Broker(versions(range(1, count + 1)), memory) as broker:
-        if (memory, count) == ("256M", 100) and broker.has_refused_to_start():
-            return
-
         rover = broker.connect("PUBLISH")
         broker.publish(rover, [framed(1, bytes(4000))])
         assert broker.reload() == "reload: done"
-        broker.publish(rover, [framed(count, bytes(4000))], first=2)
+        broker.publish(rover, [framed(count, bytes(4000))])
 
 
 def too_many_versions_are_added():
@@ -56,11 +49,9 @@ def no_reload_ends_a_connection(memory, places, text):
         has_reloaded = threading.Event()
 
         def keep_sending():
-            number = 6
             while not has_reloaded.is_set():
-                broker.publish(rover, [counted_record(60_000)], first=number)
-                number += 1
-            broker.publish(rover, [counted_record(60_000)], first=number)
+                broker.publish(rover, [counted_record(60_000)])
+            broker.publish(rover, [counted_record(60_000)])
 
         broker.add([text])
         sending = broker.threads.submit(keep_sending)
@@ -74,7 +65,7 @@ def no_reload_ends_a_connection(memory, places, text):
         assert ann.ask("VERSIONS") == (b"OK 1 2\n" if outcome == "reload: done" else b"OK 1\n")
 
 
-an_unchanged_folder_is_reloaded("256M", 100)
+an_unchanged_folder_is_reloaded("1G", 100)
 an_unchanged_folder_is_reloaded("256M", 30)
 an_unchanged_folder_is_reloaded("64M", 30)
 too_many_versions_are_added()
