@@ -2,29 +2,13 @@
 """Gives the built broker all the dictionaries that README.md's rule allows, and then fills every
 place with a client that holds as much memory as it may."""
 import itertools
-import struct
 
-from harness import Broker, channels, framed
+import heavy
+from harness import MAX_BITS, Broker, channels, framed, memory_for
+from heavy import SPARE_NAMES
 
-UNIT, GROUPS = "u" * 64, "g." * 32
-WATCHED, SUBSCRIBED = GROUPS + "a" * 25, GROUPS + "b" * 88
-READ = f"READ cal {WATCHED}"
-SPARE_NAMES = [f"f{i}".ljust(31, "x") for i in range(8189)]
-
-
-def nested(count, field):
-    return "group g 1\n" * 31 + f"group g {count}\nfield {field}\n" + "end\n" * 32
-
-
-# 4,096 of the watched field's items make a line of nearly 1 MiB, and so do 4,128 of the other's.
-BASE = (
-    f"version 0\ntable t {UNIT} 0:0 1:1\nfield n u16\nfield m u16\n"
-    + nested("n", f"{'a' * 25} u1 t")
-    + nested("m", f"{'b' * 88} u1")
-    + "when n 65535\n"
-    + "".join(f"field {name} u1 t\n" for name in SPARE_NAMES)
-    + "end\n"
-)
+BASE = heavy.DICTIONARY + heavy.SPARE_FIELDS
+READ = f"READ cal {heavy.WATCHED}"
 
 
 def counted_size(text):
@@ -73,32 +57,20 @@ FILLINGS = {
 }
 
 
-def record(number, watched_count=4096, subscribed_count=0):
-    """Its values all differ from the last one's."""
-    values = bytes([255 * (number % 2)]) * ((watched_count + subscribed_count) // 8)
-    return framed(0, struct.pack(">HH", watched_count, subscribed_count) + values)
-
-
 def the_rover_is_served(filling, commands=(READ,), refills=1, places=16, names_are_watched=False):
     print(f"{filling}, with {refills} more lines")
     room = (places << 24) // 6
     others = FILLINGS[filling](room - counted_size(BASE))
-    with Broker([BASE, *others], f"{16 * places}M") as broker:
-        rover, numbers = broker.connect("PUBLISH"), itertools.count(1)
-
-        def publish(*counts):
-            number = next(numbers)
-            broker.publish(rover, [record(number, *counts)])
-
-        interests = [f"WATCH cal {WATCHED}", f"SUB raw {SUBSCRIBED}"]
-        clients = [broker.connect(*interests) for _ in range(places - 1)]
+    with Broker([BASE, *others], memory_for(places)) as broker:
+        rover = broker.connect("PUBLISH")
+        clients = [broker.connect(*heavy.INTERESTS) for _ in range(places - 1)]
         for i, client in enumerate(clients):
             if names_are_watched:
-                for name in SPARE_NAMES:
-                    assert client.ask(f"WATCH cal {name} within 0:{UNIT} 1:{UNIT}") == b"OK\n"
+                heavy.watch_spare_names(client)
             elif filling == "fields":
                 # Between them, the clients want nearly every field.
-                client.subscribe([f"c{8190 * i + j}" for j in range(8190)])
+                count = len(SPARE_NAMES)
+                client.subscribe([f"c{count * i + j}" for j in range(count)])
             else:
                 # As far as they can, the clients give each field a different audience.
                 for form, bit in [("raw", 0), ("cal", 1)]:
@@ -107,28 +79,28 @@ def the_rover_is_served(filling, commands=(READ,), refills=1, places=16, names_a
 
         # Each client stalls on a line, with a whole backlog behind it. It reads just enough for its
         # command to be carried out, so the reply waits too, and its backlog then fills up again.
-        publish(0, 4128)
-        for _ in range(5):
-            publish()
+        broker.publish(rover, [heavy.record(1, 0, heavy.SUBSCRIBED_COUNT)])
+        for number in range(2, 7):
+            broker.publish(rover, [heavy.record(number)])
         for client, command in zip(clients, itertools.cycle(commands)):
             client.send(f"{command}\n".encode())
             assert len(client.read()) > 1_040_000 and len(client.read()) > 1_040_000
             assert client.lines.read(6) == b"EVENT "
 
         # One line leaves room for the largest record's, and a second makes the backlog full.
-        for _ in range(refills):
-            publish()
+        for number in range(7, 7 + refills):
+            broker.publish(rover, [heavy.record(number)])
             outcome = broker.reload()
             assert outcome == "reload: done" or "no room" in outcome
 
         # Even a record that's rejected has its version's plan built.
-        frames = [framed(version + 1, bytes(8190)) for version in range(len(others))]
+        frames = [framed(version + 1, bytes(MAX_BITS // 8)) for version in range(len(others))]
         broker.threads.submit(rover.send, b"".join(frames))
         for _ in frames:
             assert rover.read() in (b"ERR too-short\n", b"ERR too-long\n")
 
-        for _ in range(2):
-            publish(65_488 - 4128, 4128)
+        for number in [7 + refills, 8 + refills]:
+            broker.publish(rover, [heavy.largest_record(number)])
 
         assert clients[0].lines.read().endswith((b"BYE too-slow\n", b"BYE too-many-values\n"))
 

@@ -21,6 +21,13 @@ MAX_BACKLOG = 4 << 20
 # What's left of the largest record after its version.
 MAX_BITS = 8 * (MAX_RECORD - 2)
 
+# A client that's to fall behind has this, so that its lines wait in the broker and not its socket.
+SMALL_BUFFER = 32 << 10
+
+
+def memory_for(places):
+    return f"{16 * places}M"
+
 
 def counted(name_size):
     return f"version 1\nfield n u16\ngroup g n\nfield {'x' * name_size} u1\nend\n"
@@ -61,10 +68,10 @@ def counted_record(count):
 
 
 class Client:
-    def __init__(self, port, receive_buffer):
+    def __init__(self, port, buffer):
         self.socket = socket.socket()
-        if receive_buffer:
-            self.socket.setsockopt(socket.SOL_SOCKET, socket.SO_RCVBUF, receive_buffer)
+        if buffer:
+            self.socket.setsockopt(socket.SOL_SOCKET, socket.SO_RCVBUF, buffer)
         self.socket.settimeout(30)
         self.socket.connect(("127.0.0.1", port))
         self.lines = self.socket.makefile("rb")
@@ -117,9 +124,9 @@ class Broker(contextlib.ExitStack):
         assert self.first_line.startswith(b"listening on")
         return int(self.first_line.split(b":")[-1])
 
-    def connect(self, *commands, receive_buffer=None):
-        """Returns a new client, whose first commands have succeeded."""
-        client = Client(self.port(), receive_buffer)
+    def connect(self, *commands, buffer=None):
+        """Returns a client whose commands have succeeded. `buffer` is for what it receives."""
+        client = Client(self.port(), buffer)
         self.clients.callback(client.close)
         for command in commands:
             assert client.ask(command) == b"OK\n"

@@ -1,6 +1,6 @@
 #!/usr/bin/env python3
 """Runs the built broker with as many dictionaries as it has to take, and subscribers to them."""
-from harness import Broker, framed, versions
+from harness import MAX_BITS, Broker, framed, versions
 
 CHANNELS = [f"channel_{i}" for i in range(4000)]
 ITEMS = "".join(f" {name}=0" for name in CHANNELS)
@@ -44,7 +44,7 @@ def subscribers_stall_on_thirty_versions():
 
 
 def clients_stall_on_the_fields_of_a_nested_dictionary(group):
-    fields = "".join(f"field channel_{i} u1\n" for i in range(65_520))
+    fields = "".join(f"field channel_{i} u1\n" for i in range(MAX_BITS))
     nested = "version 1\n" + f"group {group} 1\n" * 32 + fields + "end\n" * 32
     with Broker([nested], "256M") as broker:
         rover, clients = broker.connect("PUBLISH"), [broker.connect() for _ in range(15)]
@@ -52,8 +52,8 @@ def clients_stall_on_the_fields_of_a_nested_dictionary(group):
             client.send(b"FIELDS 1\n")
             assert client.lines.read(2) == b"OK"
 
-        broker.publish(rover, [framed(1, bytes(8190))] * 3)
-        listed = "".join(f" {(group + '.') * 32}channel_{i}:u1" for i in range(65_520))
+        broker.publish(rover, [framed(1, bytes(MAX_BITS // 8))] * 3)
+        listed = "".join(f" {(group + '.') * 32}channel_{i}:u1" for i in range(MAX_BITS))
         assert clients[0].read() == f"{listed}\n".encode()
 
 

@@ -71,7 +71,7 @@ def two_rovers_are_stopped_in_the_middle_of_their_bursts():
 
 def a_subscriber_that_never_reads_costs_the_others_nothing():
     with Broker([SAMPLE]) as broker:
-        stalled = broker.connect(SUBSCRIBE, receive_buffer=4096)
+        stalled = broker.connect(SUBSCRIBE, buffer=4096)
         subscriber = broker.connect(SUBSCRIBE)
         broker.publish(broker.connect("PUBLISH"), [DRIVING] * 50_000)
         everything = lines_up_to(50_000) + GOODBYE
