@@ -180,6 +180,18 @@ def a_client_that_is_turned_away_gets_its_goodbye():
         assert list(broker.threads.map(follow, HABITS)) == [[b"BYE full\n"]] * len(HABITS)
 
 
+def clients_that_close_their_sending_side_get_their_lines_and_no_goodbye():
+    with Broker([SAMPLE]) as broker:
+        ann, rover = broker.connect("SUB raw battery"), broker.connect()
+        rover.send(b"PUBLISH\n" + PARKED * 3 + PARKED[:3])
+        rover.socket.shutdown(socket.SHUT_WR)
+        assert list(rover.lines) == [b"OK\n", b"OK 1\n", b"OK 2\n", b"OK 3\n"]
+
+        ann.send(b"STATUS\nVERS")
+        ann.socket.shutdown(socket.SHUT_WR)
+        assert list(ann.lines) == battery_lines(3) + [b"OK accepted=3 rejected=0\n"]
+
+
 if __name__ == "__main__":
     # The lines are all with the client's system, or some are with the broker's, or in the outbox.
     for line_count in [1, 18, 200]:
@@ -196,5 +208,6 @@ if __name__ == "__main__":
             (a_shutdown_comes_after_another_goodbye,),
             (a_run_of_commands_does_not_use_up_a_shutdown,),
             (a_client_that_is_turned_away_gets_its_goodbye,),
+            (clients_that_close_their_sending_side_get_their_lines_and_no_goodbye,),
         ]
     )

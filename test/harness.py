@@ -93,10 +93,10 @@ class Client:
 class Broker(contextlib.ExitStack):
     """A fresh broker, with its clients' sockets and threads. Port 0 stands for any free one."""
 
-    def __init__(self, dictionaries, memory=None, port=0):
+    def __init__(self, dictionaries, memory=None, port=0, folder=None):
         super().__init__()
         self.accepted_count = 0
-        self.folder = pathlib.Path(self.enter_context(tempfile.TemporaryDirectory()))
+        self.folder = pathlib.Path(folder or self.enter_context(tempfile.TemporaryDirectory()))
         self.add(dictionaries)
         self.threads = self.enter_context(ThreadPoolExecutor(8))
         address = f"127.0.0.1:{port}"

@@ -1,8 +1,13 @@
 #!/usr/bin/env python3
 """Reloads the built broker's dictionaries when they're large, and its memory is limited."""
+import shutil
 import threading
 
 from harness import Broker, channels, counted, counted_record, framed, versions
+
+
+def versions_up_to(last):
+    return b"OK%s\n" % b"".join(b" %d" % number for number in range(1, last + 1))
 
 
 def an_unchanged_folder_is_reloaded(memory, count):
@@ -20,6 +25,30 @@ def too_many_versions_are_added():
         assert "too large" in broker.reload()
         broker.publish(rover, [framed(1, b"\x07")])
         assert ann.read() == b"DATA 1 v1 channel_0=7\n" and ann.ask("VERSIONS") == b"OK 1\n"
+
+
+def a_copy_counts_nothing_and_a_removed_file_still_counts():
+    with Broker(versions(range(1, 35)), "256M") as broker:
+        rover, ann = broker.connect("PUBLISH"), broker.connect()
+        broker.add(versions([35]))
+        shutil.copy(broker.folder / "1.dict", broker.folder / "copy.dict")
+        assert broker.reload() == "reload: done"
+        assert ann.ask("VERSIONS") == versions_up_to(35)
+
+        (broker.folder / "2.dict").unlink()
+        broker.add(versions([36]))
+        assert "too large" in broker.reload()
+        assert ann.ask("VERSIONS") == versions_up_to(35)
+        broker.publish(rover, [framed(2, bytes(4000))])
+
+
+def a_small_broker_that_is_over_its_sixth_adds_nothing():
+    with Broker(versions(range(1, 31)), "64M") as broker:
+        rover, ann = broker.connect("PUBLISH"), broker.connect()
+        broker.add(["version 31"])
+        assert "too large" in broker.reload()
+        assert ann.ask("VERSIONS") == versions_up_to(30)
+        broker.publish(rover, [framed(30, bytes(4000))])
 
 
 # Each way for a file to take much memory, as it's read or once it's loaded.
@@ -69,6 +98,8 @@ an_unchanged_folder_is_reloaded("1G", 100)
 an_unchanged_folder_is_reloaded("256M", 30)
 an_unchanged_folder_is_reloaded("64M", 30)
 too_many_versions_are_added()
+a_copy_counts_nothing_and_a_removed_file_still_counts()
+a_small_broker_that_is_over_its_sixth_adds_nothing()
 for name, make in FILES.items():
     for size in [100_000, 1_000_000, 3_000_000, 10_000_000, 40_000_000]:
         text = make(size)
