@@ -3,56 +3,19 @@ import tasks
 import server/scenarios {
   checkpoint, close, reload_config, remove_file, send_sigterm, wait, write_bytes, write_bytes_until,
 }
+import ./scenes/helpers {
+  ask, counted, drilling, driving, framed, in_millivolts, long_name, packed_fields, parked, publish,
+  receive, receive_to_end, sample, send, send_without_reading, version_1, version_2,
+  with_dictionaries, with_dictionary, with_long_lines, with_rover, with_sample, with_server, zeros,
+}
 
 with scenarios
 
 const flags: List<Text> = ["--listen", "127.0.0.1:8090", "--dictionaries", "dicts"]
 
-const version_1 = """
-  version 1
-  table degrees deg -1000:-90 1000:90
-  field mode u4
-  field tilt s12 degrees
-  when mode 1
-    group wheel 2
-      field slip s4
-    end
-  end
-  """
-
-const version_2 = """
-  version 2
-  field tilt s8
-  field lamp u8
-  """
-
-fn with_server(scenario: fn()) {
-  scenarios.run(
-    main,
-    settings: flags.map(flag => flag[..]),
-    files: [("dicts/b.dict", version_1), ("dicts/a.dict", version_2), ("dicts/notes.txt", "?")],
-    scenario,
-  )
-}
-
-// Sends bytes on the named connection, which stays open, and returns what arrives within a second.
-fn send(connection: Str, bytes: [u8]) -> Text {
-  write_bytes(connection, bytes, 1s).bytes().utf8_lossy()
-}
-
-fn receive(connection: Str) -> Text { send(connection, "") }
-
-// A record as it's sent, after its size.
-fn framed(version: u16, packed: [u8]) -> List<u8> {
-  concat([u16(2 + packed.size).be_bytes(), version.be_bytes(), packed])
-}
-
-// Starts the server, and connects a rover to it.
-fn with_rover(scenario: fn()) {
-  with_server(() => {
-    expect send("rover", "PUBLISH\n") == "OK\n"
-    scenario()
-  })
+// Starts the server on a disk with these files, and runs the scenario.
+pub fn with_files(files: [(Str, [u8])], scenario: fn()) {
+  scenarios.run(main, settings: flags.map(flag => flag[..]), files: files, scenario)
 }
 
 // ## Starting and stopping
@@ -94,12 +57,9 @@ test "a folder that isn't there stops the server from starting" {
 }
 
 test "hidden files, and those with other endings, are ignored" {
-  scenarios.run(
-    main,
-    settings: flags.map(flag => flag[..]),
-    files: [("dicts/a.dict", version_2), ("dicts/.#a.dict", "?"), ("dicts/a.dict~", "?")],
-    () => { expect send("ann", "VERSIONS\n") == "OK 2\n" },
-  )
+  with_files([("dicts/a.dict", version_2), ("dicts/.#a.dict", "?"), ("dicts/a.dict~", "?")], () => {
+    expect send("ann", "VERSIONS\n") == "OK 2\n"
+  })
 }
 
 test "a blank line is ignored, and a line may end in CR LF" {
@@ -184,10 +144,6 @@ test "a rover may be quiet between records, but not partway through one" {
 }
 
 // ## Subscribers
-
-fn publish(version: u16, packed: [u8]) {
-  expect send("rover", framed(version, packed)).starts_with("OK ")
-}
 
 test "each subscriber gets just its own measurements, in the form that it asked for" {
   with_rover(() => {
@@ -289,47 +245,6 @@ test "subscriptions end when their client leaves, or starts to publish" {
 
 // ## Watches
 
-const sample: [u8] = embed "../dictionaries/rover-1.dict"
-
-// Starts the server with these dictionaries, and connects a rover to it.
-fn with_dictionaries(files: [(Str, [u8])], scenario: fn()) {
-  scenarios.run(main, settings: flags.map(flag => flag[..]), files: files, () => {
-    ask("rover", ["PUBLISH"])
-    scenario()
-  })
-}
-
-fn with_sample(scenario: fn()) { with_dictionaries([("dicts/1.dict", sample)], scenario) }
-
-// Sends commands that have to succeed, on a connection that has no lines waiting.
-fn ask(connection: Str, commands: [Str]) {
-  for line in commands { expect send(connection, "{line}\n") == "OK\n" }
-}
-
-// Packs pairs of a value and its width.
-fn packed_fields(fields: [(Int, Int)]) -> List<u8> {
-  var bytes = List<u8>(), at = 0
-  for (value, width) in fields {
-    for bit in reverse 0..width {
-      if at % 8 == 0 { bytes.push(0) }
-      bytes[at / 8] |= u8(((value >> bit) & 1) << (7 - at % 8))
-      at += 1
-    }
-  }
-
-  bytes
-}
-
-fn parked(battery: Int) -> List<u8> { packed_fields([(0, 2), (battery, 12)]) }
-
-fn driving(left: Int, right: Int) -> List<u8> {
-  packed_fields([(1, 2), (0, 12), (left, 11), (right, 11)])
-}
-
-fn drilling(forces: [Int]) -> List<u8> {
-  packed_fields([(2, 2), (0, 15), (forces.size, 3)] + forces.map(force => (force, 10)))
-}
-
 test "a watch reports the first value after its OK, and then each change" {
   with_sample(() => {
     ask("ann", ["WATCH raw mode"])
@@ -399,8 +314,6 @@ test "events follow a record's data, and the same watch again starts afresh" {
   })
 }
 
-const in_millivolts = "version 2\ntable t mV 0:0 255:25500\nfield battery u8 t"
-
 test "an amount in another unit isn't measured against a limit or a step" {
   with_dictionaries([("dicts/1.dict", sample), ("dicts/2.dict", in_millivolts)], () => {
     ask("ann", ["WATCH cal battery within 10:V 30:V"])
@@ -443,14 +356,10 @@ test "a watch that's refused reports nothing" {
 }
 
 test "a subscriber with too many values is told so, and costs nobody else anything" {
-  repeats = "version 1\nfield n u16\ngroup g n\nfield x u1\nend"
-  with_dictionaries([("dicts/1.dict", repeats)], () => {
+  with_dictionary(counted("x"), () => {
     ask("ann", ["WATCH raw g.x"])
     ask("bo", ["WATCH raw n"])
-    for i, n in [4096, 1, 4097] {
-      expect send("rover", framed(1, packed_fields([(n, 16)] + List.filled(n, (0, 1)))))
-        == "OK {i + 1}\n"
-    }
+    for i, n in [4096, 1, 4097] { expect send("rover", framed(1, zeros(n))) == "OK {i + 1}\n" }
 
     items = List.filled_by(4096, i => " g[{i}].x=0").join("")
     expect receive_to_end("ann") == "EVENT 1 v1{items}\nBYE too-many-values\n"
@@ -579,9 +488,8 @@ test "a reload keeps the latest record, which has no value for a name that's new
 
 test "a reply that would be too long is only an error" {
   name = "x".repeat(100)
-  repeats = "version 1\nfield n u16\ngroup g n\nfield {name} u1\nend"
-  with_dictionaries([("dicts/1.dict", repeats)], () => {
-    publish(1, packed_fields([(10_000, 16)] + List.filled(10_000, (0, 1))))
+  with_dictionary(counted(name), () => {
+    publish(1, zeros(10_000))
     expect send("ann", "READ raw g.{name}\n") == "ERR data-too-long\n"
     expect send("ann", "READ raw n\n") == "OK 1 v1 n=10000\n"
   })
@@ -597,7 +505,7 @@ fn subscribe_up_to(connection: Str, form: Str, last: Int) {
 
 test "a connection may have 8,192 subscriptions and watches in all" {
   fields = List.filled_by(4097, i => "field f{i + 1} u1 t\n").join("")
-  with_dictionaries([("dicts/1.dict", "version 1\ntable t V 0:0 1:1\n{fields}")], () => {
+  with_dictionary("version 1\ntable t V 0:0 1:1\n{fields}", () => {
     subscribe_up_to("ann", "raw", 4096)
     subscribe_up_to("ann", "cal", 4095)
     ask("ann", ["WATCH raw f1", "SUB raw f1", "WATCH raw f1 by 1"])
@@ -621,7 +529,7 @@ const long_names: List<Text> = List.filled_by(64, i => "x".repeat(i + 1).pad_end
 
 fn with_long_names(scenario: fn()) {
   fields = long_names.map(name => "field {name} u1\n").join("")
-  with_dictionaries([("dicts/1.dict", "version 1\n{fields}field z u1")], scenario)
+  with_dictionary("version 1\n{fields}field z u1", scenario)
 }
 
 test "a connection's names may have 256 KiB in all" {
@@ -649,22 +557,6 @@ test "a name that's subscribed to and watched counts twice, and a refusal change
 }
 
 // ## Several clients at once
-
-// Connects a rover, and a subscriber named slow that gets 200 KB of each 26-byte record.
-fn with_long_lines(scenario: fn()) {
-  long_name = "x".repeat(1000)
-  wide = "version 1\nfield n u8\ngroup g 200\nfield {long_name} u1\nend"
-  scenarios.run(
-    main,
-    settings: flags.map(flag => flag[..]),
-    files: [("dicts/a.dict", wide)],
-    () => {
-      expect send("rover", "PUBLISH\n") == "OK\n"
-      expect send("slow", "SUB raw g.{long_name}\n") == "OK\n"
-      scenario()
-    },
-  )
-}
 
 test "a subscriber that stops reading is dropped with no gap, and holds up nobody else" {
   with_long_lines(() => {
@@ -704,7 +596,7 @@ test "a READ doesn't get a subscriber dropped, however far behind it is" {
     values = receive("slow").strip_prefix("DATA ") else panic("it's subscribed")
 
     // The second command waits in the broker for as long as the first one's reply is being sent.
-    begun = send_without_reading("slow", "READ raw g.{"x".repeat(1000)}\nREAD raw n\n")
+    begun = send_without_reading("slow", "READ raw g.{long_name}\nREAD raw n\n")
     wait(1s)
     for n in 2..=last { publish(1, List.filled(26, u8(n))) }
 
@@ -725,21 +617,16 @@ test "a command from 4 MiB behind is answered after the earlier lines, and the n
     ("UNSUB raw n", "OK"),
   )
   name = "x".repeat(100)
-  with_dictionaries(
-    [("dicts/1.dict", "version 1\nfield n u16\ngroup g n\nfield {name} u1\nend")],
-    () => {
-      ask("ann", ["SUB raw g.{name}"])
-      for _ in 0..6 {
-        publish(1, packed_fields([(9000, 16)] + List.filled(9000, (0, 1))))
-      }
+  with_dictionary(counted(name), () => {
+    ask("ann", ["SUB raw g.{name}"])
+    for _ in 0..6 { publish(1, zeros(9000)) }
 
-      items = List.filled_by(9000, i => " g[{i}].{name}=0").join("")
-      lines = List.filled_by(6, i => "DATA {i + 1} v1{items}\n").join("")
-      expect send("ann", "{line}\n").strip_prefix(lines) == "{answer}\n"
-      publish(1, packed_fields([(1, 16), (0, 1)]))
-      expect receive("ann") == "DATA 7 v1 g[0].{name}=0\n"
-    },
-  )
+    items = List.filled_by(9000, i => " g[{i}].{name}=0").join("")
+    lines = List.filled_by(6, i => "DATA {i + 1} v1{items}\n").join("")
+    expect send("ann", "{line}\n").strip_prefix(lines) == "{answer}\n"
+    publish(1, zeros(1))
+    expect receive("ann") == "DATA 7 v1 g[0].{name}=0\n"
+  })
 }
 
 test "while two rovers publish and others start to watch, a watcher hears of every change" {
@@ -810,23 +697,17 @@ test "while two rovers publish, each READ's reply follows just the lines up to i
 }
 
 test "a subscriber whose line would be too long is told so, and costs nobody else anything" {
-  long_name = "x".repeat(8000)
-  scenarios.run(
-    main,
-    settings: flags.map(flag => flag[..]),
-    files: [("dicts/a.dict", "version 1\nfield n u8\ngroup g n\nfield {long_name} u8\nend")],
-    () => {
-      expect send("rover", "PUBLISH\n") == "OK\n"
-      expect send("ann", "SUB raw g.{long_name}\n") == "OK\n"
-      expect send("bo", "SUB raw n\n") == "OK\n"
-      for i, n in [u8(1), 200, 1] {
-        expect send("rover", framed(1, List.filled(1 + Int(n), n))) == "OK {i + 1}\n"
-      }
+  name = "x".repeat(8000)
+  with_dictionary("version 1\nfield n u8\ngroup g n\nfield {name} u8\nend", () => {
+    ask("ann", ["SUB raw g.{name}"])
+    ask("bo", ["SUB raw n"])
+    for i, n in [u8(1), 200, 1] {
+      expect send("rover", framed(1, List.filled(1 + Int(n), n))) == "OK {i + 1}\n"
+    }
 
-      expect receive_to_end("ann") == "DATA 1 v1 g[0].{long_name}=1\nBYE data-too-long\n"
-      expect send("bo", "PLAN 1\n") == "DATA 1 v1 n=1\nDATA 2 v1 n=200\nDATA 3 v1 n=1\nOK n\n"
-    },
-  )
+    expect receive_to_end("ann") == "DATA 1 v1 g[0].{name}=1\nBYE data-too-long\n"
+    expect send("bo", "PLAN 1\n") == "DATA 1 v1 n=1\nDATA 2 v1 n=200\nDATA 3 v1 n=1\nOK n\n"
+  })
 }
 
 test "while two rovers publish and others come and go, a subscriber gets every record in order" {
@@ -862,21 +743,12 @@ const goodbye = "BYE shutting-down\n"
 
 // Each line has 10 KB, so a few of them fill a connection that isn't being read.
 const wide_name = "x".repeat(1250)
+const wide = "version 1\ngroup g 8\nfield {wide_name} u1\nend"
 const wide_record: List<u8> = framed(1, [0])
 
 fn wide_lines(count: Int) -> Text {
   values = List.filled_by(8, i => " g[{i}].{wide_name}=0").join("")
   List.filled_by(count, i => "DATA {i + 1} v1{values}\n").join("")
-}
-
-fn send_without_reading(connection: Str, bytes: [u8]) -> Text {
-  write_bytes_until(connection, bytes, 0s, _ => true).bytes().utf8_lossy()
-}
-
-fn receive_to_end(connection: Str, bytes: [u8] = []) -> Text {
-  reply = write_bytes_until(connection, bytes, 10s, _ => false)
-  expect reply.is_closed()
-  reply.bytes().utf8_lossy()
 }
 
 // What a subscriber sent last, and how long after SIGTERM it begins to read.
@@ -889,58 +761,52 @@ type PartSize = Int where 0 <= it < 5
 // The rover sends `earlier` records before SIGTERM, `racing` ones along with it, and then part of
 // one more.
 fn check_shutdown(habits: [Habit], earlier: RecordCount, racing: RecordCount, part: PartSize) {
-  scenarios.run(
-    main,
-    settings: flags.map(flag => flag[..]),
-    files: [("dicts/a.dict", "version 1\ngroup g 8\nfield {wide_name} u1\nend")],
-    () => {
-      for i in 0..habits.size { expect send("sub{i}", "SUB raw g.{wide_name}\n") == "OK\n" }
-      expect send("rover", "PUBLISH\n") == "OK\n"
-      for _ in 0..earlier { expect send("rover", wide_record).starts_with("OK ") }
-      begun = List.filled_by(habits.size, i => match habits[i].last_sent {
-        :nothing => ""
-        :half_a_command => send_without_reading("sub{i}", "VERS")
-        :command => send_without_reading("sub{i}", "VERSIONS\n")
-      })
+  with_dictionary(wide, () => {
+    for i in 0..habits.size { ask("sub{i}", ["SUB raw g.{wide_name}"]) }
+    for _ in 0..earlier { expect send("rover", wide_record).starts_with("OK ") }
+    begun = List.filled_by(habits.size, i => match habits[i].last_sent {
+      :nothing => ""
+      :half_a_command => send_without_reading("sub{i}", "VERS")
+      :command => send_without_reading("sub{i}", "VERSIONS\n")
+    })
 
-      wait(100ms)
-      since = checkpoint()
-      burst = List.filled(racing, wide_record).join([]) + wide_record[..part]
-      (replies, exited_at, rests) = simulate(
-        only: [],
-        () => tasks.all(
-          () => receive_to_end("rover", burst),
-          () => {
-            send_sigterm()
-            checkpoint().at - since.at
-          },
-          () => tasks.map_index(habits.size, i => {
-            _ = tasks.sleep(100ms * habits[i].pause_in_tenths)
-            receive_to_end("sub{i}")
-          }),
-        ),
-      )
+    wait(100ms)
+    since = checkpoint()
+    burst = List.filled(racing, wide_record).join([]) + wide_record[..part]
+    (replies, exited_at, rests) = simulate(
+      only: [],
+      () => tasks.all(
+        () => receive_to_end("rover", burst),
+        () => {
+          send_sigterm()
+          checkpoint().at - since.at
+        },
+        () => tasks.map_index(habits.size, i => {
+          _ = tasks.sleep(100ms * habits[i].pause_in_tenths)
+          receive_to_end("sub{i}")
+        }),
+      ),
+    )
 
-      // The rover knows just which of its records were accepted.
-      judged = replies.lines().size - 1
-      expect replies == List.filled_by(judged, i => "OK {earlier + i + 1}\n").join("") + goodbye
+    // The rover knows just which of its records were accepted.
+    judged = replies.lines().size - 1
+    expect replies == List.filled_by(judged, i => "OK {earlier + i + 1}\n").join("") + goodbye
 
-      // The goodbye only ever follows all the lines, and whoever reads in time gets it.
-      everything = wide_lines(earlier + judged) + goodbye
-      for i, habit in habits {
-        received = begun[i] + rests[i]
-        expect everything.starts_with(received.replace("OK 1\n", ""))
-        if habit.pause_in_tenths < 40 {
-          expect received.ends_with(goodbye)
-          expect received.contains("OK 1\n") == (habit.last_sent is :command)
-        }
+    // The goodbye only ever follows all the lines, and whoever reads in time gets it.
+    everything = wide_lines(earlier + judged) + goodbye
+    for i, habit in habits {
+      received = begun[i] + rests[i]
+      expect everything.starts_with(received.replace("OK 1\n", ""))
+      if habit.pause_in_tenths < 40 {
+        expect received.ends_with(goodbye)
+        expect received.contains("OK 1\n") == (habit.last_sent is :command)
       }
+    }
 
-      // The broker only waits for those who have yet to read.
-      longest_pause = habits.map(habit => 100 * habit.pause_in_tenths).max() else 0
-      expect since.exit_codes() == [0] and exited_at < min(longest_pause + 500, 5000)
-    },
-  )
+    // The broker only waits for those who have yet to read.
+    longest_pause = habits.map(habit => 100 * habit.pause_in_tenths).max() else 0
+    expect since.exit_codes() == [0] and exited_at < min(longest_pause + 500, 5000)
+  })
 }
 
 test "whatever clients are doing at a shutdown, a goodbye follows every accepted record" (
@@ -964,7 +830,7 @@ test "a shutdown doesn't wait for the rest of a command or a record" {
 }
 
 test "at a shutdown, a watcher that's behind gets all its events before the goodbye" {
-  with_dictionaries([("dicts/a.dict", "version 1\ngroup g 8\nfield {wide_name} u1\nend")], () => {
+  with_dictionary(wide, () => {
     ask("ann", ["WATCH raw g.{wide_name}"])
     var expected = ""
     for n in 1..=20 {
@@ -988,7 +854,7 @@ test "at a shutdown, READs that have been read in are answered, even behind a wh
   with_long_lines(() => {
     publish(1, List.filled(26, u8(1)))
     expect receive("slow").starts_with("DATA 1 ")
-    begun = send_without_reading("slow", "READ raw g.{"x".repeat(1000)}\nREAD raw n\n")
+    begun = send_without_reading("slow", "READ raw g.{long_name}\nREAD raw n\n")
     wait(1s)
     for n in 2..=22 { publish(1, List.filled(26, u8(n))) }
 
