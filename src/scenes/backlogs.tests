@@ -59,13 +59,14 @@ test "a READ doesn't get a subscriber dropped, however far behind it is" {
 }
 
 test "a command from 4 MiB behind is answered after the earlier lines, and the next record follows" {
+  name = "x".repeat(100)
   (line, answer) = each(
     ("READ raw", "ERR bad-arguments"),
     ("SUB raw speed", "ERR unknown-name speed"),
     ("STATUS", "OK accepted=6 rejected=0"),
     ("UNSUB raw n", "OK"),
+    ("FIELDS 1\nPLAN 1\nSTATUS", "OK n:u16 g.{name}:u1\nOK n g.{name}\nOK accepted=6 rejected=0"),
   )
-  name = "x".repeat(100)
   with_dictionary(counted(name), () => {
     ask("ann", ["SUB raw g.{name}"])
     for _ in 0..6 { publish(1, zeros(9000)) }

@@ -1,6 +1,6 @@
 // How lines are read as commands, and the replies to PLAN and FIELDS.
 import server/scenarios { close, wait, write_bytes }
-import ./helpers { send, with_server }
+import ./helpers { receive_to_end, send, with_sample, with_server }
 
 with scenarios
 
@@ -36,6 +36,32 @@ test "a version's plan reads the modes, and whatever its current subscribers wan
     wait(1s)
     expect send("cy", "PLAN 1\n") == "OK mode tilt\n"
     expect send("bo", "UNSUB cal tilt\nPLAN 1\n") == "OK\nOK mode\n"
+  })
+}
+
+test "listings are answered in turn with the other commands that come at once" {
+  with_sample(() => {
+    commands = [
+      "PLAN 1",
+      "WATCH cal battery",
+      "PLAN 1",
+      "FIELDS 1",
+      "UNWATCH cal battery",
+      "PLAN 1",
+      "FIELDS 2",
+      "sub raw mode",
+      "STATUS",
+    ]
+    expect receive_to_end("ann", "{commands.join("\n")}\n").lines() == [
+      "OK mode taps",
+      "OK",
+      "OK mode battery taps",
+      "OK mode:u2 battery:u12:V wheel.current:s11:A taps:u3 tap.force:s10",
+      "OK",
+      "OK mode taps",
+      "ERR unknown-version",
+      "BYE bad-command",
+    ]
   })
 }
 

@@ -1,6 +1,6 @@
 // A rover's records, and its replies.
 import server/scenarios { close, wait }
-import ./helpers { framed, receive, send, with_rover }
+import ./helpers { ask, framed, receive, sample, send, with_dictionaries, with_rover }
 
 with scenarios
 
@@ -45,5 +45,14 @@ test "a rover may be quiet between records, but not partway through one" {
     expect send("rover", framed(1, [0, 0]) + [0]) == "OK 1\n"
     wait(61s)
     expect receive("rover") == "BYE timed-out\n"
+  })
+}
+
+test "a version may have no fields" {
+  with_dictionaries([("dicts/1.dict", sample), ("dicts/7.dict", "version 7")], () => {
+    ask("ann", ["SUB raw battery", "FIELDS 7", "PLAN 7"])
+    expect send("rover", framed(7, [])) == "OK 1\n"
+    expect send("rover", framed(7, [0])) == "ERR too-long\n"
+    expect send("ann", "READ raw battery\n") == "OK 1 v7\n"
   })
 }
