@@ -2,6 +2,11 @@
 // packs them a bit at a time. So it knows what each subscriber should get without unpacking
 // anything.
 import random { Rng }
+import ./catalog { catalog_of }
+
+fn broker_with(texts: [Str]) -> Broker { Broker(catalog_of(texts)) }
+
+fn Broker.run_line(edit self, id: SubscriberId, line: Str) { @run(id, command.parse(line)) }
 
 // ## Made-up dictionaries
 
@@ -14,7 +19,18 @@ type Part =
 // Every field is calibrated to half its raw value, from -100 to 100.
 data ModelField { name: Text, full_name: Text, width: Int, is_signed: Bool }
 
-const halves = "table halves V -100:-50 0:0 100:50"
+const halves = "-100:-50 0:0 100:50"
+
+// A version with no unit has no tables.
+data ModelVersion { number: Int, unit: Text?, parts: List<Part>, names: List<Text>, text: Text }
+
+fn make_up_version(edit rng: Rng, number: Int, take unit: Text?) -> ModelVersion {
+  var author = Author { rng: random.new(u32(rng.below(1 << 32))) }
+  parts = author.write_parts("", 0, [])
+  lines = if unit is none { author.text.replace(" halves", "") } else { author.text }
+  text = "version {number}\ntable halves {unit else "V"} {halves}\n{lines}"
+  ModelVersion { number, unit, parts, names: author.full_names, text }
+}
 
 // The versions use the same names, but for different bits.
 type Author { rng: Rng, full_names: List<Text> = [], text: Text = "" }
@@ -110,76 +126,25 @@ fn Rover.record(edit self, version: Int) -> List<u8> {
   bytes
 }
 
-fn expected_values(sent: [Sent], wanted: Set<(Text, Text)>) -> Text {
-  var text = ""
-  for each in sent {
-    if wanted.has(("raw", each.full_name)) { text.add(" {each.label}={each.value}") }
-    if wanted.has(("cal", each.full_name)) { text.add(" {each.label}={half_of(each.value)}") }
-  }
+data ModelRecord { bytes: List<u8>, sent: List<Sent> }
 
-  text
+fn ModelVersion.make_up_record(self, edit rng: Rng) -> ModelRecord {
+  var rover = Rover { rng: random.new(u32(rng.below(1 << 32))) }
+  rover.pack(@parts, "")
+  ModelRecord { bytes: rover.record(@number), sent: rover.sent }
 }
 
-fn half_of(value: i128) -> Text {
+fn ModelVersion.shown(self, form: Str, value: i128) -> Text {
+  if form == "raw" { return "{value}" }
+  unit = @unit else return "no-table"
   if value < -100 { return "below-table" }
   if value > 100 { return "above-table" }
-  "{F64(Int(value)) / 2.0}:V"
+  "{F64(Int(value)) / 2.0}:{unit}"
 }
 
-// ## The comparison
+// ## Model clients
 
-data Client { id: SubscriberId, wanted: Set<(Text, Text)> = Set() }
-
-test "each subscriber gets what the rover packed, however interests change" (seed: u32) {
-  var rng = random.new(seed), dictionaries = Catalog()
-  var layouts = List<List<Part>>(), names = List<Text>()
-  for version in 0..3 {
-    var author = Author { rng: random.new(u32(rng.below(1 << 32))) }
-    layouts.push(author.write_parts("", 0, []))
-    names.extend(author.full_names)
-    dictionaries.add(dictionary.parse("version {version}\n{halves}\n{author.text}"))
-  }
-
-  var state = Broker(dictionaries), tx = Tx.for_test()
-  var clients = List.filled_by(3, _ => Client { id: state.join() }), accepted = 0
-  for _ in 0..40 {
-    edit changed = clients[rng.below(3)]
-    if rng.below(20) == 0 {
-      state.leave(changed.id)
-      expect not state.outboxes.has(changed.id) and not state.is_subscribed(changed.id)
-      changed = Client { id: state.join() }
-    } else if rng.choice(names) is some(name) {
-      verb = if rng.below(4) == 0 { "UNSUB" } else { "SUB" }
-      form = if rng.below(2) == 0 { "raw" } else { "cal" }
-      state.run(changed.id, command.parse("{verb} {form} {name}"))
-      expect state.take_output(changed.id).text == "OK\n"
-      if verb == "SUB" { changed.wanted.add((form, name)) }
-      if verb == "UNSUB" { changed.wanted.swap_remove((form, name)) }
-    }
-
-    version = rng.below(3)
-    var rover = Rover { rng: random.new(u32(rng.below(1 << 32))) }
-    rover.pack(layouts[version], "")
-    bytes = rover.record(version)
-    if bytes.size > 2 {
-      cut = bytes[..2 + rng.below(bytes.size - 2)]
-      expect state.publish(edit tx, cut) == :rejected(:too_short)
-    }
-
-    expect state.publish(edit tx, bytes + [0]) == :rejected(:too_long)
-    accepted += 1
-    expect state.publish(edit tx, bytes) == :accepted(accepted)
-    for client in clients {
-      values = expected_values(rover.sent, client.wanted)
-      line = if values == "" { "" } else { "DATA {accepted} v{version}{values}\n" }
-      expect state.take_output(client.id).text == line
-    }
-  }
-}
-
-// ## Watches
-
-// The model works on the text that a DATA line would show. `words` are those after a WATCH's name,
+// A watch works on the text that a DATA line would show. `words` are those after a WATCH's name,
 // and `seen` has the last text that was reported for each label, or for limits the last state.
 data ModelWatch { words: List<Text>, seen: Map<Text, Text> = Map() }
 
@@ -218,20 +183,46 @@ fn ModelWatch.item_for(edit self, label: Str, shown: Str) -> Text {
   " {label}={shown}"
 }
 
-// Version 0 is in V, version 1 is in mV, and version 2 has no tables.
-fn shown_in(version: Int, form: Str, value: i128) -> Text {
-  if form == "raw" { return "{value}" }
-  if version == 2 { "no-table" } else { half_of(value).replace("V", ["V", "mV"][version]) }
-}
-
-data Watcher {
+data Client {
   id: SubscriberId,
   wanted: Set<(Text, Text)> = Set(),
   watches: Map<(Text, Text), ModelWatch> = Map(),
 }
 
-// Sends a made-up command, and keeps the model in step. `names` has each version's fields.
-fn Watcher.send_command(edit self, edit state: Broker, edit rng: Rng, names: [List<Text>]) {
+// Makes up a version for each unit, and returns them with a broker that has them and its clients.
+fn set_up(edit rng: Rng, units: [Text?]) -> (List<ModelVersion>, Broker, List<Client>) {
+  versions = List.filled_by(units.size, number => make_up_version(edit rng, number, units[number]))
+  var state = broker_with(versions.map(version => version.text[..]))
+  clients = List.filled_by(3, _ => Client { id: state.join() })
+  (versions, state, clients)
+}
+
+// Leaves, and comes back as a new client.
+fn Client.start_again(edit self, edit state: Broker) {
+  state.leave(@id)
+  expect not state.outboxes.has(@id) and not state.is_subscribed(@id)
+  self = Client { id: state.join() }
+}
+
+// Sends a made-up SUB or UNSUB, and keeps the model in step. Every version has to have its tables.
+fn Client.change_subscription(
+  edit self,
+  edit state: Broker,
+  edit rng: Rng,
+  versions: [ModelVersion],
+) {
+  name = copy (rng.choice(versions.flat_map(version => version.names)) else return)
+  verb = if rng.below(4) == 0 { "UNSUB" } else { "SUB" }
+  form = ["raw", "cal"][rng.below(2)]
+  state.run_line(@id, "{verb} {form} {name}")
+  expect state.take_output(@id).text == "OK\n"
+  if verb == "SUB" { @wanted.add((form, name)) }
+  if verb == "UNSUB" { @wanted.swap_remove((form, name)) }
+}
+
+// The same for any change of interests. The versions have to be in V, in mV and with no tables.
+fn Client.send_command(edit self, edit state: Broker, edit rng: Rng, versions: [ModelVersion]) {
+  names = versions.map(version => version.names[..])
   name = copy (rng.choice(names[rng.below(3)]) else return)
   form = ["raw", "cal"][rng.below(2)]
   unit_version = rng.below(2)
@@ -245,7 +236,7 @@ fn Watcher.send_command(edit self, edit state: Broker, edit rng: Rng, names: [Li
     else => ("WATCH", ["within", "{low}{unit}", "{low + rng.below(3)}{unit}"])
   }
 
-  state.run(@id, command.parse("{verb} {form} {name} {words.join(" ")}"))
+  state.run_line(@id, "{verb} {form} {name} {words.join(" ")}")
   reply = state.take_output(@id).text
   if form == "cal" and not names[0].has(name) and not names[1].has(name) {
     expect reply == "ERR no-table {name}\n"
@@ -260,11 +251,11 @@ fn Watcher.send_command(edit self, edit state: Broker, edit rng: Rng, names: [Li
   }
 }
 
-fn Watcher.lines_for(edit self, number: Int, version: Int, sent: [Sent]) -> Text {
+fn Client.lines_for(edit self, number: Int, version: ModelVersion, sent: [Sent]) -> Text {
   var values = "", items = ""
   for each in sent {
     for form in ["raw", "cal"] {
-      shown = shown_in(version, form, each.value)
+      shown = version.shown(form, each.value)
       if @wanted.has((form, each.full_name)) { values.add(" {each.label}={shown}") }
       if edit @watches.get((form, each.full_name)) is some(own) {
         items.add(own.item_for(each.label, shown))
@@ -272,83 +263,94 @@ fn Watcher.lines_for(edit self, number: Int, version: Int, sent: [Sent]) -> Text
     }
   }
 
-  (if values == "" { "" } else { "DATA {number} v{version}{values}\n" })
-    + if items == "" { "" } else { "EVENT {number} v{version}{items}\n" }
+  (if values == "" { "" } else { "DATA {number} v{version.number}{values}\n" })
+    + if items == "" { "" } else { "EVENT {number} v{version.number}{items}\n" }
 }
 
 // Reads a few names from any of the versions. `sent` is what the latest record had.
-fn Watcher.check_read(
+fn Client.check_read(
   self,
   edit state: Broker,
   edit rng: Rng,
-  names: [List<Text>],
+  versions: [ModelVersion],
   number: Int,
-  version: Int,
+  version: ModelVersion,
   sent: [Sent],
 ) {
   form = ["raw", "cal"][rng.below(2)]
-  known = names[..if form == "raw" { 3 } else { 2 }].join([])
+  known =
+    versions.filter(each => form == "raw" or each.unit is not none).flat_map(each => each.names)
   if known.is_empty() { return }
   asked = List.filled_by(1 + rng.below(4), _ => known[rng.below(known.size)])
   items = sent
     .filter(each => asked.has(each.full_name))
-    .map(each => " {each.label}={shown_in(version, form, each.value)}")
-  state.run(@id, command.parse("READ {form} {asked.join(" ")}"))
-  expect state.take_output(@id).text == "OK {number} v{version}{items.join("")}\n"
+    .map(each => " {each.label}={version.shown(form, each.value)}")
+  state.run_line(@id, "READ {form} {asked.join(" ")}")
+  expect state.take_output(@id).text == "OK {number} v{version.number}{items.join("")}\n"
+}
+
+// ## The comparisons
+
+test "each subscriber gets what the rover packed, however interests change" (seed: u32) {
+  var rng = random.new(seed), tx = Tx.for_test()
+  var (versions, state, clients) = set_up(edit rng, ["V", "V", "V"])
+  for number in 1..=40 {
+    edit changed = clients[rng.below(3)]
+    if rng.below(20) == 0 {
+      changed.start_again(edit state)
+    } else {
+      changed.change_subscription(edit state, edit rng, versions)
+    }
+
+    version = versions[rng.below(3)]
+    ModelRecord { bytes, sent } = version.make_up_record(edit rng)
+    if bytes.size > 2 {
+      cut = bytes[..2 + rng.below(bytes.size - 2)]
+      expect state.publish(edit tx, cut) == :rejected(:too_short)
+    }
+
+    expect state.publish(edit tx, bytes + [0]) == :rejected(:too_long)
+    expect state.publish(edit tx, bytes) == :accepted(number)
+    for edit client in clients {
+      expect state.take_output(client.id).text == client.lines_for(number, version, sent)
+    }
+  }
 }
 
 test "each watcher hears of just what it asked about, across versions, commands and reads" (
   seed: u32,
 ) {
-  var rng = random.new(seed), dictionaries = Catalog()
-  var layouts = List<List<Part>>(), names = List<List<Text>>()
-  for version in 0..3 {
-    var author = Author { rng: random.new(u32(rng.below(1 << 32))) }
-    layouts.push(author.write_parts("", 0, []))
-    names.push(author.full_names)
-    table = if version == 1 { halves.replace("V", "mV") } else { halves }
-    lines = if version == 2 { author.text.replace(" halves", "") } else { author.text }
-    dictionaries.add(dictionary.parse("version {version}\n{table}\n{lines}"))
-  }
-
-  var state = Broker(dictionaries), tx = Tx.for_test(), version = 0
-  var watchers = List.filled_by(3, _ => Watcher { id: state.join() })
+  var rng = random.new(seed), tx = Tx.for_test(), in_use = 0
+  var (versions, state, clients) = set_up(edit rng, ["V", "mV", none])
   for number in 1..=80 {
-    edit changed = watchers[rng.below(3)]
+    edit changed = clients[rng.below(3)]
     if rng.below(40) == 0 {
-      state.leave(changed.id)
-      changed = Watcher { id: state.join() }
+      changed.start_again(edit state)
     } else {
-      changed.send_command(edit state, edit rng, names)
+      changed.send_command(edit state, edit rng, versions)
     }
 
-    if rng.below(3) == 0 { version = rng.below(3) }
-    var rover = Rover { rng: random.new(u32(rng.below(1 << 32))) }
-    rover.pack(layouts[version], "")
-    bytes = rover.record(version)
+    if rng.below(3) == 0 { in_use = rng.below(3) }
+    version = versions[in_use]
+    ModelRecord { bytes, sent } = version.make_up_record(edit rng)
     expect state.publish(edit tx, bytes + [0]) == :rejected(:too_long)
     expect state.publish(edit tx, bytes) == :accepted(number)
-    for edit watcher in watchers {
-      expect state.take_output(watcher.id).text == watcher.lines_for(number, version, rover.sent)
+    for edit client in clients {
+      expect state.take_output(client.id).text == client.lines_for(number, version, sent)
     }
 
     expect state.publish(edit tx, [0, 3] + bytes[2..]) == :rejected(:unknown_version)
-    watchers[rng.below(3)].check_read(edit state, edit rng, names, number, version, rover.sent)
+    clients[rng.below(3)].check_read(edit state, edit rng, versions, number, version, sent)
   }
 }
 
 // ## Leaving
 
 test "a client that leaves takes its outbox and its interests with it" {
-  var dictionaries = Catalog()
-  dictionaries.add(dictionary.parse("version 1\nfield lamp u8"))
-  var state = Broker(dictionaries), tx = Tx.for_test()
+  var state = broker_with(["version 1\nfield lamp u8"]), tx = Tx.for_test()
   (ann, bo) = (state.join(), state.join())
-  state.run(
-    ann,
-    command.parse(each("STATUS", "SUB raw lamp", "WATCH raw lamp", "PUBLISH", "HELLO")),
-  )
-  state.run(bo, command.parse("SUB raw lamp"))
+  state.run_line(ann, each("STATUS", "SUB raw lamp", "WATCH raw lamp", "PUBLISH", "HELLO"))
+  state.run_line(bo, "SUB raw lamp")
   expect state.publish(edit tx, [0, 1, 7]) == :accepted(1)
 
   state.leave(ann)
@@ -382,18 +384,13 @@ test "a line may have 1 MiB, whichever of its values goes past that" {
   // An excess of over 6 bytes is in the calibrated value, or before it.
   excess = each(-1, 0, 1, 6, 7, 1 << 20)
   bulk = filler("b", 1_048_576 + excess - "DATA 2 v2 heat=1:K end=0\n".size)
-  var dictionaries = Catalog()
-  dictionaries.add(dictionary.parse("version 1\nfield end u8"))
   others = "table t K 0:0 1:1\nfield heat u4 t\nfield lamp u4\nfield end u8"
-  dictionaries.add(dictionary.parse("version 2\n{bulk.lines}{others}"))
-
-  var state = Broker(dictionaries), tx = Tx.for_test()
+  var state = broker_with(["version 1\nfield end u8", "version 2\n{bulk.lines}{others}"])
+  var tx = Tx.for_test()
   (ann, bo) = (state.join(), state.join())
-  for line in ["SUB cal heat", "SUB raw {bulk.names.join(" ")} end"] {
-    state.run(ann, command.parse(line))
-  }
+  for line in ["SUB cal heat", "SUB raw {bulk.names.join(" ")} end"] { state.run_line(ann, line) }
 
-  state.run(bo, command.parse("SUB raw lamp end"))
+  state.run_line(bo, "SUB raw lamp end")
   expect state.publish(edit tx, [0, 1, 7]) == :accepted(1)
   expect state.publish(edit tx, [0, 2] + bulk.packed + [0x11, 0]) == :accepted(2)
   expect state.publish(edit tx, [0, 1, 8]) == :accepted(3)
@@ -414,13 +411,11 @@ test "a record's two lines share the 1 MiB, and a subscriber gets both or neithe
   size = 1_048_576 + excess - "DATA 1 v1\nEVENT 1 v1\n".size
   data_size = each(" d=0".size, size / 2, size - " ok:e=0".size)
   (in_data, in_event) = (filler("d", data_size), filler("e", size - data_size, "ok:"))
-  var dictionaries = Catalog()
-  dictionaries.add(dictionary.parse("version 1\n{in_data.lines}{in_event.lines}"))
-  var state = Broker(dictionaries), tx = Tx.for_test()
+  var state = broker_with(["version 1\n{in_data.lines}{in_event.lines}"]), tx = Tx.for_test()
   ann = state.join()
   commands = in_data.names.map(name => "SUB raw {name}")
     + in_event.names.map(name => "WATCH raw {name} within 0 0")
-  for line in commands { state.run(ann, command.parse(line)) }
+  for line in commands { state.run_line(ann, line) }
   expect state.take_output(ann).text == "OK\n".repeat(commands.size)
 
   expect state.publish(edit tx, [0, 1] + in_data.packed + in_event.packed) == :accepted(1)
@@ -436,13 +431,11 @@ test "a subscriber that's too far behind is still told if its lines would be too
   (excess, watch_line) = (each(0, 1), each("", "EVENT 6 v1 e=1\n"))
   bulk = filler("b", 1_048_576 + excess - "DATA 6 v1\n".size - watch_line.size)
   earlier = filler("c", 1_000_000)
-  var dictionaries = Catalog()
-  dictionaries.add(dictionary.parse("version 1\n{bulk.lines}field e u8"))
-  dictionaries.add(dictionary.parse("version 2\n{earlier.lines}"))
-  var state = Broker(dictionaries), tx = Tx.for_test()
+  var state = broker_with(["version 1\n{bulk.lines}field e u8", "version 2\n{earlier.lines}"])
+  var tx = Tx.for_test()
   ann = state.join()
-  for name in bulk.names + earlier.names { state.run(ann, command.parse("SUB raw {name}")) }
-  if watch_line != "" { state.run(ann, command.parse("WATCH raw e")) }
+  for name in bulk.names + earlier.names { state.run_line(ann, "SUB raw {name}") }
+  if watch_line != "" { state.run_line(ann, "WATCH raw e") }
   _ = state.take_output(ann)
 
   for n in 1..=5 {
@@ -458,12 +451,10 @@ test "a subscriber that's too far behind is still told if its lines would be too
 test "a READ's reply may have 1 MiB, with its newline" {
   excess = each(-1, 0, 1, 1 << 20)
   bulk = filler("b", 1_048_576 + excess - "OK 1 v10\n".size)
-  var dictionaries = Catalog()
-  dictionaries.add(dictionary.parse("version 10\n{bulk.lines}"))
-  var state = Broker(dictionaries), tx = Tx.for_test()
+  var state = broker_with(["version 10\n{bulk.lines}"]), tx = Tx.for_test()
   ann = state.join()
   expect state.publish(edit tx, [0, 10] + bulk.packed) == :accepted(1)
-  state.run(ann, command.parse("READ raw {bulk.names.join(" ")}"))
+  state.run_line(ann, "READ raw {bulk.names.join(" ")}")
   expect state.take_output(ann).text
     == if excess <= 0 { "OK 1 v10{bulk.items}\n" } else { "ERR data-too-long\n" }
 }
@@ -472,11 +463,9 @@ test "a READ's reply may have 1 MiB, with its newline" {
 
 test "a record with too many values gives no lines, however long they would be" {
   name = "x".repeat(each(1, 300))
-  var dictionaries = Catalog()
-  dictionaries.add(dictionary.parse("version 1\ngroup g 4104\nfield {name} u1\nend"))
-  var state = Broker(dictionaries), tx = Tx.for_test()
+  var state = broker_with(["version 1\ngroup g 4104\nfield {name} u1\nend"]), tx = Tx.for_test()
   ann = state.join()
-  for verb in ["SUB", "WATCH"] { state.run(ann, command.parse("{verb} raw g.{name}")) }
+  for verb in ["SUB", "WATCH"] { state.run_line(ann, "{verb} raw g.{name}") }
   expect state.publish(edit tx, [0, 1] + List.filled(513, u8(0))) == :accepted(1)
   expect state.take_output(ann).text == "OK\nOK\nBYE too-many-values\n"
 }
@@ -488,14 +477,12 @@ test "ending or replacing a watch frees its values, and a command that fails doe
     ("WATCH raw g.x by 0", false),
     ("UNSUB raw g.x", false),
   )
-  var dictionaries = Catalog()
-  dictionaries.add(dictionary.parse("version 1\ngroup g 4096\nfield x u1\nend"))
-  dictionaries.add(dictionary.parse("version 2\nfield lamp u8"))
-  var state = Broker(dictionaries), tx = Tx.for_test()
+  var state = broker_with(["version 1\ngroup g 4096\nfield x u1\nend", "version 2\nfield lamp u8"])
+  var tx = Tx.for_test()
   ann = state.join()
-  for name in ["g.x", "lamp"] { state.run(ann, command.parse("WATCH raw {name}")) }
+  for name in ["g.x", "lamp"] { state.run_line(ann, "WATCH raw {name}") }
   expect state.publish(edit tx, [0, 1] + List.filled(512, u8(0))) == :accepted(1)
-  state.run(ann, command.parse(line))
+  state.run_line(ann, line)
   expect state.take_output(ann).ending is none
 
   expect state.publish(edit tx, [0, 2, 7]) == :accepted(2)

@@ -14,11 +14,13 @@ const loaded = """
   end
   """
 
-fn catalog_of(text: Str) -> Catalog {
+pub fn catalog_of(texts: [Str]) -> Catalog {
   var catalog = Catalog()
-  catalog.add(dictionary.parse(text))
+  for text in texts { catalog.add_text(text) }
   catalog
 }
+
+fn Catalog.add_text(edit self, text: Str) { @add(dictionary.parse(text)) }
 
 test "two dictionaries of one version conflict if they differ in any one thing" {
   (before, after) = each(
@@ -39,13 +41,13 @@ test "two dictionaries of one version conflict if they differ in any one thing" 
     ("9:1", "8:1"),
     ("9:1", "9:1.000001"),
   )
-  var catalog = catalog_of(loaded)
-  expect catalog.add(dictionary.parse(loaded.replace(before, after))) fails Conflict { version: 1 }
-  expect catalog == catalog_of(loaded)
+  var catalog = catalog_of([loaded])
+  expect catalog.add_text(loaded.replace(before, after)) fails Conflict { version: 1 }
+  expect catalog == catalog_of([loaded])
 }
 
 test "comments, spacing and a table's name make no difference" {
-  var catalog = catalog_of(loaded)
-  catalog.add(dictionary.parse("# Again\n\n{loaded.replace("volts", "v").replace(" ", "  ")}"))
-  expect catalog == catalog_of(loaded)
+  var catalog = catalog_of([loaded])
+  catalog.add_text("# Again\n\n{loaded.replace("volts", "v").replace(" ", "  ")}")
+  expect catalog == catalog_of([loaded])
 }

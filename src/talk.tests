@@ -1,15 +1,13 @@
 import shared_state { Tx }
 import server/scenarios { send_sigterm, wait, write_bytes, write_bytes_until }
-import ./catalog { Catalog }
-import ./dictionary
+import ./catalog { catalog_of }
 
 with scenarios
 
 // Accepts a record after 10 s, and wakes nobody, then or at SIGTERM. That's how it is for a task
 // that the listener cancels before it has had its turn, which main's tests can't bring about.
 fn serve_without_waking() -> u8 {
-  var dictionaries = Catalog()
-  dictionaries.add(dictionary.parse("version 1\nfield lamp u8")) catch _ { panic("it's sound") }
+  dictionaries = catalog_of(["version 1\nfield lamp u8"]) catch _ { panic("it's sound") }
   with Shared = broker.new(dictionaries) {
     _ = listener.serve(
       "127.0.0.1",
