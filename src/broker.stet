@@ -198,7 +198,7 @@ pub fn Broker.run(edit self, id: SubscriberId, given: Command) {
 
   // No reply gets a client dropped, now or by counting toward its backlog. Only these two commands
   // end the exchange.
-  claim @outboxes.get(id)?.backlog == (old @outboxes).get(id)?.backlog
+  claim @outboxes.get(id)?.backlog() == (old @outboxes).get(id)?.backlog()
   claim @outboxes.get(id)?.ending == match given {
     :publish => some(Ending.publishing)
     :unknown => some(Ending.bad_command)

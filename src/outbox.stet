@@ -42,17 +42,32 @@ pub type Outbox {
   chunks: Chunks = Table(),
   first_chunk: Size = 0,
   end_chunk: Size = 0,
-  newest: Text = "",              // The lines after the last chunk.
-  pub readonly backlog: Int = 0,  // The size of the lines that are waiting, apart from any reply.
+  newest: Text = "",      // The lines after the last chunk.
+  queued_size: Size = 0,  // The size of the chunks and the newest lines together.
   reply: Reply? = none,
-  listing: Listing? = none,  // A reply that's sent once the lines up to `reply` have been taken.
   pub readonly ending: Ending? = none,
 }
   claim @first_chunk <= @end_chunk and @newest.size < 1024
 
-// A reply that's among the waiting lines. It ends in the chunk at this position, or in the newest
-// lines if there's no such chunk yet.
-data Reply { position: Size, size: Size }
+// A reply that's waiting. Its place is in the chunk at `position`, or in the newest lines if there
+// is no such chunk yet. A line is among the others, and is taken with them. A listing isn't written
+// until the lines at its place have been taken, and from then on it has no position.
+type Reply = line(position: Size, size: Size) | listing(position: Size?, Listing)
+
+// Returns what's left of a reply once the lines at its place have been taken.
+fn Reply.rest(take self) -> Reply? {
+  match take self {
+    :line(_, _) => none
+    :listing(_, unsent) => :listing(none, unsent)
+  }
+}
+
+fn Reply.position(self) -> Size? {
+  match self {
+    :line(position, _) => position
+    :listing(position, _) => position
+  }
+}
 
 pub fn Outbox.new() -> Outbox {
   claim result.is_drained() and result.ending is none
@@ -74,27 +89,32 @@ spec fn joined(chunks: Chunks, first: Int, end: Int) -> [u8] {
   joined(chunks, first, end - 1) + if chunks.get(end - 1) is some(chunk) { chunk.bytes } else { [] }
 }
 
-pub spec fn Outbox.is_drained(self) -> Bool { @queued().is_empty() and @backlog == 0 }
+pub spec fn Outbox.is_drained(self) -> Bool { @queued().is_empty() and @backlog() == 0 }
 
 pub fn Outbox.has_output(self) -> Bool {
   claim result or (@queued().is_empty() and @ending is none)
 
-  @first_chunk < @end_chunk or not @newest.is_empty() or @listing is not none or @ending is not none
+  @first_chunk < @end_chunk or not @newest.is_empty() or @reply is not none or @ending is not none
 }
 
-pub fn Outbox.is_full(self) -> Bool { @backlog >= max_backlog }
+// The size of the lines that are waiting, apart from any reply.
+pub fn Outbox.backlog(self) -> Int {
+  @queued_size - if @reply is some(:line(_, size)) { size } else { 0 }
+}
+
+pub fn Outbox.is_full(self) -> Bool { @backlog() >= max_backlog }
 
 // A reply isn't part of the backlog, so it only takes a limited room if there's one at a time.
 pub fn Outbox.has_room_for_reply(self) -> Bool {
-  @ending is none and not @is_full() and @reply is none and @listing is none
+  @ending is none and not @is_full() and @reply is none
 }
 
 // Whether this is what an outbox should be once it has been given a record's lines. They go behind
 // all the others, unless the outbox has ended. Lines that find it full end it.
 pub spec fn Outbox.was_given(self, line: [u8], before: Outbox) -> Bool {
-  if before.ending is none and before.backlog < max_backlog {
+  if before.ending is none and before.backlog() < max_backlog {
     @queued() == before.queued() + line
-      and @backlog == before.backlog + line.size
+      and @backlog() == before.backlog() + line.size
       and @ending is none
   } else {
     @queued() == before.queued() and @ending == (before.ending else :too_slow)
@@ -111,31 +131,30 @@ pub fn Outbox.add(edit self, line: Str) {
   // The new line isn't counted, so that a client that keeps up can be sent one of any size.
   if @is_full() { @end(:too_slow) }
   if @ending is not none { return }
-  @backlog += line.size
   @append(line)
 }
 
 pub fn Outbox.add_reply(edit self, line: Str) {
   proved require @has_room_for_reply()
   claim @queued() == (old self).queued() + line.bytes
-  claim @backlog == old @backlog and @ending is none
+  claim @backlog() == (old self).backlog() and @ending is none
 
-  @reply = Reply { position: @end_chunk, size: line.size }
+  @reply = :line(@end_chunk, line.size)
   @append(line)
 }
 
 pub fn Outbox.add_listing(edit self, take added: Listing) {
   proved require @has_room_for_reply()
   claim @queued() == (old self).queued()
-  claim @backlog == old @backlog and @ending is none
+  claim @backlog() == (old self).backlog() and @ending is none
 
-  if @has_output() { @reply = Reply { position: @end_chunk, size: 0 } }
-  @listing = added
+  @reply = :listing(if @has_output() { some(@end_chunk) } else { none }, added)
 }
 
 inline fn Outbox.append(edit self, line: Str) {
   claim @queued() == (old self).queued() + line.bytes
 
+  @queued_size += line.size
   @newest.add(line)
   if @newest.size >= chunk_size {
     @newest.shrink_to_fit()
@@ -146,83 +165,113 @@ inline fn Outbox.append(edit self, line: Str) {
 
 pub fn Outbox.end(edit self, ending: Ending) {
   claim @queued() == (old self).queued() and @ending == (old @ending else ending)
-  claim @backlog == old @backlog
+  claim @backlog() == (old self).backlog()
 
   if @ending is none { @ending = ending }
 }
 
+// ## Taking lines out
+
 // What to send, and whether that's the end.
 pub data Output { text: Text, ending: Ending? }
 
-// Whether this has the oldest lines that were waiting, and the outbox still has the others. The
-// last line only comes once there are no others, and nothing is sent twice. While a listing is
-// being sent, they all wait.
+// Whether nothing has been lost, repeated or sent out of turn. While a listing is being sent, all
+// the lines wait.
 pub spec fn Output.was_taken(self, before: Outbox, after: Outbox) -> Bool {
+  is_last = after.queued().is_empty() and before.reply is not some(:listing(_, _))
   after.ending == before.ending
-    and if before.listing is not none and before.reply is none {
-      @ending is none and after.queued() == before.queued()
-    } else if after.queued().is_empty() {
-      @ending == (if before.listing is none { before.ending } else { none })
-        and @text.bytes
-          == before.queued() + (if @ending is some(ending) { ending.line.bytes } else { [] })
-        and after.is_drained()
+    and @ending == (if is_last { before.ending } else { none })
+    and if before.reply is some(:listing(none, _)) {
+      after.queued() == before.queued()
     } else {
-      @ending is none and not @text.is_empty() and @text.bytes + after.queued() == before.queued()
+      @has_oldest_lines(before, after)
     }
+}
+
+// Whether this has the oldest lines, if there were any, and the outbox has just the others.
+spec fn Output.has_oldest_lines(self, before: Outbox, after: Outbox) -> Bool {
+  last_line = if @ending is some(ending) { ending.line.bytes } else { [] }
+  @text.bytes + after.queued() == before.queued() + last_line
+    and if after.queued().is_empty() { after.is_drained() } else { not @text.is_empty() }
 }
 
 pub fn Outbox.take_output(edit self) -> Output {
   claim result.was_taken(old self, self)
 
-  if @reply is none and edit @listing is some(due) {
+  if @take_piece_of_listing() is some(text) { return Output { text, ending: none } }
+  (end, size) = @next_batch()
+  if end < @end_chunk {
+    Output { text: @take_chunks(end, size), ending: none }
+  } else {
+    @take_all(size)
+  }
+}
+
+// Returns none unless it's a listing's turn.
+fn Outbox.take_piece_of_listing(edit self) -> Text? {
+  if edit @reply is some(:listing(none, due)) {
     piece = due.next_piece()
-    if piece.ends_with("\n") { @listing = none }
-    return Output { text: piece, ending: none }
+    if piece.ends_with("\n") { @reply = none }
+    return piece
   }
 
+  none
+}
+
+// Returns the position after the chunks that are to be handed out next, and their size.
+fn Outbox.next_batch(self) -> (Size, Int) {
   var end = @first_chunk, size = 0
   while end < @end_chunk and (size == 0 or size + @chunks.at(end).size <= max_output_size) {
     size += @chunks.at(end).size
     end += 1
   }
 
-  ending = if @listing is none { @ending } else { none }
-  last_line = ending?.line else ""
+  (end, size)
+}
 
-  // A slow client holds on to this text, which could take twice its size if it were left to grow.
+// Takes the chunks before `end`, which have `size` bytes.
+fn Outbox.take_chunks(edit self, end: Size, size: Int) -> Text {
+  proved require @first_chunk <= end <= @end_chunk
+  claim result.bytes == joined(old @chunks, old @first_chunk, end)
+  claim result.bytes + @queued() == (old self).queued()
+
+  text = @join_chunks(end, size)
+  for position in @first_chunk..end { @chunks.remove(position) }
+
+  proof joined_in_two(old @chunks, @chunks, @first_chunk, end, @end_chunk)
+  @first_chunk = end
+  @queued_size -= size
+  if @reply?.position() is some(position) and position < end { @reply = @reply.take()?.rest() }
+  text
+}
+
+// Takes every line, and the last one too unless a listing has to come before it.
+fn Outbox.take_all(edit self, size_of_chunks: Int) -> Output {
+  reply = @reply.take()?.rest()
+  ending = if reply is none { @ending } else { none }
+  last_line = ending?.line else ""
+  var text = @join_chunks(@end_chunk, size_of_chunks + @newest.size + last_line.size)
+  text.add(@newest)
+  text.add(last_line)
+  self = Outbox { reply, ending: @ending }
+  Output { text, ending }
+}
+
+// Returns the chunks before `end`, in a text with room for `capacity` bytes. A slow client holds on
+// to that text, which could take twice its size if it were left to grow.
+fn Outbox.join_chunks(self, end: Size, capacity: Int) -> Text {
+  proved require @first_chunk <= end
+  claim result.bytes == joined(@chunks, @first_chunk, end)
+
   var text = ""
-  text.reserve(size + @newest.size + last_line.size)
+  text.reserve(capacity)
   for position in @first_chunk..end {
     invariant text.bytes == joined(@chunks, @first_chunk, position)
 
     text.add(@chunks.at(position))
   }
 
-  if end < @end_chunk {
-    @remove_chunks(end, size)
-    return Output { text, ending: none }
-  }
-
-  text.add(@newest)
-  text.add(last_line)
-  self = Outbox { listing: @listing, ending: @ending }
-  Output { text, ending }
-}
-
-// Removes the chunks before `end`, which have `size` bytes.
-fn Outbox.remove_chunks(edit self, end: Size, size: Int) {
-  proved require @first_chunk <= end <= @end_chunk
-  claim joined(old @chunks, old @first_chunk, end) + @queued() == (old self).queued()
-
-  for position in @first_chunk..end { @chunks.remove(position) }
-
-  proof joined_in_two(old @chunks, @chunks, @first_chunk, end, @end_chunk)
-  @first_chunk = end
-  @backlog -= size
-  if @reply is some(reply) and reply.position < end {
-    @backlog += reply.size
-    @reply = none
-  }
+  text
 }
 
 proof fn joined_in_two(chunks: Chunks, rest: Chunks, first: Int, middle: Int, end: Int) {

@@ -26,7 +26,7 @@ test "lines of any sizes come out whole and in order" (sizes: List<LineSize>) {
     line = "{i}{"x".repeat(size)}\n"
     outbox.add(line)
     added.add(line)
-    expect outbox.has_output() and outbox.backlog == added.size
+    expect outbox.has_output() and outbox.backlog() == added.size
   }
 
   expect outbox.take_output() == Output { text: added, ending: none }
@@ -62,7 +62,7 @@ test "lines and replies come out in order, a MiB at a time, and only lines are a
     }
 
     backlog = waiting.map(((line, is_reply)) => if is_reply { 0 } else { line.size }).sum()
-    expect outbox.backlog == backlog and outbox.has_output() == not waiting.is_empty()
+    expect outbox.backlog() == backlog and outbox.has_output() == not waiting.is_empty()
     expect outbox.has_room_for_reply() == (backlog < 4 << 20 and not waiting.any(each => each.1))
   }
 }
