@@ -10,7 +10,7 @@ import ./current
 import ./dictionary { Dictionary, Field, Version }
 import ./events { Findings, Memories, Memory, Report }
 import ./layout { Index, Reading, Value, as_values, only_kept }
-import ./listing
+import ./listing { Listing }
 import ./outbox { Ending, Outbox, Output }
 import ./plan { Form, Interests, Plan, Share, SubscriberId, Wants, picked, wanted_text }
 import ./planner { Planner }
@@ -210,36 +210,46 @@ pub fn Broker.run(edit self, id: SubscriberId, given: Command) {
     and @outboxes.get(id) is some(after)
     and before.queued().is_prefix_of(after.queued())
 
-  reply = match given {
+  answer: Answer = match given {
     :subscribe(form, names) => {
-      edit_interests(edit @planner, edited => edited.subscribe(id, form, names))
+      :line(edit_interests(edit @planner, edited => edited.subscribe(id, form, names)))
     }
     :unsubscribe(form, names) => {
-      edit_interests(edit @planner, edited => edited.unsubscribe(id, form, names))
+      :line(edit_interests(edit @planner, edited => edited.unsubscribe(id, form, names)))
     }
-    :watch(target, rule) => set_watch(edit @planner, edit @memories, id, target, rule)
-    :unwatch(target) => set_watch(edit @planner, edit @memories, id, target, none)
-    :read(form, names) => @read(form, names)
-    :versions => ok(@planner.catalog.versions().map(version => "{version}"))
-    :fields(version) => match @planner.catalog.get(version) {
-      some(named) => return @outboxes.at_to_edit(id).add_listing(listing.of_all(named.fields))
-      none => unknown_version
-    }
-    :plan(version) => match @plan_for(version) {
-      some(built) => {
-        return @outboxes.at_to_edit(id).add_listing(listing.of_planned(built.fields, built.kept))
-      }
-      none => unknown_version
-    }
-    :status => ok(["accepted={@accepted_count}", "rejected={@rejected_count}"])
-    :publish => return @outboxes.at_to_edit(id).end(:publishing)
-    :bad_arguments => "ERR bad-arguments"
+    :watch(target, rule) => :line(set_watch(edit @planner, edit @memories, id, target, rule))
+    :unwatch(target) => :line(set_watch(edit @planner, edit @memories, id, target, none))
+    :read(form, names) => :line(@read(form, names))
+    :versions => :line(ok(@planner.catalog.versions().map(version => "{version}")))
+    :fields(version) => @list_fields(version)
+    :plan(version) => @list_plan(version)
+    :status => :line(ok(["accepted={@accepted_count}", "rejected={@rejected_count}"]))
+    :publish => :ending(:publishing)
+    :bad_arguments => :line("ERR bad-arguments")
 
     // The client may be speaking some other protocol, so its later lines mustn't run as commands.
-    :unknown => return @outboxes.at_to_edit(id).end(:bad_command)
+    :unknown => :ending(:bad_command)
   }
 
-  @outboxes.at_to_edit(id).add_reply("{reply}\n")
+  edit own = @outboxes.at_to_edit(id)
+  match take answer {
+    :line(text) => own.add_reply("{text}\n")
+    :listing(listed) => own.add_listing(listed)
+    :ending(ending) => own.end(ending)
+  }
+}
+
+// What a command leaves in its client's outbox. A line doesn't have its newline yet.
+type Answer = line(Text) | listing(Listing) | ending(Ending)
+
+fn Broker.list_fields(self, version: Version) -> Answer {
+  named = @planner.catalog.get(version) else return :line(unknown_version)
+  :listing(listing.of_all(named.fields))
+}
+
+fn Broker.list_plan(edit self, version: Version) -> Answer {
+  built = @plan_for(version) else return :line(unknown_version)
+  :listing(listing.of_planned(built.fields, built.kept))
 }
 
 fn set_watch(
