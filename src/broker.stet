@@ -9,13 +9,15 @@ import ./command { Command }
 import ./current
 import ./dictionary { Dictionary, Field, Version }
 import ./events { Findings, Memories, Memory, Report }
+import ./item { Form }
 import ./layout { Index, Reading, Value, as_values, only_kept }
 import ./listing { Listing }
 import ./outbox { Ending, Outbox, Output }
-import ./plan { Form, Interests, Plan, Share, SubscriberId, Wants, picked, wanted_text }
+import ./plan { Plan, Share, picked, wanted_text }
 import ./planner { Planner }
 import ./record { Rejection }
-import ./watch { Rule, Target }
+import ./wants { Interests, SubscriberId, Target, Wants }
+import ./watch { Rule }
 
 pub shared port Shared = SharedState<Broker>
 

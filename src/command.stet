@@ -1,9 +1,10 @@
 // Parses a client's line. README.md lists the commands.
 import ./calibration { Unit }
 import ./dictionary { Version, parse_amount, parse_version, parse_whole, unit_mistake }
-import ./plan { Form }
+import ./item { Form }
 import ./raw { Raw }
-import ./watch { Rule, Step, Target }
+import ./wants { Target }
+import ./watch { Rule, Step }
 
 pub type Command =
   | subscribe(form: Form, names: List<Text>)

@@ -1,9 +1,9 @@
 // Unpacks a record that has already been accepted, for a READ.
 import ./dictionary { Dictionary, Field }
+import ./item { Form, value_text }
 import ./layout { Value }
-import ./plan {
-  Audiences, Form, Interest, Interests, Plan, SubscriberId, Wants, value_text, wanted_text,
-}
+import ./plan { Audiences, Plan, wanted_text }
+import ./wants { Interests, SubscriberId, Target, Wants }
 
 // Returns the items that a subscriber to these names would get of a record, each with a space
 // before it. Returns none if they'd have over `room` bytes.
@@ -33,7 +33,7 @@ pub fn items(named: Dictionary, packed: [u8], form: Form, names: [Text], room: S
 fn one_subscriber(form: Form, names: [Text]) -> Interests {
   claim result.size == 1 and is_just(result.values()[0].subscribed, form, names)
 
-  subscribed = Set.of(names.map(name => Interest { name: Frozen.of(name), form }))
+  subscribed = Set.of(names.map(name => Target { name: Frozen.of(name), form }))
   var interests: Interests = Map()
   interests[SubscriberId(0)] = Wants {
     subscribed: Frozen.of(subscribed),
@@ -56,9 +56,9 @@ pub spec fn text_of(values: [Value], fields: [Field], form: Form, names: [Text])
   }
 }
 
-spec fn is_just(subscribed: Set<Interest>, form: Form, names: [Text]) -> Bool {
-  every interest: Interest {
-    subscribed.has(interest) == (interest.form == form and names.has(interest.name.value))
+spec fn is_just(subscribed: Set<Target>, form: Form, names: [Text]) -> Bool {
+  every target: Target {
+    subscribed.has(target) == (target.form == form and names.has(target.name.value))
   }
 }
 
@@ -68,7 +68,7 @@ proof fn is_as_subscribed(
   fields: [Field],
   form: Form,
   names: [Text],
-  subscribed: Set<Interest>,
+  subscribed: Set<Target>,
 ) {
   require is_just(subscribed, form, names)
   claim text_of(values, fields, form, names) == wanted_text(values, fields, subscribed)

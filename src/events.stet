@@ -3,10 +3,12 @@ part events_meaning
 
 import shared_state { Table, Visitor }
 import ./dictionary { Field }
+import ./item { Form, add_value, value_text }
 import ./layout { Index, Reading, Value }
-import ./plan { Form, SubscriberId, Wants, add_value, only_watched, picked, value_text }
+import ./plan { only_watched, picked }
 import ./raw { Raw }
-import ./watch { Sample, State, Target, Watches, sample_of }
+import ./wants { SubscriberId, Target, Wants, Watches }
+import ./watch { Sample, State, sample_of }
 
 const max_values = 4096
 

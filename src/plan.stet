@@ -1,29 +1,10 @@
 // An extraction plan says what to read from the records of one version, and who gets each value.
 part plan_meaning
 
-import ./dictionary { Dictionary, Field, Version, label }
+import ./dictionary { Dictionary, Field, Version }
+import ./item { Form, item_text, write_item }
 import ./layout { FieldId, Index, Layout, Reading, Value, as_values, only_kept, stands_for }
-import ./raw { Raw }
-import ./watch { Target, Watches }
-
-pub type SubscriberId = distinct Int
-pub type Form = raw | calibrated
-
-// Interests go by name, since a field may be somewhere else in each version.
-pub data Interest { name: Frozen<Text>, form: Form }
-pub data Wants { subscribed: Frozen<Set<Interest>>, watches: Frozen<Watches> }
-pub type Interests = Map<SubscriberId, Wants>
-
-pub fn Wants.is_empty(self) -> Bool { @subscribed.is_empty() and @watches.is_empty() }
-
-fn Wants.is_subscribed(self, name: Frozen<Text>, form: Form) -> Bool {
-  @subscribed.has(Interest { name, form })
-}
-
-// Whether the field is watched in either form.
-pub fn Wants.is_watching(self, name: Frozen<Text>) -> Bool {
-  @watches.has(Target { name, form: :raw }) or @watches.has(Target { name, form: :calibrated })
-}
+import ./wants { Interests, SubscriberId, Target, Wants, Watches }
 
 pub type Plan {
   pub readonly version: Version,
@@ -149,12 +130,10 @@ fn add_by_name(edit audiences: List<Audience>, named: Dictionary, wanted: Wants,
   proved require audiences.size == named.fields.size
   claim has_joined(audiences, old audiences, named.fields, wanted, position)
 
-  for interest in wanted.subscribed {
+  for target in wanted.subscribed {
     invariant audiences.size == named.fields.size and every id, field in named.fields {
-      (raw, calibrated) = (
-        Interest { name: field.name, form: :raw },
-        Interest { name: field.name, form: :calibrated },
-      )
+      (raw, calibrated) =
+        (Target { name: field.name, form: :raw }, Target { name: field.name, form: :calibrated })
       audiences[id].has_gained(
         (old audiences)[id],
         position,
@@ -164,8 +143,8 @@ fn add_by_name(edit audiences: List<Audience>, named: Dictionary, wanted: Wants,
       )
     }
 
-    id = named.id_of(interest.name) else continue
-    match interest.form {
+    id = named.id_of(target.name) else continue
+    match target.form {
       :raw => audiences[id].raw.push(position)
       :calibrated => audiences[id].calibrated.push(position)
     }
@@ -174,7 +153,7 @@ fn add_by_name(edit audiences: List<Audience>, named: Dictionary, wanted: Wants,
   spec before = audiences
   for target, _ in wanted.watches {
     invariant audiences.size == named.fields.size and every id, field in named.fields {
-      first = wanted.first_watch(field.name)
+      first = first_watch(wanted.watches, field.name)
       audiences[id].has_gained(
         before[id],
         position,
@@ -383,46 +362,4 @@ spec fn Share.has_grown(self, dropped_size: Int, values: [u8], item: [u8], room:
   @values is some(now)
     and ((@dropped_size == dropped_size and now.bytes == values + item)
       or (@dropped_size == dropped_size + values.size and now.bytes == item))
-}
-
-fn write_item(edit text: Text, field: Field, reading: Reading, form: Form) {
-  claim text.bytes == item_text(reading.as_value(), field, form)
-
-  text.clear()
-  text.push(' ')
-  add_value(edit text, field, reading, form)
-}
-
-pub inline fn add_value(edit text: Text, field: Field, reading: Reading, form: Form) {
-  claim text.bytes == old text.bytes + value_text(reading.as_value(), field, form)
-
-  field.add_label(edit text, reading.indexes)
-  match form {
-    :raw => text.add("={reading.value}")
-    :calibrated => text.add("={calibrated_text(field, reading.value)}")
-  }
-}
-
-fn calibrated_text(field: Field, value: Raw) -> Text {
-  // A number is shown just when the field's own table covers the value, and it's in that unit.
-  claim if field.calibration is some(own) {
-    if value < own.points[0].raw {
-      result == "below-table"
-    } else if value > own.points[own.points.size - 1].raw {
-      result == "above-table"
-    } else {
-      own.convert(value) is :amount(amount)
-        and result == "{amount.text().without_trailing_zeros()}:{own.unit}"
-    }
-  } else {
-    result == "no-table"
-  }
-
-  // A subscriber may ask for this because the field has a table in some other version.
-  table = field.calibration else return "no-table"
-  match table.convert(value) {
-    :amount(amount) => "{amount.text().without_trailing_zeros()}:{table.unit}"
-    :below_table => "below-table"
-    :above_table => "above-table"
-  }
 }

@@ -2,33 +2,16 @@
 part of plan
 
 // Each wanted value, in the order given, with its raw form before its calibrated one.
-pub spec fn wanted_text(values: [Value], fields: [Field], wanted: Set<Interest>) -> [u8] {
+pub spec fn wanted_text(values: [Value], fields: [Field], wanted: Set<Target>) -> [u8] {
   last = values.last() else return []
   wanted_text(values[..values.size - 1], fields, wanted)
     + item_if_wanted(last, fields, wanted, :raw)
     + item_if_wanted(last, fields, wanted, :calibrated)
 }
 
-spec fn item_if_wanted(value: Value, fields: [Field], wanted: Set<Interest>, form: Form) -> [u8] {
+spec fn item_if_wanted(value: Value, fields: [Field], wanted: Set<Target>, form: Form) -> [u8] {
   field = fields.get(value.field) else return []
-  if wanted.has(Interest { name: field.name, form }) { item_text(value, field, form) } else { [] }
-}
-
-spec fn item_text(value: Value, field: Field, form: Form) -> [u8] {
-  [' '] + value_text(value, field, form)
-}
-
-// Something like wheel[2].current=-250.
-pub spec fn value_text(value: Value, field: Field, form: Form) -> [u8] {
-  opaque
-  label(field.name.bytes, value.indexes) + ['='] + match form {
-    :raw => signed_decimal(value.number)
-    :calibrated => if Raw.of(value.number) is some(raw) {
-      calibrated_text(field, raw).bytes
-    } else {
-      []
-    }
-  }
+  if wanted.has(Target { name: field.name, form }) { item_text(value, field, form) } else { [] }
 }
 
 // The fields that a plan passes over would have added nothing to any subscriber's text.
@@ -85,8 +68,8 @@ spec fn Audience.has_gained(
 }
 
 // A name that's watched in both forms only counts once.
-spec fn Wants.first_watch(self, name: Frozen<Text>) -> Target {
-  Target { name, form: if @watches.has(Target { name, form: :raw }) { :raw } else { :calibrated } }
+spec fn first_watch(watches: Watches, name: Frozen<Text>) -> Target {
+  Target { name, form: if watches.has(Target { name, form: :raw }) { :raw } else { :calibrated } }
 }
 
 // ## Watches

@@ -2,8 +2,10 @@
 // and each is built again when a record of its version next arrives.
 import ./catalog { Catalog }
 import ./dictionary { Version }
-import ./plan { Audiences, Form, Interest, Interests, Plan, SubscriberId, Wants }
-import ./watch { Rule, Target, Watches }
+import ./item { Form }
+import ./plan { Audiences, Plan }
+import ./wants { Interests, SubscriberId, Target, Wants, Watches }
+import ./watch { Rule }
 
 pub type Planner {
   pub readonly catalog: Frozen<Catalog>,
@@ -57,8 +59,8 @@ pub fn Planner.build_plan(edit self, version: Version) {
 // most likely typing mistakes. Or else the client has no room for more names.
 pub type Refusal = unknown_name(Text) | no_table(Text) | wrong_unit(Text) | too_many_names
 
-pub spec fn Planner.wants(self, id: SubscriberId, interest: Interest) -> Bool {
-  @interests.get(id) is some(wanted) and wanted.subscribed.has(interest)
+pub spec fn Planner.wants(self, id: SubscriberId, target: Target) -> Bool {
+  @interests.get(id) is some(wanted) and wanted.subscribed.has(target)
 }
 
 pub spec fn Planner.knows_all(self, form: Form, names: [Text]) -> Bool {
@@ -75,14 +77,14 @@ pub spec fn Planner.has_set(
   is_wanted: Bool,
   before: Planner,
 ) -> Bool {
-  @has_same_watches(before) and every client: SubscriberId, interest: Interest {
-    is_set = client == id and is_named(interest, form, names)
-    @wants(client, interest) == if is_set { is_wanted } else { before.wants(client, interest) }
+  @has_same_watches(before) and every client: SubscriberId, target: Target {
+    is_set = client == id and is_named(target, form, names)
+    @wants(client, target) == if is_set { is_wanted } else { before.wants(client, target) }
   }
 }
 
-spec fn is_named(interest: Interest, form: Form, names: [Text]) -> Bool {
-  interest.form == form and names.has(interest.name.value)
+spec fn is_named(target: Target, form: Form, names: [Text]) -> Bool {
+  target.form == form and names.has(target.name.value)
 }
 
 pub spec fn Planner.can_subscribe(self, id: SubscriberId, form: Form, names: [Text]) -> Bool {
@@ -92,10 +94,10 @@ pub spec fn Planner.can_subscribe(self, id: SubscriberId, form: Form, names: [Te
 }
 
 // Each of the names that isn't yet subscribed to in this form, once.
-spec fn new_names(subscribed: Set<Interest>, form: Form, names: [Text]) -> [Text] {
+spec fn new_names(subscribed: Set<Target>, form: Form, names: [Text]) -> [Text] {
   name = names.last() else return []
   earlier = names[..names.size - 1]
-  is_new = not subscribed.has(Interest { name: Frozen.of(name), form }) and not earlier.has(name)
+  is_new = not subscribed.has(Target { name: Frozen.of(name), form }) and not earlier.has(name)
   new_names(subscribed, form, earlier) + if is_new { [name] } else { [] }
 }
 
@@ -108,15 +110,15 @@ pub fn Planner.subscribe(edit self, id: SubscriberId, form: Form, names: [Text])
   var wanted = @wants_of(id).subscribed.value
   spec before = wanted
   for i, name in names {
-    invariant every interest: Interest {
-      wanted.has(interest) == (@wants(id, interest) or is_named(interest, form, names[..i]))
+    invariant every target: Target {
+      wanted.has(target) == (@wants(id, target) or is_named(target, form, names[..i]))
     }
 
     invariant wanted.size == before.size + new_names(before, form, names[..i]).size
     invariant subscribed_size(wanted)
       == subscribed_size(before) + new_names(before, form, names[..i]).sum(added => added.size)
 
-    wanted.add(Interest { name: @catalog.shared_name(Frozen.of(name)), form })
+    wanted.add(Target { name: @catalog.shared_name(Frozen.of(name)), form })
   }
 
   check_room(wanted, @wants_of(id).watches)
@@ -136,13 +138,13 @@ pub fn Planner.unsubscribe(edit self, id: SubscriberId, form: Form, names: [Text
   @check_names(form, names)
   var wanted = @wants_of(id).subscribed.value
   for i, name in names {
-    invariant every interest: Interest {
-      wanted.has(interest) == (@wants(id, interest) and not is_named(interest, form, names[..i]))
+    invariant every target: Target {
+      wanted.has(target) == (@wants(id, target) and not is_named(target, form, names[..i]))
     }
 
     invariant has_room(wanted, @wants_of(id).watches, [])
 
-    wanted.swap_remove(Interest { name: Frozen.of(name), form })
+    wanted.swap_remove(Target { name: Frozen.of(name), form })
   }
 
   @set_wants(id, Wants { ..@wants_of(id), subscribed: Frozen.of(wanted) })
@@ -186,13 +188,11 @@ pub spec fn Planner.has_set_watch(
   rule: Rule?,
   before: Planner,
 ) -> Bool {
-  (every client: SubscriberId, other: Target {
+  every client: SubscriberId, other: Target {
     is_set = client == id and other == target
-    @rule_for(client, other) == if is_set { rule } else { before.rule_for(client, other) }
-  })
-    and every client: SubscriberId, interest: Interest {
-      @wants(client, interest) == before.wants(client, interest)
-    }
+    @rule_for(client, other) == (if is_set { rule } else { before.rule_for(client, other) })
+      and @wants(client, other) == before.wants(client, other)
+  }
 }
 
 // Starts or replaces a watch, or ends it if there's no rule.
@@ -258,23 +258,23 @@ const max_names = 8192
 const max_names_size = 256 << 10
 
 // Whether a client could have these subscriptions and watches, and one for each added name too.
-spec fn has_room(subscribed: Set<Interest>, watches: Watches, added: [Text]) -> Bool {
+spec fn has_room(subscribed: Set<Target>, watches: Watches, added: [Text]) -> Bool {
   subscribed.size + watches.size + added.size <= 8192
     and subscribed_size(subscribed) + watched_size(watches) + added.sum(name => name.size)
       <= 262_144
 }
 
-spec fn subscribed_size(subscribed: Set<Interest>) -> Int {
-  subscribed.keys().sum(interest => interest.name.size)
+spec fn subscribed_size(subscribed: Set<Target>) -> Int {
+  subscribed.keys().sum(target => target.name.size)
 }
 
 spec fn watched_size(watches: Watches) -> Int { watches.keys().sum(target => target.name.size) }
 
-fn check_room(subscribed: Set<Interest>, watches: Watches) fails Refusal {
+fn check_room(subscribed: Set<Target>, watches: Watches) fails Refusal {
   claim succeeds == has_room(subscribed, watches, [])
 
   var size = 0
-  for interest in subscribed { size += interest.name.size }
+  for target in subscribed { size += target.name.size }
   for target, _ in watches { size += target.name.size }
   if subscribed.size + watches.size > max_names or size > max_names_size { fail :too_many_names }
 }
@@ -287,7 +287,7 @@ fn Planner.wants_of(self, id: SubscriberId) -> Wants { @interests.get(id) else n
 
 fn Planner.set_wants(edit self, id: SubscriberId, take wanted: Wants) {
   proved require has_room(wanted.subscribed, wanted.watches, [])
-  claim every interest: Interest { @wants(id, interest) == wanted.subscribed.has(interest) }
+  claim every target: Target { @wants(id, target) == wanted.subscribed.has(target) }
   claim every target: Target { @rule_for(id, target) == wanted.watches.get(target) }
   claim @interests.has(id) == not wanted.is_empty()
   claim @spares_others(id, old self) and identical(@catalog, old @catalog)

@@ -6,7 +6,7 @@ import server/listener
 import ./broker { Shared, Verdict }
 import ./command
 import ./outbox { Ending, Output }
-import ./plan { SubscriberId }
+import ./wants { SubscriberId }
 
 const max_line_size = 8192
 const idle_timeout = 10m

@@ -1,12 +1,8 @@
 // What a watch asks of a value, and whether a value is worth reporting.
 import ./calibration { Unit }
 import ./dictionary { Field }
-import ./plan { Form }
+import ./item { Form }
 import ./raw { Raw }
-
-// A connection has at most one watch for each name and form.
-pub data Target { name: Frozen<Text>, form: Form }
-pub type Watches = Map<Target, Rule>
 
 // A value as it's shown. A raw one has no unit, and an amount is a number of millionths.
 pub type Sample = number(Raw, unit: Unit?) | below_table | above_table | no_table
