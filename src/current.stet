@@ -1,8 +1,9 @@
 // Unpacks a record that has already been accepted, for a READ.
+import ./audience { Audiences }
 import ./dictionary { Dictionary, Field }
 import ./item { Form, value_text }
 import ./layout { Value }
-import ./plan { Audiences, Plan, wanted_text }
+import ./plan { Plan, wanted_text }
 import ./wants { Interests, SubscriberId, Target, Wants }
 
 // Returns the items that a subscriber to these names would get of a record, each with a space

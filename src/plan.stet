@@ -1,10 +1,11 @@
 // An extraction plan says what to read from the records of one version, and who gets each value.
 part plan_meaning
 
+import ./audience { Audience, Audiences, audiences_of }
 import ./dictionary { Dictionary, Field, Version }
 import ./item { Form, item_text, write_item }
 import ./layout { FieldId, Index, Layout, Reading, Value, as_values, only_kept, stands_for }
-import ./wants { Interests, SubscriberId, Target, Wants, Watches }
+import ./wants { Interests, SubscriberId, Target, Wants }
 
 pub type Plan {
   pub readonly version: Version,
@@ -14,37 +15,6 @@ pub type Plan {
   subscribers: List<SubscriberId>,
   is_watched: Bool,                   // Whether any of the fields is.
   audiences: List<Frozen<Audience>>,  // One for each of the dictionary's fields.
-}
-
-// Who wants a field in each form, and who watches it, as positions in the plan's subscribers.
-data Audience { raw: List<Size> = [], calibrated: List<Size> = [], watchers: List<Size> = [] }
-
-// Plans share their equal audiences. Otherwise each version would take memory for every
-// subscriber's every name.
-pub type Audiences { known: Set<Frozen<Audience>> = Set() }
-
-pub fn Audiences.new() -> Audiences { Audiences {} }
-
-fn Audiences.share(edit self, audiences: [Audience]) -> List<Frozen<Audience>> {
-  claim result.size == audiences.size
-    and every id, shared in result { shared.value == audiences[id] }
-
-  var all = List<Frozen<Audience>>()
-  for audience in audiences {
-    if all.last() is some(last) and last.value == audience {
-      all.push(last)
-    } else {
-      key = Frozen.of(audience)
-      @known.add(key)
-      all.push(@known.key_at(@known.position(key) else never))
-    }
-  }
-
-  all
-}
-
-fn Audience.is_empty(self) -> Bool {
-  @raw.is_empty() and @calibrated.is_empty() and @watchers.is_empty()
 }
 
 // Whether the plan reads what the dictionary's own layout would for every field that's wanted, and
@@ -64,18 +34,6 @@ pub spec fn Plan.serves(self, interests: Interests) -> Bool {
         and (@is_watched or @audiences[id].watchers.is_empty())
         and (@audiences[id].is_empty() or @kept.has(id))
     }
-}
-
-// Whether this lists just those of the first `count` subscribers who want the name, once each.
-spec fn Audience.is_of(self, name: Frozen<Text>, interests: Interests, count: Int) -> Bool {
-  count <= interests.size and every position: Size {
-    @raw.count_of(position)
-        == Int(position < count and interests.values()[position].is_subscribed(name, :raw))
-      and @calibrated.count_of(position)
-        == Int(position < count and interests.values()[position].is_subscribed(name, :calibrated))
-      and @watchers.count_of(position)
-        == Int(position < count and interests.values()[position].is_watching(name))
-  }
 }
 
 pub fn Plan.new(named: Dictionary, interests: Interests, edit known: Audiences) -> Plan {
@@ -98,88 +56,6 @@ pub fn Plan.new(named: Dictionary, interests: Interests, edit known: Audiences) 
     subscribers: interests.keys(),
     is_watched: audiences.any(audience => not audience.watchers.is_empty()),
     audiences: known.share(audiences),
-  }
-}
-
-// Each change of interests has this run again while a rover waits, so it doesn't ask every
-// subscriber about every field.
-fn audiences_of(named: Dictionary, interests: Interests) -> List<Audience> {
-  claim result.size == named.fields.size and every id, audience in result {
-    audience.is_of(named.fields[id].name, interests, interests.size)
-  }
-
-  var audiences = List.filled(named.fields.size, Audience {})
-  for position in 0..interests.size {
-    invariant audiences.size == named.fields.size and every id, audience in audiences {
-      audience.is_of(named.fields[id].name, interests, position)
-    }
-
-    wanted = interests.value_at(position)
-    if wanted.subscribed.size + wanted.watches.size <= 4 * named.fields.size {
-      add_by_name(edit audiences, named, wanted, position)
-    } else {
-      add_by_field(edit audiences, named.fields, wanted, position)
-    }
-  }
-
-  audiences
-}
-
-// Adds the subscriber at this position to the audience of each field that it wants.
-fn add_by_name(edit audiences: List<Audience>, named: Dictionary, wanted: Wants, position: Size) {
-  proved require audiences.size == named.fields.size
-  claim has_joined(audiences, old audiences, named.fields, wanted, position)
-
-  for target in wanted.subscribed {
-    invariant audiences.size == named.fields.size and every id, field in named.fields {
-      (raw, calibrated) =
-        (Target { name: field.name, form: :raw }, Target { name: field.name, form: :calibrated })
-      audiences[id].has_gained(
-        (old audiences)[id],
-        position,
-        wanted.subscribed.has(raw) and not _rest.has(raw),
-        wanted.subscribed.has(calibrated) and not _rest.has(calibrated),
-        false,
-      )
-    }
-
-    id = named.id_of(target.name) else continue
-    match target.form {
-      :raw => audiences[id].raw.push(position)
-      :calibrated => audiences[id].calibrated.push(position)
-    }
-  }
-
-  spec before = audiences
-  for target, _ in wanted.watches {
-    invariant audiences.size == named.fields.size and every id, field in named.fields {
-      first = first_watch(wanted.watches, field.name)
-      audiences[id].has_gained(
-        before[id],
-        position,
-        false,
-        false,
-        wanted.watches.has(first) and not _rest.has(first),
-      )
-    }
-
-    id = named.id_of(target.name) else continue
-    if target.form is :raw or not wanted.watches.has(Target { ..target, form: :raw }) {
-      audiences[id].watchers.push(position)
-    }
-  }
-}
-
-// The same, for a subscriber that has far more names than the version has fields.
-fn add_by_field(edit audiences: List<Audience>, fields: [Field], wanted: Wants, position: Size) {
-  proved require audiences.size == fields.size
-  claim has_joined(audiences, old audiences, fields, wanted, position)
-
-  for id, field in fields {
-    edit audience = audiences[id]
-    if wanted.is_subscribed(field.name, :raw) { audience.raw.push(position) }
-    if wanted.is_subscribed(field.name, :calibrated) { audience.calibrated.push(position) }
-    if wanted.is_watching(field.name) { audience.watchers.push(position) }
   }
 }
 

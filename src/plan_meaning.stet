@@ -33,45 +33,6 @@ pub proof fn nothing_wanted_is_skipped(
   nothing_wanted_is_skipped(built, named, interests, position, values[..values.size - 1])
 }
 
-// ## Audiences
-
-// Whether the position has been added to the audience of just the fields that are wanted.
-spec fn has_joined(
-  audiences: [Audience],
-  before: [Audience],
-  fields: [Field],
-  wanted: Wants,
-  position: Size,
-) -> Bool {
-  audiences.size == fields.size and before.size == fields.size and every id, field in fields {
-    audiences[id].has_gained(
-      before[id],
-      position,
-      wanted.is_subscribed(field.name, :raw),
-      wanted.is_subscribed(field.name, :calibrated),
-      wanted.is_watching(field.name),
-    )
-  }
-}
-
-spec fn Audience.has_gained(
-  self,
-  before: Audience,
-  position: Size,
-  is_raw: Bool,
-  is_calibrated: Bool,
-  is_watcher: Bool,
-) -> Bool {
-  @raw == before.raw + (if is_raw { [position] } else { [] })
-    and @calibrated == before.calibrated + (if is_calibrated { [position] } else { [] })
-    and @watchers == before.watchers + (if is_watcher { [position] } else { [] })
-}
-
-// A name that's watched in both forms only counts once.
-spec fn first_watch(watches: Watches, name: Frozen<Text>) -> Target {
-  Target { name, form: if watches.has(Target { name, form: :raw }) { :raw } else { :calibrated } }
-}
-
 // ## Watches
 
 // The values whose fields the client watches, in either form.

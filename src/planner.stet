@@ -1,9 +1,10 @@
 // Keeps the plans in step with what the subscribers want. A change of interests discards them all,
 // and each is built again when a record of its version next arrives.
+import ./audience { Audiences }
 import ./catalog { Catalog }
 import ./dictionary { Version }
 import ./item { Form }
-import ./plan { Audiences, Plan }
+import ./plan { Plan }
 import ./wants { Interests, SubscriberId, Target, Wants, Watches }
 import ./watch { Rule }
 
