@@ -13,9 +13,10 @@ import ./item { Form }
 import ./layout { Index, Reading, Value, as_values, only_kept }
 import ./listing { Listing }
 import ./outbox { Ending, Outbox, Output }
-import ./plan { Plan, Share, picked, wanted_text }
+import ./plan { Plan, picked, wanted_text }
 import ./planner { Planner }
 import ./record { Rejection }
+import ./share { Share }
 import ./wants { Interests, SubscriberId, Target, Wants }
 import ./watch { Rule }
 

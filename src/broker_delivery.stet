@@ -28,7 +28,8 @@ fn deliver(
   }
 
   room: Size = max_lines_size - "DATA \n".size - stamp.size
-  shares = decoded.by_plan.shares(
+  shares = share.divide(
+    decoded.by_plan,
     decoded.readings,
     room,
     id => is_full(outboxes, id),

@@ -4,6 +4,7 @@ import ./dictionary { Dictionary, Field }
 import ./item { Form, value_text }
 import ./layout { Value }
 import ./plan { Plan, wanted_text }
+import ./share
 import ./wants { Interests, SubscriberId, Target, Wants }
 
 // Returns the items that a subscriber to these names would get of a record, each with a space
@@ -28,7 +29,7 @@ pub fn items(named: Dictionary, packed: [u8], form: Form, names: [Text], room: S
     is_as_subscribed(values, named.fields, form, names, interests.values()[0].subscribed)
   }
 
-  own.shares(readings, room, _ => false, proof_only(interests))[0].values
+  share.divide(own, readings, room, _ => false, proof_only(interests))[0].values
 }
 
 fn one_subscriber(form: Form, names: [Text]) -> Interests {
