@@ -13,6 +13,7 @@ import ./item { Form }
 import ./layout { Index, Reading, Value, as_values, only_kept }
 import ./listing { Listing }
 import ./outbox { Ending, Outbox, Output }
+import ./pace { Pace }
 import ./plan { Plan, picked, wanted_text }
 import ./planner { Planner }
 import ./record { Rejection }
@@ -31,7 +32,7 @@ pub type Broker {
   rejected_count: Int = 0,
   latest: Frozen<List<u8>>? = none,   // The last accepted record. It's only unpacked for a READ.
   stopped_at: MonotonicTime? = none,  // When it stopped judging records.
-  plans_kept_until: MonotonicTime? = none,
+  pub readonly pace: Pace = Pace(),
 }
   claim every method except [visit_tables] {
     if (old self).is_sound() { @is_sound() }
@@ -423,15 +424,8 @@ fn Broker.plan_for(edit self, version: Version) -> Frozen<Plan>? {
   if not @planner.plans.has(version) {
     start = Clock.monotonic()
     @planner.edit_value(edited => edited.build_plan(version))
-    @plans_kept_until = max(@plans_kept_until else start, start) + (Clock.monotonic() - start) * 2
+    @pace.note_build(start, Clock.monotonic())
   }
 
   @planner.plans[version]
-}
-
-// A change of interests discards the plans, and the rover waits while they're built again. So the
-// next change has to wait until they've served for as long as they took to build. That leaves at
-// least half of the time for records, however many changes clients ask for.
-pub fn Broker.time_until_next_change(self, now: MonotonicTime) -> Duration {
-  (@plans_kept_until else now) - now
 }

@@ -72,9 +72,17 @@ fn serve_commands(edit connection: listener.Connection) -> Ending {
 
     connection.mark_idle()
     line = postponed.take() else next_line(edit connection, member.id)
-    if line is some(given) and not try_line(edit connection, member.id, given) {
-      postponed = line
-      continue
+    if line is some(given) {
+      run_line(
+        edit connection,
+        member.id,
+        given,
+        may_pause: not listener.is_stopping(),
+      ) catch delay {
+        wait_out(edit connection, member.id, delay)
+        postponed = line
+        continue
+      }
     }
 
     // A shutdown answers the commands that have been read in, and doesn't wait for more.
@@ -116,29 +124,37 @@ fn ending_for(reason: listener.EndReason) -> Ending {
   }
 }
 
-// Returns false if the line hasn't been carried out, and has to be tried again.
-fn try_line(edit connection: listener.Connection, id: SubscriberId, line: [u8]) -> Bool {
-  if line.trim().is_empty() { return true }
+// Why a command hasn't been carried out, and has to be tried again.
+type Delay = no_room_for_reply | too_soon(pause: Duration)
+
+fn run_line(edit connection: listener.Connection, id: SubscriberId, line: [u8], may_pause: Bool)
+    fails Delay {
+  if line.trim().is_empty() { return }
 
   given = command.parse(line)
-  if given.changes_interests() and not listener.is_stopping() {
-    pause = shared_state.read(Shared, state => state.time_until_next_change(Clock.monotonic()))
-    if pause > 0s {
-      connection.flush()
-      _ = broker.output_signal(id).wait_until(pause, () => has_work(id))
-      return false
-    }
-  }
-
   is_subscribed = shared_state.change(Shared, (state, _) => {
-    if not state.can_answer(id) { return none }
+    if may_pause and state.pace.pause_before(given, Clock.monotonic()) is some(pause) {
+      fail Delay.too_soon(pause)
+    }
+
+    if not state.can_answer(id) { fail Delay.no_room_for_reply }
     state.run(id, given)
-    some(state.is_subscribed(id))
-  }) else return false
+    state.is_subscribed(id)
+  })
 
   // A subscriber may only listen. TCP keepalive drops a dead one.
   connection.idle_timeout = if is_subscribed { forever } else { idle_timeout }
-  true
+}
+
+// Returns early if there's output to send, or at a shutdown.
+fn wait_out(edit connection: listener.Connection, id: SubscriberId, delay: Delay) {
+  match delay {
+    :no_room_for_reply => {}  // Sending the output is what makes room.
+    :too_soon(pause) => {
+      connection.flush()
+      _ = broker.output_signal(id).wait_until(pause, () => has_work(id))
+    }
+  }
 }
 
 fn take_output(id: SubscriberId) -> Output {
