@@ -12,6 +12,7 @@ import server/listener
 import ./broker { Shared }
 import ./catalog { Catalog }
 import ./folder
+import ./shutdown
 import ./talk
 
 data Options is cli.Cli {
@@ -32,7 +33,7 @@ fn main() {
       connection => talk.handle_connection(edit connection),
       talk.send_goodbye,
       background: () => {
-        _ = tasks.all(() => reload_at_each_sighup(path), talk.stop_at_sigterm)
+        _ = tasks.all(() => reload_at_each_sighup(path), shutdown.stop_at_sigterm)
       },
     )
 

@@ -6,14 +6,12 @@ import server/listener
 import ./broker { Shared, Verdict }
 import ./command
 import ./outbox { Ending, Output }
+import ./shutdown { Deadline }
 import ./wants { SubscriberId }
 
 const max_line_size = 8192
 const idle_timeout = 10m
 const read_timeout = 60s
-
-// How long clients have to take their last lines. The broker has to exit within 5 s of SIGTERM.
-const time_to_finish = 4s
 
 // How long clients have to take their last lines when there's no shutdown.
 const time_to_close = 60s
@@ -24,7 +22,7 @@ pub const options: listener.Options = listener.Options {
   idle_timeout,
   read_timeout,
   close_wait: time_to_close,
-  shutdown_timeout: time_to_finish + 700ms,  // The listener keeps the last 0.6 s for itself.
+  shutdown_timeout: shutdown.time_to_finish + 700ms,  // The listener keeps 0.6 s for itself.
   files_per_connection: 0,
   memory_per_connection: 2 * outbox.max_backlog,  // Its backlog, a reply, and what's being sent.
 }
@@ -39,10 +37,12 @@ pub fn handle_connection(edit connection: listener.Connection) {
   }
 
   // The listener waits for the client to close, but at a shutdown it may not.
-  if listener.is_stopping() {
-    tasks.uncanceled(time_left(), () => wait_for_close(edit connection))
+  if shutdown.stop_if_signaled() is some(deadline) {
+    tasks.uncanceled(deadline.time_left(), () => wait_for_close(edit connection))
   }
 }
+
+// ## Commands
 
 // However a connection ends, even in a panic, this ends its subscriptions.
 unique type Member { id: SubscriberId } cleanup leave(id)
@@ -72,13 +72,9 @@ fn serve_commands(edit connection: listener.Connection) -> Ending {
 
     connection.mark_idle()
     line = postponed.take() else next_line(edit connection, member.id)
+    deadline = shutdown.stop_if_signaled()
     if line is some(given) {
-      run_line(
-        edit connection,
-        member.id,
-        given,
-        may_pause: not listener.is_stopping(),
-      ) catch delay {
+      run_line(edit connection, member.id, given, may_pause: deadline is none) catch delay {
         wait_out(edit connection, member.id, delay)
         postponed = line
         continue
@@ -86,10 +82,15 @@ fn serve_commands(edit connection: listener.Connection) -> Ending {
     }
 
     // A shutdown answers the commands that have been read in, and doesn't wait for more.
-    if listener.is_stopping() and (line is none or not can_answer_another(connection)) {
+    if deadline is some(end) and (line is none or not can_answer_another(connection, end)) {
       dismiss(member.id, :shutting_down)
     }
   }
+}
+
+// A long run of commands mustn't use up the time that a client needs for its goodbye.
+fn can_answer_another(connection: listener.Connection, deadline: Deadline) -> Bool {
+  connection.buffered().has('\n') and deadline.time_left() > 1s
 }
 
 fn dismiss(id: SubscriberId, ending: Ending) {
@@ -103,25 +104,13 @@ fn next_line(edit connection: listener.Connection, id: SubscriberId) -> List<u8>
     broker.output_signal(id),
     () => has_work(id),
   ) catch reason {
-    dismiss(id, ending_for(reason))
+    dismiss(id, ending_for(reason) else fail listener.EndReason.aborted)
     none
   }
 }
 
 fn has_work(id: SubscriberId) -> Bool {
   listener.is_stopping() or shared_state.read(Shared, state => state.has_output(id))
-}
-
-// What to tell a client whose connection couldn't be read.
-fn ending_for(reason: listener.EndReason) -> Ending {
-  match reason {
-    :full => :full
-    :idle => :timed_out
-    :too_long => :too_long
-    :draining => :shutting_down
-    :closed => if listener.is_stopping() { :shutting_down } else { :closed }
-    :stopped(_) | :aborted => fail listener.EndReason.aborted
-  }
 }
 
 // Why a command hasn't been carried out, and has to be tried again.
@@ -161,12 +150,17 @@ fn take_output(id: SubscriberId) -> Output {
   shared_state.change(Shared, (state, _) => state.take_output(id))
 }
 
+// ## Records
+
 // Each record follows its size, so one that's rejected doesn't affect the next.
 fn receive_records(edit connection: listener.Connection) -> Ending {
   connection.idle_timeout = forever  // A rover may be quiet for hours.
   loop {
     connection.mark_idle()
-    verdict = publish_next(edit connection) catch reason { return ending_for(reason) }
+    verdict = publish_next(edit connection) catch reason {
+      return ending_for(reason) else fail listener.EndReason.aborted
+    }
+
     match verdict {
       :accepted(number) => send(edit connection, "OK {number}\n")
       :rejected(reason) => send(edit connection, "ERR {reason.word}\n")
@@ -214,33 +208,16 @@ fn gather_frame(edit connection: listener.Connection) -> List<u8>? {
   none
 }
 
-// ## Shutting down
-
-pub fn stop_at_sigterm() {
-  if Signal.wait_for_term() is :stop { _ = stop() }
-}
-
-// Stops the broker, unless another task was first, and returns when that happened.
-fn stop() -> MonotonicTime {
-  shared_state.change(Shared, (state, tx) => state.stop(edit tx, Clock.monotonic()))
-}
-
-// How much of a shutdown's time is left for clients to take their lines.
-fn time_left() -> Duration { stop() + time_to_finish - Clock.monotonic() }
-
-// A long run of commands mustn't use up the time that a client needs for its goodbye.
-fn can_answer_another(connection: listener.Connection) -> Bool {
-  connection.buffered().has('\n') and time_left() > 1s
-}
+// ## Sending, and ending a connection
 
 // A send that a shutdown cuts off ends the connection with no goodbye.
 fn send(edit connection: listener.Connection, text: Str) {
   {
-    if not listener.is_stopping() { return connection.send(text) }
+    deadline = shutdown.stop_if_signaled() else return connection.send(text)
 
     // The listener cancels each connection that was waiting for input, even one that has just been
     // given a line. So from here on, a send goes by a time limit of its own.
-    tasks.uncanceled(time_left(), () => {
+    tasks.uncanceled(deadline.time_left(), () => {
       connection.send(text)
       connection.flush()
       connection.mark_idle()  // Or a canceled connection is reset, and loses what's on its way.
@@ -250,7 +227,17 @@ fn send(edit connection: listener.Connection, text: Str) {
   }
 }
 
-// ## Ending a connection
+// What to tell a client whose connection couldn't be read. Returns none if it's broken.
+fn ending_for(reason: listener.EndReason) -> Ending? {
+  match reason {
+    :full => :full
+    :idle => :timed_out
+    :too_long => :too_long
+    :draining => :shutting_down
+    :closed => if listener.is_stopping() { :shutting_down } else { :closed }
+    :stopped(_) | :aborted => none
+  }
+}
 
 // Input to a closed socket resets the connection, and the client loses the lines that it hasn't
 // taken yet. So the socket stays open until the client closes it, or runs out of time.
@@ -261,13 +248,10 @@ fn wait_for_close(edit connection: listener.Connection) {
   while Net.read(connection.socket, edit ignored, 64 << 10) is :ok(_) { ignored.clear() }
 }
 
-// The listener calls this if a connection breaks, or if a client's turn never comes.
+// The listener calls this if a connection breaks, or if a client's turn never comes. Only the
+// second kind of client is told why, since it has no lines that would have to come first.
 pub fn send_goodbye(socket: net.Conn, reason: listener.EndReason) {
-  ending: Ending = match reason {
-    :full => :full
-    :draining => :shutting_down
-    else => return
+  if reason is :full | :draining and ending_for(reason) is some(ending) {
+    _ = Net.write(socket, ending.line)
   }
-
-  _ = Net.write(socket, ending.line)
 }
