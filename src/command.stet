@@ -1,7 +1,8 @@
 // Parses a client's line. README.md lists the commands.
 import ./calibration { Unit }
-import ./dictionary { Version, parse_amount, parse_version, parse_whole, unit_mistake }
+import ./dictionary { Version }
 import ./item { Form }
+import ./literal { parse_amount, parse_version, parse_whole, unit_mistake }
 import ./raw { Raw }
 import ./wants { Target }
 import ./watch { Rule, Step }

@@ -1,10 +1,11 @@
 // A dictionary describes the records of one version. README.md gives the format of its file.
 part dictionary_scope
 
-import ./calibration { Amount, Millionths, Point, Table }
+import ./calibration { Point, Table }
 import ./layout {
   Count, FieldId, Index, Layout, Step, fields_of, is_scoped, step_is_scoped, widened,
 }
+import ./literal { parse_amount, parse_version, parse_whole, unit_mistake }
 import ./raw { Encoding, Raw, Width }
 
 // In bytes, counting the two that name the record's version.
@@ -120,8 +121,6 @@ fn not_utf8(contents: [u8]) -> Mistake {
   at = contents.find_invalid_utf8() else panic("the contents aren't UTF-8")
   Mistake { line_number: 1 + contents[..at].count(c => c == '\n'), reason: "this isn't UTF-8 text" }
 }
-
-pub fn parse_version(word: Str) -> Version? { u16.of(try word.parse_digits(10)) }
 
 const no_version: LogLine = "a dictionary begins with: version NUMBER, from 0 to 65535"
 
@@ -259,18 +258,6 @@ fn Parser.add_table(edit self, name: Str, unit: Str, point_words: [Str]) fails M
   @tables[name] = Frozen.of(Table { unit: Frozen.of(copy unit), points })
 }
 
-const max_unit_size = 64
-
-pub fn unit_mistake(unit: Str) -> LogLine? {
-  // A colon suggests that the unit was left out, and the first point has taken its place.
-  if unit.is_empty()
-      or unit.char_list().any(c => c == ':' or c.is_space() or c.is_unsafe_to_print()) {
-    return "a unit is one printable word, with no colon"
-  }
-
-  if unit.size > max_unit_size { "a unit has at most {max_unit_size} bytes" } else { none }
-}
-
 fn Parser.parse_point(self, word: Str) -> Point fails Mistake {
   (raw_word, rest) = word.cut(':')
   amount_word = rest else fail @mistake("expected RAW:AMOUNT, and not {word}")
@@ -278,8 +265,6 @@ fn Parser.parse_point(self, word: Str) -> Point fails Mistake {
     else fail @mistake("an amount is within 1e12 of zero, with at most six decimal places")
   Point { raw: @parse_raw(raw_word), amount }
 }
-
-pub fn parse_amount(word: Str) -> Amount? { Amount.of(try Millionths.read(word)) }
 
 fn Parser.earlier_table(self, name: Str) -> Frozen<Table> fails Mistake {
   @tables.get(name) else fail @mistake("no table named {name} comes earlier")
@@ -360,8 +345,4 @@ fn Parser.parse_count(self, word: Str) -> Size fails Mistake {
 
 fn Parser.parse_raw(self, word: Str) -> Raw fails Mistake {
   parse_whole(word) else fail @mistake("expected a whole number of at most 64 bits, and not {word}")
-}
-
-pub fn parse_whole(word: Str) -> Raw? {
-  Raw.of(i128.parse(word) catch _ { return none })
 }

@@ -262,7 +262,11 @@ test "each field gets its own table, with every point as it was written" (
 // Adds a point just before the table's last.
 fn with_point(before: Table, raw_value: Int, millionths: Int) -> Table {
   var points = copy before.points
-  points.insert(points.size - 1, Point { raw: raw_value, amount: Millionths.units(millionths) })
+  points.insert(points.size - 1, Point {
+    raw: raw_value,
+    amount: calibration.Millionths.units(millionths),
+  })
+
   Table { unit: before.unit, points }
 }
 
