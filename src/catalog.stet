@@ -72,8 +72,8 @@ pub fn Catalog.shared_unit(self, name: Frozen<Text>, unit: Unit) -> Unit {
   panic("the unit has been checked")
 }
 
-// Adding the same dictionary again does nothing.
-pub fn Catalog.add(edit self, take added: Dictionary, counted_size: Size = 0) fails Conflict {
+// Adding the same dictionary again does nothing, so it's only counted once.
+pub fn Catalog.add(edit self, take added: Dictionary, counted_size: Size) fails Conflict {
   // A version never changes its meaning, and no other version is affected.
   claim every version: Version {
     if (old self).get(version) is not none or version != added.version {

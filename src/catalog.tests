@@ -20,7 +20,9 @@ pub fn catalog_of(texts: [Str]) -> Catalog {
   catalog
 }
 
-fn Catalog.add_text(edit self, text: Str) { @add(dictionary.parse(text)) }
+fn Catalog.add_text(edit self, text: Str) {
+  @add(dictionary.parse(text), dictionary.counted_size(text))
+}
 
 test "two dictionaries of one version conflict if they differ in any one thing" {
   (before, after) = each(

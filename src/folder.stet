@@ -37,13 +37,16 @@ pub fn load_if_room(folder: Path, known: Catalog) -> Catalog fails settings.Inva
 }
 
 // A known dictionary stays even if its file has gone, since a rover may still be sending that
-// version.
+// version. `room` is what the dictionaries may count, and is the limit that the operator is told.
 fn load(folder: Path, take known: Catalog, room: Size) -> Catalog fails settings.Invalid {
   claim if succeeds { result.keeps_all_of(old known) }
   claim if succeeds { result.size <= max(room, old known.size) }
 
-  names = io.list_names(folder) catch e { fail invalid("{e}") }
+  // A small broker may have started with more than that. Going by `room` alone would then refuse
+  // even the folder that it started with. So it may keep what it has, and only can't add to it.
   max_size = max(room, known.size)
+
+  names = io.list_names(folder) catch e { fail invalid("{e}") }
   var found = known
   for name in names {
     // Editors keep their lock files and backups under hidden names.
@@ -53,6 +56,8 @@ fn load(folder: Path, take known: Catalog, room: Size) -> Catalog fails settings
       fail if e.reason is :too_large { too_large(name, room) } else { invalid("{e}") }
     }
 
+    // Parsing takes the memory that's counted, so one file is judged before that. The total has to
+    // wait until it's known whether the version is new.
     size = dictionary.counted_size(contents)
     if size > max_size { fail too_large(name, room) }
     parsed = dictionary.parse(contents) catch e {
