@@ -12,11 +12,9 @@ pub fn Pace.note_build(edit self, start: MonotonicTime, end: MonotonicTime) {
   @plans_kept_until = max(@plans_kept_until else start, start) + (end - start) * 2
 }
 
-// Returns none if the command needn't wait.
-pub fn Pace.pause_before(self, given: Command, now: MonotonicTime) -> Duration? {
-  if given.changes_interests() and @plans_kept_until is some(end) and end > now {
-    end - now
-  } else {
-    none
-  }
+// Returns none if the command needn't wait. Most never do, so they're spared reading the clock.
+pub fn Pace.pause_before(self, given: Command) -> Duration? {
+  if not given.changes_interests() { return none }
+  pause = (try @plans_kept_until) - Clock.monotonic()
+  if pause > 0s { pause } else { none }
 }

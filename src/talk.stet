@@ -122,9 +122,7 @@ fn run_line(edit connection: listener.Connection, id: SubscriberId, line: [u8], 
 
   given = command.parse(line)
   is_subscribed = shared_state.change(Shared, (state, _) => {
-    if may_pause and state.pace.pause_before(given, Clock.monotonic()) is some(pause) {
-      fail Delay.too_soon(pause)
-    }
+    if may_pause and state.pace.pause_before(given) is some(pause) { fail Delay.too_soon(pause) }
 
     if not state.can_answer(id) { fail Delay.no_room_for_reply }
     state.run(id, given)
