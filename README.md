@@ -1,20 +1,25 @@
 # Rover Channels by Name
 
-A TCP broker that unpacks tightly packed rover telemetry, and gives each subscriber just the named measurements that it wants, raw or in useful units: from every record, or only when they change or cross a limit. Each record is decoded once for them all, by a plan that reads only what the current subscribers need. Anyone can also read the latest record's values, without waiting for the next.
+A test rover sends its telemetry as tightly packed binary records, but the engineers who check its commands want measurements by name. This broker stands between them, over TCP. It unpacks each record by a *dictionary*, and gives each subscriber just the measurements that it asked for, raw or in useful units.
+
+You can subscribe to a measurement from every record, watch for it to change or cross a limit, or read its latest value. Each record is decoded once for everyone, by a *plan* that reads only what the current subscribers need.
 
 ## Trying it
+From this folder, build the broker and start it with the sample dictionary:
+
     stet build
     tmp/main --listen 127.0.0.1:7000 --dictionaries dictionaries
 
-Then, in another bash, connect a subscriber and a rover:
+Then, in another bash, connect a subscriber as 3 and a rover as 4. The rover sends one record, in which it's driving:
 
     exec 3<>/dev/tcp/127.0.0.1/7000 4<>/dev/tcp/127.0.0.1/7000
     echo 'SUB cal battery wheel.current' >&3; head -1 <&3
     printf 'PUBLISH\n\x00\x07\x00\x01\x50\x03\x83\x06\x40' >&4
     head -1 <&3
 
-The subscriber gets `OK`, and then:
+That prints the subscriber's reply, and then its measurements:
 
+    OK
     DATA 1 v1 battery=12:V wheel[0].current=-1.25:A wheel[1].current=0.5:A
 
 There's no sign-in, so listen only where you trust everyone who can connect.
@@ -123,89 +128,45 @@ A client that keeps reading gets all those lines, whatever it sends meanwhile. I
 - **A record has no time limit.** A thousand watchers that each follow thousands of values can keep the rover waiting for seconds.
 - **A dictionary that's cut short may load.** If `field b s12` has become `field b s1`, it's still a dictionary, and that version's real records are then rejected or misread. A reload never changes a version, so only a restart corrects it. Finish writing a file before you send SIGHUP.
 - **Only `STATUS` shows a subscriber that records are being rejected.** If the rover moves to a version that isn't loaded, the lines just stop, a watch's last word may stay `ok`, and `READ` goes on giving the old values.
-- **A small broker may have no room for a new version.** One with under 256 MiB starts even if its dictionaries count over a sixth of that, but it then can't add a version without a restart.
+- **A small broker may have no room for a new version.** One with under 256 MiB starts even if its dictionaries count over a sixth of that, but it then can't add a version without a restart. In a broker that small, stalled clients with thousands of names can also get the rover disconnected.
 
 ## What's proved
-The proofs begin with a parsed command, or with a record's bytes and its parsed dictionary. They end at each client's *outbox*, which holds the lines that are waiting to be sent to it. Two gaps apply to every rule below:
-- **It isn't proved that a line reaches the client.** That's only tested.
-- **It isn't proved that there's enough memory or time.** The rules are about work that finishes. That the rover is served, and on time, is only tested.
+The proofs begin with a parsed command, or with a record's bytes and its parsed dictionary. They end at each client's *outbox*, which holds the lines that are waiting to be sent to it. They trust Stet's library, and are about work that has the memory and the time to finish.
 
-The proofs also trust Stet's library, and assume that it keeps the broker's state as each change left it.
+- **Records.** Until the broker stops, a record is accepted exactly when it's within the size limit, names a loaded version, and has the length that this version calls for. A rejected record gives no subscriber anything, and changes no watch.
+- **Values.** A raw value is exactly what its bits say, and never comes from a block that the record's mode leaves out. A calibrated amount is within half a millionth of its table's line, and there's none outside the table.
+- **Subscriptions.** An accepted record gives a client every value that it asked for, in order, and no others, whatever anyone else wants. If that would pass one of the client's limits, it gets none of the record's lines, and a `BYE`.
+- **Watches.** Each kind of watch reports exactly what the list of commands says, for each repeat by itself. A state is only `ok` if the value is within the limits, in their unit.
+- **Reading.** A `READ` of known names gives just the items that a subscriber would get of the latest accepted record, unless there's none or the reply would be too long. It changes nothing but the reader's own outbox.
+- **Commands.** `SUB`, `UNSUB`, `WATCH` and `UNWATCH` succeed exactly when their names and unit are known and there's room, and then change just what they name. No command affects another client's outbox, subscriptions or watches, and no reply gets a client dropped.
+- **Limits.** A connection never has over 8,192 subscriptions and watches, 256 KiB of their names or 4,096 remembered values, and a record never adds over 1 MiB to its outbox.
+- **Order.** An outbox gives out each line once, in order, with no silent gap, and its `BYE` comes last. Once any outbox has `BYE shutting-down`, no more records are accepted.
+- **Reloads.** Loading the folder again never changes a version that's already there, and never adds one that leaves the dictionaries' count over the limit that it's given.
 
-**Records**
-- Until the broker stops, a record is accepted exactly when it's within the size limit, names a loaded version, and has the length that this version calls for. Subscriptions and watches play no part in that verdict.
-- A rejected record adds nothing to any outbox, and changes nothing that a watch remembers.
-- An accepted record gives each client one `DATA` line with every value that it wants, in order, and no others. If it wants none, there's no line. What other clients want makes no difference.
-- If a record would take a client past 1 MiB of lines or 4,096 remembered values, that client is given none of the record's lines. It's given that limit's `BYE`, unless it already has another.
-- A record adds at most 1 MiB to an outbox, and at most 1 MiB is gathered for one `DATA` line.
-- A raw value is exactly what its bits say, for every width, sign and position.
-- No value comes from a block that its mode leaves out. A mode or a count always comes from the same record, and from the same repeat of each group around it.
-- A calibrated amount is exact at a table's points. Between two of them it's within half a millionth of their line, and outside the table it's `below-table` or `above-table`. Dropping an amount's trailing zeros, and rounding a tie to even, are only tested.
-
-**Watches**
-- An accepted record gives a watcher one `EVENT` line, behind its `DATA` line, with just the values that its watches report, in order. If there are none, there's no line.
-- Each value is judged against the last one that was reported for the same name, form and repeat. A record changes what a watch remembers only by reporting a value.
-- The three kinds of watch report exactly what the list of commands says, and always report a first value. Of two values in a row, a plain watch reports the second just when it differs, and `within` just when its state does. No watch reports the same value twice in a row.
-- A state is only `ok` if the value is within the limits, and for `cal` only if the record's own table gives it an amount in the limits' unit.
-- A connection's watches never remember more than 4,096 values.
-- `WATCH` and `UNWATCH` succeed exactly when the name is known (as for `SUB`), some version has it in the watch's unit if there is one, and there's room for a new watch. They then change just that watch, and forget just its values. Reading a step or a limit from the command is only tested.
-
-**Subscribers**
-- `SUB` and `UNSUB` succeed exactly when each name is in a loaded version, with a table for `cal`, and there's room for a `SUB`'s new names. They then change just the subscriptions that they name, and the `OK` goes behind every earlier line.
-- A subscription or a watch only starts or ends by its own command, if that succeeds, or ends when its client leaves. No other command, record or reload does that, or makes a watch forget anything. That `PUBLISH` or a `BYE` counts as leaving is only tested.
-- A connection never has more than 8,192 subscriptions and watches, or 256 KiB of their names.
-- A client that joins, leaves, sends a command or is sent its lines never affects another's outbox, subscriptions or watches. Leaving removes its own, and a new client starts with none.
-- A command is only carried out while its client's outbox has room and hasn't ended. Its reply never adds to the backlog that decides whether the outbox is full, and only `PUBLISH` or a line that isn't a command ends it.
-- An outbox gives out each line once, in order, and with no silent gap. A record's line that finds it full ends it. It then takes no more, and gives out all the earlier lines and a last one, such as `BYE too-slow`. That it's full at 4 MiB, the memory that it takes, and how a reply to `FIELDS` or `PLAN` goes out between its lines, are only tested.
-- All that's taken from an outbox is handed to the connection, once, before any more is taken.
-
-**Readers**
-- The broker keeps the latest accepted record, with its number. A rejected record, a command or a reload never changes them.
-- A `READ` is refused if a `SUB` wouldn't know its names. Otherwise it gets `ERR no-record` if there's no record yet, or `ERR data-too-long` if the reply would be over 1 MiB.
-- Any other `READ` gets that record's number and version, and byte for byte the items that a subscriber to those names would get of it. The reply goes behind all the client's earlier lines.
-- A `READ` changes nothing but the reader's own outbox.
-
-**Shutting down**
-- `BYE shutting-down` goes behind all the lines in a client's outbox. Once it's in any outbox, no more records are judged, numbered or counted.
-- The broker's own code never has any `BYE` sent without the lines that are waiting. That the server library doesn't do so by itself is only tested.
-
-**Dictionaries**
-- A mode or a count means the nearest field of that name, of those that the parser has noted for the blocks around it. No two fields of a version have the same full name.
-- Loading the folder again never changes a version that's already there. That SIGHUP loads it on top of the broker's own versions, and then uses the result, is only tested.
-- Loading the folder never takes the dictionaries' total count past the limit that it's given, or adds to a total that's already past it. How a file is counted, and that the limit is a sixth of the memory, are only tested.
-- A second dictionary of one version is accepted only if its fields, their tables and its layout are all the same. That a different one stops the start or the reload is only tested.
-
-## What's checked at run time
-A check that fails is a panic. A panic over a command or a record drops that whole change, and ends the connection that sent it. A panic in a reload is logged, and adds no version.
-- Indexes, arithmetic, that a repeat's number fits in 16 bits, that a client has an outbox and a watcher a memory, and that the latest record still fits a loaded version. Only reading a raw value, converting one and finding a field by name are proved never to panic.
-- That there's memory for a change. Under 256 MiB, a rover can be disconnected by large dictionaries, or by a stalled client with thousands of names in every place.
-- That a calibration table's raw values rise, as each table is built.
+Indexes, arithmetic, a table's rising points and the memory for each change are checked as the broker runs. If such a check fails, the broker drops that whole change, and ends the connection that asked for it or logs that the reload failed.
 
 ## What's only tested
-- That a parsed dictionary has the fields, widths, modes, counts and tables that its file gives. A model rover packs records for made-up dictionaries, and every line is compared with what it packed. A model of watches, and the replies to `READ`, are compared in the same way.
-- Parsing commands, the reason that an `ERR` gives for a name or a limit on names, and the replies to `VERSIONS`, `FIELDS`, `PLAN` and `STATUS`. That a plan reads no more than it has to.
-- The code between a socket and the broker, on a simulated network: framing, a rover's replies, using the right client's id, waking a subscriber, and leaving when a connection ends. Slow subscribers, clients that act at once, time limits and reloading are tested there too.
-- That SIGTERM stops the broker, that the last lines and replies then arrive, and that it exits in time. Those are tested on the simulated network, with clients in drawn states, and against the built program (test/shutdown.py).
-- That each `BYE` arrives behind its lines, whatever the client sends (test/goodbyes.py), and even after 55 s (slow/late_goodbyes.py).
-- That the rover is answered within a second while clients change their interests (test/changing_interests.py).
-- Against the built program (test/run.py): the largest record, reading it, 100 subscribers, 100 watchers, that neither a long backlog nor 4,096 remembered values slow the broker, that a burst of records or of `READ`s leaves other connections their turn, and starting on a port that's taken.
-- Against the built program with little memory (test/full.py): `BYE full`, and that a rover carries on when every other client has stopped reading, with a whole backlog of lines of up to 1 MiB, or wants lines of up to 260 MB. That a rover may then pause partway through a record.
-- The same with watchers that each remember 4,096 values, and with the largest dictionary at 256 MiB (test/full_of_watchers.py).
-- The same with clients that stall on the longest replies to `READ`, and with one that reads the largest record (test/full_of_readers.py).
-- The same at 256 MiB with watchers that each have 8,192 names, as subscriptions (test/full_of_names.py) or as watches (slow/full_of_watches.py).
-- That the rover carries on at 256 MiB with all the dictionaries that are allowed, and the worst of those clients in every place (test/full_of_everything.py), and at 1 GiB (slow/full_of_everything_at_1g.py). That the limit leaves room for 30 and 100 large versions (test/large_dictionaries.py).
-- That no kind or size of file makes a reload end the broker or a connection (test/reloads.py).
+- **Parsing** of dictionaries and commands is only tested, as is refusing to start on a bad folder. A model rover packs records for made-up dictionaries, and every line is compared with what it packed.
+- **Some of the wording** is only tested: a rover's replies, the reasons for refusing a name, an amount's trailing zeros and ties, and the replies to `VERSIONS`, `FIELDS`, `PLAN` and `STATUS`. So is the place of a `FIELDS` or `PLAN` reply among the other lines.
+- **That a line reaches its client** is only tested, like all else between a socket and the broker. That includes splitting the input into commands and records, the 4 MiB backlog, the time limits, ending a client's interests when it goes, and what SIGHUP and SIGTERM do.
+- **That there's enough memory** is only tested, as are counting a dictionary and setting its limit. The tests fill a broker of 256 MiB or 1 GiB with all the dictionaries that it allows, and with the worst clients that we could build.
+- **That the rover is answered on time** is only tested, and so is that a plan reads no more than it has to.
 
-The scripts in slow/ are run by hand.
+To check all this, run `stet prove --thorough`, and then `stet test --thorough --scripts`. The tests in src/scenes run the whole broker on a simulated network, and the scripts in test/ run the built program. Those in slow/ take minutes, so they're run by hand.
 
 ## The code
+A module whose name ends in `_meaning` or `_scope` defines the terms of another's claims, and layout_lemmas helps with the proofs.
+
 | In src/ | Has |
 |-|-|
-| raw, calibration | One value's bits, and its conversion |
-| layout | Unpacking a record, and narrowing a layout. layout_meaning defines what it has to do, layout_scope rules out stale modes and counts, and layout_lemmas helps with the proofs |
-| dictionary, catalog, folder | Parsing and keeping the dictionaries, within their share of the memory. dictionary_scope says what the parser keeps true |
-| plan, planner | The extraction plans, and keeping them current. plan_meaning defines what a subscriber has to be told |
-| current, listing | What a `READ` is told of the latest record, and the replies to `FIELDS` and `PLAN` |
-| watch, events | A watch's rule, and what a connection's watches remember and report. events_meaning defines what they have to report |
-| record, command, outbox, broker | What comes in, what goes out, and the shared state. broker_delivery gives out a record's lines, and broker_meaning has the terms for its claims |
-| talk, main | Connections, starting up and shutting down |
+| raw, calibration, item | One value's bits, its conversion, and its text |
+| layout | Unpacking a record, and narrowing a layout to the fields that are wanted |
+| dictionary, catalog, folder | Parsing and keeping the dictionaries, within their share of the memory |
+| command, record, literal | What comes in, and the numbers and units that commands and dictionaries share |
+| wants, planner | What each client has asked for, and keeping the plans in step with that |
+| plan, audience, pace | The extraction plans, who gets each field, and how often plans may be rebuilt |
+| share | Dividing a record's values among the `DATA` lines |
+| watch, events | A watch's rule, and what a connection's watches remember and report |
+| current, listing | The replies to `READ`, and to `FIELDS` and `PLAN` |
+| broker, broker_delivery, outbox | The shared state, giving out a record's lines, and the lines that are waiting |
+| talk, main, shutdown | Connections, starting up and shutting down |
