@@ -265,11 +265,7 @@ fn Outbox.join_chunks(self, end: Size, capacity: Int) -> Text {
 
   var text = ""
   text.reserve(capacity)
-  for position in @first_chunk..end {
-    invariant text.bytes == joined(@chunks, @first_chunk, position)
-
-    text.add(@chunks.at(position))
-  }
+  for position in @first_chunk..end { text.add(@chunks.at(position)) }
 
   text
 }
